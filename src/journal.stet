@@ -1,0 +1,86 @@
+// The journal has a line for each parcel that was closed and for each that was delivered. A line is
+// the CRC-32 of an entry's JSON, a space, and that JSON.
+import crc
+import io
+import json
+import streams
+import system
+import ./ledger { Entry, Ledger }
+
+// Something other than a crash has changed the spool.
+pub data Damaged { problem: LogLine }
+
+Damaged is Shown {
+  fn text(self) -> LogLine { "the spool is damaged: {@problem}" }
+}
+
+fn checksum_of(text: [u8]) -> Text { Int(crc.crc32(0, text)).hex(8) }
+
+fn encode(entry: Entry) -> Text {
+  text = json.encode(entry)
+  "{checksum_of(text)} {text}\n"
+}
+
+// Returns a line's JSON, or none if the line isn't whole.
+fn checked_json(line: [u8]) -> [u8]? {
+  (checksum, rest) = (try line.strip_suffix("\n")).cut(' ')
+  text = try rest
+  if checksum == checksum_of(text).bytes { text } else { none }
+}
+
+// Calls `visit` with each entry that begins before the offset `limit`, and its line number. Returns
+// where the last one ends. A crash may have left junk after that, but never before an entry.
+pub fn each_entry<E>(file: io.File, limit: Size, visit: fn(Entry, Int) fails E) -> Size {
+  var lines = streams.LineReader.new(system.no_limit), end: Size = 0, first_junk: Int? = none
+  while lines.at < limit and file.next_line(edit lines) {
+    text = checked_json(lines.line_with_ending()) else {
+      first_junk = first_junk else lines.number
+      continue
+    }
+
+    if first_junk is some(line) { fail Damaged { problem: "journal line {line} is garbled" } }
+    entry = json.decode_saved<Entry>(text) catch e {
+      fail Damaged { problem: "journal line {lines.number} can't be read: {e}" }
+    }
+
+    visit(entry, lines.number)
+    end = lines.at
+  }
+
+  end
+}
+
+// Returns what the journal adds up to, and where its last entry ends.
+pub fn replay(file: io.File) -> (Ledger, Size) {
+  var ledger = Ledger.new()
+  end = each_entry(file, file.size(), (entry, line) => if not ledger.apply(entry) {
+    fail Damaged { problem: "journal line {line} doesn't follow from those before it" }
+  })
+
+  (ledger, end)
+}
+
+// Readies the journal for a run, by cutting off any junk at its end. An entry that the last run
+// wrote just before it was killed is made durable, since this run will act on it.
+pub fn recover(path: Path) -> Ledger {
+  var log = io.open_appender(path)
+  (ledger, end) = replay(log.file)
+  log.cut_to(end)
+  log.sync()
+  ledger
+}
+
+// Adds an entry durably. Tasks that call this at the same time take turns.
+pub fn append(path: Path, entry: Entry) {
+  claim if succeeds { io.Appender.sync returned _ }
+
+  var log = io.open_appender(path)
+
+  // If a failed write left part of a line, an entry after it would be garbled too.
+  if log.size > 0 and log.file.read_exact(log.size - 1, 1) is not some(['\n']) {
+    fail log.file.error(:changed)
+  }
+
+  log.add(encode(entry))
+  log.sync()
+}

@@ -1,0 +1,51 @@
+import clock { FakeRandom }
+import system { FakeDisk, FakeLog }
+import tasks
+import ./ledger { Contents, Numbering }
+
+with Fs, Disk, FileInfo, FileControl = FakeDisk.new(),
+  Random = FakeRandom.new(),
+  Log = FakeLog.new()
+
+// Writes a journal in which parcels of two records each have been closed.
+fn close_parcels(count: Int) {
+  var numbering = Numbering.new()
+  for _ in 0..count {
+    contents = Contents { records: 2, bytes: 4, crc32: 7 }
+    append("journal", :closed(numbering.assign(contents, Moment.epoch(), :size)))
+  }
+}
+
+test "entries from several tasks at once are all read back" {
+  close_parcels(4)
+  tasks.each_index(3, at => append("journal", :delivered(at + 1)))
+  expect recover("journal").waiting.keys() == [4]
+}
+
+test "a last entry that's torn anywhere is cut off, and the journal carries on" {
+  close_parcels(2)
+  whole = io.read("journal")
+  line = encode(:delivered(2))
+  io.save("journal", concat([whole, line[..each(1..line.size)]]))
+  expect append("journal", :delivered(1)) fails io.Error { reason: :changed, .. }
+  expect recover("journal").waiting.size == 2 and io.read("journal") == whole
+  append("journal", :delivered(1))
+  expect recover("journal").waiting.keys() == [2]
+}
+
+test "damage before the last entry is refused, and nothing is cut" (position: u8, byte: u8) {
+  close_parcels(3)
+  var bytes = io.read("journal")
+  at = Int(position) % (bytes.find_or_end('\n') + 1)
+  if bytes[at] == byte { return }
+  bytes[at] = byte
+  io.save("journal", bytes)
+  expect recover("journal") fails Damaged { .. }
+  expect io.read("journal") == bytes
+}
+
+test "an entry that doesn't follow from the others is refused" {
+  close_parcels(1)
+  append("journal", :delivered(2))
+  expect recover("journal") fails Damaged { .. }
+}

@@ -1,0 +1,37 @@
+// Prints each parcel's range and state, and how far delivery is complete. It takes no lock, so it
+// neither waits for a run nor holds one up.
+import io
+import ./journal
+import ./ledger { Ledger, Parcel }
+import ./spool { Spool }
+
+const heading = "parcel\tfirst\tlast\tbytes\tcrc32\tclosed_at\tclosed_by\tstate\n"
+
+fn row(parcel: Parcel, state: Str) -> Text {
+  Parcel { number, first_record, last_record, bytes, crc32, closed_at, closed_by } = parcel
+  "{number}\t{first_record}\t{last_record}\t{bytes}\t{Int(crc32).hex(8)}\t"
+    + "{closed_at.round_down(1ms)}\t{closed_by.name}\t{state}\n"
+}
+
+fn summary(ledger: Ledger) -> Text {
+  "complete through record {ledger.complete_through()} of {ledger.numbering.records}, "
+    + "with {ledger.waiting.size.with_noun("parcel", "parcels")} waiting\n"
+}
+
+pub fn print(spool: Spool, only_waiting: Bool) {
+  // The journal is read twice, so that a long history needn't fit in memory.
+  file = io.open(spool.journal())
+  (ledger, end) = journal.replay(file)
+  io.with_stdout(add => {
+    add(heading)
+    _ = journal.each_entry(file, end, (entry, _) => if entry is :closed(parcel) {
+      if ledger.waiting.has(parcel.number) {
+        add(row(parcel, "waiting"))
+      } else if not only_waiting {
+        add(row(parcel, "delivered"))
+      }
+    })
+
+    add(summary(ledger))
+  })
+}
