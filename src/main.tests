@@ -1,5 +1,5 @@
 // These tests run the real main on a simulated machine, whose clock starts just after 09:00.
-import server/scenarios { CommandResult, run_command }
+import server/scenarios { CommandResult, move_clock, read_file, run_command, start_command, wait }
 
 with scenarios
 
@@ -25,5 +25,90 @@ test "a folder that isn't a spool has no manifest" {
       exit_code: 1,
       stderr: "parcels: \"typo/journal\": no such file or folder\n",
     }
+  })
+}
+
+fn with_machine(scene: fn()) { scenarios.run(main, autostart: false, scene) }
+
+// Returns each parcel's number, range, reason for closing and state, as in "1 1-2 size waiting".
+fn parcels() -> List<Text> {
+  manifest = run_command("manifest spool")
+  expect manifest.exit_code == 0
+  manifest.stdout.lines()[1..].filter_map(line => match line.split('\t').list() {
+    [number, first, last, _, _, _, reason, state] => "{number} {first}-{last} {reason} {state}"
+    else => none
+  })
+}
+
+fn stored(number: Int) -> Text? { read_file("spool/parcels/{number.zero_pad(10)}.records") }
+
+test "a parcel closes at its size, and only a single record can take it over" {
+  with_machine(() => {
+    expect run_command("run spool --size 4", input: "a\nb\nc\nlong one\nd\ne") == CommandResult {}
+    expect parcels() == [
+      "1 1-2 size waiting",
+      "2 3-3 size waiting",
+      "3 4-4 size waiting",
+      "4 5-6 end_of_input waiting",
+    ]
+    expect stored(3) == "long one\n" and stored(4) == "d\ne"
+  })
+}
+
+test "a parcel closes at its age, without the record that's still arriving" {
+  with_machine(() => {
+    process = start_command("run spool --age 10s")
+    wait(30s)
+    process.type_text("a\n")
+    wait(9s)
+    process.type_text("b\nhalf")
+    expect parcels().is_empty()
+    wait(2s)
+    expect parcels() == ["1 1-2 age waiting"] and stored(1) == "a\nb\n"
+    wait(30s)
+    expect parcels().size == 1
+  })
+}
+
+test "a parcel closes at the end of the hour, even if the clock jumps there" {
+  with_machine(() => {
+    process = start_command("run spool --age 2h")
+    move_clock(59m)
+    process.type_text("a\n")
+    wait(50s)
+    expect parcels().is_empty()
+    wait(11s)
+    process.type_text("b\n")
+    expect parcels() == ["1 1-1 hour waiting"]
+    wait(1s)
+    move_clock(each(-1h, 1h))
+    wait(2s)
+    expect parcels() == ["1 1-1 hour waiting", "2 2-2 hour waiting"]
+  })
+}
+
+test "the next run carries on the numbers, and an empty input makes no parcel" {
+  with_machine(() => {
+    for input in ["a\nb\n", "", "c\n"] {
+      expect run_command("run spool", input: input).exit_code == 0
+    }
+
+    expect parcels() == ["1 1-2 end_of_input waiting", "2 3-3 end_of_input waiting"]
+  })
+}
+
+test "a second run is kept out of the spool" {
+  with_machine(() => {
+    _ = start_command("run spool")
+    wait(1s)
+    expect run_command("run spool", input: "a\n")
+      == CommandResult { exit_code: 1, stderr: "parcels: another run is using this spool\n" }
+  })
+}
+
+test "an option that's out of range is refused" {
+  with_machine(() => {
+    option = each("--size 0", "--size big", "--age 0s")
+    expect run_command("run spool {option}").exit_code == 2
   })
 }

@@ -1,7 +1,26 @@
 // The folder in which parcels wait, and the names of the files in it.
+import io
+
+// The files that a parcel may have, by their endings.
+pub type Part =
+  | records  // its bytes, exactly as they arrived
 
 pub type Spool { top: Path }
 
 pub fn Spool.at(top: Path) -> Spool { Spool { top } }
 
 pub fn Spool.journal(self) -> Path { "{@top}/journal" }
+pub fn Spool.parcels(self) -> Path { "{@top}/parcels" }
+
+pub fn Spool.file(self, number: Int, part: Part) -> Path {
+  name = "{number.zero_pad(10)}.{part.name}"
+  "{@parcels()}/{name}"
+}
+
+// Makes the spool if it's missing, and keeps other runs out of it until the result is dropped.
+// Returns none if one has it already.
+pub fn Spool.lock(self) -> io.Lock? {
+  io.make_folders(@top)
+  io.make_folders(@parcels())
+  io.lock("{@top}/lock", 0s) catch io.Error { reason: :busy, .. } { return none }
+}

@@ -1,0 +1,98 @@
+// Reads standard input into parcels, and closes each one when its time or its size is up.
+import tasks
+import ./cutting { Instant, Splitter }
+import ./journal
+import ./ledger { Numbering, Positive, Reason }
+import ./open_parcel { OpenParcel }
+import ./spool { Spool }
+
+pub data Limits { max_bytes: Positive, max_age: Duration }
+
+const chunk_bytes = 64 << 10
+
+// A wait doesn't notice that the clock has been set, so it mustn't last long while a parcel is
+// open.
+const clock_check_interval = 1s
+
+pub data InputFailed { reason: LogLine }
+
+InputFailed is Shown {
+  fn text(self) -> LogLine { "can't read standard input: {@reason}" }
+}
+
+type Intake {
+  spool: Spool,
+  limits: Limits,
+  numbering: Numbering,
+  splitter: Splitter = Splitter.new(),
+  open: OpenParcel? = none,
+}
+
+// Returns once the input has ended, and all of it is in closed parcels.
+pub fn run(spool: Spool, limits: Limits, numbering: Numbering) {
+  var intake = Intake { spool, limits, numbering }
+  while intake.read(chunk_bytes) is not :ended {}
+  intake.finish(:end_of_input)
+}
+
+fn read_clocks() -> Instant { Instant { date: Clock.now(), steady: Clock.monotonic() } }
+
+type Input = arrived | quiet | ended
+
+// Waits for input, but only until the open parcel needs attention.
+fn Intake.read(edit self, max_bytes: Size) -> Input {
+  match tasks.limit_waits(@longest_wait(), () => Stdin.read(max_bytes)) {
+    :ok(chunk) => {
+      @accept(@splitter.add(chunk))
+      :arrived
+    }
+    :timed_out | :canceled => {
+      @close_if_expired()
+      :quiet
+    }
+    :closed => :ended
+    :failed(cause) => fail InputFailed { reason: "{cause}" }
+    :malformed => fail InputFailed { reason: "the read broke off" }
+  }
+}
+
+fn Intake.longest_wait(self) -> Duration {
+  open = @open else return forever
+  min(cutting.time_left(open.opened, read_clocks(), @limits.max_age), clock_check_interval)
+}
+
+fn Intake.accept(edit self, records: [u8]) {
+  @close_if_expired()
+  var rest = records
+  while not rest.is_empty() {
+    if @open is none {
+      @open = OpenParcel.create(@spool, @numbering.parcels + 1, read_clocks())
+    }
+
+    edit open = @open else panic("it has just been opened")
+    size = cutting.bytes_that_fit(rest, open.size(), @limits.max_bytes)
+    if size > 0 { open.add(rest[..size]) }
+    rest = rest[size..]
+    if not rest.is_empty() or open.size() >= @limits.max_bytes { @close(:size) }
+  }
+}
+
+fn Intake.finish(edit self, reason: Reason) {
+  @accept(@splitter.finish())
+  @close(reason)
+}
+
+fn Intake.close_if_expired(edit self) {
+  opened = @open?.opened else return
+  if cutting.expiry(opened, read_clocks(), @limits.max_age) is some(reason) { @close(reason) }
+}
+
+// Closes the open parcel, if there is one.
+fn Intake.close(edit self, reason: Reason) {
+  // The journal never names bytes that a power cut could take away.
+  claim before journal.append(_, _) { OpenParcel.seal returned _ }
+
+  open = @open.take() else return
+  parcel = @numbering.assign(open.seal(), Clock.now(), reason)
+  journal.append(@spool.journal(), :closed(parcel))
+}
