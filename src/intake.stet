@@ -1,8 +1,9 @@
 // Reads standard input into parcels, and closes each one when its time or its size is up.
+import io
 import tasks
 import ./cutting { Instant, Splitter }
 import ./journal
-import ./ledger { Numbering, Positive, Reason }
+import ./ledger { Contents, Numbering, Positive, Reason }
 import ./open_parcel { OpenParcel }
 import ./spool { Spool }
 
@@ -13,6 +14,9 @@ const chunk_bytes = 64 << 10
 // A wait doesn't notice that the clock has been set, so it mustn't last long while a parcel is
 // open.
 const clock_check_interval = 1s
+
+// A power cut loses about this much of the latest input, at most.
+const sync_interval = 1s
 
 pub data InputFailed { reason: LogLine }
 
@@ -31,6 +35,10 @@ type Intake {
 // Returns once the input has ended, and all of it is in closed parcels.
 pub fn run(spool: Spool, limits: Limits, numbering: Numbering) {
   var intake = Intake { spool, limits, numbering }
+  if open_parcel.salvage(spool, numbering.parcels + 1) is some(contents) {
+    intake.record(contents, :recovery)
+  }
+
   while intake.read(chunk_bytes) is not :ended {}
   intake.finish(:end_of_input)
 }
@@ -47,7 +55,7 @@ fn Intake.read(edit self, max_bytes: Size) -> Input {
       :arrived
     }
     :timed_out | :canceled => {
-      @close_if_expired()
+      @keep_time()
       :quiet
     }
     :closed => :ended
@@ -58,11 +66,17 @@ fn Intake.read(edit self, max_bytes: Size) -> Input {
 
 fn Intake.longest_wait(self) -> Duration {
   open = @open else return forever
-  min(cutting.time_left(open.opened, read_clocks(), @limits.max_age), clock_check_interval)
+  now = read_clocks()
+  wait = min(cutting.time_left(open.opened, now, @limits.max_age), clock_check_interval)
+  if open.unsynced_since is some(since) {
+    min(wait, since + sync_interval - now.steady)
+  } else {
+    wait
+  }
 }
 
 fn Intake.accept(edit self, records: [u8]) {
-  @close_if_expired()
+  @keep_time()
   var rest = records
   while not rest.is_empty() {
     if @open is none {
@@ -82,17 +96,23 @@ fn Intake.finish(edit self, reason: Reason) {
   @close(reason)
 }
 
-fn Intake.close_if_expired(edit self) {
-  opened = @open?.opened else return
-  if cutting.expiry(opened, read_clocks(), @limits.max_age) is some(reason) { @close(reason) }
-}
-
 // Closes the open parcel, if there is one.
 fn Intake.close(edit self, reason: Reason) {
-  // The journal never names bytes that a power cut could take away.
-  claim before journal.append(_, _) { OpenParcel.seal returned _ }
-
   open = @open.take() else return
-  parcel = @numbering.assign(open.seal(), Clock.now(), reason)
+  @record(open.seal(), reason)
+}
+
+// Gives a parcel its range. Its bytes have to be durable already.
+fn Intake.record(edit self, contents: Contents, reason: Reason) {
+  parcel = @numbering.assign(contents, Clock.now(), reason)
   journal.append(@spool.journal(), :closed(parcel))
+  io.remove(@spool.file(parcel.number, :marks), durable: false)
+}
+
+// Attends to the open parcel when its time has come.
+fn Intake.keep_time(edit self) {
+  edit open = @open else return
+  now = read_clocks()
+  if cutting.expiry(open.opened, now, @limits.max_age) is some(reason) { return @close(reason) }
+  if open.unsynced_since is some(since) and now.steady - since >= sync_interval { open.sync() }
 }

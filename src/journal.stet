@@ -61,10 +61,12 @@ pub fn replay(file: io.File) -> (Ledger, Size) {
 }
 
 // Readies the journal for a run, by cutting off any junk at its end. An entry that the last run
-// wrote just before it was killed is made durable, since this run will act on it.
-pub fn recover(path: Path) -> Ledger {
+// wrote just before it was killed is made durable, since this run will act on it. If `check` fails,
+// nothing is changed.
+pub fn recover<E>(path: Path, check: fn(Ledger) fails E) -> Ledger {
   var log = io.open_appender(path)
   (ledger, end) = replay(log.file)
+  check(ledger)
   log.cut_to(end)
   log.sync()
   ledger

@@ -7,6 +7,10 @@ with Fs, Disk, FileInfo, FileControl = FakeDisk.new(),
   Random = FakeRandom.new(),
   Log = FakeLog.new()
 
+fn reopen() -> Ledger {
+  recover("journal", _ => {})
+}
+
 // Writes a journal in which parcels of two records each have been closed.
 fn close_parcels(count: Int) {
   var numbering = Numbering.new()
@@ -19,7 +23,7 @@ fn close_parcels(count: Int) {
 test "entries from several tasks at once are all read back" {
   close_parcels(4)
   tasks.each_index(3, at => append("journal", :delivered(at + 1)))
-  expect recover("journal").waiting.keys() == [4]
+  expect reopen().waiting.keys() == [4]
 }
 
 test "a last entry that's torn anywhere is cut off, and the journal carries on" {
@@ -28,9 +32,9 @@ test "a last entry that's torn anywhere is cut off, and the journal carries on" 
   line = encode(:delivered(2))
   io.save("journal", concat([whole, line[..each(1..line.size)]]))
   expect append("journal", :delivered(1)) fails io.Error { reason: :changed, .. }
-  expect recover("journal").waiting.size == 2 and io.read("journal") == whole
+  expect reopen().waiting.size == 2 and io.read("journal") == whole
   append("journal", :delivered(1))
-  expect recover("journal").waiting.keys() == [2]
+  expect reopen().waiting.keys() == [2]
 }
 
 test "damage before the last entry is refused, and nothing is cut" (position: u8, byte: u8) {
@@ -40,12 +44,12 @@ test "damage before the last entry is refused, and nothing is cut" (position: u8
   if bytes[at] == byte { return }
   bytes[at] = byte
   io.save("journal", bytes)
-  expect recover("journal") fails Damaged { .. }
+  expect reopen() fails Damaged { .. }
   expect io.read("journal") == bytes
 }
 
 test "an entry that doesn't follow from the others is refused" {
   close_parcels(1)
   append("journal", :delivered(2))
-  expect recover("journal") fails Damaged { .. }
+  expect reopen() fails Damaged { .. }
 }

@@ -2,9 +2,9 @@ import cli
 import io
 import settings
 import ./intake
-import ./journal
 import ./ledger { Positive }
 import ./manifest
+import ./recovery
 import ./spool { Spool }
 
 // Divides a stream of lines into numbered parcels, and pipes each one to a command.
@@ -42,7 +42,7 @@ ByteCount is FromText {
 
 fn run(spool: Spool, options: Run) -> u8 {
   _lock = spool.lock() else return io.report(1, "parcels: another run is using this spool")
-  ledger = journal.recover(spool.journal())
+  ledger = recovery.open_ledger(spool)
   limits = intake.Limits { max_bytes: options.size.bytes, max_age: options.age }
   intake.run(spool, limits, ledger.numbering)
   0

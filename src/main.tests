@@ -1,5 +1,8 @@
 // These tests run the real main on a simulated machine, whose clock starts just after 09:00.
-import server/scenarios { CommandResult, move_clock, read_file, run_command, start_command, wait }
+import server/scenarios {
+  CommandResult, kill, move_clock, power_loss, read_file, run_command, start_command, wait,
+  write_file,
+}
 
 with scenarios
 
@@ -110,5 +113,54 @@ test "an option that's out of range is refused" {
   with_machine(() => {
     option = each("--size 0", "--size big", "--age 0s")
     expect run_command("run spool {option}").exit_code == 2
+  })
+}
+
+// Starts a run that has an open parcel, and gives it each piece in a read of its own.
+fn start_filling(pieces: [Str]) {
+  process = start_command("run spool")
+  for piece in pieces {
+    process.type_text(piece)
+    wait(100ms)
+  }
+}
+
+test "the open parcel survives a kill at once, and a power cut after a second" {
+  with_machine(() => {
+    start_filling(["a\n", "b\nhalf"])
+    if each(true, false) {
+      kill()
+    } else {
+      wait(1s)
+      power_loss()
+    }
+
+    expect run_command("run spool", input: "c\n").exit_code == 0
+    expect parcels() == ["1 1-2 recovery waiting", "2 3-3 end_of_input waiting"]
+    expect stored(1) == "a\nb\n" and stored(2) == "c\n"
+  })
+}
+
+test "junk that a power cut leaves in the open parcel never becomes a record" {
+  with_machine(() => {
+    start_filling(["a\n", "b\n"])
+    kill()
+    (left, kept) =
+      each(("a\nb\nold\n", "a\nb\n"), ("a\nx\n", "a\n"), ("a\nb", "a\n"), ("x\nb\n", "c\n"))
+    write_file("spool/parcels/0000000001.records", left)
+    expect run_command("run spool", input: "c\n").exit_code == 0
+    expect stored(1) == kept
+  })
+}
+
+test "a run won't overwrite parcels that the journal has lost" {
+  with_machine(() => {
+    expect run_command("run spool --size 2", input: "a\nb\n").exit_code == 0
+    whole = read_file("spool/journal") else panic("there's no journal")
+    damaged = each("", whole[..whole.size - 5])
+    write_file("spool/journal", damaged)
+    outcome = run_command("run spool", input: "c\n")
+    expect outcome.exit_code == 1 and outcome.stderr.contains("is missing from the journal")
+    expect stored(1) == "a\n" and stored(2) == "b\n" and read_file("spool/journal") == damaged
   })
 }

@@ -4,6 +4,7 @@ import io
 // The files that a parcel may have, by their endings.
 pub type Part =
   | records  // its bytes, exactly as they arrived
+  | marks    // while it's open, how to tell how many of those a crash has spared
 
 pub type Spool { top: Path }
 
@@ -23,4 +24,12 @@ pub fn Spool.lock(self) -> io.Lock? {
   io.make_folders(@top)
   io.make_folders(@parcels())
   io.lock("{@top}/lock", 0s) catch io.Error { reason: :busy, .. } { return none }
+}
+
+// Lists the files of all the parcels. Anything else in the folder is passed over.
+pub fn Spool.list(self) -> List<(Int, Part)> {
+  io.list_names(@parcels()).filter_map(name => {
+    (digits, ending) = name.cut('.')
+    (try digits.parse_digits(10), try Part.from_name(try ending))
+  })
 }

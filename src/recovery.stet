@@ -1,0 +1,42 @@
+// Brings the spool's files into line with its journal, however the last run ended.
+import io
+import ./journal { Damaged }
+import ./ledger { Ledger }
+import ./spool { Part, Spool }
+
+// The parcel that was open is left for `open_parcel.salvage`.
+pub fn open_ledger(spool: Spool) -> Ledger {
+  files = spool.list()
+  ledger =
+    journal.recover(spool.journal(), found => check_nothing_is_forgotten(spool, files, found))
+  for (number, part) in files {
+    if is_leftover(ledger, number, part) { io.remove(spool.file(number, part), durable: false) }
+  }
+
+  ledger
+}
+
+fn is_leftover(ledger: Ledger, number: Int, part: Part) -> Bool {
+  // Records are kept unless they've been delivered.
+  claim if result and part is :records {
+    number <= ledger.numbering.parcels and not ledger.waiting.has(number)
+  }
+
+  number <= ledger.numbering.parcels and (part is :marks or not ledger.waiting.has(number))
+}
+
+// If the journal has lost its end, going on would give out numbers again and overwrite parcels.
+fn check_nothing_is_forgotten(spool: Spool, files: [(Int, Part)], ledger: Ledger) {
+  next = ledger.numbering.parcels + 1
+  for (number, part) in files {
+    // Only closing a parcel leaves it with records and no marks.
+    is_forgotten = number > next
+      or (number == next
+        and part is :records
+        and not files.has((next, :marks))
+        and io.open(spool.file(next, :records)).size() > 0)
+    if is_forgotten {
+      fail Damaged { problem: "parcel {number} is missing from the journal" }
+    }
+  }
+}
