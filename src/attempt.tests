@@ -1,0 +1,65 @@
+// The children here are scripts for a fake. test/delivery.sh uses real ones.
+import exec { FakeExec, FakeStreams, Script, Scripts }
+import system { FakeDisk }
+import unix
+
+with Exec, Scripts = FakeExec.new(),
+  Net = FakeStreams.new(),
+  Fs, Disk, FileInfo, FileControl = FakeDisk.new()
+
+// This is more than a pipe holds.
+fn large() -> Text { "record\n".repeat(30_000) }
+
+// Tries a parcel that was closed with `contents`, and whose file now has `stored`.
+fn try_stored(script: Script, contents: Str, stored: Str) {
+  Exec.register("upload", script)
+  Fs.files["parcel"] = copy stored.bytes
+  parcel = Parcel {
+    number: 7,
+    first_record: 11,
+    last_record: 10 + contents.count("\n"),
+    bytes: contents.size,
+    crc32: crc.crc32(0, contents),
+    closed_at: Moment.epoch(),
+    closed_by: :size,
+  }
+
+  deliver(Recipient { command: exec.any_program("upload"), timeout: 1m }, parcel, io.open("parcel"))
+}
+
+fn try_parcel(script: Script, contents: Str) { try_stored(script, contents, contents) }
+
+test "a child that reads everything and exits with 0 has delivered" {
+  try_parcel(Script { steps: [:read_to_end] }, large())
+  expect Exec.stdin_of(0) == large()
+  expect Exec.start_settings[0].env.map(variable => variable.value)[..4]
+    == ["7", "11", "30010", "210000"]
+}
+
+test "a child that exits with 0 while some is unwritten hasn't delivered" {
+  expect try_parcel(Script { steps: [:sleep(each(0s, 1s))] }, large()) fails Undelivered.unwritten
+}
+
+test "a child that reads everything and then fails hasn't delivered" {
+  expect try_parcel(Script { steps: [:read_to_end], code: 3 }, "a\n") fails Undelivered.exited(3)
+}
+
+test "a child that hangs is stopped, and at once if it has only part of the parcel" {
+  (contents, first_signal) = each(("a\n", unix.SignalKind.term), (large(), unix.SignalKind.kill))
+  stuck = Script { steps: [:sleep(24h)], ignores_signals: true }
+  expect try_parcel(stuck, contents) fails Undelivered.timed_out
+  expect Exec.signals.first() == first_signal and Exec.signals.has(:kill)
+}
+
+test "a command that can't start is a failure like any other" {
+  expect try_parcel(Script { runnable: false }, "a\n") fails Undelivered.not_started(_)
+}
+
+test "no child is started for a file that has changed" {
+  stored = each("a\n", "a\nc\n")
+  expect try_stored(Script { steps: [:read_to_end] }, "a\nb\n", stored) fails Undelivered.damaged
+  expect Exec.calls.is_empty()
+}
+
+expect judge(:exited(0), true, false, false) fails Undelivered.unread
+expect judge(:exited(0), true, true, true) fails Undelivered.left_processes
