@@ -5,6 +5,7 @@ import ./cutting { Instant, Splitter }
 import ./journal
 import ./ledger { Contents, Numbering, Positive, Reason }
 import ./open_parcel { OpenParcel }
+import ./schedule { Jobs }
 import ./spool { Spool }
 
 pub data Limits { max_bytes: Positive, max_age: Duration }
@@ -41,6 +42,7 @@ pub fn run(spool: Spool, limits: Limits, numbering: Numbering) {
 
   while intake.read(chunk_bytes) is not :ended {}
   intake.finish(:end_of_input)
+  Jobs.end_input()
 }
 
 fn read_clocks() -> Instant { Instant { date: Clock.now(), steady: Clock.monotonic() } }
@@ -104,9 +106,13 @@ fn Intake.close(edit self, reason: Reason) {
 
 // Gives a parcel its range. Its bytes have to be durable already.
 fn Intake.record(edit self, contents: Contents, reason: Reason) {
+  // No child hears of a parcel whose number or range a crash could still change.
+  claim before Jobs.add(added, _) { journal.append(entry: :closed(added)) returned _ }
+
   parcel = @numbering.assign(contents, Clock.now(), reason)
   journal.append(@spool.journal(), :closed(parcel))
   io.remove(@spool.file(parcel.number, :marks), durable: false)
+  Jobs.add(parcel, Clock.monotonic())
 }
 
 // Attends to the open parcel when its time has come.

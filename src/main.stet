@@ -1,21 +1,32 @@
 import cli
+import exec
 import io
 import settings
+import tasks
+import ./attempt { Recipient }
+import ./courier
 import ./intake
 import ./ledger { Positive }
 import ./manifest
 import ./recovery
+import ./schedule { Jobs, Pauses, Schedule }
 import ./spool { Spool }
 
 // Divides a stream of lines into numbered parcels, and pipes each one to a command.
 type Parcels =
-  | run(spool: cli.File, Run)            // read standard input into parcels
-  | manifest(spool: cli.File, Manifest)  // list the parcels, and how far delivery is complete
+  // read standard input into parcels, and deliver them; put -- before PROGRAM
+  | run(spool: cli.File, program: cli.Setting, arguments: List<Text>, Run)
+  // list the parcels, and how far delivery is complete
+  | manifest(spool: cli.File, Manifest)
 
 data Run {
   size: ByteCount = ByteCount { bytes: 8 << 20 },  // close a parcel at this size, such as 64K
   age: Period = 1m,  // close a parcel this long after its first record
-}
+  jobs: JobCount = 4,  // how many parcels to deliver at once
+  timeout: Period = 10m,  // stop a command that has run for this long
+  pause: Period = 1s,  // the pause after a first failure, which doubles each time
+  max_pause: Period = 5m,  // the longest pause
+} where pause <= max_pause, "--pause is longer than --max-pause"
 
 data Manifest {
   waiting: Bool,  // leave out the parcels that have been delivered
@@ -25,6 +36,8 @@ Parcels is cli.Cli
 Run is cli.Cli { size as "--size BYTES" }
 
 type Period = Duration where it > 0s, "has to be longer than 0s"
+
+type JobCount = Int where 1 <= it <= 256
 
 type ByteCount { bytes: Positive }
 
@@ -40,17 +53,30 @@ ByteCount is FromText {
   }
 }
 
-fn run(spool: Spool, options: Run) -> u8 {
+fn run(spool: Spool, command: Command, options: Run) -> u8 {
+  // A mistyped command is refused before any input is taken.
+  exec.check_exists(command) catch e { return io.report(2, "parcels: can't run the command: {e}") }
+
   _lock = spool.lock() else return io.report(1, "parcels: another run is using this spool")
   ledger = recovery.open_ledger(spool)
   limits = intake.Limits { max_bytes: options.size.bytes, max_age: options.age }
-  intake.run(spool, limits, ledger.numbering)
+  recipient = Recipient { command, timeout: options.timeout }
+  with Jobs = Schedule.new(Pauses { first: options.pause, longest: options.max_pause }) {
+    now = Clock.monotonic()
+    for _, parcel in ledger.waiting { Jobs.add(parcel, now) }
+    _ = tasks.all(
+      () => intake.run(spool, limits, ledger.numbering),
+      () => tasks.each_index(options.jobs, _ => courier.run(spool, recipient)),
+    )
+  }
+
   0
 }
 
 fn perform(command: Parcels) -> u8 {
   match command {
-    :run(folder, options) => run(Spool.at(folder.path()), options)
+    :run(folder, program, arguments, options) =>
+      run(Spool.at(folder.path()), exec.any_program(program.setting(), arguments), options)
     :manifest(folder, options) => {
       manifest.print(Spool.at(folder.path()), options.waiting)
       0

@@ -1,10 +1,46 @@
 // These tests run the real main on a simulated machine, whose clock starts just after 09:00.
+import exec { Script }
 import server/scenarios {
   CommandResult, kill, move_clock, power_loss, read_file, run_command, start_command, wait,
   write_file,
 }
 
-with scenarios
+with scenarios, Service = FakeService {}
+
+// The far end of the command `upload`. It notes each batch, and refuses the parcels in `refused`.
+shared port Service = FakeService { receive, refuse, batches }
+
+type FakeService { received: List<Batch> = [], refused: List<Int> = [] }
+
+data Batch { number: Int, first: Int, last: Int, text: Text, at: MonotonicTime }
+
+fn FakeService.receive(edit self, batch: Batch) -> Bool {
+  @received.push(batch)
+  not @refused.has(batch.number)
+}
+
+fn FakeService.refuse(edit self, numbers: List<Int>) { @refused = numbers }
+fn FakeService.batches(self) -> List<Batch> { @received }
+
+fn variable(name: Literal) -> Int { Env.get(name)?.to_int() else panic("{name} isn't a number") }
+
+fn upload() -> u8 {
+  bytes = io.read_stdin() catch _ { return 2 }
+  batch = Batch {
+    number: variable("PARCEL_NUMBER"),
+    first: variable("PARCEL_FIRST_RECORD"),
+    last: variable("PARCEL_LAST_RECORD"),
+    text: bytes.utf8_lossy(),
+    at: Clock.monotonic(),
+  }
+
+  if Service.receive(batch) { 0 } else { 1 }
+}
+
+// Returns the text of each try at this parcel.
+fn sent(number: Int) -> List<Text> {
+  Service.batches().filter(batch => batch.number == number).map(batch => batch.text)
+}
 
 // A journal as it's saved, which later versions have to go on reading.
 const saved_journal = embed "../test/three-parcels.journal"
@@ -31,7 +67,9 @@ test "a folder that isn't a spool has no manifest" {
   })
 }
 
-fn with_machine(scene: fn()) { scenarios.run(main, autostart: false, scene) }
+fn with_machine(scene: fn()) {
+  scenarios.run(main, autostart: false, other_programs: _ => upload(), scene)
+}
 
 // Returns each parcel's number, range, reason for closing and state, as in "1 1-2 size waiting".
 fn parcels() -> List<Text> {
@@ -47,27 +85,28 @@ fn stored(number: Int) -> Text? { read_file("spool/parcels/{number.zero_pad(10)}
 
 test "a parcel closes at its size, and only a single record can take it over" {
   with_machine(() => {
-    expect run_command("run spool --size 4", input: "a\nb\nc\nlong one\nd\ne") == CommandResult {}
+    expect run_command("run spool --size 4 upload", input: "a\nb\nc\nlong one\nd\ne")
+      == CommandResult {}
     expect parcels() == [
-      "1 1-2 size waiting",
-      "2 3-3 size waiting",
-      "3 4-4 size waiting",
-      "4 5-6 end_of_input waiting",
+      "1 1-2 size delivered",
+      "2 3-3 size delivered",
+      "3 4-4 size delivered",
+      "4 5-6 end_of_input delivered",
     ]
-    expect stored(3) == "long one\n" and stored(4) == "d\ne"
+    expect sent(3) == ["long one\n"] and sent(4) == ["d\ne"]
   })
 }
 
 test "a parcel closes at its age, without the record that's still arriving" {
   with_machine(() => {
-    process = start_command("run spool --age 10s")
+    process = start_command("run spool --age 10s upload")
     wait(30s)
     process.type_text("a\n")
     wait(9s)
     process.type_text("b\nhalf")
     expect parcels().is_empty()
     wait(2s)
-    expect parcels() == ["1 1-2 age waiting"] and stored(1) == "a\nb\n"
+    expect parcels() == ["1 1-2 age delivered"] and sent(1) == ["a\nb\n"]
     wait(30s)
     expect parcels().size == 1
   })
@@ -75,50 +114,50 @@ test "a parcel closes at its age, without the record that's still arriving" {
 
 test "a parcel closes at the end of the hour, even if the clock jumps there" {
   with_machine(() => {
-    process = start_command("run spool --age 2h")
+    process = start_command("run spool --age 2h upload")
     move_clock(59m)
     process.type_text("a\n")
     wait(50s)
     expect parcels().is_empty()
     wait(11s)
     process.type_text("b\n")
-    expect parcels() == ["1 1-1 hour waiting"]
+    expect parcels() == ["1 1-1 hour delivered"]
     wait(1s)
     move_clock(each(-1h, 1h))
     wait(2s)
-    expect parcels() == ["1 1-1 hour waiting", "2 2-2 hour waiting"]
+    expect parcels() == ["1 1-1 hour delivered", "2 2-2 hour delivered"]
   })
 }
 
 test "the next run carries on the numbers, and an empty input makes no parcel" {
   with_machine(() => {
     for input in ["a\nb\n", "", "c\n"] {
-      expect run_command("run spool", input: input).exit_code == 0
+      expect run_command("run spool upload", input: input).exit_code == 0
     }
 
-    expect parcels() == ["1 1-2 end_of_input waiting", "2 3-3 end_of_input waiting"]
+    expect parcels() == ["1 1-2 end_of_input delivered", "2 3-3 end_of_input delivered"]
   })
 }
 
 test "a second run is kept out of the spool" {
   with_machine(() => {
-    _ = start_command("run spool")
+    _ = start_command("run spool upload")
     wait(1s)
-    expect run_command("run spool", input: "a\n")
+    expect run_command("run spool upload", input: "a\n")
       == CommandResult { exit_code: 1, stderr: "parcels: another run is using this spool\n" }
   })
 }
 
 test "an option that's out of range is refused" {
   with_machine(() => {
-    option = each("--size 0", "--size big", "--age 0s")
-    expect run_command("run spool {option}").exit_code == 2
+    option = each("--size 0", "--size big", "--age 0s", "--jobs 0", "--pause 1h")
+    expect run_command("run spool {option} upload").exit_code == 2
   })
 }
 
 // Starts a run that has an open parcel, and gives it each piece in a read of its own.
 fn start_filling(pieces: [Str]) {
-  process = start_command("run spool")
+  process = start_command("run spool upload")
   for piece in pieces {
     process.type_text(piece)
     wait(100ms)
@@ -135,9 +174,9 @@ test "the open parcel survives a kill at once, and a power cut after a second" {
       power_loss()
     }
 
-    expect run_command("run spool", input: "c\n").exit_code == 0
-    expect parcels() == ["1 1-2 recovery waiting", "2 3-3 end_of_input waiting"]
-    expect stored(1) == "a\nb\n" and stored(2) == "c\n"
+    expect run_command("run spool upload", input: "c\n").exit_code == 0
+    expect parcels() == ["1 1-2 recovery delivered", "2 3-3 end_of_input delivered"]
+    expect sent(1) == ["a\nb\n"] and sent(2) == ["c\n"]
   })
 }
 
@@ -148,19 +187,84 @@ test "junk that a power cut leaves in the open parcel never becomes a record" {
     (left, kept) =
       each(("a\nb\nold\n", "a\nb\n"), ("a\nx\n", "a\n"), ("a\nb", "a\n"), ("x\nb\n", "c\n"))
     write_file("spool/parcels/0000000001.records", left)
-    expect run_command("run spool", input: "c\n").exit_code == 0
-    expect stored(1) == kept
+    expect run_command("run spool upload", input: "c\n").exit_code == 0
+    expect sent(1) == [kept]
   })
 }
 
 test "a run won't overwrite parcels that the journal has lost" {
   with_machine(() => {
-    expect run_command("run spool --size 2", input: "a\nb\n").exit_code == 0
+    Service.refuse([1, 2])
+    start_command("run spool --size 2 upload").type_text("a\nb\n")
+    wait(500ms)
+    kill()
     whole = read_file("spool/journal") else panic("there's no journal")
     damaged = each("", whole[..whole.size - 5])
     write_file("spool/journal", damaged)
-    outcome = run_command("run spool", input: "c\n")
+    outcome = run_command("run spool upload", input: "c\n")
     expect outcome.exit_code == 1 and outcome.stderr.contains("is missing from the journal")
     expect stored(1) == "a\n" and stored(2) == "b\n" and read_file("spool/journal") == damaged
+  })
+}
+
+test "a failed parcel is retried with growing pauses, while later ones go ahead" {
+  with_machine(() => {
+    Service.refuse([2])
+    process = start_command("run spool --size 2 --jobs 1 --max-pause 4s upload")
+    process.type_text("a\nb\nc\n")
+    wait(5s)
+    process.type_text("d\n")
+    process.close_input()
+    wait(7s)
+    expect parcels() == [
+      "1 1-1 size delivered",
+      "2 2-2 size waiting",
+      "3 3-3 size delivered",
+      "4 4-4 size delivered",
+    ]
+    expect run_command("manifest spool").stdout.contains("complete through record 1 of 4")
+    expect stored(1) is none and stored(2) == "b\n"
+
+    Service.refuse([])
+    expect process.wait_for_exit(5s) == 0
+    times = Service.batches().filter(batch => batch.number == 2).map(batch => batch.at)
+    pauses = List.filled_by(times.size - 1, at => (times[at + 1] - times[at]).seconds())
+    expect pauses == [1, 2, 4, 4, 4]
+    expect sent(2).all(text => text == "b\n") and stored(2) is none
+    expect run_command("manifest spool").stdout.contains("complete through record 4 of 4")
+  })
+}
+
+test "the next run retries a parcel with the same number and bytes, whatever its own options" {
+  with_machine(() => {
+    Service.refuse([1])
+    start_command("run spool --size 4 upload").type_text("a\nb\nc\nd\n")
+    wait(500ms)
+    power_loss()
+    Service.refuse([])
+    expect run_command("run spool --size 1 upload").exit_code == 0
+    expect sent(1) == ["a\nb\n", "a\nb\n"] and sent(2) == ["c\nd\n"]
+  })
+}
+
+test "a child that hangs holds up neither the input nor the other parcels" {
+  with_machine(() => {
+    Exec.register_once("upload", Script { steps: [:sleep(24h)] })
+    process = start_command("run spool --size 2 --timeout 30s upload")
+    process.type_text("a\nb\n")
+    process.close_input()
+    wait(1s)
+    expect parcels() == ["1 1-1 size waiting", "2 2-2 size delivered"]
+    expect process.wait_for_exit(1m) == 0 and sent(1) == ["a\n"]
+    expect process.stderr()
+      == "parcels: parcel 1 failed: the command took too long; trying again in 1s\n"
+  })
+}
+
+test "a command that doesn't exist is refused before any input is taken" {
+  with_machine(() => {
+    Exec.only_scripts = true
+    expect run_command("run spool uplaod", input: "a\n").exit_code == 2
+    expect read_file("spool/journal") is none
   })
 }

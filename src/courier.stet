@@ -1,0 +1,41 @@
+// A courier delivers one parcel at a time. Several share one schedule.
+import io
+import tasks
+import ./attempt { Recipient }
+import ./journal
+import ./schedule { Job, Jobs }
+import ./spool { Spool }
+
+// Returns once the input has ended and every parcel is delivered, or when it's canceled.
+pub fn run(spool: Spool, recipient: Recipient) {
+  while not tasks.is_canceled() {
+    match Jobs.next(Clock.monotonic()) {
+      :start(job) => try_job(spool, recipient, job)
+      :wait(time) => _ = schedule.changed.wait(time)
+      :all_delivered => return
+    }
+  }
+}
+
+fn try_job(spool: Spool, recipient: Recipient, job: Job) {
+  // A delivery is recorded only once it has happened, and until then the parcel stays on disk.
+  claim before journal.append(_, entry) {
+    entry == :delivered(job.parcel.number) and attempt.deliver(parcel: job.parcel) returned _
+  }
+
+  claim before io.remove(_, _) { journal.append returned _ }
+
+  // A parcel that wasn't delivered goes back in the schedule.
+  claim if succeeds { journal.append returned _ or Jobs.retry(job: job) called }
+
+  number = job.parcel.number
+  attempt.deliver(recipient, job.parcel, io.open(spool.file(number, :records))) catch e {
+    pause = Jobs.retry(job, Clock.monotonic())
+    Log.line("parcels: parcel {number} failed: {e}; trying again in {pause}")
+    return
+  }
+
+  journal.append(spool.journal(), :delivered(number))
+  io.remove(spool.file(number, :records), durable: false)
+  Jobs.finish()
+}

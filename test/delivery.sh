@@ -1,0 +1,44 @@
+#!/bin/sh
+# Delivers to real commands, through real pipes.
+set -eu
+. "$(dirname "$0")/helpers"
+
+# Any bytes arrive unchanged and in their ranges, with many children running at once.
+head -c 3000000 /dev/urandom > input
+mkdir out
+"$PROGRAM" run all --size 20K --jobs 16 -- \
+  sh -c 'cat > "out/$(printf %06d "$PARCEL_FIRST_RECORD")"' < input 2> log
+cat out/* | cmp - input
+test ! -s log
+test -z "$(ls all/parcels)"
+manifest_has all 'with 0 parcels waiting'
+
+# A child needn't wait for the end of its input, if it has read every byte.
+seq 100000 | "$PROGRAM" run exact --size 100K -- sh -c 'head -c "$PARCEL_BYTES" > /dev/null' 2> log
+test ! -s log
+
+# fails_once RECORDS COMMAND MESSAGE: runs COMMAND for the first try, and then one that works.
+fails_once() {
+  rm -rf spool tried received
+  seq "$1" > input
+  "$PROGRAM" run spool --pause 10ms --timeout 3s -- \
+    sh -c "if mkdir tried 2> /dev/null; then $2; else cat > received; fi" < input 2> log
+  cmp input received
+  grep -qF "parcel 1 failed: $3" log || { echo "$2: expected '$3', but got: $(cat log)"; exit 1; }
+}
+
+fails_once 100000 'exit 0' 'the command exited before the whole parcel was written'
+fails_once 100000 'exec <&-; sleep 0.2' 'the command exited before the whole parcel was written'
+fails_once 3 'read line' 'the command exited without reading the whole parcel'
+fails_once 3 'cat > /dev/null; exit 7' 'the command exited with 7'
+fails_once 3 'cat > /dev/null; kill -9 $$' 'the command was killed by signal 9'
+fails_once 3 'cat > /dev/null; sleep 60 & exit 0' 'the command left processes running'
+
+# A child that's stopped partway never sees its input end, even if it ignores SIGTERM.
+fails_once 100000 'trap "" TERM; sleep 4; cat > /dev/null; touch ended' 'the command took too long'
+sleep 2
+test ! -e ended
+
+code=0
+"$PROGRAM" run spool no-such-command < input 2> log || code=$?
+test $code = 2
