@@ -29,13 +29,20 @@ fn try_job(spool: Spool, recipient: Recipient, job: Job) {
   claim if succeeds { journal.append returned _ or Jobs.retry(job: job) called }
 
   number = job.parcel.number
-  attempt.deliver(recipient, job.parcel, io.open(spool.file(number, :records))) catch e {
+  path = spool.file(number, :records)
+
+  // After a cancel, a child has 5 s to finish, so that its parcel needn't be sent again.
+  as_cleanup(() => attempt.deliver(recipient, job.parcel, io.open(path))) catch e {
     pause = Jobs.retry(job, Clock.monotonic())
-    Log.line("parcels: parcel {number} failed: {e}; trying again in {pause}")
+    plan: LogLine = if tasks.is_canceled() { "the next run" } else { "{pause}" }
+    Log.line("parcels: parcel {number} failed: {e}; trying again in {plan}")
     return
   }
 
-  journal.append(spool.journal(), :delivered(number))
-  io.remove(spool.file(number, :records), durable: false)
+  tasks.uncanceled(forever, () => {
+    journal.append(spool.journal(), :delivered(number))
+    io.remove(path, durable: false)
+  })
+
   Jobs.finish()
 }

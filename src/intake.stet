@@ -19,6 +19,9 @@ const clock_check_interval = 1s
 // A power cut loses about this much of the latest input, at most.
 const sync_interval = 1s
 
+// How long to go on reading after a cancel, and then how long to wait for the last record's end.
+const wind_down_time = 1s
+
 pub data InputFailed { reason: LogLine }
 
 InputFailed is Shown {
@@ -31,36 +34,52 @@ type Intake {
   numbering: Numbering,
   splitter: Splitter = Splitter.new(),
   open: OpenParcel? = none,
+  has_input_ended: Bool = false,
 }
 
-// Returns once the input has ended, and all of it is in closed parcels.
+// Returns once the input has ended or the task is canceled, and all that was read is in closed
+// parcels. A cancel only ends the wait for input, and never interrupts work on the disk.
 pub fn run(spool: Spool, limits: Limits, numbering: Numbering) {
   var intake = Intake { spool, limits, numbering }
-  if open_parcel.salvage(spool, numbering.parcels + 1) is some(contents) {
-    intake.record(contents, :recovery)
+  tasks.uncanceled(forever, () => intake.close_salvaged())
+  while not intake.has_input_ended and tasks.yield_now() { intake.read(chunk_bytes) }
+  tasks.uncanceled(forever, () => {
+    intake.wind_down()
+    intake.finish()
+  })
+
+  Jobs.end_input()
+}
+
+fn Intake.close_salvaged(edit self) {
+  contents = open_parcel.salvage(@spool, @numbering.parcels + 1) else return
+  @record(contents, :recovery)
+}
+
+// Takes the last output of a service that's stopping too. If the service goes on, this stops
+// between two records, so that the next run can take over the same pipe.
+fn Intake.wind_down(edit self) {
+  var deadline = Clock.monotonic() + wind_down_time
+  while not @has_input_ended and Clock.monotonic() < deadline {
+    @read(chunk_bytes, deadline - Clock.monotonic())
   }
 
-  while intake.read(chunk_bytes) is not :ended {}
-  intake.finish(:end_of_input)
-  Jobs.end_input()
+  deadline = Clock.monotonic() + wind_down_time
+  while not @has_input_ended
+      and not @splitter.unfinished.is_empty()
+      and Clock.monotonic() < deadline {
+    @read(1, deadline - Clock.monotonic())
+  }
 }
 
 fn read_clocks() -> Instant { Instant { date: Clock.now(), steady: Clock.monotonic() } }
 
-type Input = arrived | quiet | ended
-
 // Waits for input, but only until the open parcel needs attention.
-fn Intake.read(edit self, max_bytes: Size) -> Input {
-  match tasks.limit_waits(@longest_wait(), () => Stdin.read(max_bytes)) {
-    :ok(chunk) => {
-      @accept(@splitter.add(chunk))
-      :arrived
-    }
-    :timed_out | :canceled => {
-      @keep_time()
-      :quiet
-    }
-    :closed => :ended
+fn Intake.read(edit self, max_bytes: Size, timeout: Duration = forever) {
+  match tasks.limit_waits(min(timeout, @longest_wait()), () => Stdin.read(max_bytes)) {
+    :ok(chunk) => tasks.uncanceled(forever, () => @accept(@splitter.add(chunk)))
+    :timed_out | :canceled => tasks.uncanceled(forever, () => @keep_time())
+    :closed => @has_input_ended = true
     :failed(cause) => fail InputFailed { reason: "{cause}" }
     :malformed => fail InputFailed { reason: "the read broke off" }
   }
@@ -93,9 +112,9 @@ fn Intake.accept(edit self, records: [u8]) {
   }
 }
 
-fn Intake.finish(edit self, reason: Reason) {
+fn Intake.finish(edit self) {
   @accept(@splitter.finish())
-  @close(reason)
+  @close(if @has_input_ended { :end_of_input } else { :stop })
 }
 
 // Closes the open parcel, if there is one.

@@ -2,6 +2,7 @@ import cli
 import exec
 import io
 import settings
+import sockets
 import tasks
 import ./attempt { Recipient }
 import ./courier
@@ -64,10 +65,18 @@ fn run(spool: Spool, command: Command, options: Run) -> u8 {
   with Jobs = Schedule.new(Pauses { first: options.pause, longest: options.max_pause }) {
     now = Clock.monotonic()
     for _, parcel in ledger.waiting { Jobs.add(parcel, now) }
-    _ = tasks.all(
-      () => intake.run(spool, limits, ledger.numbering),
-      () => tasks.each_index(options.jobs, _ => courier.run(spool, recipient)),
+
+    // There's no limit on the time to stop, since giving up would lose input that has been read.
+    (_, received) = sockets.until_signal(
+      [:int, :term, :hup],
+      forever,
+      () => tasks.all(
+        () => intake.run(spool, limits, ledger.numbering),
+        () => tasks.each_index(options.jobs, _ => courier.run(spool, recipient)),
+      ),
     )
+
+    if received is some(signal) { Signals.exit_with_signal(signal) }
   }
 
   0

@@ -268,3 +268,43 @@ test "a command that doesn't exist is refused before any input is taken" {
     expect read_file("spool/journal") is none
   })
 }
+
+test "a signal closes the open parcel at the end of a record, and the next run delivers it" {
+  with_machine(() => {
+    process = start_command("run spool upload")
+    process.type_text("a\nb")
+    wait(100ms)
+    process.signal(:term)
+    wait(1500ms)
+    process.type_text("c\nnot for this run\n")
+    expect process.wait_for_exit(5s) == 143 and parcels() == ["1 1-2 stop waiting"]
+    expect run_command("run spool upload").exit_code == 0 and sent(1) == ["a\nbc\n"]
+  })
+}
+
+test "a signal loses neither a service's last words nor a line that's never finished" {
+  with_machine(() => {
+    process = start_command("run spool upload")
+    wait(100ms)
+    process.signal(:int)
+    wait(500ms)
+    process.type_text("goodbye\nha")
+    if each(true, false) { process.close_input() }
+    expect process.wait_for_exit(5s) == 130 and stored(1) == "goodbye\nha"
+  })
+}
+
+test "after a signal, a child that's nearly done may finish, and one that isn't is stopped" {
+  with_machine(() => {
+    for time in [3s, 1h] {
+      Exec.register_once("upload", Script { steps: [:read_to_end, :sleep(time)] })
+    }
+
+    process = start_command("run spool --size 2 upload")
+    process.type_text("a\nb\n")
+    wait(500ms)
+    process.signal(:term)
+    expect process.wait_for_exit(10s) == 143
+    expect parcels() == ["1 1-1 size delivered", "2 2-2 size waiting"]
+  })
+}
