@@ -33,6 +33,7 @@ fn try_job(spool: Spool, recipient: Recipient, job: Job) {
 
   // After a cancel, a child has 5 s to finish, so that its parcel needn't be sent again.
   as_cleanup(() => attempt.deliver(recipient, job.parcel, io.open(path))) catch e {
+    note_failure(spool, number, "{e}")
     pause = Jobs.retry(job, Clock.monotonic())
     plan: LogLine = if tasks.is_canceled() { "the next run" } else { "{pause}" }
     Log.line("parcels: parcel {number} failed: {e}; trying again in {plan}")
@@ -42,7 +43,19 @@ fn try_job(spool: Spool, recipient: Recipient, job: Job) {
   tasks.uncanceled(forever, () => {
     journal.append(spool.journal(), :delivered(number))
     io.remove(path, durable: false)
+    io.remove(spool.file(number, :failure), durable: false)
   })
 
   Jobs.finish()
+}
+
+// Delivery doesn't depend on this note, so it goes on even if the disk has no room for it.
+fn note_failure(spool: Spool, number: Int, reason: Str) {
+  note = "{Clock.now().round_down(1ms)}: {reason}"
+  tasks.uncanceled(
+    forever,
+    () => io.save(spool.file(number, :failure), note, durable: false),
+  ) catch e {
+    Log.line("parcels: the manifest won't show this failure: {e}")
+  }
 }

@@ -1,8 +1,8 @@
 // These tests run the real main on a simulated machine, whose clock starts just after 09:00.
 import exec { Script }
 import server/scenarios {
-  CommandResult, kill, move_clock, power_loss, read_file, run_command, start_command, wait,
-  write_file,
+  CommandResult, kill, move_clock, power_loss, read_file, remove_file, run_command, start_command,
+  wait, write_file,
 }
 
 with scenarios, Service = FakeService {}
@@ -76,7 +76,8 @@ fn parcels() -> List<Text> {
   manifest = run_command("manifest spool")
   expect manifest.exit_code == 0
   manifest.stdout.lines()[1..].filter_map(line => match line.split('\t').list() {
-    [number, first, last, _, _, _, reason, state] => "{number} {first}-{last} {reason} {state}"
+    [number, first, last, _, _, _, reason, state] =>
+      "{number} {first}-{last} {reason} {state.cut(',').0}"
     else => none
   })
 }
@@ -306,5 +307,36 @@ test "after a signal, a child that's nearly done may finish, and one that isn't 
     process.signal(:term)
     expect process.wait_for_exit(10s) == 143
     expect parcels() == ["1 1-1 size delivered", "2 2-2 size waiting"]
+  })
+}
+
+test "the manifest says why a parcel is waiting, until it's delivered" {
+  with_machine(() => {
+    Service.refuse([1])
+    process = start_command("run spool upload", piped_input: "a\n")
+    wait(500ms)
+    row = run_command("manifest spool").stdout.lines()[1]
+    expect row.contains("\twaiting, failed at 2027-03-01T09:00:")
+    expect row.ends_with("Z: the command exited with 1")
+    Service.refuse([])
+    expect process.wait_for_exit(5s) == 0 and read_file("spool/parcels/0000000001.failure") is none
+  })
+}
+
+test "a parcel whose file is damaged waits until it's restored, and others go ahead" {
+  with_machine(() => {
+    Service.refuse([1])
+    process = start_command("run spool --size 2 upload")
+    process.type_text("a\n")
+    wait(500ms)
+    path = "spool/parcels/0000000001.records"
+    if each(true, false) { write_file(path, "x\n") } else { remove_file(path) }
+    Service.refuse([])
+    process.type_text("b\n")
+    process.close_input()
+    wait(5s)
+    expect parcels() == ["1 1-1 size waiting", "2 2-2 size delivered"]
+    write_file(path, "a\n")
+    expect process.wait_for_exit(1m) == 0 and sent(1) == ["a\n", "a\n"]
   })
 }

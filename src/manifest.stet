@@ -1,6 +1,7 @@
 // Prints each parcel's range and state, and how far delivery is complete. It takes no lock, so it
 // neither waits for a run nor holds one up.
 import io
+import system
 import ./journal
 import ./ledger { Ledger, Parcel }
 import ./spool { Spool }
@@ -11,6 +12,15 @@ fn row(parcel: Parcel, state: Str) -> Text {
   Parcel { number, first_record, last_record, bytes, crc32, closed_at, closed_by } = parcel
   "{number}\t{first_record}\t{last_record}\t{bytes}\t{Int(crc32).hex(8)}\t"
     + "{closed_at.round_down(1ms)}\t{closed_by.name}\t{state}\n"
+}
+
+fn waiting_state(spool: Spool, parcel: Parcel) -> Text {
+  note = io.read(spool.file(parcel.number, :failure)) catch io.Error { reason: :missing, .. } {
+    return "waiting"
+  }
+
+  // The note isn't synced, so a power cut may have left anything in it.
+  "waiting, failed at {system.unquoted_line(note.utf8_lossy())}"
 }
 
 fn summary(ledger: Ledger) -> Text {
@@ -26,7 +36,7 @@ pub fn print(spool: Spool, only_waiting: Bool) {
     add(heading)
     _ = journal.each_entry(file, end, (entry, _) => if entry is :closed(parcel) {
       if ledger.waiting.has(parcel.number) {
-        add(row(parcel, "waiting"))
+        add(row(parcel, waiting_state(spool, parcel)))
       } else if not only_waiting {
         add(row(parcel, "delivered"))
       }

@@ -1,4 +1,5 @@
 // Brings the spool's files into line with its journal, however the last run ended.
+import file_changes
 import io
 import ./journal { Damaged }
 import ./ledger { Ledger }
@@ -13,6 +14,7 @@ pub fn open_ledger(spool: Spool) -> Ledger {
     if is_leftover(ledger, number, part) { io.remove(spool.file(number, part), durable: false) }
   }
 
+  _ = file_changes.remove_temps(spool.parcels())
   ledger
 }
 
