@@ -41,7 +41,7 @@ fn try_job(spool: Spool, recipient: Recipient, job: Job) {
   }
 
   tasks.uncanceled(forever, () => {
-    journal.append(spool.journal(), :delivered(number))
+    journal.append(spool, :delivered(number))
     io.remove(path, durable: false)
     io.remove(spool.file(number, :failure), durable: false)
   })

@@ -5,6 +5,7 @@ import ./cutting { Instant, Splitter }
 import ./journal
 import ./ledger { Contents, Numbering, Positive, Reason }
 import ./open_parcel { OpenParcel }
+import ./room
 import ./schedule { Jobs }
 import ./spool { Spool }
 
@@ -52,7 +53,7 @@ pub fn run(spool: Spool, limits: Limits, numbering: Numbering) {
 }
 
 fn Intake.close_salvaged(edit self) {
-  contents = open_parcel.salvage(@spool, @numbering.parcels + 1) else return
+  contents = room.wait_for(() => open_parcel.salvage(@spool, @numbering.parcels + 1)) else return
   @record(contents, :recovery)
 }
 
@@ -101,12 +102,13 @@ fn Intake.accept(edit self, records: [u8]) {
   var rest = records
   while not rest.is_empty() {
     if @open is none {
-      @open = OpenParcel.create(@spool, @numbering.parcels + 1, read_clocks())
+      room.restore_reserve(@spool)
+      @open = room.wait_for(() => OpenParcel.create(@spool, @numbering.parcels + 1, read_clocks()))
     }
 
     edit open = @open else panic("it has just been opened")
     size = cutting.bytes_that_fit(rest, open.size(), @limits.max_bytes)
-    if size > 0 { open.add(rest[..size]) }
+    if size > 0 { room.wait_for(() => open.add(rest[..size])) }
     rest = rest[size..]
     if not rest.is_empty() or open.size() >= @limits.max_bytes { @close(:size) }
   }
@@ -129,7 +131,7 @@ fn Intake.record(edit self, contents: Contents, reason: Reason) {
   claim before Jobs.add(added, _) { journal.append(entry: :closed(added)) returned _ }
 
   parcel = @numbering.assign(contents, Clock.now(), reason)
-  journal.append(@spool.journal(), :closed(parcel))
+  journal.append(@spool, :closed(parcel))
   io.remove(@spool.file(parcel.number, :marks), durable: false)
   Jobs.add(parcel, Clock.monotonic())
 }

@@ -6,6 +6,8 @@ import json
 import streams
 import system
 import ./ledger { Entry, Ledger }
+import ./room
+import ./spool { Spool }
 
 // Something other than a crash has changed the spool.
 pub data Damaged { problem: LogLine }
@@ -63,8 +65,8 @@ pub fn replay(file: io.File) -> (Ledger, Size) {
 // Readies the journal for a run, by cutting off any junk at its end. An entry that the last run
 // wrote just before it was killed is made durable, since this run will act on it. If `check` fails,
 // nothing is changed.
-pub fn recover<E>(path: Path, check: fn(Ledger) fails E) -> Ledger {
-  var log = io.open_appender(path)
+pub fn recover<E>(spool: Spool, check: fn(Ledger) fails E) -> Ledger {
+  var log = io.open_appender(spool.journal())
   (ledger, end) = replay(log.file)
   check(ledger)
   log.cut_to(end)
@@ -73,16 +75,16 @@ pub fn recover<E>(path: Path, check: fn(Ledger) fails E) -> Ledger {
 }
 
 // Adds an entry durably. Tasks that call this at the same time take turns.
-pub fn append(path: Path, entry: Entry) {
+pub fn append(spool: Spool, entry: Entry) {
   claim if succeeds { io.Appender.sync returned _ }
 
-  var log = io.open_appender(path)
+  var log = io.open_appender(spool.journal())
 
   // If a failed write left part of a line, an entry after it would be garbled too.
   if log.size > 0 and log.file.read_exact(log.size - 1, 1) is not some(['\n']) {
     fail log.file.error(:changed)
   }
 
-  log.add(encode(entry))
+  room.use_reserve_for(spool, () => log.add(encode(entry)))
   log.sync()
 }

@@ -7,8 +7,10 @@ with Fs, Disk, FileInfo, FileControl = FakeDisk.new(),
   Random = FakeRandom.new(),
   Log = FakeLog.new()
 
+fn here() -> Spool { Spool.at(".") }
+
 fn reopen() -> Ledger {
-  recover("journal", _ => {})
+  recover(here(), _ => {})
 }
 
 // Writes a journal in which parcels of two records each have been closed.
@@ -16,13 +18,13 @@ fn close_parcels(count: Int) {
   var numbering = Numbering.new()
   for _ in 0..count {
     contents = Contents { records: 2, bytes: 4, crc32: 7 }
-    append("journal", :closed(numbering.assign(contents, Moment.epoch(), :size)))
+    append(here(), :closed(numbering.assign(contents, Moment.epoch(), :size)))
   }
 }
 
 test "entries from several tasks at once are all read back" {
   close_parcels(4)
-  tasks.each_index(3, at => append("journal", :delivered(at + 1)))
+  tasks.each_index(3, at => append(here(), :delivered(at + 1)))
   expect reopen().waiting.keys() == [4]
 }
 
@@ -31,9 +33,9 @@ test "a last entry that's torn anywhere is cut off, and the journal carries on" 
   whole = io.read("journal")
   line = encode(:delivered(2))
   io.save("journal", concat([whole, line[..each(1..line.size)]]))
-  expect append("journal", :delivered(1)) fails io.Error { reason: :changed, .. }
+  expect append(here(), :delivered(1)) fails io.Error { reason: :changed, .. }
   expect reopen().waiting.size == 2 and io.read("journal") == whole
-  append("journal", :delivered(1))
+  append(here(), :delivered(1))
   expect reopen().waiting.keys() == [2]
 }
 
@@ -50,6 +52,6 @@ test "damage before the last entry is refused, and nothing is cut" (position: u8
 
 test "an entry that doesn't follow from the others is refused" {
   close_parcels(1)
-  append("journal", :delivered(2))
+  append(here(), :delivered(2))
   expect reopen() fails Damaged { .. }
 }

@@ -1,8 +1,8 @@
 // These tests run the real main on a simulated machine, whose clock starts just after 09:00.
 import exec { Script }
 import server/scenarios {
-  CommandResult, kill, move_clock, power_loss, read_file, remove_file, run_command, start_command,
-  wait, write_file,
+  CommandResult, kill, main_host, move_clock, power_loss, read_file, remove_file, run_command,
+  start_command, wait, write_file,
 }
 
 with scenarios, Service = FakeService {}
@@ -338,5 +338,26 @@ test "a parcel whose file is damaged waits until it's restored, and others go ah
     expect parcels() == ["1 1-1 size waiting", "2 2-2 size delivered"]
     write_file(path, "a\n")
     expect process.wait_for_exit(1m) == 0 and sent(1) == ["a\n", "a\n"]
+  })
+}
+
+test "a full disk holds the input back, and deliveries make room for the rest" {
+  with_machine(() => {
+    Service.refuse(List.filled_by(12, at => at + 1))
+    input = List.filled_by(12, at => "{at}".pad_end(9999, '.') + "\n")
+    process = start_command("run spool --size 10000 upload")
+    process.type_text(input[0])
+    wait(500ms)
+    main_host().edit_disk(disk => disk.free_bytes = 35_000)
+    for record in input[1..] { process.type_text(record) }
+    process.close_input()
+    wait(5s)
+    expect process.stderr().contains("waiting for room on the disk") and parcels().size < 12
+
+    // Not even the journal has any room now.
+    main_host().edit_disk(disk => disk.free_bytes = 0)
+    Service.refuse([])
+    expect process.wait_for_exit(1m) == 0
+    for at, record in input { expect sent(at + 1).last() == record }
   })
 }

@@ -40,6 +40,7 @@ pub fn OpenParcel.create(spool: Spool, number: Int, now: Instant) -> OpenParcel 
 pub fn OpenParcel.size(self) -> Size { @tally.bytes }
 
 // The records are accepted once this returns: they survive a kill, and after `sync` a power cut.
+// If it fails, it can be called again with the same records.
 pub fn OpenParcel.add(edit self, records: [u8]) {
   var grown = @tally
   grown.add(records)

@@ -8,8 +8,7 @@ import ./spool { Part, Spool }
 // The parcel that was open is left for `open_parcel.salvage`.
 pub fn open_ledger(spool: Spool) -> Ledger {
   files = spool.list()
-  ledger =
-    journal.recover(spool.journal(), found => check_nothing_is_forgotten(spool, files, found))
+  ledger = journal.recover(spool, found => check_nothing_is_forgotten(spool, files, found))
   for (number, part) in files {
     if is_leftover(ledger, number, part) { io.remove(spool.file(number, part), durable: false) }
   }

@@ -12,6 +12,7 @@ pub type Spool { top: Path }
 pub fn Spool.at(top: Path) -> Spool { Spool { top } }
 
 pub fn Spool.journal(self) -> Path { "{@top}/journal" }
+pub fn Spool.reserve(self) -> Path { "{@top}/reserve" }
 pub fn Spool.parcels(self) -> Path { "{@top}/parcels" }
 
 pub fn Spool.file(self, number: Int, part: Part) -> Path {

@@ -1,0 +1,37 @@
+// A long outage fills the disk. Exiting then would break the service's pipe, so the input is held
+// back until deliveries, or an operator, have made room.
+import io
+import tasks
+import ./spool { Spool }
+
+const retry_interval = 1s
+
+// Recording a delivery takes a little room before it frees any. The reserve file keeps that much.
+const reserve_bytes = 64 << 10
+
+// Calls `write` until it no longer finds the disk full.
+pub fn wait_for<T: Owned>(write: fn() -> T fails io.Error) -> T {
+  var has_reported = false
+  loop {
+    return write() catch e {
+      if e.reason is not :full { fail e }
+      if not has_reported { Log.line("parcels: waiting for room on the disk: {e}") }
+      has_reported = true
+      if tasks.sleep(retry_interval) is not :woke { fail e }
+      continue
+    }
+  }
+}
+
+// Like `wait_for`, but gives up the reserve before it waits.
+pub fn use_reserve_for(spool: Spool, write: fn() fails io.Error) {
+  wait_for(() => write() catch io.Error { reason: :full, .. } {
+    io.remove(spool.reserve(), durable: false)
+    write()
+  })
+}
+
+pub fn restore_reserve(spool: Spool) {
+  if io.exists(spool.reserve()) { return }
+  wait_for(() => io.save(spool.reserve(), List.filled(reserve_bytes, u8(0)), durable: false))
+}
