@@ -361,3 +361,93 @@ test "a full disk holds the input back, and deliveries make room for the rest" {
     for at, record in input { expect sent(at + 1).last() == record }
   })
 }
+
+// Checks what the service has against the manifest, and returns each parcel's text.
+fn delivered_texts() -> List<Text> {
+  var texts = List<Text>(), records = 0
+  for at, row in parcels() {
+    tries = Service.batches().filter(batch => batch.number == at + 1)
+    text = tries.first()?.text else panic("parcel {at + 1} was never sent")
+    (first, last) = (records + 1, records + text.lines().size)
+    expect tries.all(batch => (batch.first, batch.last, batch.text) == (first, last, text))
+    expect row.starts_with("{at + 1} {first}-{last} ") and row.ends_with(" delivered")
+    texts.push(text)
+    records = last
+  }
+
+  expect Service.batches().all(batch => batch.number <= texts.size)
+  texts
+}
+
+// The parcels that a size should give, worked out a whole record at a time.
+fn model(input: Str, size: Int) -> List<Text> {
+  var texts = List<Text>(), record = ""
+  for at, byte in input.bytes {
+    record.push_char(Char(byte))
+    if byte != '\n' and at < input.size - 1 { continue }
+    if texts.last() is some(open) and open.size + record.size <= size {
+      texts[texts.size - 1].add(record)
+    } else {
+      texts.push(record)
+    }
+
+    record = ""
+  }
+
+  texts
+}
+
+table Piece | text: Str {
+  newline   | "\n"
+  start     | "ab"
+  record    | "c\n"
+  several   | "d\nef\r\ng"
+}
+
+type Pieces = List<Piece> where it.size <= 12
+type SmallSize = Int where 1 <= it <= 16
+
+test "the parcels match a simple model, however the input is split" (
+  pieces: Pieces,
+  size: SmallSize,
+) {
+  with_machine(() => {
+    process = start_command("run spool --size {size} upload")
+    for piece in pieces {
+      process.type_text(piece.text)
+      wait(50ms)
+    }
+
+    process.close_input()
+    expect process.wait_for_exit(1m) == 0
+    expect delivered_texts() == model(pieces.map(piece => piece.text).join(""), size)
+  })
+}
+
+test "whatever fails, no accepted record is lost, repeated or moved to another parcel" {
+  set_time_limit(300s)
+  with_machine(() => {
+    // This leaves a parcel that has failed, and one that's open.
+    Service.refuse([1])
+    start_command("run spool --size 4 upload").type_text("a\nb\nc\n")
+    wait(1500ms)
+    kill()
+    Service.refuse([])
+
+    process = simulate(() => {
+      started = start_command("run spool --size 4 upload", piped_input: "d\ne\nf\n")
+      _ = started.wait_for_exit(20s)
+      started
+    })
+
+    // A run that's waiting for room, or for a child that hangs, ends once the fault has cleared.
+    exit_code = process.wait_for_exit(1h) else panic("the run never ended")
+    expect run_command("run spool upload", input: "z\n").exit_code == 0
+    power_loss()
+
+    // A run that was cut short may not have accepted all of its input.
+    stream = delivered_texts().join("")
+    expect stream == "a\nb\nc\nd\ne\nf\nz\n"
+      or (exit_code != 0 and stream is "a\nb\nc\nd\ne\nz\n" | "a\nb\nc\nz\n")
+  })
+}
