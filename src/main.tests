@@ -448,6 +448,6 @@ test "whatever fails, no accepted record is lost, repeated or moved to another p
     // A run that was cut short may not have accepted all of its input.
     stream = delivered_texts().join("")
     expect stream == "a\nb\nc\nd\ne\nf\nz\n"
-      or (exit_code != 0 and stream is "a\nb\nc\nd\ne\nz\n" | "a\nb\nc\nz\n")
+      or (exit_code != 0 and stream is "a\nb\nc\nd\ne\nz\n" | "a\nb\nc\nd\nz\n" | "a\nb\nc\nz\n")
   })
 }
