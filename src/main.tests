@@ -451,3 +451,11 @@ test "whatever fails, no accepted record is lost, repeated or moved to another p
       or (exit_code != 0 and stream is "a\nb\nc\nd\ne\nz\n" | "a\nb\nc\nd\nz\n" | "a\nb\nc\nz\n")
   })
 }
+
+test "the disk's reserve is made again if a power cut has emptied it" {
+  with_machine(() => {
+    write_file("spool/reserve", "")
+    expect run_command("run spool upload", input: "a\n").exit_code == 0
+    expect read_file("spool/reserve")?.size == 64 << 10
+  })
+}

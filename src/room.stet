@@ -32,6 +32,7 @@ pub fn use_reserve_for(spool: Spool, write: fn() fails io.Error) {
 }
 
 pub fn restore_reserve(spool: Spool) {
-  if io.exists(spool.reserve()) { return }
+  // A power cut may have left the file there but empty.
+  if io.stat(spool.reserve())?.size == reserve_bytes { return }
   wait_for(() => io.save(spool.reserve(), List.filled(reserve_bytes, u8(0)), durable: false))
 }
