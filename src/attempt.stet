@@ -44,7 +44,9 @@ const piece_bytes = 64 << 10
 
 // Returns only if the parcel was delivered. `file` has its bytes.
 pub fn deliver(recipient: Recipient, parcel: Parcel, file: io.File) {
-  claim if succeeds { feed returned true and exec.wait_for_end returned :exited(0) }
+  claim if succeeds {
+    feed(parcel: parcel) returned true and exec.wait_for_end returned :exited(0)
+  }
 
   // No child sees any of a file that was damaged while it waited.
   if not read_pieces(parcel, file, _ => tasks.yield_now()) { fail Undelivered.interrupted }
@@ -140,9 +142,13 @@ fn feed(parcel: Parcel, file: io.File, pipe: net.Conn) -> Bool {
       and every Net.write(_, _) returned answer { answer is :sent }
   }
 
+  // A child is never told that its input has ended while it has only a part.
+  claim before Net.close(_) {
+    Net.write.calls.sum(call => call.args.bytes.size) == parcel.bytes
+  }
+
   if not read_pieces(parcel, file, piece => Net.write(pipe, piece) is :sent) { return false }
 
-  // Only now, since the child takes the end of its input for the end of the parcel.
   Net.close(pipe)
   true
 }

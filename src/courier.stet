@@ -23,7 +23,9 @@ fn try_job(spool: Spool, recipient: Recipient, job: Job) {
     entry == :delivered(job.parcel.number) and attempt.deliver(parcel: job.parcel) returned _
   }
 
-  claim before io.remove(_, _) { journal.append returned _ }
+  claim before io.remove(removed, _) {
+    journal.append returned _ or identical(removed, spool.reserve())
+  }
 
   // A parcel that wasn't delivered goes back in the schedule.
   claim if succeeds { journal.append returned _ or Jobs.retry(job: job) called }

@@ -121,6 +121,9 @@ fn Intake.finish(edit self) {
 
 // Closes the open parcel, if there is one.
 fn Intake.close(edit self, reason: Reason) {
+  // The journal never names bytes that a power cut could take away.
+  claim before journal.append(_, _) { OpenParcel.seal returned _ }
+
   open = @open.take() else return
   @record(open.seal(), reason)
 }

@@ -104,6 +104,14 @@ pub fn Ledger.apply(edit self, entry: Entry) -> Bool {
     :delivered(number) => (old @waiting).has(number)
   }
 
+  // No parcel is ever taken back or renumbered.
+  claim @numbering.history
+    == if result and entry is :closed(parcel) {
+      old @numbering.history + [parcel]
+    } else {
+      old @numbering.history
+    }
+
   // A parcel waits from when it's closed until its own delivery, and nothing else ends that.
   claim every number: Int {
     @waiting.has(number) == match entry {
