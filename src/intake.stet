@@ -98,20 +98,32 @@ fn Intake.longest_wait(self) -> Duration {
 }
 
 fn Intake.accept(edit self, records: [u8]) {
-  @keep_time()
-  var rest = records
-  while not rest.is_empty() {
-    if @open is none {
-      room.restore_reserve(@spool)
-      @open = room.wait_for(() => OpenParcel.create(@spool, @numbering.parcels + 1, read_clocks()))
+  var rest = records, waiter = room.Waiter.new()
+  loop {
+    // Time is kept while the disk is full too, since it may be the open parcel that has filled it.
+    @keep_time()
+    if rest.is_empty() { return }
+    used = @open?.size() else 0
+    size = cutting.bytes_that_fit(rest, used, @limits.max_bytes)
+    if size > 0 {
+      @store(rest[..size]) catch e {
+        waiter.pause_after(e)
+        continue
+      }
     }
 
-    edit open = @open else panic("it has just been opened")
-    size = cutting.bytes_that_fit(rest, open.size(), @limits.max_bytes)
-    if size > 0 { room.wait_for(() => open.add(rest[..size])) }
     rest = rest[size..]
-    if not rest.is_empty() or open.size() >= @limits.max_bytes { @close(:size) }
+    if not rest.is_empty() or used + size >= @limits.max_bytes { @close(:size) }
   }
+}
+
+// Adds records to the open parcel, or opens one with them. If it fails, it can be called again.
+fn Intake.store(edit self, records: [u8]) {
+  if edit @open is some(open) { return open.add(records) }
+  room.restore_reserve(@spool)
+  var fresh = OpenParcel.create(@spool, @numbering.parcels + 1, read_clocks())
+  fresh.add(records)
+  @open = fresh
 }
 
 fn Intake.finish(edit self) {

@@ -459,3 +459,18 @@ test "the disk's reserve is made again if a power cut has emptied it" {
     expect read_file("spool/reserve")?.size == 64 << 10
   })
 }
+
+test "a parcel that has filled the disk by itself still closes at its age, and makes room" {
+  with_machine(() => {
+    record = "x".repeat(99_999) + "\n"
+    process = start_command("run spool --age 10s upload")
+    process.type_text(record)
+    wait(500ms)
+    main_host().edit_disk(disk => disk.free_bytes = 1000)
+    process.type_text(record[50_000..])
+    process.close_input()
+    expect process.wait_for_exit(1m) == 0
+    expect delivered_texts() == [record, record[50_000..]]
+    expect parcels()[0] == "1 1-1 age delivered"
+  })
+}

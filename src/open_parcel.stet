@@ -40,7 +40,7 @@ pub fn OpenParcel.create(spool: Spool, number: Int, now: Instant) -> OpenParcel 
 pub fn OpenParcel.size(self) -> Size { @tally.bytes }
 
 // The records are accepted once this returns: they survive a kill, and after `sync` a power cut.
-// If it fails, it can be called again with the same records.
+// If it fails, none of them are accepted, and the parcel can still be added to or sealed.
 pub fn OpenParcel.add(edit self, records: [u8]) {
   var grown = @tally
   grown.add(records)
@@ -61,6 +61,7 @@ pub fn OpenParcel.sync(edit self) {
 pub fn OpenParcel.seal(take self) -> Contents {
   claim if succeeds { io.File.sync returned _ }
 
+  @records.resize(@tally.bytes)  // A write that found the disk full may have left a part.
   @records.sync()
   @tally.contents() else panic("a parcel is opened for its first record")
 }

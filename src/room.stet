@@ -9,15 +9,25 @@ const retry_interval = 1s
 // Recording a delivery takes a little room before it frees any. The reserve file keeps that much.
 const reserve_bytes = 64 << 10
 
+// Paces the tries at one piece of work.
+pub type Waiter { has_reported: Bool = false }
+
+pub fn Waiter.new() -> Waiter { Waiter {} }
+
+// Pauses if the failure is a full disk, and passes any other on.
+pub fn Waiter.pause_after(edit self, failure: io.Error) {
+  if failure.reason is not :full { fail failure }
+  if not @has_reported { Log.line("parcels: waiting for room on the disk: {failure}") }
+  @has_reported = true
+  if tasks.sleep(retry_interval) is not :woke { fail failure }
+}
+
 // Calls `write` until it no longer finds the disk full.
 pub fn wait_for<T: Owned>(write: fn() -> T fails io.Error) -> T {
-  var has_reported = false
+  var waiter = Waiter.new()
   loop {
     return write() catch e {
-      if e.reason is not :full { fail e }
-      if not has_reported { Log.line("parcels: waiting for room on the disk: {e}") }
-      has_reported = true
-      if tasks.sleep(retry_interval) is not :woke { fail e }
+      waiter.pause_after(e)
       continue
     }
   }
@@ -34,5 +44,5 @@ pub fn use_reserve_for(spool: Spool, write: fn() fails io.Error) {
 pub fn restore_reserve(spool: Spool) {
   // A power cut may have left the file there but empty.
   if io.stat(spool.reserve())?.size == reserve_bytes { return }
-  wait_for(() => io.save(spool.reserve(), List.filled(reserve_bytes, u8(0)), durable: false))
+  io.save(spool.reserve(), List.filled(reserve_bytes, u8(0)), durable: false)
 }
