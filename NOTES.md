@@ -14,3 +14,18 @@
 5. The manifest never says that delivery is complete past a record that hasn't been delivered.
 6. A failing parcel holds up neither the input nor later parcels, and its pauses never shrink during a run.
 7. A parcel closes when it reaches the size, the age or the end of the hour, and never in the middle of a record.
+
+## Other rules that a user would notice
+- Bytes pass through unchanged. A last line with no newline is a record, and none is added to it.
+- A record that's larger than `--size` gets a parcel of its own. A record is held in memory until its newline arrives. No parcel is empty.
+- An accepted record survives a kill. A power cut can take back about the last second of the open parcel, but nothing from a closed one. A kill loses what had been read and not yet accepted, such as an unfinished line.
+- The next run closes a parcel that a crash left open, as `recovery`. It tries every waiting parcel at once, within `--jobs`, and pauses start again from `--pause`.
+- Setting the clock to another hour, earlier or later, ends the hour. It doesn't affect ages or pauses.
+- Parcels start in the order in which they fell due, whether they're fresh or retries.
+- After a signal, a run reads on for a second, and for up to another to finish a line, so that a later run can take over the same pipe. It then closes the open parcel, as `stop`, and leaves it for the next run. Running commands get 5 s to finish, no new one starts, and the run ends by that signal.
+- A command that has to be stopped gets SIGTERM, and SIGKILL 2 s later. If its parcel isn't all written yet, it gets SIGKILL at once.
+- A command shares the run's standard output and error. One that can't be found is refused at the start. If it goes missing later, that's a failed try.
+- While the disk is full, no more input is read, so the service's writes block. Deliveries go on, and make room. A stop waits for room too.
+- A parcel whose file is missing or changed isn't sent. It fails each try until the file is restored.
+- A run refuses a spool whose journal is garbled before its last entry, or doesn't know of a parcel that's on disk.
+- The journal keeps about 200 bytes for every parcel, for ever. Delivered parcels' files are removed.
