@@ -1,5 +1,6 @@
 // These tests run the real main on a simulated machine, whose clock starts just after 09:00.
 import exec { Script }
+import unix
 import server/scenarios {
   CommandResult, kill, main_host, move_clock, power_loss, read_file, remove_file, run_command,
   start_command, wait, write_file,
@@ -275,10 +276,11 @@ test "a signal closes the open parcel at the end of a record, and the next run d
     process = start_command("run spool upload")
     process.type_text("a\nb")
     wait(100ms)
-    process.signal(:term)
+    (signal, exit_code) = each((unix.SignalKind.term, 143), (unix.SignalKind.hup, 129))
+    process.signal(signal)
     wait(1500ms)
     process.type_text("c\nnot for this run\n")
-    expect process.wait_for_exit(5s) == 143 and parcels() == ["1 1-2 stop waiting"]
+    expect process.wait_for_exit(5s) == exit_code and parcels() == ["1 1-2 stop waiting"]
     expect run_command("run spool upload").exit_code == 0 and sent(1) == ["a\nbc\n"]
   })
 }

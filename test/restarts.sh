@@ -19,13 +19,13 @@ while piece := sys.stdin.buffer.read(4001):
 writer=$!
 store='cat > "part.$PARCEL_NUMBER" && mv "part.$PARCEL_NUMBER" "out/$(printf %06d "$PARCEL_NUMBER")"'
 has_grown() { test "$(ls out | wc -l)" -gt $((count + 2)); }
-for signal in TERM HUP; do
+for _ in 1 2; do
   count=$(ls out | wc -l)
   "$PROGRAM" run spool --size 50K -- sh -c "$store" < pipe 3>&- &
   run=$!
   wait_for has_grown
-  kill -$signal $run
-  if wait $run; then echo "SIG$signal wasn't reported"; exit 1; fi
+  kill -TERM $run
+  if wait $run; then echo "SIGTERM wasn't reported"; exit 1; fi
 done
 exec 4< pipe 3>&-
 "$PROGRAM" run spool --size 50K -- sh -c "$store" <&4
