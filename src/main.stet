@@ -9,6 +9,7 @@ import ./courier
 import ./intake
 import ./ledger { Positive }
 import ./manifest
+import ./open_files
 import ./recovery
 import ./schedule { Jobs, Pauses, Schedule }
 import ./spool { Spool }
@@ -60,6 +61,17 @@ fn run(spool: Spool, command: Command, options: Run) -> u8 {
 
   _lock = spool.lock() else return io.report(1, "parcels: another run is using this spool")
   ledger = recovery.open_ledger(spool)
+  jobs = open_files.jobs_that_fit(spool, options.jobs)
+  if jobs == 0 {
+    return io.report(1, "parcels: the limit on open files is too low to deliver a parcel")
+  }
+
+  if jobs < options.jobs {
+    Log.line(
+      "parcels: the limit on open files leaves room for only {jobs} of the {options.jobs} jobs"
+    )
+  }
+
   limits = intake.Limits { max_bytes: options.size.bytes, max_age: options.age }
   recipient = Recipient { command, timeout: options.timeout }
   with Jobs = Schedule.new(Pauses { first: options.pause, longest: options.max_pause }) {
@@ -72,7 +84,7 @@ fn run(spool: Spool, command: Command, options: Run) -> u8 {
       forever,
       () => tasks.all(
         () => intake.run(spool, limits, ledger.numbering),
-        () => tasks.each_index(options.jobs, _ => courier.run(spool, recipient)),
+        () => tasks.each_index(jobs, _ => courier.run(spool, recipient)),
       ),
     )
 

@@ -1,0 +1,47 @@
+#!/bin/sh
+# Runs more slow commands than the limit on open files has room for.
+set -eu
+. "$(dirname "$0")/helpers"
+
+# limited LIMIT INHERITED COMMAND...: becomes COMMAND, with a limit on open files, and some in use.
+limited() {
+  exec python3 -c '
+import os, resource, sys
+limit, inherited = int(sys.argv[1]), int(sys.argv[2])
+resource.setrlimit(resource.RLIMIT_NOFILE, (limit, limit))
+for _ in range(inherited):
+    os.set_inheritable(os.open("/dev/null", os.O_RDONLY), True)
+os.execv(sys.argv[3], sys.argv[3:])' "$@"
+}
+
+# Each line is more than a pipe holds, and that's when a try has the most files open.
+line=$(printf %099999d 0)
+lines() { for _ in $(seq 200); do echo "$line"; sleep 0.01; done; }
+
+# The runtime adds a line of its own, which says to raise the limit.
+said() { grep '^parcels: ' log; }
+
+run=
+trap 'touch go; kill -9 $run 2> /dev/null || true' EXIT
+
+# All the input is taken while every command hangs, and no try fails for want of a file.
+for inherited in 0 900; do
+  rm -rf spool go
+  lines | limited 1024 $inherited "$PROGRAM" run spool --size 100000 --jobs 128 -- \
+    sh -c 'until test -e go; do sleep 1; done; cat > /dev/null' 2> log &
+  run=$!
+  wait_for manifest_has spool 'complete through record 0 of 200,'
+  touch go
+  wait $run
+  manifest_has spool 'complete through record 200 of 200,'
+  test "$(said | sed 's/only [0-9]* of/only N of/')" = \
+    'parcels: the limit on open files leaves room for only N of the 128 jobs'
+done
+
+# With no room for even one job, no input is taken.
+code=0
+echo a | (limited 30 0 "$PROGRAM" run cramped cat) 2> log || code=$?
+test $code = 1
+test "$(said)" = 'parcels: the limit on open files is too low to deliver a parcel'
+manifest_has cramped 'complete through record 0 of 0,'
+run=
