@@ -1,6 +1,7 @@
 # Notes
 
 ## Open questions about the spec
+- **May a command that hangs hold up later parcels?** Until `--timeout`, it can't be told from a slow one, so it keeps its job. Later parcels therefore wait while first tries hang in every job, or while any try hangs in a run with one job. The only ways round that are to run more commands than `--jobs`, or to stop one before `--timeout`, and both options are taken to be promises.
 - **What is a record, and when is it accepted?** Taken to be a line, accepted once it's written to the spool. A pipe has no way to acknowledge, so the service can't be told.
 - **Whose clock hour?** Taken to be UTC's. That differs from the local hour only in zones such as India's.
 - **Is "unwritten" enough?** A small parcel fits in the pipe, so it can be written to a child that never reads it. Bytes that are left unread count as unwritten here.
@@ -12,7 +13,7 @@
 3. A parcel counts as delivered only if its child got every byte and exited successfully.
 4. A parcel stays on disk until its delivery has been recorded.
 5. The manifest never says that delivery is complete past a record that hasn't been delivered.
-6. A failing parcel holds up neither the input nor later parcels, and its pauses never shrink during a run.
+6. A failing parcel holds up neither the input nor later parcels, and its pauses never shrink during a run. The one limit is that a try keeps its job until it ends or times out. That can delay later parcels only if it's the parcel's first try in this run, or the run has a single job (see the first question).
 7. A parcel closes when it reaches the size, the age or the end of the hour, and never in the middle of a record.
 
 ## Other rules that a user would notice
@@ -21,7 +22,7 @@
 - An accepted record survives a kill. A power cut can take back about the last second of the open parcel, but nothing from a closed one. A kill loses what had been read and not yet accepted, such as an unfinished line.
 - The next run closes a parcel that a crash left open, as `recovery`. It tries every waiting parcel at once, within `--jobs`, and pauses start again from `--pause`.
 - Setting the clock to another hour, earlier or later, ends the hour. It doesn't affect ages or pauses.
-- Parcels start in the order in which they fell due, whether they're fresh or retries.
+- Parcels start in the order in which they fell due, except that retries leave one job for first tries. They can take that one too if it's the only job, or once the input has ended and every parcel has been tried.
 - After a signal, a run reads on for a second, and for up to another to finish a line, so that a later run can take over the same pipe. It then closes the open parcel, as `stop`, and leaves it for the next run. Running commands get 5 s to finish, no new one starts, and the run ends by that signal.
 - A command that has to be stopped gets SIGTERM, and SIGKILL 2 s later. If its parcel isn't all written yet, it gets SIGKILL at once.
 - A command shares the run's standard output and error. One that can't be found is refused at the start. If it goes missing later, that's a failed try.

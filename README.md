@@ -19,8 +19,8 @@ The manifest's columns are separated by tabs. With `--waiting`, it leaves out de
 |-|-|-|
 | `--size` | 8M | A parcel closes at this size, or when the next line wouldn't fit |
 | `--age` | 1m | It also closes this long after its first line, and at the end of each UTC hour |
-| `--jobs` | 4 | How many parcels are delivered at once, up to 256 |
-| `--timeout` | 10m | A command that runs for longer is stopped, and has failed |
+| `--jobs` | 4 | How many parcels are delivered at once, up to 256. If it's more than 1, retries leave one job for fresh parcels |
+| `--timeout` | 10m | A command that runs for longer is stopped, and has failed. Until then it keeps its job, so later parcels wait if every job hangs |
 | `--pause`, `--max-pause` | 1s, 5m | The pause after a failure starts at the first, and doubles up to the second |
 
 When its input ends, a run goes on until everything is delivered, and exits with 0. SIGTERM, SIGINT or SIGHUP stops it sooner. The next run on that spool picks up what's left, so `< /dev/null` only delivers the backlog. It exits with 1 if the disk or the input fails, or the spool is damaged or in use, and with 2 for a wrong command line.

@@ -48,7 +48,7 @@ fn try_job(spool: Spool, recipient: Recipient, job: Job) {
     io.remove(spool.file(number, :failure), durable: false)
   })
 
-  Jobs.finish()
+  Jobs.finish(job)
 }
 
 // Delivery doesn't depend on this note, so it goes on even if the disk has no room for it.

@@ -74,7 +74,7 @@ fn run(spool: Spool, command: Command, options: Run) -> u8 {
 
   limits = intake.Limits { max_bytes: options.size.bytes, max_age: options.age }
   recipient = Recipient { command, timeout: options.timeout }
-  with Jobs = Schedule.new(Pauses { first: options.pause, longest: options.max_pause }) {
+  with Jobs = Schedule.new(Pauses { first: options.pause, longest: options.max_pause }, jobs) {
     now = Clock.monotonic()
     for _, parcel in ledger.waiting { Jobs.add(parcel, now) }
 

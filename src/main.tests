@@ -2,8 +2,8 @@
 import exec { Script }
 import unix
 import server/scenarios {
-  CommandResult, kill, main_host, move_clock, power_loss, read_file, remove_file, run_command,
-  start_command, wait, write_file,
+  CommandResult, HostProcess, kill, main_host, move_clock, power_loss, read_file, remove_file,
+  run_command, start_command, wait, write_file,
 }
 
 with scenarios, Service = FakeService {}
@@ -260,6 +260,54 @@ test "a child that hangs holds up neither the input nor the other parcels" {
     expect process.wait_for_exit(1m) == 0 and sent(1) == ["a\n"]
     expect process.stderr()
       == "parcels: parcel 1 failed: the command took too long; trying again in 1s\n"
+  })
+}
+
+// Starts a run whose next `tries` children hang, and gives it a parcel for each of its jobs.
+fn start_hanging(jobs: Int, tries: Int) -> HostProcess {
+  for _ in 0..tries {
+    Exec.register_once("upload", Script { steps: [:sleep(24h)] })
+  }
+
+  process = start_command("run spool --size 2 --jobs {jobs} --timeout 30s upload")
+  process.type_text("a\n".repeat(jobs))
+  process
+}
+
+test "first tries that hang in every job hold up the next parcel until their timeout, but no input" {
+  with_machine(() => {
+    jobs = each(1, 4)
+    process = start_hanging(jobs, tries: jobs)
+    process.type_text("b\n")
+    wait(29s)
+    expect parcels().size == jobs + 1 and sent(jobs + 1).is_empty()
+    wait(1500ms)
+    expect sent(jobs + 1) == ["b\n"]
+  })
+}
+
+test "retries that hang leave a job for later parcels, and all get their turn" {
+  with_machine(() => {
+    jobs = each(2, 4)
+    process = start_hanging(jobs, tries: 2 * jobs - 1)
+    wait(35s)
+    process.type_text("b\n")
+    wait(500ms)
+    expect sent(jobs + 1) == ["b\n"] and Service.batches().size == 1
+    wait(30s)
+    expect delivered_texts().size == jobs + 1
+  })
+}
+
+test "with a single job, a retry that hangs holds up the next parcel until its timeout" {
+  with_machine(() => {
+    process = start_hanging(1, tries: 2)
+    wait(35s)
+    process.type_text("b\n")
+    wait(25s)
+    expect parcels().size == 2 and sent(2).is_empty()
+    wait(1500ms)
+    expect sent(2) == ["b\n"]
   })
 }
 
