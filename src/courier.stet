@@ -8,7 +8,14 @@ import ./spool { Spool }
 
 // Returns once the input has ended and every parcel is delivered, or when it's canceled.
 pub fn run(spool: Spool, recipient: Recipient) {
-  while not tasks.is_canceled() {
+  claim if succeeds {
+    Jobs.next returned :all_delivered or is_stopping returned true
+  }
+
+  // Each job that the schedule hands out is tried.
+  claim after Jobs.next(_) returned :start(given) { try_job(job: given) called }
+
+  while not is_stopping() {
     match Jobs.next(Clock.monotonic()) {
       :start(job) => try_job(spool, recipient, job)
       :wait(time) => _ = schedule.changed.wait(time)
@@ -16,6 +23,9 @@ pub fn run(spool: Spool, recipient: Recipient) {
     }
   }
 }
+
+// A claim can name this, though not the call that it makes.
+fn is_stopping() -> Bool { tasks.is_canceled() }
 
 fn try_job(spool: Spool, recipient: Recipient, job: Job) {
   // A delivery is recorded only once it has happened, and until then the parcel stays on disk.
@@ -27,8 +37,9 @@ fn try_job(spool: Spool, recipient: Recipient, job: Job) {
     journal.append returned _ or identical(removed, spool.reserve())
   }
 
-  // A parcel that wasn't delivered goes back in the schedule.
-  claim if succeeds { journal.append returned _ or Jobs.retry(job: job) called }
+  // A parcel that wasn't delivered goes back in the schedule, and only a delivered one leaves it.
+  claim if succeeds { Jobs.finish(job: job) called or Jobs.retry(job: job) called }
+  claim before Jobs.finish(finished) { finished == job and journal.append returned _ }
 
   number = job.parcel.number
   path = spool.file(number, :records)

@@ -145,6 +145,9 @@ fn Intake.record(edit self, contents: Contents, reason: Reason) {
   // No child hears of a parcel whose number or range a crash could still change.
   claim before Jobs.add(added, _) { journal.append(entry: :closed(added)) returned _ }
 
+  // And none is journaled and then left out of the schedule.
+  claim if succeeds { Jobs.add.calls.size == 1 and journal.append.calls.size == 1 }
+
   parcel = @numbering.assign(contents, Clock.now(), reason)
   journal.append(@spool, :closed(parcel))
   io.remove(@spool.file(parcel.number, :marks), durable: false)

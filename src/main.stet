@@ -7,7 +7,7 @@ import tasks
 import ./attempt { Recipient }
 import ./courier
 import ./intake
-import ./ledger { Positive }
+import ./ledger { Ledger, Positive }
 import ./manifest
 import ./open_files
 import ./recovery
@@ -55,6 +55,14 @@ ByteCount is FromText {
   }
 }
 
+fn schedule_backlog(ledger: Ledger) {
+  // Every parcel that an earlier run left waiting is scheduled, just as it was journaled.
+  claim Jobs.add.calls.map(call => call.args.parcel) == ledger.waiting.values()
+
+  now = Clock.monotonic()
+  for parcel in ledger.waiting.values() { Jobs.add(parcel, now) }
+}
+
 fn run(spool: Spool, command: Command, options: Run) -> u8 {
   // A mistyped command is refused before any input is taken.
   exec.check_exists(command) catch e { return io.report(2, "parcels: can't run the command: {e}") }
@@ -75,8 +83,7 @@ fn run(spool: Spool, command: Command, options: Run) -> u8 {
   limits = intake.Limits { max_bytes: options.size.bytes, max_age: options.age }
   recipient = Recipient { command, timeout: options.timeout }
   with Jobs = Schedule.new(Pauses { first: options.pause, longest: options.max_pause }, jobs) {
-    now = Clock.monotonic()
-    for _, parcel in ledger.waiting { Jobs.add(parcel, now) }
+    schedule_backlog(ledger)
 
     // There's no limit on the time to stop, since giving up would lose input that has been read.
     (_, received) = sockets.until_signal(

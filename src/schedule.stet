@@ -25,6 +25,8 @@ fn comes_before(a: Job, b: Job) -> Bool {
 
 fn Job.is_retry(self) -> Bool { @pause > 0s }
 
+spec fn jobs_for(parcel: Parcel, jobs: [Job]) -> Int { jobs.count(job => job.parcel == parcel) }
+
 pub type Schedule {
   pauses: Pauses,
   couriers: Positive,
@@ -32,7 +34,19 @@ pub type Schedule {
   failed: Heap<Job> = Heap(),
   in_progress: List<Job> = [],
   expects_more: Bool = true,
+  added: ProofOnly<List<Parcel>> = proof_only([]),
+  finished: ProofOnly<List<Parcel>> = proof_only([]),
 }
+  // No parcel is dropped, made up or doubled: each that was added is finished, queued or in
+  // progress.
+  claim every parcel: Parcel {
+    @added.count_of(parcel)
+      == @finished.count_of(parcel)
+        + jobs_for(parcel, @fresh.items())
+        + jobs_for(parcel, @failed.items())
+        + jobs_for(parcel, @in_progress)
+  }
+
   claim is_heap(@fresh.items(), comes_before) and is_heap(@failed.items(), comes_before)
   claim every job in @fresh.items() { not job.is_retry() }
 
@@ -40,6 +54,8 @@ pub type Schedule {
   claim if @expects_more or not @fresh.is_empty() {
     @in_progress.count(job => job.is_retry()) <= max(@couriers - 1, 1)
   }
+
+spec fn Schedule.queued(self) -> [Job] { @fresh.items() + @failed.items() }
 
 pub shared port Jobs = Schedule { add, end_input, next, finish, retry }
 
@@ -52,7 +68,10 @@ pub fn Schedule.new(pauses: Pauses, couriers: Positive) -> Schedule {
 
 pub fn Schedule.add(edit self, parcel: Parcel, now: MonotonicTime) {
   require @expects_more
+  claim is_permutation(@queued(), old @queued() + [Job { parcel, due: now }])
+  claim @added == old @added + [parcel] and @finished == old @finished
 
+  @added = proof_only(@added + [parcel])
   @fresh.push(Job { parcel, due: now }, comes_before)
   changed.wake_all()
 }
@@ -88,11 +107,31 @@ pub fn Schedule.next(edit self, now: MonotonicTime) -> Next {
       or (@has_room_for_retry() and @failed.items().any(job => job.due <= now)))
   claim if result is :start(job) { job.due <= now }
 
+  // The job that's handed out is one that was queued, and the others stay.
+  claim if result is :start(job) {
+    is_permutation(@queued() + [job], old @queued()) and @in_progress == old @in_progress + [job]
+  } else {
+    identical(self, old self)
+  }
+
+  claim @added == old @added and @finished == old @finished
+
+  // A courier never sleeps past the time of a job that it could start.
+  claim if result is :wait(time) {
+    time > 0s
+      and (every job in @fresh.items() { time <= job.due - now })
+      and if @has_room_for_retry() {
+        every job in @failed.items() { time <= job.due - now }
+      }
+  }
+
   claim (result is :all_delivered)
-    == old (@fresh.is_empty()
-      and @failed.is_empty()
-      and @in_progress.is_empty()
-      and not @expects_more)
+    == old (@queued().is_empty() and @in_progress.is_empty() and not @expects_more)
+
+  // A run never ends while a parcel waits.
+  claim if result is :all_delivered {
+    every parcel in @added { @finished.has(parcel) }
+  }
 
   if @is_over() { return :all_delivered }
   edit queue = if @is_retry_next() { @failed } else { @fresh }
@@ -103,19 +142,36 @@ pub fn Schedule.next(edit self, now: MonotonicTime) -> Next {
   :start(job)
 }
 
+// Takes back a job whose parcel has been delivered.
 pub fn Schedule.finish(edit self, job: Job) {
-  @in_progress.remove(@in_progress.find(job) else panic("the job was handed out"))
+  claim @finished == old @finished + [job.parcel] and @added == old @added
+  claim @queued() == old @queued()
+
+  take_back(edit @in_progress, job)
+  @finished = proof_only(@finished + [job.parcel])
   changed.wake_all()
 }
 
 // Queues a job that has failed, and returns how long it will pause.
 pub fn Schedule.retry(edit self, job: Job, now: MonotonicTime) -> Duration {
-  // It's the very same parcel that's tried again.
-  claim @failed.items().has(Job { parcel: job.parcel, due: now + result, pause: result })
+  // It's the very same parcel that's tried again, and the other jobs stay.
+  claim is_permutation(
+    @queued(),
+    old @queued() + [Job { parcel: job.parcel, due: now + result, pause: result }],
+  )
+  claim @added == old @added and @finished == old @finished
   claim result > job.pause or result == @pauses.longest
 
+  // So it counts as a retry from now on.
+  claim result > 0s
+
   pause = next_pause(job.pause, @pauses)
+  take_back(edit @in_progress, job)
   @failed.push(Job { ..job, due: now + pause, pause }, comes_before)
-  @finish(job)
+  changed.wake_all()
   pause
+}
+
+fn take_back(edit in_progress: List<Job>, job: Job) {
+  in_progress.remove(in_progress.find(job) else panic("the job was handed out"))
 }
