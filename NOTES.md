@@ -28,6 +28,6 @@
 - A command shares the run's standard output and error. One that can't be found is refused at the start. If it goes missing later, that's a failed try.
 - While the disk is full, no more input is read, so the service's writes block. Deliveries go on, and make room. A stop waits for room too.
 - A job takes about ten open files. If the limit leaves too few for `--jobs`, a run says so and uses fewer jobs. With too few for one, it exits with 1 before it takes any input.
-- A parcel whose file is missing or changed isn't sent. It fails each try until the file is restored.
+- A parcel whose file is missing or changed isn't sent. It fails each try until the file is restored. If the file changes during a try, the command may get some changed bytes, but is killed before it gets the last piece or the end of its input.
 - A run refuses a spool whose journal is garbled before its last entry, or doesn't know of a parcel that's on disk.
 - The journal keeps about 200 bytes for every parcel, for ever. Delivered parcels' files are removed.

@@ -48,8 +48,12 @@ pub fn deliver(recipient: Recipient, parcel: Parcel, file: io.File) {
     feed(parcel: parcel) returned true and exec.wait_for_end returned :exited(0)
   }
 
+  claim never uses Net.write except [feed]
+
   // No child sees any of a file that was damaged while it waited.
-  if not read_pieces(parcel, file, _ => tasks.yield_now()) { fail Undelivered.interrupted }
+  claim before start(_, started, _) { started == parcel and verify(parcel: parcel) returned _ }
+
+  verify(parcel, file)
 
   // Keeping the read end shows afterward whether the child left anything in the pipe.
   (read_end, write_end) = match take Exec.pipe() {
@@ -120,34 +124,91 @@ fn start(recipient: Recipient, parcel: Parcel, input: net.Conn) -> exec.Child {
   }
 }
 
-// Passes the parcel's bytes to `send` for as long as that returns true, and says whether it took
-// them all. The last piece is held back unless the checksum is right.
-fn read_pieces(parcel: Parcel, file: io.File, send: fn([u8]) -> Bool) -> Bool {
-  var at = 0, checksum: u32 = 0
-  while at < parcel.bytes {
-    piece = file.read_exact(at, min(piece_bytes, parcel.bytes - at)) else fail Undelivered.damaged
-    at += piece.size
-    checksum = crc.crc32(checksum, piece)
-    if at == parcel.bytes and checksum != parcel.crc32 { fail Undelivered.damaged }
-    if not send(piece) { return false }
+spec fn matches(parcel: Parcel, bytes: [u8]) -> Bool {
+  bytes.size == parcel.bytes and crc.crc32_of(0, bytes) == parcel.crc32
+}
+
+// Reads a parcel's file a piece at a time. `given` is all the pieces so far.
+type Reader {
+  parcel: Parcel,
+  at: Size = 0,
+  checksum: u32 = 0,
+  given: ProofOnly<List<u8>> = proof_only([]),
+}
+  claim @at == @given.size and @checksum == crc.crc32_of(0, @given)
+  claim @at < @parcel.bytes or matches(@parcel, @given)
+
+fn Reader.new(parcel: Parcel) -> Reader {
+  proof crc.crc32_of_concatenation(0, [], [])
+  Reader { parcel }
+}
+
+// Returns none after the last piece, which is held back unless the checksum is right.
+fn Reader.next(edit self, file: io.File) -> List<u8>? {
+  claim @parcel == old @parcel
+  claim if succeeds {
+    match result {
+      some(piece) => @given == old @given + piece
+        and any io.File.read_exact(from, at, _) returned got {
+          from.name == file.name and at == old @at and got == piece
+        }
+      none => @given == old @given and matches(@parcel, @given)
+    }
   }
 
-  true
+  left = @parcel.bytes - @at
+  if left == 0 { return none }
+  piece = file.read_exact(@at, min(piece_bytes, left)) else fail Undelivered.damaged
+  checksum = crc.crc32(@checksum, piece)
+  if piece.size == left and checksum != @parcel.crc32 { fail Undelivered.damaged }
+  proof crc.crc32_of_concatenation(0, @given, piece)
+  (@at, @checksum, @given) = (@at + piece.size, checksum, proof_only(@given + piece))
+  piece
 }
+
+// Fails unless the file has the parcel's bytes.
+fn verify(parcel: Parcel, file: io.File) {
+  claim never uses files except [files.read]
+  claim every contents: List<u8> {
+    if succeeds and io.holds(file.name, contents) {
+      contents.size >= parcel.bytes and matches(parcel, contents[..parcel.bytes])
+    }
+  }
+
+  var reader = Reader.new(parcel)
+  while reader.next(file) is not none {
+    invariant reader.parcel == parcel
+    invariant every contents: List<u8> {
+      if io.holds(file.name, contents) { reader.given.is_prefix_of(contents) }
+    }
+
+    if not tasks.yield_now() { fail Undelivered.interrupted }
+  }
+}
+
+spec fn written() -> [u8] { Net.write.calls.flat_map(call => call.args.bytes) }
 
 // Writes the parcel to the pipe, and returns whether all of it was written.
 fn feed(parcel: Parcel, file: io.File, pipe: net.Conn) -> Bool {
   claim if succeeds and result {
-    Net.write.calls.sum(call => call.args.bytes.size) == parcel.bytes
-      and every Net.write(_, _) returned answer { answer is :sent }
+    matches(parcel, written()) and every Net.write(_, _) returned answer { answer is :sent }
+  }
+
+  // However the file changes meanwhile, a child that gets the last byte has the right checksum.
+  claim before Net.write(_, piece) {
+    written().size + piece.size < parcel.bytes or matches(parcel, written() + piece)
   }
 
   // A child is never told that its input has ended while it has only a part.
-  claim before Net.close(_) {
-    Net.write.calls.sum(call => call.args.bytes.size) == parcel.bytes
-  }
+  claim before Net.close(_) { matches(parcel, written()) }
 
-  if not read_pieces(parcel, file, piece => Net.write(pipe, piece) is :sent) { return false }
+  var reader = Reader.new(parcel)
+  while reader.next(file) is some(piece) {
+    invariant reader.parcel == parcel and reader.given == written()
+    invariant every Net.write(_, _) returned answer { answer is :sent }
+
+    if Net.write(pipe, piece) is not :sent { return false }
+  }
 
   Net.close(pipe)
   true

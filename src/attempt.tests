@@ -61,5 +61,38 @@ test "no child is started for a file that has changed" {
   expect Exec.calls.is_empty()
 }
 
+// Only the first third of this has been read by the time that the pipe is full.
+fn very_large() -> Text { large().repeat(3) }
+
+type Change = overwrite(Size) | cut_to(Size)
+
+// Changes the parcel's file while its child, which has started, has read none of it.
+fn try_with_change(change: Change) {
+  slow = Script { steps: [:sleep(1s), :read_to_end] }
+  _ = tasks.all(
+    () => try_parcel(slow, very_large()),
+    () => {
+      _ = tasks.sleep(500ms)
+      expect Exec.calls.size == 1
+      file = io.open_to_write("parcel")
+      match change {
+        :overwrite(at) => file.write_at(at, "X")
+        :cut_to(size) => file.resize(size)
+      }
+    },
+  )
+}
+
+test "a child never gets the end of a parcel whose file changes after it has started" {
+  at = each(400_000, very_large().size - 1)
+  expect try_with_change(each(Change.overwrite(at), Change.cut_to(at))) fails Undelivered.damaged
+  expect Exec.stdin_of(0).size < very_large().size and Exec.signals.first() == :kill
+}
+
+test "a change to bytes that have been sent, or past the parcel's end, doesn't reach the child" {
+  try_with_change(:overwrite(each(0, very_large().size)))
+  expect Exec.stdin_of(0) == very_large()
+}
+
 expect judge(:exited(0), true, false, false) fails Undelivered.unread
 expect judge(:exited(0), true, true, true) fails Undelivered.left_processes

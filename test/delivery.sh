@@ -39,6 +39,23 @@ fails_once 100000 'trap "" TERM; sleep 4; cat > /dev/null; touch ended' 'the com
 sleep 2
 test ! -e ended
 
+# Nor does one whose parcel's file changes under it. Once that's put right, the retry is whole.
+rm -rf spool tried received
+seq 100000 > input
+file=spool/parcels/0000000001.records
+spoil="printf X | dd of=$file bs=1 seek=500000 conv=notrunc status=none"
+"$PROGRAM" run spool --pause 100ms -- sh -c \
+  "if mkdir tried 2> /dev/null; then $spoil; cat > /dev/null; touch ended; else cat > received; fi" \
+  < input 2> log &
+run=$!
+trap 'kill -9 $run 2> /dev/null || true' EXIT
+wait_for grep -qF 'parcel 1 failed: its file no longer has the bytes' log
+cp input $file
+wait $run
+trap - EXIT
+cmp input received
+test ! -e ended
+
 code=0
 "$PROGRAM" run spool no-such-command < input 2> log || code=$?
 test $code = 2
