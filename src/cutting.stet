@@ -30,7 +30,7 @@ pub fn Splitter.finish(edit self) -> List<u8> {
   replace(edit @unfinished, [])
 }
 
-spec fn ends_record(records: [u8], at: Int) -> Bool {
+pub spec fn ends_record(records: [u8], at: Int) -> Bool {
   1 <= at <= records.size and (at == records.size or records[at - 1] == '\n')
 }
 

@@ -7,20 +7,22 @@ import io
 import ./cutting { Instant }
 import ./ledger { Contents }
 import ./spool { Spool }
-import ./tally { Tally }
+import ./tally { Tally, describes }
 
 pub type OpenParcel {
-  number: Int,
+  pub readonly number: Int,
   pub readonly opened: Instant,
   pub readonly unsynced_since: MonotonicTime? = none,
   records: io.File,
   marks: io.File,
   marks_size: Size = 0,
-  tally: Tally = Tally.new(),
+  pub readonly tally: Tally = Tally.new(),
 }
 
 // A mark is the parcel's number, its size and its checksum.
 const mark_bytes = 20
+
+const piece_bytes = 64 << 10
 
 fn mark_of(number: Int, tally: Tally) -> List<u8> {
   var mark = List<u8>()
@@ -31,6 +33,14 @@ fn mark_of(number: Int, tally: Tally) -> List<u8> {
 }
 
 pub fn OpenParcel.create(spool: Spool, number: Int, now: Instant) -> OpenParcel {
+  claim if succeeds {
+    result.number == number
+      and result.tally.seen.is_empty()
+      and any io.open_to_write(path, _) returned file {
+        identical(path, spool.file(number, :records)) and identical(file, result.records)
+      }
+  }
+
   // Opening the second file syncs the folder, and so both names.
   marks = io.open_to_write(spool.file(number, :marks), durable: false)
   records = io.open_to_write(spool.file(number, :records))
@@ -42,6 +52,22 @@ pub fn OpenParcel.size(self) -> Size { @tally.bytes }
 // The records are accepted once this returns: they survive a kill, and after `sync` a power cut.
 // If it fails, none of them are accepted, and the parcel can still be added to or sealed.
 pub fn OpenParcel.add(edit self, records: [u8]) {
+  claim @tally.seen == if succeeds { old @tally.seen + records } else { old @tally.seen }
+  claim @number == old @number and identical(@records, old @records)
+
+  // What's counted is what was written, right after the bytes that had been accepted.
+  claim if succeeds {
+    any io.File.write_at(file, at, bytes) returned _ {
+      identical(file, @records) and at == old @tally.bytes and bytes == records
+    }
+  }
+
+  // Those bytes are never written over.
+  claim never uses files except [io.File.write_at]
+  claim before io.File.write_at(file, at, bytes) {
+    identical(file, old @marks) or (at == old @tally.bytes and bytes == records)
+  }
+
   var grown = @tally
   grown.add(records)
   @records.write_at(@tally.bytes, records)
@@ -59,7 +85,13 @@ pub fn OpenParcel.sync(edit self) {
 
 // Makes the parcel's bytes durable, and says what they are.
 pub fn OpenParcel.seal(take self) -> Contents {
+  claim if succeeds { describes(result, @tally.seen) }
+
+  // The file is cut to just those bytes, and then synced.
   claim if succeeds { io.File.sync returned _ }
+  claim before io.File.sync(file) {
+    identical(file, @records) and io.File.resize(self: file, size: @tally.bytes) returned _
+  }
 
   @records.resize(@tally.bytes)  // A write that found the disk full may have left a part.
   @records.sync()
@@ -87,20 +119,34 @@ pub fn salvage(spool: Spool, number: Int) -> Contents? {
 
 // Measures the records up to the first mark that doesn't match them.
 fn measure_marked(number: Int, records: io.File, marks: io.File) -> Tally {
+  claim never uses files except [files.read]
+  claim if succeeds { starts_file(result, records) }
+
   var tally = Tally.new(), at = 0
   while marks.read_exact(at, mark_bytes) is some(mark) {
+    invariant starts_file(tally, records)
+
     size = mark.be64(8) else panic("a mark has a size")
     if not (tally.bytes < size <= records.size()) { break }
     var grown = tally
-    records.read_with(
-      at: tally.bytes,
-      max_bytes: Int(size) - tally.bytes,
-      piece => grown.add(piece),
-    )
+    while grown.bytes < size {
+      invariant starts_file(tally, records) and starts_file(grown, records)
+
+      piece = records.read_exact(grown.bytes, min(piece_bytes, Int(size) - grown.bytes))
+      grown.add(piece else fail records.error(:changed))
+    }
+
     if mark != mark_of(number, grown) { break }
     tally = grown
     at += mark_bytes
   }
 
   tally
+}
+
+// Whether the tally is of the file's first bytes, provided that nothing changes the file.
+spec fn starts_file(tally: Tally, file: io.File) -> Bool {
+  every contents: List<u8> {
+    if io.holds(file.name, contents) { tally.seen.is_prefix_of(contents) }
+  }
 }
