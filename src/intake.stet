@@ -1,13 +1,15 @@
 // Reads standard input into parcels, and closes each one when its time or its size is up.
+import crc
 import io
 import tasks
 import ./cutting { Instant, Splitter }
 import ./journal
-import ./ledger { Contents, Numbering, Positive, Reason }
+import ./ledger { Numbering, Parcel, Positive, Reason }
 import ./open_parcel { OpenParcel }
 import ./room
 import ./schedule { Jobs }
 import ./spool { Spool }
+import ./tally { Tally, records_in }
 
 pub data Limits { max_bytes: Positive, max_age: Duration }
 
@@ -29,6 +31,19 @@ InputFailed is Shown {
   fn text(self) -> LogLine { "can't read standard input: {@reason}" }
 }
 
+// Whether the parcel's range, size and checksum are those of these bytes.
+spec fn is_label_for(parcel: Parcel, bytes: [u8]) -> Bool {
+  parcel.last_record - parcel.first_record + 1 == records_in(bytes)
+    and parcel.bytes == bytes.size
+    and parcel.crc32 == crc.crc32_of(0, bytes)
+}
+
+// All that the function has read from standard input.
+spec fn input() -> [u8] {
+  Stdin.read.calls.flat_map(call => if call.result is some(:ok(chunk)) { chunk[..] } else { [] })
+}
+
+// `closed` has the bytes of each parcel that this run has closed.
 type Intake {
   spool: Spool,
   limits: Limits,
@@ -36,32 +51,71 @@ type Intake {
   splitter: Splitter = Splitter.new(),
   open: OpenParcel? = none,
   has_input_ended: Bool = false,
+  closed: ProofOnly<List<List<u8>>> = proof_only([]),
 }
+  // They're the latest parcels to be numbered, and each one's range counts the records in its
+  // bytes.
+  claim @closed.size <= @numbering.parcels and every at, bytes in @closed {
+    is_label_for(@numbering.history[@numbering.parcels - @closed.size + at], bytes)
+  }
+
+  claim if @open is some(open) {
+    open.number == @numbering.parcels + 1 and open.tally.bytes > 0
+  }
+
+spec fn Intake.accepted(self) -> [u8] {
+  @closed.flat_map(bytes => bytes[..]) + if @open is some(open) { open.tally.seen[..] } else { [] }
+}
+
+spec fn Intake.taken(self) -> [u8] { @accepted() + @splitter.unfinished }
 
 // Returns once the input has ended or the task is canceled, and all that was read is in closed
 // parcels. A cancel only ends the wait for input, and never interrupts work on the disk.
 pub fn run(spool: Spool, limits: Limits, numbering: Numbering) {
+  claim never uses Stdin except [Intake.read_all]
+  claim never uses journal.append except [Intake.record]
+  claim before Jobs.end_input() { Intake.read_all returned _ }
+
   var intake = Intake { spool, limits, numbering }
   tasks.uncanceled(forever, () => intake.close_salvaged())
-  while not intake.has_input_ended and tasks.yield_now() { intake.read(chunk_bytes) }
-  tasks.uncanceled(forever, () => {
-    intake.wind_down()
-    intake.finish()
-  })
-
+  intake.read_all()
   Jobs.end_input()
 }
 
 fn Intake.close_salvaged(edit self) {
-  contents = room.wait_for(() => open_parcel.salvage(@spool, @numbering.parcels + 1)) else return
-  @record(contents, :recovery)
+  proved require @open is none
+
+  tally = room.wait_for(() => open_parcel.salvage(@spool, @numbering.parcels + 1)) else return
+  @record(tally, :recovery)
+}
+
+fn Intake.read_all(edit self) {
+  // Every byte that's read goes into exactly one closed parcel, in order.
+  claim if succeeds {
+    @closed.flat_map(bytes => bytes[..]) == old @taken() + input()
+  }
+
+  while not @has_input_ended and tasks.yield_now() {
+    invariant @taken() == old @taken() + input()
+
+    @read(chunk_bytes)
+  }
+
+  tasks.uncanceled(forever, () => {
+    @wind_down()
+    @finish()
+  })
 }
 
 // Takes the last output of a service that's stopping too. If the service goes on, this stops
 // between two records, so that the next run can take over the same pipe.
 fn Intake.wind_down(edit self) {
+  claim if succeeds { @taken() == old @taken() + input() }
+
   var deadline = Clock.monotonic() + wind_down_time
   while not @has_input_ended and Clock.monotonic() < deadline {
+    invariant @taken() == old @taken() + input()
+
     @read(chunk_bytes, deadline - Clock.monotonic())
   }
 
@@ -69,6 +123,8 @@ fn Intake.wind_down(edit self) {
   while not @has_input_ended
       and not @splitter.unfinished.is_empty()
       and Clock.monotonic() < deadline {
+    invariant @taken() == old @taken() + input()
+
     @read(1, deadline - Clock.monotonic())
   }
 }
@@ -77,6 +133,8 @@ fn read_clocks() -> Instant { Instant { date: Clock.now(), steady: Clock.monoton
 
 // Waits for input, but only until the open parcel needs attention.
 fn Intake.read(edit self, max_bytes: Size, timeout: Duration = forever) {
+  claim if succeeds { @taken() == old @taken() + input() }
+
   match tasks.limit_waits(min(timeout, @longest_wait()), () => Stdin.read(max_bytes)) {
     :ok(chunk) => tasks.uncanceled(forever, () => @accept(@splitter.add(chunk)))
     :timed_out | :canceled => tasks.uncanceled(forever, () => @keep_time())
@@ -98,8 +156,13 @@ fn Intake.longest_wait(self) -> Duration {
 }
 
 fn Intake.accept(edit self, records: [u8]) {
+  claim if succeeds { @accepted() == old @accepted() + records }
+  claim identical(@splitter, old @splitter)
+
   var rest = records, waiter = room.Waiter.new()
   loop {
+    invariant @accepted() + rest == old @accepted() + records
+
     // Time is kept while the disk is full too, since it may be the open parcel that has filled it.
     @keep_time()
     if rest.is_empty() { return }
@@ -119,6 +182,9 @@ fn Intake.accept(edit self, records: [u8]) {
 
 // Adds records to the open parcel, or opens one with them. If it fails, it can be called again.
 fn Intake.store(edit self, records: [u8]) {
+  proved require not records.is_empty()
+  claim @accepted() == if succeeds { old @accepted() + records } else { old @accepted() }
+
   if edit @open is some(open) { return open.add(records) }
   room.restore_reserve(@spool)
   var fresh = OpenParcel.create(@spool, @numbering.parcels + 1, read_clocks())
@@ -127,6 +193,8 @@ fn Intake.store(edit self, records: [u8]) {
 }
 
 fn Intake.finish(edit self) {
+  claim if succeeds { @accepted() == old @taken() and @open is none }
+
   @accept(@splitter.finish())
   @close(if @has_input_ended { :end_of_input } else { :stop })
 }
@@ -136,19 +204,46 @@ fn Intake.close(edit self, reason: Reason) {
   // The journal never names bytes that a power cut could take away.
   claim before journal.append(_, _) { OpenParcel.seal returned _ }
 
+  // What it says of the parcel is true of the bytes that were written to that parcel's file.
+  claim before journal.append(_, entry) {
+    old @open is some(open)
+      and entry is :closed(parcel)
+      and parcel.number == open.number
+      and is_label_for(parcel, open.tally.seen)
+  }
+
+  claim if succeeds {
+    @open is none and match old @open {
+      some(open) => @closed == old @closed + [open.tally.seen] and journal.append returned _
+      none => @closed == old @closed
+    }
+  }
+
   open = @open.take() else return
   @record(open.seal(), reason)
 }
 
 // Gives a parcel its range. Its bytes have to be durable already.
-fn Intake.record(edit self, contents: Contents, reason: Reason) {
+fn Intake.record(edit self, tally: Tally, reason: Reason) {
+  proved require @open is none
+  claim @closed == old @closed + [tally.seen]
+
+  claim before journal.append(_, entry) {
+    entry is :closed(parcel)
+      and parcel.number == old @numbering.parcels + 1
+      and parcel.first_record == old @numbering.records + 1
+      and is_label_for(parcel, tally.seen)
+  }
+
   // No child hears of a parcel whose number or range a crash could still change.
   claim before Jobs.add(added, _) { journal.append(entry: :closed(added)) returned _ }
 
   // And none is journaled and then left out of the schedule.
   claim if succeeds { Jobs.add.calls.size == 1 and journal.append.calls.size == 1 }
 
+  contents = tally.contents() else panic("a parcel is opened for its first record")
   parcel = @numbering.assign(contents, Clock.now(), reason)
+  @closed = proof_only(@closed + [tally.seen])
   journal.append(@spool, :closed(parcel))
   io.remove(@spool.file(parcel.number, :marks), durable: false)
   Jobs.add(parcel, Clock.monotonic())
@@ -156,6 +251,8 @@ fn Intake.record(edit self, contents: Contents, reason: Reason) {
 
 // Attends to the open parcel when its time has come.
 fn Intake.keep_time(edit self) {
+  claim if succeeds { @accepted() == old @accepted() }
+
   edit open = @open else return
   now = read_clocks()
   if cutting.expiry(open.opened, now, @limits.max_age) is some(reason) { return @close(reason) }

@@ -5,9 +5,8 @@
 // holds.
 import io
 import ./cutting { Instant }
-import ./ledger { Contents }
 import ./spool { Spool }
-import ./tally { Tally, describes }
+import ./tally { Tally }
 
 pub type OpenParcel {
   pub readonly number: Int,
@@ -84,8 +83,8 @@ pub fn OpenParcel.sync(edit self) {
 }
 
 // Makes the parcel's bytes durable, and says what they are.
-pub fn OpenParcel.seal(take self) -> Contents {
-  claim if succeeds { describes(result, @tally.seen) }
+pub fn OpenParcel.seal(take self) -> Tally {
+  claim if succeeds { result.seen == @tally.seen }
 
   // The file is cut to just those bytes, and then synced.
   claim if succeeds { io.File.sync returned _ }
@@ -95,20 +94,21 @@ pub fn OpenParcel.seal(take self) -> Contents {
 
   @records.resize(@tally.bytes)  // A write that found the disk full may have left a part.
   @records.sync()
-  @tally.contents() else panic("a parcel is opened for its first record")
+  @tally
 }
 
 // Like `seal`, for the parcel that an earlier run left open. It keeps the records that its marks
 // vouch for. If there are none, it removes the files and returns none.
-pub fn salvage(spool: Spool, number: Int) -> Contents? {
+pub fn salvage(spool: Spool, number: Int) -> Tally? {
   path = spool.file(number, :records)
   marks_path = spool.file(number, :marks)
   if io.exists(path) and io.exists(marks_path) {
     records = io.open(path)
-    if measure_marked(number, records, io.open(marks_path)).contents() is some(contents) {
+    tally = measure_marked(number, records, io.open(marks_path))
+    if tally.bytes > 0 {
       // If the run ended with a failed sync, only a new copy of these bytes is sure to be on disk.
-      io.save_with(path, add => records.read_with(max_bytes: contents.bytes, piece => add(piece)))
-      return contents
+      io.save_with(path, add => records.read_with(max_bytes: tally.bytes, piece => add(piece)))
+      return tally
     }
   }
 
