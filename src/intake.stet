@@ -2,7 +2,7 @@
 import crc
 import io
 import tasks
-import ./cutting { Instant, Splitter }
+import ./cutting { Instant, Splitter, ends_record }
 import ./journal
 import ./ledger { Numbering, Parcel, Positive, Reason }
 import ./open_parcel { OpenParcel }
@@ -38,6 +38,12 @@ spec fn is_label_for(parcel: Parcel, bytes: [u8]) -> Bool {
     and parcel.crc32 == crc.crc32_of(0, bytes)
 }
 
+spec fn fits(bytes: [u8], max_bytes: Int) -> Bool {
+  bytes.size <= max_bytes or every at in 1..bytes.size { not ends_record(bytes, at) }
+}
+
+spec fn is_whole_lines(bytes: [u8]) -> Bool { bytes.is_empty() or bytes[bytes.size - 1] == '\n' }
+
 // All that the function has read from standard input.
 spec fn input() -> [u8] {
   Stdin.read.calls.flat_map(call => if call.result is some(:ok(chunk)) { chunk[..] } else { [] })
@@ -63,8 +69,18 @@ type Intake {
     open.number == @numbering.parcels + 1 and open.tally.bytes > 0
   }
 
-spec fn Intake.accepted(self) -> [u8] {
-  @closed.flat_map(bytes => bytes[..]) + if @open is some(open) { open.tally.seen[..] } else { [] }
+  // A parcel is over the size only if it's a single record.
+  claim if @open is some(open) { fits(open.tally.seen, @limits.max_bytes) }
+
+spec fn Intake.open_bytes(self) -> [u8] {
+  if @open is some(open) { open.tally.seen } else { [] }
+}
+
+spec fn Intake.accepted(self) -> [u8] { @closed.flat_map(bytes => bytes[..]) + @open_bytes() }
+
+// Whether the open parcel, if there is one, may wait for more input.
+spec fn Intake.is_at_rest(self) -> Bool {
+  @open_bytes().size < @limits.max_bytes and is_whole_lines(@open_bytes())
 }
 
 spec fn Intake.taken(self) -> [u8] { @accepted() + @splitter.unfinished }
@@ -84,19 +100,27 @@ pub fn run(spool: Spool, limits: Limits, numbering: Numbering) {
 
 fn Intake.close_salvaged(edit self) {
   proved require @open is none
+  claim @open is none
 
   tally = room.wait_for(() => open_parcel.salvage(@spool, @numbering.parcels + 1)) else return
   @record(tally, :recovery)
 }
 
 fn Intake.read_all(edit self) {
+  proved require @open is none
+
+  // No parcel ends partway through a line, except for the last of the run.
+  claim before Intake.record(_, tally, _) {
+    is_whole_lines(tally.seen) or Splitter.finish returned _
+  }
+
   // Every byte that's read goes into exactly one closed parcel, in order.
   claim if succeeds {
     @closed.flat_map(bytes => bytes[..]) == old @taken() + input()
   }
 
   while not @has_input_ended and tasks.yield_now() {
-    invariant @taken() == old @taken() + input()
+    invariant @taken() == old @taken() + input() and @is_at_rest()
 
     @read(chunk_bytes)
   }
@@ -110,11 +134,14 @@ fn Intake.read_all(edit self) {
 // Takes the last output of a service that's stopping too. If the service goes on, this stops
 // between two records, so that the next run can take over the same pipe.
 fn Intake.wind_down(edit self) {
+  proved require @is_at_rest()
   claim if succeeds { @taken() == old @taken() + input() }
+  claim if succeeds { @is_at_rest() }
+  claim before Intake.record(_, tally, _) { is_whole_lines(tally.seen) }
 
   var deadline = Clock.monotonic() + wind_down_time
   while not @has_input_ended and Clock.monotonic() < deadline {
-    invariant @taken() == old @taken() + input()
+    invariant @taken() == old @taken() + input() and @is_at_rest()
 
     @read(chunk_bytes, deadline - Clock.monotonic())
   }
@@ -123,7 +150,7 @@ fn Intake.wind_down(edit self) {
   while not @has_input_ended
       and not @splitter.unfinished.is_empty()
       and Clock.monotonic() < deadline {
-    invariant @taken() == old @taken() + input()
+    invariant @taken() == old @taken() + input() and @is_at_rest()
 
     @read(1, deadline - Clock.monotonic())
   }
@@ -133,15 +160,33 @@ fn read_clocks() -> Instant { Instant { date: Clock.now(), steady: Clock.monoton
 
 // Waits for input, but only until the open parcel needs attention.
 fn Intake.read(edit self, max_bytes: Size, timeout: Duration = forever) {
+  proved require @is_at_rest()
   claim if succeeds { @taken() == old @taken() + input() }
+  claim if succeeds { @is_at_rest() }
+  claim before Intake.record(_, tally, _) { is_whole_lines(tally.seen) }
 
-  match tasks.limit_waits(min(timeout, @longest_wait()), () => Stdin.read(max_bytes)) {
-    :ok(chunk) => tasks.uncanceled(forever, () => @accept(@splitter.add(chunk)))
+  match read_stdin(max_bytes, min(timeout, @longest_wait())) {
+    :ok(chunk) => tasks.uncanceled(forever, () => @take_in(chunk))
     :timed_out | :canceled => tasks.uncanceled(forever, () => @keep_time())
     :closed => @has_input_ended = true
     :failed(cause) => fail InputFailed { reason: "{cause}" }
     :malformed => fail InputFailed { reason: "the read broke off" }
   }
+}
+
+fn read_stdin(max_bytes: Size, timeout: Duration) -> Stdin.read {
+  claim input() == if result is :ok(chunk) { chunk[..] } else { [] }
+
+  tasks.limit_waits(timeout, () => Stdin.read(max_bytes))
+}
+
+fn Intake.take_in(edit self, chunk: [u8]) {
+  proved require @is_at_rest()
+  claim if succeeds { @taken() == old @taken() + chunk }
+  claim if succeeds { @is_at_rest() }
+  claim before Intake.record(_, tally, _) { is_whole_lines(tally.seen) }
+
+  @accept(@splitter.add(chunk))
 }
 
 fn Intake.longest_wait(self) -> Duration {
@@ -156,12 +201,25 @@ fn Intake.longest_wait(self) -> Duration {
 }
 
 fn Intake.accept(edit self, records: [u8]) {
+  proved require @is_at_rest()
   claim if succeeds { @accepted() == old @accepted() + records }
+
+  // A parcel that reaches the size is closed at once.
+  claim if succeeds { @open_bytes().size < @limits.max_bytes }
+
+  // Whole lines are never cut.
+  claim if succeeds and is_whole_lines(records) { is_whole_lines(@open_bytes()) }
+  claim before Intake.record(_, tally, _) {
+    if is_whole_lines(records) { is_whole_lines(tally.seen) }
+  }
+
   claim identical(@splitter, old @splitter)
 
   var rest = records, waiter = room.Waiter.new()
   loop {
     invariant @accepted() + rest == old @accepted() + records
+    invariant @open_bytes().size < @limits.max_bytes
+    invariant if is_whole_lines(records) { is_whole_lines(rest) and is_whole_lines(@open_bytes()) }
 
     // Time is kept while the disk is full too, since it may be the open parcel that has filled it.
     @keep_time()
@@ -182,7 +240,8 @@ fn Intake.accept(edit self, records: [u8]) {
 
 // Adds records to the open parcel, or opens one with them. If it fails, it can be called again.
 fn Intake.store(edit self, records: [u8]) {
-  proved require not records.is_empty()
+  proved require not records.is_empty() and fits(@open_bytes() + records, @limits.max_bytes)
+  claim @open_bytes() == if succeeds { old @open_bytes() + records } else { old @open_bytes() }
   claim @accepted() == if succeeds { old @accepted() + records } else { old @accepted() }
 
   if edit @open is some(open) { return open.add(records) }
@@ -193,6 +252,7 @@ fn Intake.store(edit self, records: [u8]) {
 }
 
 fn Intake.finish(edit self) {
+  proved require @is_at_rest()
   claim if succeeds { @accepted() == old @taken() and @open is none }
 
   @accept(@splitter.finish())
@@ -251,7 +311,9 @@ fn Intake.record(edit self, tally: Tally, reason: Reason) {
 
 // Attends to the open parcel when its time has come.
 fn Intake.keep_time(edit self) {
-  claim if succeeds { @accepted() == old @accepted() }
+  claim if succeeds { @accepted() == old @accepted() and @taken() == old @taken() }
+  claim if succeeds and old @is_at_rest() { @is_at_rest() }
+  claim if succeeds { @open is none or @open_bytes() == old @open_bytes() }
 
   edit open = @open else return
   now = read_clocks()
