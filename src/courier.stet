@@ -33,8 +33,8 @@ fn try_job(spool: Spool, recipient: Recipient, job: Job) {
     entry == :delivered(job.parcel.number) and attempt.deliver(parcel: job.parcel) returned _
   }
 
-  claim before io.remove(removed, _) {
-    journal.append returned _ or identical(removed, spool.reserve())
+  claim before Spool.remove(_, removed, _, _) {
+    removed == job.parcel.number and journal.append returned _
   }
 
   // A parcel that wasn't delivered goes back in the schedule, and only a delivered one leaves it.
@@ -55,8 +55,8 @@ fn try_job(spool: Spool, recipient: Recipient, job: Job) {
 
   tasks.uncanceled(forever, () => {
     journal.append(spool, :delivered(number))
-    io.remove(path, durable: false)
-    io.remove(spool.file(number, :failure), durable: false)
+    spool.remove(number, :records)
+    spool.remove(number, :failure)
   })
 
   Jobs.finish(job)
@@ -64,6 +64,8 @@ fn try_job(spool: Spool, recipient: Recipient, job: Job) {
 
 // Delivery doesn't depend on this note, so it goes on even if the disk has no room for it.
 fn note_failure(spool: Spool, number: Int, reason: Str) {
+  claim before io.save(path, _, _) { identical(path, spool.file(number, :failure)) }
+
   note = "{Clock.now().round_down(1ms)}: {reason}"
   tasks.uncanceled(
     forever,

@@ -1,6 +1,5 @@
 // Reads standard input into parcels, and closes each one when its time or its size is up.
 import crc
-import io
 import tasks
 import ./cutting { Instant, Splitter, ends_record }
 import ./journal
@@ -101,6 +100,9 @@ pub fn run(spool: Spool, limits: Limits, numbering: Numbering) {
 fn Intake.close_salvaged(edit self) {
   proved require @open is none
   claim @open is none
+
+  // Salvage rewrites or removes a parcel's files, so it's never given one that's closed.
+  claim before open_parcel.salvage(_, number) { number == old @numbering.parcels + 1 }
 
   tally = room.wait_for(() => open_parcel.salvage(@spool, @numbering.parcels + 1)) else return
   @record(tally, :recovery)
@@ -244,6 +246,9 @@ fn Intake.store(edit self, records: [u8]) {
   claim @open_bytes() == if succeeds { old @open_bytes() + records } else { old @open_bytes() }
   claim @accepted() == if succeeds { old @accepted() + records } else { old @accepted() }
 
+  // A closed parcel's file is never opened for writing.
+  claim before OpenParcel.create(_, number, _) { number == old @numbering.parcels + 1 }
+
   if edit @open is some(open) { return open.add(records) }
   room.restore_reserve(@spool)
   var fresh = OpenParcel.create(@spool, @numbering.parcels + 1, read_clocks())
@@ -298,14 +303,19 @@ fn Intake.record(edit self, tally: Tally, reason: Reason) {
   // No child hears of a parcel whose number or range a crash could still change.
   claim before Jobs.add(added, _) { journal.append(entry: :closed(added)) returned _ }
 
-  // And none is journaled and then left out of the schedule.
+  // Until then, its marks are needed to recover it. Its records stay.
+  claim before Spool.remove(_, removed, part, _) {
+    removed == old @numbering.parcels + 1 and part is :marks and journal.append returned _
+  }
+
+  // No parcel is journaled and then left out of the schedule.
   claim if succeeds { Jobs.add.calls.size == 1 and journal.append.calls.size == 1 }
 
   contents = tally.contents() else panic("a parcel is opened for its first record")
   parcel = @numbering.assign(contents, Clock.now(), reason)
   @closed = proof_only(@closed + [tally.seen])
   journal.append(@spool, :closed(parcel))
-  io.remove(@spool.file(parcel.number, :marks), durable: false)
+  @spool.remove(parcel.number, :marks)
   Jobs.add(parcel, Clock.monotonic())
 }
 

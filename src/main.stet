@@ -1,5 +1,6 @@
 import cli
 import exec
+import file_changes
 import io
 import settings
 import sockets
@@ -7,12 +8,49 @@ import tasks
 import ./attempt { Recipient }
 import ./courier
 import ./intake
+import ./journal
 import ./ledger { Ledger, Positive }
 import ./manifest
 import ./open_files
+import ./open_parcel { OpenParcel }
 import ./recovery
+import ./room
 import ./schedule { Jobs, Pauses, Schedule }
 import ./spool { Spool }
+
+// Nothing else changes the spool. The delivery command is outside every proof.
+claim never uses files except [
+  files.read,
+  Spool.lock,
+  Spool.remove,
+  Spool.remove_reserve,
+  file_changes.remove_temps,
+  journal.recover,
+  journal.append,
+  room.restore_reserve,
+  courier.note_failure,
+  OpenParcel.create,
+  OpenParcel.add,
+  OpenParcel.sync,
+  OpenParcel.seal,
+  open_parcel.salvage,
+  exec.start,
+]
+
+claim never uses io.remove except [Spool.remove, Spool.remove_reserve]
+
+// Each of these has a claim on when it makes the call, and for which parcel.
+claim never uses Spool.remove except [
+  courier.try_job,
+  intake.Intake.record,
+  open_parcel.salvage,
+  recovery.open_ledger,
+]
+
+claim never uses journal.append except [courier.try_job, intake.Intake.record]
+claim never uses OpenParcel.create except [intake.Intake.store]
+claim never uses open_parcel.salvage except [intake.Intake.close_salvaged]
+claim never uses Jobs.finish except [courier.try_job]
 
 // Divides a stream of lines into numbered parcels, and pipes each one to a command.
 type Parcels =

@@ -194,6 +194,26 @@ test "junk that a power cut leaves in the open parcel never becomes a record" {
   })
 }
 
+test "recovery removes what delivered and closed parcels left behind, and nothing else" {
+  with_machine(() => {
+    Service.refuse([2])
+    start_command("run spool --size 4 upload").type_text("a\nb\nc\nd\ne\n")
+    wait(500ms)
+    kill()
+    leftovers = ["0000000001.records", "0000000001.marks", "0000000001.failure", "0000000002.marks"]
+    for name in leftovers { write_file("spool/parcels/{name}", "a\nb\n") }
+    write_file("spool/parcels/0000000001.copy", "an operator's")
+
+    Service.refuse([2, 3])
+    _ = start_command("run spool upload")
+    wait(500ms)
+    expect parcels() == ["1 1-2 size delivered", "2 3-4 size waiting", "3 5-5 recovery waiting"]
+    expect leftovers.all(name => read_file("spool/parcels/{name}") is none)
+    expect stored(2) == "c\nd\n" and stored(3) == "e\n" and sent(1).size == 1
+    expect read_file("spool/parcels/0000000001.copy") == "an operator's"
+  })
+}
+
 test "a run won't overwrite parcels that the journal has lost" {
   with_machine(() => {
     Service.refuse([1, 2])

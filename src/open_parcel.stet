@@ -100,6 +100,16 @@ pub fn OpenParcel.seal(take self) -> Tally {
 // Like `seal`, for the parcel that an earlier run left open. It keeps the records that its marks
 // vouch for. If there are none, it removes the files and returns none.
 pub fn salvage(spool: Spool, number: Int) -> Tally? {
+  // It removes only this parcel's files, and only if one is missing or no mark vouches for a
+  // record.
+  claim before Spool.remove(_, removed, _, _) {
+    removed == number
+      and (io.exists returned false
+        or any measure_marked(_, _, _) returned tally { tally.bytes == 0 })
+  }
+
+  claim before io.save_with(path, _, _) { identical(path, spool.file(number, :records)) }
+
   path = spool.file(number, :records)
   marks_path = spool.file(number, :marks)
   if io.exists(path) and io.exists(marks_path) {
@@ -112,8 +122,8 @@ pub fn salvage(spool: Spool, number: Int) -> Tally? {
     }
   }
 
-  io.remove(path)
-  io.remove(marks_path)
+  spool.remove(number, :records, durable: true)
+  spool.remove(number, :marks, durable: true)
   none
 }
 

@@ -7,14 +7,29 @@ import ./spool { Part, Spool }
 
 // The parcel that was open is left for `open_parcel.salvage`.
 pub fn open_ledger(spool: Spool) -> Ledger {
+  // Nothing of the open parcel is removed, nor a closed one's records unless they were delivered.
+  claim before Spool.remove(_, number, part, _) {
+    any read_journal(_, _) returned ledger {
+      number <= ledger.numbering.parcels and not (part is :records and ledger.waiting.has(number))
+    }
+  }
+
+  claim if succeeds {
+    any read_journal(_, _) returned ledger { identical(ledger, result) }
+  }
+
   files = spool.list()
-  ledger = journal.recover(spool, found => check_nothing_is_forgotten(spool, files, found))
+  ledger = read_journal(spool, files)
   for (number, part) in files {
-    if is_leftover(ledger, number, part) { io.remove(spool.file(number, part), durable: false) }
+    if is_leftover(ledger, number, part) { spool.remove(number, part) }
   }
 
   _ = file_changes.remove_temps(spool.parcels())
   ledger
+}
+
+fn read_journal(spool: Spool, files: [(Int, Part)]) -> Ledger {
+  journal.recover(spool, found => check_nothing_is_forgotten(spool, files, found))
 }
 
 fn is_leftover(ledger: Ledger, number: Int, part: Part) -> Bool {

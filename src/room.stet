@@ -36,7 +36,7 @@ pub fn wait_for<T: Owned>(write: fn() -> T fails io.Error) -> T {
 // Like `wait_for`, but gives up the reserve before it waits.
 pub fn use_reserve_for(spool: Spool, write: fn() fails io.Error) {
   wait_for(() => write() catch io.Error { reason: :full, .. } {
-    io.remove(spool.reserve(), durable: false)
+    spool.remove_reserve()
     write()
   })
 }

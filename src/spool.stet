@@ -20,6 +20,19 @@ pub fn Spool.file(self, number: Int, part: Part) -> Path {
   "{@parcels()}/{name}"
 }
 
+// Every removal of a parcel's file goes through here, so that claims can say which file it is.
+pub fn Spool.remove(self, number: Int, part: Part, durable: Bool = false) {
+  claim before io.remove(path, _) { identical(path, @file(number, part)) }
+
+  io.remove(@file(number, part), durable: durable)
+}
+
+pub fn Spool.remove_reserve(self) {
+  claim before io.remove(path, _) { identical(path, @reserve()) }
+
+  io.remove(@reserve(), durable: false)
+}
+
 // Makes the spool if it's missing, and keeps other runs out of it until the result is dropped.
 // Returns none if one has it already.
 pub fn Spool.lock(self) -> io.Lock? {
