@@ -9,19 +9,22 @@ import server/scenarios {
 with scenarios, Service = FakeService {}
 
 // The far end of the command `upload`. It notes each batch, and refuses the parcels in `refused`.
-shared port Service = FakeService { receive, refuse, batches }
+shared port Service = FakeService { receive, refuse, batches, has_taken }
 
-type FakeService { received: List<Batch> = [], refused: List<Int> = [] }
+type FakeService { received: List<Batch> = [], refused: List<Int> = [], taken: Set<Int> = Set() }
 
 data Batch { number: Int, first: Int, last: Int, text: Text, at: MonotonicTime }
 
 fn FakeService.receive(edit self, batch: Batch) -> Bool {
   @received.push(batch)
-  not @refused.has(batch.number)
+  if @refused.has(batch.number) { return false }
+  for record in batch.first..=batch.last { @taken.add(record) }
+  true
 }
 
 fn FakeService.refuse(edit self, numbers: List<Int>) { @refused = numbers }
 fn FakeService.batches(self) -> List<Batch> { @received }
+fn FakeService.has_taken(self, record: Int) -> Bool { @taken.has(record) }
 
 fn variable(name: Literal) -> Int { Env.get(name)?.to_int() else panic("{name} isn't a number") }
 
@@ -494,6 +497,73 @@ test "the parcels match a simple model, however the input is split" (
   })
 }
 
+// Checks, at any moment, that the manifest promises no more than the service and the disk have.
+fn check_manifest() {
+  lines = run_command("manifest spool").stdout.lines()
+  through = lines.last()?.words().get(3)?.to_int() else panic("the manifest has no summary")
+  for record in 1..=through { expect Service.has_taken(record) }
+  for line in lines[1..lines.size - 1] {
+    columns = line.split('\t').list()
+    [number, first, last, bytes] = columns[..4].filter_map(column => column.to_int()) else {
+      panic("a row begins with four numbers")
+    }
+
+    if columns[7] == "delivered" {
+      for record in first..=last { expect Service.has_taken(record) }
+    } else {
+      expect through < first and stored(number)?.size == bytes
+    }
+  }
+}
+
+type EarlyParcel = Int where 1 <= it <= 4
+type Event = record | refuse(EarlyParcel) | relent | hang | pause | crash | power_cut | stop
+type Events = List<Event> where it.size <= 16
+type FewJobs = Int where 1 <= it <= 3
+
+test "through failures and restarts, the manifest is true, and a run ends with all delivered" (
+  events: Events,
+  jobs: FewJobs,
+) {
+  set_time_limit(120s)
+  with_machine(() => {
+    command = "run spool --size 4 --jobs {jobs} --timeout 3s --max-pause 4s upload"
+    var process = start_command(command), input = "", refused = List<Int>()
+    wait(100ms)
+    for at, event in events {
+      match event {
+        :record => {
+          record = "{Char(u8(Int('a') + at))}\n"
+          process.type_text(record)
+          input.add(record)
+        }
+        :refuse(number) => refused.push(number)
+        :relent => refused.clear()
+        :hang => Exec.register_once("upload", Script { steps: [:sleep(24h)] })
+        :pause => wait(3s)
+        :crash => kill()
+        :power_cut => power_loss()
+        :stop => {
+          process.signal(:term)
+          expect process.wait_for_exit(10s) == 143
+        }
+      }
+
+      Service.refuse(refused)
+      if event is :crash | :power_cut | :stop { process = start_command(command) }
+
+      // This is long enough for a record to be synced.
+      wait(1200ms)
+      check_manifest()
+    }
+
+    Service.refuse([])
+    process.close_input()
+    expect process.wait_for_exit(10m) == 0 and delivered_texts().join("") == input
+    check_manifest()
+  })
+}
+
 test "whatever fails, no accepted record is lost, repeated or moved to another parcel" {
   set_time_limit(300s)
   with_machine(() => {
@@ -512,6 +582,7 @@ test "whatever fails, no accepted record is lost, repeated or moved to another p
 
     // A run that's waiting for room, or for a child that hangs, ends once the fault has cleared.
     exit_code = process.wait_for_exit(1h) else panic("the run never ended")
+    check_manifest()
     expect run_command("run spool upload", input: "z\n").exit_code == 0
     power_loss()
 
