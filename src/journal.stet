@@ -78,6 +78,9 @@ pub fn recover<E>(spool: Spool, check: fn(Ledger) fails E) -> Ledger {
 pub fn append(spool: Spool, entry: Entry) {
   claim if succeeds { io.Appender.sync returned _ }
 
+  // What's synced is this entry's line, just once.
+  claim before io.Appender.sync(log) { log.added == encode(entry).bytes }
+
   var log = io.open_appender(spool.journal())
 
   // If a failed write left part of a line, an entry after it would be garbled too.
