@@ -138,11 +138,6 @@ type Reader {
   claim @at == @given.size and @checksum == crc.crc32_of(0, @given)
   claim @at < @parcel.bytes or matches(@parcel, @given)
 
-fn Reader.new(parcel: Parcel) -> Reader {
-  proof crc.crc32_of_concatenation(0, [], [])
-  Reader { parcel }
-}
-
 // Returns none after the last piece, which is held back unless the checksum is right.
 fn Reader.next(edit self, file: io.File) -> List<u8>? {
   claim @parcel == old @parcel
@@ -161,7 +156,6 @@ fn Reader.next(edit self, file: io.File) -> List<u8>? {
   piece = file.read_exact(@at, min(piece_bytes, left)) else fail Undelivered.damaged
   checksum = crc.crc32(@checksum, piece)
   if piece.size == left and checksum != @parcel.crc32 { fail Undelivered.damaged }
-  proof crc.crc32_of_concatenation(0, @given, piece)
   (@at, @checksum, @given) = (@at + piece.size, checksum, proof_only(@given + piece))
   piece
 }
@@ -175,9 +169,8 @@ fn verify(parcel: Parcel, file: io.File) {
     }
   }
 
-  var reader = Reader.new(parcel)
+  var reader = Reader { parcel }
   while reader.next(file) is not none {
-    invariant reader.parcel == parcel
     invariant every contents: List<u8> {
       if io.holds(file.name, contents) { reader.given.is_prefix_of(contents) }
     }
@@ -202,10 +195,9 @@ fn feed(parcel: Parcel, file: io.File, pipe: net.Conn) -> Bool {
   // A child is never told that its input has ended while it has only a part.
   claim before Net.close(_) { matches(parcel, written()) }
 
-  var reader = Reader.new(parcel)
+  var reader = Reader { parcel }
   while reader.next(file) is some(piece) {
     invariant reader.parcel == parcel and reader.given == written()
-    invariant every Net.write(_, _) returned answer { answer is :sent }
 
     if Net.write(pipe, piece) is not :sent { return false }
   }

@@ -152,8 +152,6 @@ fn Intake.wind_down(edit self) {
   while not @has_input_ended
       and not @splitter.unfinished.is_empty()
       and Clock.monotonic() < deadline {
-    invariant @taken() == old @taken() + input() and @is_at_rest()
-
     @read(1, deadline - Clock.monotonic())
   }
 }

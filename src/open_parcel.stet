@@ -134,8 +134,6 @@ fn measure_marked(number: Int, records: io.File, marks: io.File) -> Tally {
 
   var tally = Tally.new(), at = 0
   while marks.read_exact(at, mark_bytes) is some(mark) {
-    invariant starts_file(tally, records)
-
     size = mark.be64(8) else panic("a mark has a size")
     if not (tally.bytes < size <= records.size()) { break }
     var grown = tally

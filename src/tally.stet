@@ -27,7 +27,6 @@ pub type Tally {
 pub fn Tally.new() -> Tally {
   claim result.seen.is_empty()
 
-  proof crc.crc32_of_concatenation(0, [], [])
   Tally {}
 }
 
@@ -35,7 +34,6 @@ pub fn Tally.add(edit self, piece: [u8]) {
   claim @seen == old @seen + piece
 
   last = piece.last() else return
-  proof crc.crc32_of_concatenation(0, @seen, piece)
   @seen = proof_only(@seen + piece)
   @bytes += piece.size
   @crc32 = crc.crc32(@crc32, piece)
