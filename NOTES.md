@@ -23,11 +23,11 @@
 - The next run closes a parcel that a crash left open, as `recovery`. It tries every waiting parcel at once, within `--jobs`, and pauses start again from `--pause`.
 - Setting the clock to another hour, earlier or later, ends the hour. It doesn't affect ages or pauses.
 - Parcels start in the order in which they fell due, except that retries leave one job for first tries. They can take that one too if it's the only job, or once the input has ended and every parcel has been tried.
-- After a signal, a run reads on for a second, and for up to another to finish a line, so that a later run can take over the same pipe. It then closes the open parcel, as `stop`, and leaves it for the next run. Running commands get 5 s to finish, no new one starts, and the run ends by that signal.
+- After a signal, a run reads on for a second, and for up to another to finish a line, so that a later run can take over the same pipe. A line that's still unfinished counts as a record. The run then closes the open parcel, as `stop`, and leaves it for the next run. Running commands get 5 s to finish, no new one starts, and the run ends by that signal.
 - A command that has to be stopped gets SIGTERM, and SIGKILL 2 s later. If its parcel isn't all written yet, it gets SIGKILL at once.
 - A command shares the run's standard output and error. One that can't be found is refused at the start. If it goes missing later, that's a failed try.
 - While the disk is full, no more input is read, so the service's writes block. Deliveries go on, and make room. A stop waits for room too.
-- A job takes about ten open files. If the limit leaves too few for `--jobs`, a run says so and uses fewer jobs. With too few for one, it exits with 1 before it takes any input.
+- A job takes about ten open files. If the limit leaves too few for `--jobs`, a run says so and uses fewer jobs. With too few for one, it takes no input. They're counted at the start, so a run still exits with 1 if the whole machine runs out of open files later.
 - A parcel whose file is missing or changed isn't sent. It fails each try until the file is restored. If the file changes during a try, the command may get some changed bytes, but is killed before it gets the last piece or the end of its input.
 - A run refuses a spool whose journal is garbled before its last entry, or doesn't know of a parcel that's on disk.
 - The journal keeps about 200 bytes for every parcel, for ever. Delivered parcels' files are removed.
