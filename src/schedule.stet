@@ -49,6 +49,7 @@ pub type Schedule {
 
   claim is_heap(@fresh.items(), comes_before) and is_heap(@failed.items(), comes_before)
   claim every job in @fresh.items() { not job.is_retry() }
+  claim every job in @failed.items() { job.is_retry() }
 
   // While a fresh parcel may need a courier, retries don't have them all, unless there's only one.
   claim if @expects_more or not @fresh.is_empty() {
@@ -83,6 +84,12 @@ pub fn Schedule.end_input(edit self) {
 
 // A command that hung once may well hang again, so retries leave a courier for fresh parcels.
 fn Schedule.has_room_for_retry(self) -> Bool {
+  // A retry is held back only by other retries, and only from the last courier that they've left.
+  claim result
+    or (@in_progress.any(job => job.is_retry())
+      and @couriers - @in_progress.count(job => job.is_retry()) <= 1
+      and (@expects_more or not @fresh.is_empty()))
+
   @in_progress.count(job => job.is_retry()) < max(@couriers - 1, 1)
     or (@fresh.is_empty() and not @expects_more)
 }
