@@ -232,6 +232,27 @@ test "a run won't overwrite parcels that the journal has lost" {
   })
 }
 
+test "a journal whose last two entries are garbled is refused, though their parcel's file is gone" {
+  with_machine(() => {
+    for input in ["a\n", "b\n"] { _ = run_command("run spool upload", input: input) }
+    whole = read_file("spool/journal") else panic("there's no journal")
+    damaged = whole.replace("\"number\":2", "\"number\":?").replace(":2}\n", ":?}\n")
+    write_file("spool/journal", damaged)
+    outcome = run_command("run spool upload", input: "c\n")
+    expect sent(2) == ["b\n"] and read_file("spool/journal") == damaged
+    expect outcome.exit_code == 1 and outcome.stderr.contains("the spool is damaged")
+  })
+}
+
+test "someone else's file that's named journal isn't emptied, nor read as an empty manifest" {
+  with_machine(() => {
+    diary = "Dear diary,\n".repeat(100)
+    write_file("spool/journal", diary)
+    expect run_command(each("run spool upload", "manifest spool")).exit_code == 1
+    expect read_file("spool/journal") == diary
+  })
+}
+
 test "a failed parcel is retried with growing pauses, while later ones go ahead" {
   with_machine(() => {
     Service.refuse([2])
