@@ -585,6 +585,55 @@ test "through failures and restarts, the manifest is true, and a run ends with a
   })
 }
 
+type Garbling = zeros | letters | carriage_returns
+
+fn garble(line: Str, garbling: Garbling) -> Text {
+  match garbling {
+    :zeros => "\0".repeat(line.size + 1)
+    :letters => "{line.upper_ascii()}\n"
+    :carriage_returns => "{line}\r\n"
+  }
+}
+
+type Refusals = List<Bool> where 1 <= it.size <= 4
+type LineCount = Int where 1 <= it <= 8
+
+test "however much of the journal's end is garbled, a number never goes to other records" (
+  refusals: Refusals,
+  leaves_open: Bool,
+  garbled: LineCount,
+  garbling: Garbling,
+) {
+  with_machine(() => {
+    numbers = List.filled_by(refusals.size, at => at + 1)
+    Service.refuse(numbers.filter(number => refusals[number - 1]))
+    process = start_command("run spool --size 4 upload")
+    for number in numbers {
+      process.type_text("{number}..\n")
+      wait(200ms)
+    }
+
+    if leaves_open { process.type_text("o\n") }
+    wait(200ms)
+    kill()
+
+    whole = read_file("spool/journal") else panic("there's no journal")
+    lines = whole.lines()
+    var damaged = ""
+    for at, line in lines {
+      damaged.add(if at < lines.size - garbled { "{line}\n" } else { garble(line, garbling) })
+    }
+
+    write_file("spool/journal", damaged)
+    Service.refuse([])
+    if start_command("run spool upload", piped_input: "new\n").wait_for_exit(5s) == 1 {
+      expect read_file("spool/journal") == damaged
+    }
+
+    for number in numbers { expect sent(number).all(text => text == "{number}..\n") }
+  })
+}
+
 test "whatever fails, no accepted record is lost, repeated or moved to another parcel" {
   set_time_limit(300s)
   with_machine(() => {
