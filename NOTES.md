@@ -29,5 +29,5 @@
 - While the disk is full, no more input is read, so the service's writes block. Deliveries go on, and make room. A stop waits for room too.
 - A job takes about ten open files. If the limit leaves too few for `--jobs`, a run says so and uses fewer jobs. With too few for one, it takes no input. They're counted at the start, so a run still exits with 1 if the whole machine runs out of open files later.
 - A parcel whose file is missing or changed isn't sent. It fails each try until the file is restored. If the file changes during a try, the command may get some changed bytes, but is killed before it gets the last piece or the end of its input.
-- A run refuses a spool whose journal is garbled before its last entry, or doesn't know of a parcel that's on disk.
+- A run refuses a spool whose journal doesn't know of a parcel that's on disk, or is garbled anywhere but at its end. There it cuts off no more than a crash could have torn: one entry's length, for the open parcel or a waiting one.
 - The journal keeps about 200 bytes for every parcel, for ever. Delivered parcels' files are removed.

@@ -52,23 +52,38 @@ pub fn each_entry<E>(file: io.File, limit: Size, visit: fn(Entry, Int) fails E) 
   end
 }
 
+// No entry's line is longer than this.
+const longest_line = 256
+
+// Fails unless a crash could have left `junk` bytes after the ledger's entries. Each entry is
+// synced before the next is added, so only one can be torn: the open parcel's, or a waiting one's
+// delivery.
+pub fn check_torn_end(ledger: Ledger, junk: Int, has_open_parcel: Bool) {
+  if junk <= 0 or (has_open_parcel and junk <= longest_line) { return }
+  if ledger.waiting.any((_, parcel) => junk <= encode(:delivered(parcel.number)).size) { return }
+  fail Damaged { problem: "the last {junk} bytes of the journal are garbled" }
+}
+
 // Returns what the journal adds up to, and where its last entry ends.
 pub fn replay(file: io.File) -> (Ledger, Size) {
   var ledger = Ledger.new()
-  end = each_entry(file, file.size(), (entry, line) => if not ledger.apply(entry) {
+  size = file.size()
+  end = each_entry(file, size, (entry, line) => if not ledger.apply(entry) {
     fail Damaged { problem: "journal line {line} doesn't follow from those before it" }
   })
 
+  // Only a caller that has locked the spool can tell that no parcel is open.
+  check_torn_end(ledger, size - end, has_open_parcel: true)
   (ledger, end)
 }
 
 // Readies the journal for a run, by cutting off any junk at its end. An entry that the last run
-// wrote just before it was killed is made durable, since this run will act on it. If `check` fails,
-// nothing is changed.
-pub fn recover<E>(spool: Spool, check: fn(Ledger) fails E) -> Ledger {
+// wrote just before it was killed is made durable, since this run will act on it. `check` is also
+// given the junk's size, and if it fails, nothing is changed.
+pub fn recover<E>(spool: Spool, check: fn(Ledger, Int) fails E) -> Ledger {
   var log = io.open_appender(spool.journal())
   (ledger, end) = replay(log.file)
-  check(ledger)
+  check(ledger, log.size - end)
   log.cut_to(end)
   log.sync()
   ledger

@@ -1,7 +1,7 @@
 import clock { FakeRandom }
 import system { FakeDisk, FakeLog }
 import tasks
-import ./ledger { Contents, Numbering }
+import ./ledger { Contents, Numbering, Parcel, Reason }
 
 with Fs, Disk, FileInfo, FileControl = FakeDisk.new(),
   Random = FakeRandom.new(),
@@ -10,7 +10,7 @@ with Fs, Disk, FileInfo, FileControl = FakeDisk.new(),
 fn here() -> Spool { Spool.at(".") }
 
 fn reopen() -> Ledger {
-  recover(here(), _ => {})
+  recover(here(), (_, _) => {})
 }
 
 // Writes a journal in which parcels of two records each have been closed.
@@ -37,6 +37,21 @@ test "a last entry that's torn anywhere is cut off, and the journal carries on" 
   expect reopen().waiting.size == 2 and io.read("journal") == whole
   append(here(), :delivered(1))
   expect reopen().waiting.keys() == [2]
+}
+
+test "even the longest entry can be taken for a torn one" {
+  most = Int.max_value()
+  parcel = Parcel {
+    number: most,
+    first_record: most,
+    last_record: most,
+    bytes: most,
+    crc32: 0xffff_ffff,
+    closed_at: Moment.from_ms(250_000_000_000_000) + 1us,
+    closed_by: each(Reason.all),
+  }
+
+  check_torn_end(Ledger.new(), encode(:closed(parcel)).size, has_open_parcel: true)
 }
 
 test "damage before the last entry is refused, and nothing is cut" (position: u8, byte: u8) {

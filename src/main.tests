@@ -244,6 +244,20 @@ test "a journal whose last two entries are garbled is refused, though their parc
   })
 }
 
+test "a torn entry is still cut off, even if a power cut has left old lines in its place" {
+  with_machine(() => {
+    Service.refuse([1])
+    (input, torn_size) = each(("a\nb\n", 25), ("a\nb\nc\n", 160))
+    start_command("run spool --size 4 upload").type_text(input)
+    wait(500ms)
+    kill()
+    whole = read_file("spool/journal") else panic("there's no journal")
+    write_file("spool/journal", whole + "old\n".repeat(40)[..torn_size])
+    Service.refuse([])
+    expect run_command("run spool upload").exit_code == 0 and delivered_texts().join("") == input
+  })
+}
+
 test "someone else's file that's named journal isn't emptied, nor read as an empty manifest" {
   with_machine(() => {
     diary = "Dear diary,\n".repeat(100)

@@ -29,7 +29,11 @@ pub fn open_ledger(spool: Spool) -> Ledger {
 }
 
 fn read_journal(spool: Spool, files: [(Int, Part)]) -> Ledger {
-  journal.recover(spool, found => check_nothing_is_forgotten(spool, files, found))
+  journal.recover(spool, (found, junk) => {
+    check_nothing_is_forgotten(spool, files, found)
+    has_open_parcel = files.has((found.numbering.parcels + 1, :records))
+    journal.check_torn_end(found, junk, has_open_parcel)
+  })
 }
 
 fn is_leftover(ledger: Ledger, number: Int, part: Part) -> Bool {
