@@ -23,7 +23,7 @@
 - The next run closes a parcel that a crash left open, as `recovery`. It tries every waiting parcel at once, within `--jobs`, and pauses start again from `--pause`.
 - Setting the clock to another hour, earlier or later, ends the hour. It doesn't affect ages or pauses.
 - Parcels start in the order in which they fell due, except that retries leave one job for first tries. They can take that one too if it's the only job, or once the input has ended and every parcel has been tried.
-- After a signal, a run reads on for a second, and for up to another to finish a line, so that a later run can take over the same pipe. A line that's still unfinished counts as a record. The run then closes the open parcel, as `stop`, and leaves it for the next run. Running commands get 5 s to finish, no new one starts, and the run ends by that signal.
+- After a signal, a run reads on for a second, and for up to another to finish a line, so that a later run can take over the same pipe. That second is enough for some hundreds of KB. A line that's still unfinished counts as a record. The run then closes the open parcel, as `stop`, and leaves it for the next run. Running commands get 5 s to finish, no new one starts, and the run ends by that signal. A further SIGINT ends it at once, like a kill.
 - A command that has to be stopped gets SIGTERM, and SIGKILL 2 s later. If its parcel isn't all written yet, it gets SIGKILL at once.
 - A command shares the run's standard output and error. One that can't be found is refused at the start. If it goes missing later, that's a failed try.
 - While the disk is full, no more input is read, so the service's writes block. Deliveries go on, and make room. A stop waits for room too.

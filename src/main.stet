@@ -101,6 +101,26 @@ fn schedule_backlog(ledger: Ledger) {
   for parcel in ledger.waiting.values() { Jobs.add(parcel, now) }
 }
 
+// A signal cancels `work`, and the program ends by that signal once main returns. There's no limit
+// on the time to stop, since giving up would lose input that has been read.
+//
+// The work runs beside `until_signal`. Inside it, each read of standard input after a signal takes
+// a millisecond, and the intake finishes its last line a byte at a time.
+fn until_stopped<E>(work: concurrent fn() fails E) {
+  _ = tasks.all(
+    () => {
+      (_, received) = sockets.until_signal([:int, :term, :hup], forever, () => tasks.sleep(forever))
+      if received is some(signal) { Signals.exit_with_signal(signal) }
+      tasks.cancel_siblings()
+    },
+    () => {
+      _ = tasks.sleep(0s)  // No input is read before the signals are caught.
+      work()
+      tasks.cancel_siblings()
+    },
+  )
+}
+
 fn run(spool: Spool, command: Command, options: Run) -> u8 {
   // A mistyped command is refused before any input is taken.
   exec.check_exists(command) catch e { return io.report(2, "parcels: can't run the command: {e}") }
@@ -123,17 +143,12 @@ fn run(spool: Spool, command: Command, options: Run) -> u8 {
   with Jobs = Schedule.new(Pauses { first: options.pause, longest: options.max_pause }, jobs) {
     schedule_backlog(ledger)
 
-    // There's no limit on the time to stop, since giving up would lose input that has been read.
-    (_, received) = sockets.until_signal(
-      [:int, :term, :hup],
-      forever,
-      () => tasks.all(
+    until_stopped(() => {
+      _ = tasks.all(
         () => intake.run(spool, limits, ledger.numbering),
         () => tasks.each_index(jobs, _ => courier.run(spool, recipient)),
-      ),
-    )
-
-    if received is some(signal) { Signals.exit_with_signal(signal) }
+      )
+    })
   }
 
   0
