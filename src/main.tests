@@ -699,3 +699,14 @@ test "a parcel that has filled the disk by itself still closes at its age, and m
     expect parcels()[0] == "1 1-1 age delivered"
   })
 }
+
+test "a parcel that a crash left open is delivered, though the disk has no room for a copy of it" {
+  with_machine(() => {
+    record = "x".repeat(99_999) + "\n"
+    start_filling([record])
+    kill()
+    main_host().edit_disk(disk => disk.free_bytes = 1000)
+    expect start_command("run spool upload", piped_input: "a\n").wait_for_exit(1h) == 0
+    expect delivered_texts() == [record, "a\n"]
+  })
+}
