@@ -710,3 +710,39 @@ test "a parcel that a crash left open is delivered, though the disk has no room 
     expect delivered_texts() == [record, "a\n"]
   })
 }
+
+type Strain = long_record | outage | relent | pause | crash
+type Strains = List<Strain> where it.size <= 12
+type RecordsOfRoom = Int where 1 <= it <= 4
+
+test "on a disk with room for a record, every run gets its work done once the service is back" (
+  strains: Strains,
+  room: RecordsOfRoom,
+) {
+  set_time_limit(120s)
+  with_machine(() => {
+    // The reserve and the journal have room besides.
+    main_host().edit_disk(disk => disk.free_bytes = (64 << 10) + 4000 + room * 10_000)
+    command = "run spool --age 5s --max-pause 2s upload"
+    var process = start_command(command)
+    for strain in strains {
+      match strain {
+        :long_record => process.type_text("x".repeat(9999) + "\n")
+        :outage => Service.refuse(List.filled_by(12, at => at + 1))
+        :relent => Service.refuse([])
+        :pause => wait(5s)
+        :crash => {
+          kill()
+          process = start_command(command)
+        }
+      }
+
+      wait(200ms)
+    }
+
+    Service.refuse([])
+    process.close_input()
+    expect process.wait_for_exit(10m) == 0
+    expect delivered_texts().all(text => text.size % 10_000 == 0)
+  })
+}
