@@ -20,7 +20,7 @@
 - Bytes pass through unchanged. A last line with no newline is a record, and none is added to it.
 - A record that's larger than `--size` gets a parcel of its own. A record is held in memory until its newline arrives. No parcel is empty.
 - An accepted record survives a kill. A power cut can take back about the last second of the open parcel, but nothing from a closed one. A kill loses what had been read and not yet accepted, such as an unfinished line.
-- The next run closes a parcel that a crash left open, as `recovery`. It tries every waiting parcel at once, within `--jobs`, and pauses start again from `--pause`.
+- The next run closes a parcel that a crash left open, as `recovery`, even on a full disk. It tries every waiting parcel at once, within `--jobs`, and pauses start again from `--pause`.
 - Setting the clock to another hour, earlier or later, ends the hour. It doesn't affect ages or pauses.
 - Parcels start in the order in which they fell due, except that retries leave one job for first tries. They can take that one too if it's the only job, or once the input has ended and every parcel has been tried.
 - After a signal, a run reads on for a second, and for up to another to finish a line, so that a later run can take over the same pipe. That second is enough for some hundreds of KB. A line that's still unfinished counts as a record. The run then closes the open parcel, as `stop`, and leaves it for the next run. Running commands get 5 s to finish, no new one starts, and the run ends by that signal. A further SIGINT ends it at once, like a kill.

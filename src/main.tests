@@ -711,6 +711,21 @@ test "a parcel that a crash left open is delivered, though the disk has no room 
   })
 }
 
+test "with no room for a copy, the open parcel still loses its junk and survives a power cut" {
+  with_machine(() => {
+    record = "x".repeat(99_999) + "\n"
+    Service.refuse([1])
+    start_filling([record])
+    kill()
+    write_file("spool/parcels/0000000001.records", record + "half a write")
+    main_host().edit_disk(disk => disk.free_bytes = 1000)
+    _ = start_command("run spool upload")
+    wait(500ms)
+    power_loss()
+    expect parcels() == ["1 1-1 recovery waiting"] and stored(1) == record
+  })
+}
+
 type Strain = long_record | outage | relent | pause | crash
 type Strains = List<Strain> where it.size <= 12
 type RecordsOfRoom = Int where 1 <= it <= 4

@@ -109,6 +109,12 @@ pub fn salvage(spool: Spool, number: Int) -> Tally? {
   }
 
   claim before io.save_with(path, _, _) { identical(path, spool.file(number, :records)) }
+  claim before io.open_to_write(path, _) { identical(path, spool.file(number, :records)) }
+
+  // It cuts off nothing that a mark vouches for.
+  claim before io.File.resize(_, size) {
+    any measure_marked(_, _, _) returned tally { size == tally.bytes }
+  }
 
   path = spool.file(number, :records)
   marks_path = spool.file(number, :marks)
@@ -116,8 +122,7 @@ pub fn salvage(spool: Spool, number: Int) -> Tally? {
     records = io.open(path)
     tally = measure_marked(number, records, io.open(marks_path))
     if tally.bytes > 0 {
-      // If the run ended with a failed sync, only a new copy of these bytes is sure to be on disk.
-      io.save_with(path, add => records.read_with(max_bytes: tally.bytes, piece => add(piece)))
+      keep_first_bytes(path, records, tally.bytes)
       return tally
     }
   }
@@ -125,6 +130,18 @@ pub fn salvage(spool: Spool, number: Int) -> Tally? {
   spool.remove(number, :records, durable: true)
   spool.remove(number, :marks, durable: true)
   none
+}
+
+// Cuts the file to `size`, and makes it durable. If the last run ended with a failed sync, only a
+// new copy is sure to be on disk. But waiting for room for one could take for ever, since it may be
+// this parcel that has filled the disk.
+fn keep_first_bytes(path: Path, records: io.File, size: Size) {
+  io.save_with(path, add => records.read_with(max_bytes: size, piece => add(piece))) catch e {
+    if e.reason is not :full { fail e }
+    original = io.open_to_write(path, create: false)
+    original.resize(size)
+    original.sync()
+  }
 }
 
 // Measures the records up to the first mark that doesn't match them.
