@@ -761,3 +761,30 @@ test "on a disk with room for a record, every run gets its work done once the se
     expect delivered_texts().all(text => text.size % 10_000 == 0)
   })
 }
+
+test "the open parcel doesn't take the room that the reserve has given up" {
+  with_machine(() => {
+    Service.refuse([1, 2])
+    process = start_command("run spool --age 10s --max-pause 1s upload")
+    for record in ["a\n", "b\n"] {
+      process.type_text(record)
+      wait(11s)
+    }
+
+    process.type_text("c\n")
+    wait(100ms)
+    main_host().edit_disk(disk => disk.free_bytes = 0)
+    Service.refuse([2])
+    wait(2s)
+    expect parcels() == ["1 1-1 age delivered", "2 2-2 age waiting"]
+
+    // With its mark of 20 bytes, this is just enough to fill the disk again.
+    var free = 0
+    main_host().edit_disk(disk => free = disk.free_bytes)
+    process.type_text("x".repeat(free - 21) + "\n")
+    wait(100ms)
+    Service.refuse([])
+    wait(1h)
+    expect parcels() == ["1 1-1 age delivered", "2 2-2 age delivered", "3 3-3 age delivered"]
+  })
+}
