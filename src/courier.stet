@@ -3,6 +3,7 @@ import io
 import tasks
 import ./attempt { Recipient }
 import ./journal
+import ./room
 import ./schedule { Job, Jobs }
 import ./spool { Spool }
 
@@ -64,7 +65,11 @@ fn try_job(spool: Spool, recipient: Recipient, job: Job) {
 
 // Delivery doesn't depend on this note, so it goes on even if the disk has no room for it.
 fn note_failure(spool: Spool, number: Int, reason: Str) {
-  claim before io.save(path, _, _) { identical(path, spool.file(number, :failure)) }
+  // It writes only the note, and never in the room that's kept for the journal.
+  claim before io.save(path, _, _) {
+    identical(path, spool.reserve())
+      or (identical(path, spool.file(number, :failure)) and room.restore_reserve returned _)
+  }
 
   note = "{Clock.now().round_down(1ms)}: {reason}"
   tasks.uncanceled(

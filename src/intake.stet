@@ -247,6 +247,9 @@ fn Intake.store(edit self, records: [u8]) {
   // A closed parcel's file is never opened for writing.
   claim before OpenParcel.create(_, number, _) { number == old @numbering.parcels + 1 }
 
+  // Records never take the room that's kept for the journal.
+  claim before OpenParcel.add(_, _) { room.restore_reserve returned _ }
+
   if edit @open is some(open) { return open.add(records) }
   room.restore_reserve(@spool)
   var fresh = OpenParcel.create(@spool, @numbering.parcels + 1, read_clocks())

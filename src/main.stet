@@ -49,6 +49,7 @@ claim never uses Spool.remove except [
 
 claim never uses journal.append except [courier.try_job, intake.Intake.record]
 claim never uses OpenParcel.create except [intake.Intake.store]
+claim never uses OpenParcel.add except [intake.Intake.store]
 claim never uses open_parcel.salvage except [intake.Intake.close_salvaged]
 claim never uses Jobs.finish except [courier.try_job]
 
