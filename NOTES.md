@@ -26,7 +26,7 @@
 - After a signal, a run reads on for a second, and for up to another to finish a line, so that a later run can take over the same pipe. That second is enough for some hundreds of KB. A line that's still unfinished counts as a record. The run then closes the open parcel, as `stop`, and leaves it for the next run. Running commands get 5 s to finish, no new one starts, and the run ends by that signal. A further SIGINT ends it at once, like a kill.
 - A command that has to be stopped gets SIGTERM, and SIGKILL 2 s later. If its parcel isn't all written yet, it gets SIGKILL at once.
 - A command shares the run's standard output and error. One that can't be found is refused at the start. If it goes missing later, that's a failed try.
-- While the disk is full, no more input is read, so the service's writes block. Deliveries go on, and make room. A stop waits for room too.
+- While the disk is full, no more input is read, so the service's writes block. Deliveries go on, and make room. The spool keeps 64 KB in reserve for recording them, but once that's been given up, another program can take it. A stop waits for room too.
 - A job takes about ten open files. If the limit leaves too few for `--jobs`, a run says so and uses fewer jobs. With too few for one, it takes no input. They're counted at the start, so a run still exits with 1 if the whole machine runs out of open files later.
 - A parcel whose file is missing or changed isn't sent. It fails each try until the file is restored. If the file changes during a try, the command may get some changed bytes, but is killed before it gets the last piece or the end of its input.
 - A run refuses a spool whose journal doesn't know of a parcel that's on disk, or is garbled anywhere but at its end. There it cuts off no more than a crash could have torn: one entry's length, for the open parcel or a waiting one.

@@ -72,10 +72,10 @@ fn note_failure(spool: Spool, number: Int, reason: Str) {
   }
 
   note = "{Clock.now().round_down(1ms)}: {reason}"
-  tasks.uncanceled(
-    forever,
-    () => io.save(spool.file(number, :failure), note, durable: false),
-  ) catch e {
+  tasks.uncanceled(forever, () => {
+    room.restore_reserve(spool)
+    io.save(spool.file(number, :failure), note, durable: false)
+  }) catch e {
     Log.line("parcels: the manifest won't show this failure: {e}")
   }
 }

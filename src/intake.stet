@@ -250,9 +250,14 @@ fn Intake.store(edit self, records: [u8]) {
   // Records never take the room that's kept for the journal.
   claim before OpenParcel.add(_, _) { room.restore_reserve returned _ }
 
-  if edit @open is some(open) { return open.add(records) }
-  room.restore_reserve(@spool)
+  if edit @open is some(open) {
+    room.restore_reserve(@spool)
+    return open.add(records)
+  }
+
+  // Creating it waits for the disk, and a delivery may give up the reserve meanwhile.
   var fresh = OpenParcel.create(@spool, @numbering.parcels + 1, read_clocks())
+  room.restore_reserve(@spool)
   fresh.add(records)
   @open = fresh
 }

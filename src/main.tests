@@ -785,6 +785,6 @@ test "the open parcel doesn't take the room that the reserve has given up" {
     wait(100ms)
     Service.refuse([])
     wait(1h)
-    expect parcels() == ["1 1-1 age delivered", "2 2-2 age delivered", "3 3-3 age delivered"]
+    expect parcels() == ["1 1-1 age delivered", "2 2-2 age delivered", "3 3-4 age delivered"]
   })
 }

@@ -41,6 +41,7 @@ pub fn use_reserve_for(spool: Spool, write: fn() fails io.Error) {
   })
 }
 
+// Called before each write of records or of a note, so that only the journal gets this room.
 pub fn restore_reserve(spool: Spool) {
   // A power cut may have left the file there but empty.
   if io.stat(spool.reserve())?.size == reserve_bytes { return }
