@@ -418,6 +418,28 @@ test "after a signal, a child that's nearly done may finish, and one that isn't 
   })
 }
 
+// Sends SIGTERM while the disk is slow to answer for `path`, and checks that nothing starts after
+// it.
+fn stop_on_slow_disk(process: HostProcess, path: Text, delay: Duration) {
+  main_host().edit_disk(disk => expect disk.stall(path))
+  wait(delay)
+  process.signal(:term)
+  started = Exec.calls.size
+  wait(100ms)
+  main_host().edit_disk(disk => _ = disk.stall(none))
+  expect process.wait_for_exit(10s) == 143 and Exec.calls.size == started
+}
+
+test "no command starts for a parcel whose file is being checked when a signal comes" {
+  with_machine(() => {
+    Service.refuse([1])
+    process = start_command("run spool upload", piped_input: "a\n")
+    wait(500ms)
+    stop_on_slow_disk(process, "spool/parcels/0000000001.records", 1s)
+    expect parcels() == ["1 1-1 end_of_input waiting"] and stored(1) == "a\n"
+  })
+}
+
 test "the manifest says why a parcel is waiting, until it's delivered" {
   with_machine(() => {
     Service.refuse([1])
