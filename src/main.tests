@@ -440,6 +440,18 @@ test "no command starts for a parcel whose file is being checked when a signal c
   })
 }
 
+test "no command starts after a signal, whatever the run is waiting for" {
+  with_machine(() => {
+    Service.refuse([1, 2])
+    process = start_command("run spool --size 2 --jobs {each(1, 4)} upload")
+    process.type_text("a\nb\n")
+    wait(500ms)
+    process.type_text("c\nd")
+    path = each("spool", "spool/journal", "spool/parcels", "spool/parcels/0000000002.records")
+    stop_on_slow_disk(process, path, each(0ms, 1ms, 300ms, 1s, 3s))
+  })
+}
+
 test "the manifest says why a parcel is waiting, until it's delivered" {
   with_machine(() => {
     Service.refuse([1])
