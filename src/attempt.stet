@@ -27,7 +27,7 @@ pub Undelivered is Shown {
       :damaged => "its file no longer has the bytes that it was closed with"
       :not_started(cause) => "the command didn't start: {cause}"
       :timed_out => "the command took too long"
-      :interrupted => "the command was interrupted"
+      :interrupted => "the try was interrupted"
       :exited(code) => "the command exited with {code}"
       :killed(signal) => "the command was killed by signal {signal}"
       :unwritten => "the command exited before the whole parcel was written"
@@ -55,6 +55,12 @@ pub fn deliver(recipient: Recipient, parcel: Parcel, file: io.File) {
 
   verify(parcel, file)
 
+  // After a cancel, a child that has started has 5 s to finish, so its parcel needn't be sent
+  // again.
+  as_cleanup(() => run_child(recipient, parcel, file))
+}
+
+fn run_child(recipient: Recipient, parcel: Parcel, file: io.File) {
   // Keeping the read end shows afterward whether the child left anything in the pipe.
   (read_end, write_end) = match take Exec.pipe() {
     :ok(reader, writer) => (reader, writer)

@@ -45,8 +45,7 @@ fn try_job(spool: Spool, recipient: Recipient, job: Job) {
   number = job.parcel.number
   path = spool.file(number, :records)
 
-  // After a cancel, a child has 5 s to finish, so that its parcel needn't be sent again.
-  as_cleanup(() => attempt.deliver(recipient, job.parcel, io.open(path))) catch e {
+  attempt.deliver(recipient, job.parcel, io.open(path)) catch e {
     note_failure(spool, number, "{e}")
     pause = Jobs.retry(job, Clock.monotonic())
     plan: LogLine = if tasks.is_canceled() { "the next run" } else { "{pause}" }
