@@ -91,6 +91,10 @@ pub fn run(spool: Spool, limits: Limits, numbering: Numbering) {
   claim never uses journal.append except [Intake.record]
   claim before Jobs.end_input() { Intake.read_all returned _ }
 
+  // The first parcel follows on from `numbering`.
+  claim before Intake.close_salvaged(started) { identical(started.numbering, numbering) }
+  claim before Intake.read_all(_) { Intake.close_salvaged returned _ }
+
   var intake = Intake { spool, limits, numbering }
   tasks.uncanceled(forever, () => intake.close_salvaged())
   intake.read_all()

@@ -81,6 +81,11 @@ pub fn replay(file: io.File) -> (Ledger, Size) {
 // wrote just before it was killed is made durable, since this run will act on it. `check` is also
 // given the junk's size, and if it fails, nothing is changed.
 pub fn recover<E>(spool: Spool, check: fn(Ledger, Int) fails E) -> Ledger {
+  // No entry that it has read is cut off.
+  claim before io.Appender.cut_to(_, size) {
+    any replay(_) returned read { size == read.1 }
+  }
+
   var log = io.open_appender(spool.journal())
   (ledger, end) = replay(log.file)
   check(ledger, log.size - end)

@@ -123,6 +123,14 @@ fn until_stopped<E>(work: concurrent fn() fails E) {
 }
 
 fn run(spool: Spool, command: Command, options: Run) -> u8 {
+  // A run carries on from the journal: with its numbers, and with the parcels that it has waiting.
+  claim before intake.run(_, _, numbering) {
+    any recovery.open_ledger(_) returned found {
+      identical(numbering, found.numbering)
+        and any schedule_backlog(backlog) returned _ { identical(backlog, found) }
+    }
+  }
+
   // A mistyped command is refused before any input is taken.
   exec.check_exists(command) catch e { return io.report(2, "parcels: can't run the command: {e}") }
 
