@@ -822,3 +822,12 @@ test "the open parcel doesn't take the room that the reserve has given up" {
     expect parcels() == ["1 1-1 age delivered", "2 2-2 age delivered", "3 3-4 age delivered"]
   })
 }
+
+test "records that arrive together go through a disk that has room for only one of them" {
+  with_machine(() => {
+    main_host().edit_disk(disk => disk.free_bytes = (64 << 10) + 14_000)
+    record = "x".repeat(9999) + "\n"
+    process = start_command("run spool --age 5s upload", piped_input: record.repeat(4))
+    expect process.wait_for_exit(10m) == 0 and delivered_texts() == List.filled(4, record)
+  })
+}
