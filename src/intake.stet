@@ -219,7 +219,8 @@ fn Intake.accept(edit self, records: [u8]) {
 
   claim identical(@splitter, old @splitter)
 
-  var rest = records, waiter = room.Waiter.new()
+  // A disk that has no room for these records may have room for fewer.
+  var rest = records, waiter = room.Waiter.new(), max_write: Positive = max(records.size, 1)
   loop {
     invariant @accepted() + rest == old @accepted() + records
     invariant @open_bytes().size < @limits.max_bytes
@@ -229,16 +230,18 @@ fn Intake.accept(edit self, records: [u8]) {
     @keep_time()
     if rest.is_empty() { return }
     used = @open?.size() else 0
-    size = cutting.bytes_that_fit(rest, used, @limits.max_bytes)
+    offered = rest[..cutting.bytes_that_fit(rest, 0, max_write)]
+    size = cutting.bytes_that_fit(offered, used, @limits.max_bytes)
     if size > 0 {
       @store(rest[..size]) catch e {
         waiter.pause_after(e)
+        max_write = max(size / 2, 1)
         continue
       }
     }
 
     rest = rest[size..]
-    if not rest.is_empty() or used + size >= @limits.max_bytes { @close(:size) }
+    if size < offered.size or used + size >= @limits.max_bytes { @close(:size) }
   }
 }
 

@@ -61,16 +61,27 @@ pub fn OpenParcel.add(edit self, records: [u8]) {
     }
   }
 
-  // Those bytes are never written over.
-  claim never uses files except [io.File.write_at]
+  // Those bytes are never written over or cut off.
+  claim never uses files except [io.File.write_at, io.File.resize]
+  claim before io.File.resize(file, size) {
+    identical(file, old @records) and size == old @tally.bytes
+  }
+
   claim before io.File.write_at(file, at, bytes) {
     identical(file, old @marks) or (at == old @tally.bytes and bytes == records)
   }
 
   var grown = @tally
   grown.add(records)
-  @records.write_at(@tally.bytes, records)
-  @marks.write_at(@marks_size, mark_of(@number, grown))
+  {
+    @records.write_at(@tally.bytes, records)
+    @marks.write_at(@marks_size, mark_of(@number, grown))
+  } catch e {
+    // What was written would take the room that a smaller write needs.
+    if e.reason is :full { @records.resize(@tally.bytes) }
+    fail e
+  }
+
   @tally = grown
   @marks_size += mark_bytes
   @unsynced_since = @unsynced_since else Clock.monotonic()
