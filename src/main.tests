@@ -1,5 +1,6 @@
 // These tests run the real main on a simulated machine, whose clock starts just after 09:00.
 import exec { Script }
+import file_details
 import unix
 import server/scenarios {
   CommandResult, HostProcess, kill, main_host, move_clock, power_loss, read_file, remove_file,
@@ -829,5 +830,49 @@ test "records that arrive together go through a disk that has room for only one 
     record = "x".repeat(9999) + "\n"
     process = start_command("run spool --age 5s upload", piped_input: record.repeat(4))
     expect process.wait_for_exit(10m) == 0 and delivered_texts() == List.filled(4, record)
+  })
+}
+
+// Each run here has an input of its own. This makes the runs that follow see theirs as one pipe,
+// which no earlier run has read.
+fn connect_new_pipe() {
+  main_host().run_function(() => {
+    io.make_folders("/dev")
+    io.remove("/dev/stdin")
+    file_details.make_pipe("/dev/stdin", 0o600)
+  })
+}
+
+// Starts a run, gives it `text`, and stops it while its input is still open.
+fn stop_after(text: Str, options: Str = "") {
+  process = start_command("run spool {options} upload")
+  process.type_text(text)
+  wait(100ms)
+  process.signal(:term)
+  expect process.wait_for_exit(10s) == 143
+}
+
+test "a line that a stop leaves unfinished is finished by later runs on the same pipe" {
+  with_machine(() => {
+    connect_new_pipe()
+    stop_after("alpha\nbra")
+    expect parcels() == ["1 1-1 stop waiting"]
+    (middle, rest) = each(("", "vo\ncharlie\n"), ("v", "o\ncharlie\n"))
+    if each(true, false) or not middle.is_empty() { stop_after(middle) }
+    expect run_command("run spool upload", input: rest) == CommandResult {}
+    expect parcels() == ["1 1-1 stop delivered", "2 2-3 end_of_input delivered"]
+    expect delivered_texts() == ["alpha\n", "bravo\ncharlie\n"]
+  })
+}
+
+test "on another pipe, that part of a line is a record in its own parcel, before the new input" {
+  with_machine(() => {
+    connect_new_pipe()
+    stop_after("alpha\nbra")
+    connect_new_pipe()
+    expect run_command("run spool --size {each(1, 3, 100)} upload", input: "new\n")
+      == CommandResult {}
+    expect parcels()[1] == "2 2-2 recovery delivered"
+    expect delivered_texts() == ["alpha\n", "bra", "new\n"]
   })
 }
