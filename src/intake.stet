@@ -115,9 +115,9 @@ fn Intake.close_salvaged(edit self) {
 fn Intake.read_all(edit self) {
   proved require @open is none
 
-  // No parcel ends partway through a line, except for the last of the run.
-  claim before Intake.record(_, tally, _) {
-    is_whole_lines(tally.seen) or Splitter.finish returned _
+  // No parcel ends partway through a line, unless the input has ended there.
+  claim before Intake.record(intake, tally, _) {
+    is_whole_lines(tally.seen) or intake.has_input_ended
   }
 
   // Every byte that's read goes into exactly one closed parcel, in order.

@@ -876,3 +876,39 @@ test "on another pipe, that part of a line is a record in its own parcel, before
     expect delivered_texts() == ["alpha\n", "bra", "new\n"]
   })
 }
+
+type Turn = write(Piece) | stop | stop_and_reconnect | stop_and_kill_the_next
+type Turns = List<Turn> where it.size <= 10
+
+fn records_of(text: Str) -> List<Text> { model(text, 1) }
+
+test "runs that are stopped in turn deliver the records that one run for each pipe would" (
+  turns: Turns,
+  size: SmallSize,
+) {
+  set_time_limit(120s)
+  with_machine(() => {
+    connect_new_pipe()
+    var expected = List<Text>(), on_this_pipe = "", for_this_run = ""
+    for turn in turns {
+      if turn is :write(piece) {
+        for_this_run.add(piece.text)
+        on_this_pipe.add(piece.text)
+        continue
+      }
+
+      stop_after(replace(edit for_this_run, ""), "--size {size}")
+      if turn is :stop_and_reconnect {
+        connect_new_pipe()
+        expected.append(records_of(replace(edit on_this_pipe, "")))
+      } else if turn is :stop_and_kill_the_next {
+        start_filling([""])
+        kill()
+      }
+    }
+
+    expect run_command("run spool --size {size} upload", input: for_this_run).exit_code == 0
+    expect delivered_texts().flat_map(text => records_of(text))
+      == expected + records_of(on_this_pipe)
+  })
+}
