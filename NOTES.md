@@ -2,7 +2,6 @@
 
 ## Open questions about the spec
 - **May a command that hangs hold up later parcels?** Until `--timeout`, it can't be told from a slow one, so it keeps its job. Later parcels therefore wait while first tries hang in every job, or while any try hangs in a run with one job. The only ways round that are to run more commands than `--jobs`, or to stop one before `--timeout`, and both options are taken to be promises.
-- **May a stop cut a line in two?** If the rest of a line hasn't come 2 s after a signal, the part that has counts as a record, and a later run on the same pipe takes the rest for another. A quiet service that buffers its output in blocks meets this at most stops. The spool could keep the part for the next run, but if the service had restarted too, it would be joined to an unrelated line.
 - **May a kill show a command a false end of its input?** If `parcels` is killed partway through a parcel, a command that's waiting to read is likely to see its input end before it's killed too. A receiver that keeps that part, and then drops the retry as a repeat, loses records. A pipe can't signal an error, so commands have to check `PARCEL_BYTES`. Giving them the parcel's file would avoid this, but the spec says to pipe it.
 - **Should a stop on a full disk give up?** It waits for room for what it has read, and starts no deliveries that would make any, so it waits until someone else does. Giving up would lose that input, as the kill that a supervisor then sends does.
 - **Has a command that leaves a process running delivered?** Taken not to have, since that process may be the one that does the work. So a command that starts a helper each time, as ssh does with ControlPersist, is sent its parcels for ever.
@@ -22,7 +21,9 @@
 4. A parcel stays on disk until its delivery has been recorded.
 5. The manifest never says that delivery is complete past a record that hasn't been delivered.
 6. A failing parcel holds up neither the input nor later parcels, and its pauses never shrink during a run. The one limit is that a try keeps its job until it ends or times out. That can delay later parcels only if it's the parcel's first try in this run, or the run has a single job (see the first question).
-7. A parcel closes when it reaches the size, the age or the end of the hour, and never in the middle of a record. Only the end of a run can end a record before its newline (see the second question).
+7. A parcel closes when it reaches the size, the age or the end of the hour, and never in the middle of a record. Only the end of its input can end a record before its newline, or the next run's reading another input.
+8. Runs that are stopped in turn on one pipe deliver exactly the records that one run would.
+9. A part of a line that a stop has kept is never lost or delivered in two parcels, whatever stop or crash follows.
 
 ## Other rules that a user would notice
 - Bytes pass through unchanged. A last line with no newline is a record, and none is added to it.
@@ -31,7 +32,9 @@
 - The next run closes a parcel that a crash left open, as `recovery`. It saves a new copy, in case a sync had failed, or does without one if there's no room. It tries every waiting parcel at once, within `--jobs`, and pauses start again from `--pause`.
 - Setting the clock to another hour, earlier or later, ends the hour. It doesn't affect ages or pauses.
 - Parcels start in the order in which they fell due, except that retries leave one job for first tries. They can take that one too if it's the only job, or once the input has ended and every parcel has been tried.
-- After a signal, a run reads on for a second, and for up to another to finish a line, so that a later run can take over the same pipe. That second is enough for some hundreds of KB. A line that's still unfinished counts as a record. The run then closes the open parcel, as `stop`, and leaves it for the next run. Running commands get 5 s to finish, no new one starts, and the run ends by that signal. A further SIGINT ends it at once, like a kill.
+- After a signal, a run reads on for a second, and for up to another to finish a line. That second is enough for some hundreds of KB. The run then closes the open parcel, as `stop`, leaves it for the next run, and keeps any line that's still unfinished. Running commands get 5 s to finish, no new one starts, and the run ends by that signal, even if it has to report that its disk or its input failed. A further SIGINT ends it at once, like a kill.
+- A kept part is no record, so the manifest doesn't count it. A named pipe that has been made again is another pipe, and so is any pipe after a reboot. A file or a terminal never counts as the same input, nor does anything where /proc is hidden. If the same pipe has ended, the part is its last record.
+- A kept part stays on disk until the parcel that it begins is closed, so for that time the disk needs room for it twice. After a kill, it's joined to whatever the same pipe gives next. A run refuses a spool whose kept part has been changed.
 - A command that has to be stopped gets SIGTERM, and SIGKILL 2 s later. If its parcel isn't all written yet, it gets SIGKILL at once.
 - A command shares the run's standard output and error. If nobody reads that error stream and it fills, the whole run waits at its next message. A command that can't be found is refused at the start. If it goes missing later, that's a failed try.
 - While the disk is full, no more input is read, so the service's writes block. Deliveries go on, and make room. The spool keeps 64 KB in reserve for recording them, but once that's been given up, another program can take it. A stop waits for room too.

@@ -25,6 +25,8 @@ The manifest's columns are separated by tabs. With `--waiting`, it leaves out de
 
 When its input ends, a run goes on until everything is delivered, and exits with 0. SIGTERM, SIGINT or SIGHUP stops it sooner. The next run on that spool picks up what's left, so `< /dev/null` only delivers the backlog. It exits with 1 if the disk or the input fails, the spool is damaged or in use, or the limit on open files leaves no room for a job, and with 2 for a wrong command line.
 
+A line that a stop leaves unfinished is kept in the spool, and is no record yet. If the next run reads the same pipe or socket, named or not, that part begins its input. Otherwise, as with `< /dev/null`, the part is a record in a parcel of its own, which is closed as `recovery` before any new input. **A service that restarts on the same pipe has its first line joined to the part.**
+
 Give the spool a folder of its own, and leave its files alone. In particular, don't rotate `journal` or remove `lock`.
 
 ## Writing a delivery command
@@ -37,15 +39,17 @@ The command gets the parcel on its standard input, and the variables `PARCEL_NUM
 ## What's proved
 The rules are numbered as in NOTES.md. The proofs are about the calls that the program makes. They don't cover what the disk, the system or the command then does, or a crash between two calls. That each rule is given the right options and the true time is only tested.
 
-1. **Ranges.** Each parcel gets the next number, and a range that starts right after the last one's, and a run carries on from what it read in the journal. A journal entry that would break this is refused, and no entry that was read is cut off. Telling a torn end of the journal from a damaged one is only tested. Unless the run fails, every byte that it reads goes into exactly one closed parcel, in order. The range, size and checksum that are journaled are those of the bytes that were written to the parcel's file. For a parcel that a crash left open, they're those of the file's first bytes. How many of those to keep, and saving them again, are only tested.
+1. **Ranges.** Each parcel gets the next number, and a range that starts right after the last one's, and a run carries on from what it read in the journal. A journal entry that would break this is refused, and no entry that was read is cut off. Telling a torn end of the journal from a damaged one is only tested. Unless the run fails, every byte that it reads goes into exactly one closed parcel, in order, or into the part of a line that it keeps. The range, size and checksum that are journaled are those of the bytes that were written to the parcel's file. For a parcel that a crash left open, they're those of the file's first bytes. How many of those to keep, and saving them again, are only tested.
 2. **Retries.** A parcel is journaled before it's scheduled, each that the journal has waiting is scheduled at the start of a run, and one that fails is scheduled again with the same number, range and checksum. The intake never opens or salvages a closed parcel's file. Since something else could change it, that a try has the same bytes is checked at run time, by their size and CRC-32. What's proved is that the check can't be skipped: a child is started only after it has passed, and is sent its last byte only if all that it's sent passes too. A change that keeps the CRC-32 wouldn't be noticed.
 3. **Delivery.** A try succeeds only if the whole parcel was written to the pipe, and the child exited with 0. Only then is the delivery journaled. Noticing unread bytes or leftover processes is only tested.
 4. **Removal.** A courier removes only its own parcel's files, after journaling its delivery. Recovery removes a closed parcel's records only if the journal doesn't have it waiting. It removes the open parcel only if one of its two files is missing, or it found no records there to keep. Nothing else removes a parcel's records, except that clearing away unfinished saves is left to the standard library. That each parcel's files have names of their own is only tested.
 5. **The mark.** "Complete through" is the record just before the first waiting parcel, or the last record if none is waiting. Reading the journal and printing the manifest are only tested.
 6. **The schedule.** Each parcel that's added to it stays queued or in progress, exactly once, until its delivery is journaled. It says that all is delivered only when none is left. It never hands out a parcel early. It hands one out whenever one is due, unless that's a retry that would take the job kept for first tries. While a first try may need that job, retries never have it. Each pause is longer than the one before, up to the longest. That the input goes on meanwhile is only tested.
-7. **Closing.** A parcel that's filled in this run closes once it reaches the size, goes over it only as a single record, and ends with a newline unless the run is ending. That a stop finishes its last line is only tested. The rule for time says to close a parcel exactly when it has reached its age or its hour has ended. Asking that rule on time, and not closing a parcel too soon, are only tested.
+7. **Closing.** A parcel that's filled in this run closes once it reaches the size, goes over it only as a single record, and ends with a newline unless the input has ended or it's a kept part from another input. The rule for time says to close a parcel exactly when it has reached its age or its hour has ended. Asking that rule on time, and not closing a parcel too soon, are only tested.
+8. **Stops.** A stop saves just the bytes that it read and didn't put in a parcel, for the next parcel. Before it reads, the next run takes up the part that it finds for that parcel: as the start of its input, or else as a parcel by itself. Telling whether it reads the same pipe, and the format of the part's file, are only tested.
+9. **Kept parts.** While a run takes input, it removes a kept part only after journaling the parcel that it was kept for. Recovery removes only those of closed parcels. That a part comes through a crash in exactly one parcel is only tested.
 
 ## What's only tested
 Besides what's named above: the journal's format, recovery after a crash as a whole, the exit code, signals, stopping a child before it sees its input end, a full disk, commands that hang, and the limit on open files.
 
-src/main.tests compares the whole program with a simple model, and tries kills, power cuts and disk faults at each step. It also checks the manifest against the receiver and the disk, through generated refusals, hangs and restarts, and tries garbled journals and small disks. The scripts in test/ use real pipes, processes, signals and limits.
+src/main.tests compares the whole program with a simple model, and tries kills, power cuts and disk faults at each step. It also checks the manifest against the receiver and the disk, through generated refusals, hangs and restarts, and tries garbled journals, small disks and stops partway through lines. The scripts in test/ use real pipes, processes, signals and limits.

@@ -8,6 +8,13 @@ pub type Splitter { pub readonly unfinished: List<u8> = [] }
 
 pub fn Splitter.new() -> Splitter { Splitter {} }
 
+// Carries on from the start of a record, which an earlier run has read.
+pub fn Splitter.holding(take unfinished: List<u8>) -> Splitter {
+  proved require not unfinished.has('\n')
+
+  Splitter { unfinished }
+}
+
 // Returns the records that `chunk` completes.
 pub fn Splitter.add(edit self, chunk: [u8]) -> List<u8> {
   claim result + @unfinished == old @unfinished + chunk

@@ -3,10 +3,12 @@ import crc
 import tasks
 import ./cutting { Instant, Splitter, ends_record }
 import ./journal
+import ./kept_part { KeptPart }
 import ./ledger { Numbering, Parcel, Positive, Reason }
 import ./open_parcel { OpenParcel }
 import ./room
 import ./schedule { Jobs }
+import ./source { Source }
 import ./spool { Spool }
 import ./tally { Tally, records_in }
 
@@ -53,6 +55,7 @@ type Intake {
   spool: Spool,
   limits: Limits,
   numbering: Numbering,
+  source: Source?,
   splitter: Splitter = Splitter.new(),
   open: OpenParcel? = none,
   has_input_ended: Bool = false,
@@ -84,8 +87,18 @@ spec fn Intake.is_at_rest(self) -> Bool {
 
 spec fn Intake.taken(self) -> [u8] { @accepted() + @splitter.unfinished }
 
+// Whether the function has saved what's left of a line, for the next parcel and from this source.
+spec fn Intake.has_kept_the_rest(self) -> Bool {
+  @splitter.unfinished.is_empty() or any kept_part.save(_, number, part) returned _ {
+    number == @numbering.parcels + 1
+      and part.bytes == @splitter.unfinished
+      and part.source == @source
+  }
+}
+
 // Returns once the input has ended or the task is canceled, and all that was read is in closed
-// parcels. A cancel only ends the wait for input, and never interrupts work on the disk.
+// parcels, except for a line that a cancel leaves unfinished, which is kept for the next run. A
+// cancel only ends the wait for input, and never interrupts work on the disk.
 pub fn run(spool: Spool, limits: Limits, numbering: Numbering) {
   claim never uses Stdin except [Intake.read_all]
   claim never uses journal.append except [Intake.record]
@@ -93,10 +106,23 @@ pub fn run(spool: Spool, limits: Limits, numbering: Numbering) {
 
   // The first parcel follows on from `numbering`.
   claim before Intake.close_salvaged(started) { identical(started.numbering, numbering) }
-  claim before Intake.read_all(_) { Intake.close_salvaged returned _ }
 
-  var intake = Intake { spool, limits, numbering }
-  tasks.uncanceled(forever, () => intake.close_salvaged())
+  // A salvaged parcel already begins with any part that was kept for it. New input follows both.
+  claim before Intake.take_up_part(_) { Intake.close_salvaged returned _ }
+  claim before Intake.read_all(_) { Intake.take_up_part returned _ }
+
+  var intake = Intake {
+    spool,
+    limits,
+    numbering,
+    source: tasks.uncanceled(forever, source.of_stdin),
+  }
+
+  tasks.uncanceled(forever, () => {
+    intake.close_salvaged()
+    intake.take_up_part()
+  })
+
   intake.read_all()
   Jobs.end_input()
 }
@@ -112,6 +138,34 @@ fn Intake.close_salvaged(edit self) {
   @record(tally, :recovery)
 }
 
+// Starts the next parcel with the part of a line that a stop has kept, if there is one.
+fn Intake.take_up_part(edit self) {
+  proved require @open is none and @splitter.unfinished.is_empty()
+  claim if succeeds { @open is none }
+
+  // The part begins the input if its rest will follow, and is otherwise a parcel by itself.
+  claim if succeeds {
+    any kept_part.load(_, number) returned found {
+      number == old @numbering.parcels + 1 and match found {
+        none => identical(self, old self)
+        some(part) => if part.goes_on_in(@source) {
+          @splitter.unfinished == part.bytes and @closed == old @closed
+        } else {
+          @splitter.unfinished.is_empty() and @closed == old @closed + [part.bytes]
+        }
+      }
+    }
+  }
+
+  part = kept_part.load(@spool, @numbering.parcels + 1) else return
+  if part.goes_on_in(@source) {
+    @splitter = Splitter.holding(part.bytes)
+  } else {
+    room.wait_for(() => @store(part.bytes))
+    @close(:recovery)
+  }
+}
+
 fn Intake.read_all(edit self) {
   proved require @open is none
 
@@ -120,10 +174,12 @@ fn Intake.read_all(edit self) {
     is_whole_lines(tally.seen) or intake.has_input_ended
   }
 
-  // Every byte that's read goes into exactly one closed parcel, in order.
+  // Every byte that's read goes into exactly one closed parcel, in order, or else is kept.
   claim if succeeds {
-    @closed.flat_map(bytes => bytes[..]) == old @taken() + input()
+    @closed.flat_map(bytes => bytes[..]) + @splitter.unfinished == old @taken() + input()
   }
+
+  claim if succeeds { @has_kept_the_rest() }
 
   while not @has_input_ended and tasks.yield_now() {
     invariant @taken() == old @taken() + input() and @is_at_rest()
@@ -271,10 +327,29 @@ fn Intake.store(edit self, records: [u8]) {
 
 fn Intake.finish(edit self) {
   proved require @is_at_rest()
-  claim if succeeds { @accepted() == old @taken() and @open is none }
+  claim if succeeds { @taken() == old @taken() and @open is none }
+  claim if succeeds { @has_kept_the_rest() }
 
-  @accept(@splitter.finish())
-  @close(if @has_input_ended { :end_of_input } else { :stop })
+  if @has_input_ended {
+    @accept(@splitter.finish())
+    @close(:end_of_input)
+  } else {
+    @close(:stop)
+    room.wait_for(() => @keep_part())
+  }
+}
+
+fn Intake.keep_part(self) {
+  proved require @open is none
+  claim if succeeds { @has_kept_the_rest() }
+
+  // Like records, it never takes the room that's kept for the journal.
+  claim before kept_part.save(_, _, _) { room.restore_reserve returned _ }
+
+  if @splitter.unfinished.is_empty() { return }
+  room.restore_reserve(@spool)
+  part = KeptPart { bytes: @splitter.unfinished, source: @source }
+  kept_part.save(@spool, @numbering.parcels + 1, part)
 }
 
 // Closes the open parcel, if there is one.
@@ -316,9 +391,9 @@ fn Intake.record(edit self, tally: Tally, reason: Reason) {
   // No child hears of a parcel whose number or range a crash could still change.
   claim before Jobs.add(added, _) { journal.append(entry: :closed(added)) returned _ }
 
-  // Until then, its marks are needed to recover it. Its records stay.
+  // Until then, its marks and any kept part are needed to recover it. Its records stay.
   claim before Spool.remove(_, removed, part, _) {
-    removed == old @numbering.parcels + 1 and part is :marks and journal.append returned _
+    removed == old @numbering.parcels + 1 and part is :marks | :kept and journal.append returned _
   }
 
   // No parcel is journaled and then left out of the schedule.
@@ -329,6 +404,7 @@ fn Intake.record(edit self, tally: Tally, reason: Reason) {
   @closed = proof_only(@closed + [tally.seen])
   journal.append(@spool, :closed(parcel))
   @spool.remove(parcel.number, :marks)
+  @spool.remove(parcel.number, :kept)
   Jobs.add(parcel, Clock.monotonic())
 }
 

@@ -9,6 +9,7 @@ import ./attempt { Recipient }
 import ./courier
 import ./intake
 import ./journal
+import ./kept_part
 import ./ledger { Ledger, Positive }
 import ./manifest
 import ./open_files
@@ -29,6 +30,7 @@ claim never uses files except [
   journal.append,
   room.restore_reserve,
   courier.note_failure,
+  kept_part.save,
   OpenParcel.create,
   OpenParcel.add,
   OpenParcel.sync,
@@ -51,6 +53,7 @@ claim never uses journal.append except [courier.try_job, intake.Intake.record]
 claim never uses OpenParcel.create except [intake.Intake.store]
 claim never uses OpenParcel.add except [intake.Intake.store]
 claim never uses open_parcel.salvage except [intake.Intake.close_salvaged]
+claim never uses kept_part.save except [intake.Intake.keep_part]
 claim never uses Jobs.finish except [courier.try_job]
 
 // Divides a stream of lines into numbered parcels, and pipes each one to a command.

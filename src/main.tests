@@ -3,8 +3,8 @@ import exec { Script }
 import file_details
 import unix
 import server/scenarios {
-  CommandResult, HostProcess, kill, main_host, move_clock, power_loss, read_file, remove_file,
-  run_command, start_command, wait, write_file,
+  CommandResult, HostProcess, kill, main_host, move_clock, power_loss, read_file, read_file_bytes,
+  remove_file, run_command, start_command, wait, write_file,
 }
 
 with scenarios, Service = FakeService {}
@@ -399,8 +399,10 @@ test "a signal loses neither a service's last words nor a line that's never fini
     process.signal(:int)
     wait(500ms)
     process.type_text("goodbye\nha")
-    if each(true, false) { process.close_input() }
-    expect process.wait_for_exit(5s) == 130 and stored(1) == "goodbye\nha"
+    has_input_ended = each(true, false)
+    if has_input_ended { process.close_input() }
+    expect process.wait_for_exit(5s) == 130 and run_command("run spool upload").exit_code == 0
+    expect delivered_texts() == if has_input_ended { ["goodbye\nha"] } else { ["goodbye\n", "ha"] }
   })
 }
 
@@ -838,8 +840,11 @@ test "records that arrive together go through a disk that has room for only one 
 fn connect_new_pipe() {
   main_host().run_function(() => {
     io.make_folders("/dev")
-    io.remove("/dev/stdin")
+
+    // This disk has no times of creation, so the last pipe has to keep its inode from the new one.
+    if io.exists("/dev/stdin") { io.rename("/dev/stdin", "/dev/{io.list_names("/dev").size}") }
     file_details.make_pipe("/dev/stdin", 0o600)
+    io.sync("/dev")  // It outlasts a power cut.
   })
 }
 
@@ -910,5 +915,106 @@ test "runs that are stopped in turn deliver the records that one run for each pi
     expect run_command("run spool --size {size} upload", input: for_this_run).exit_code == 0
     expect delivered_texts().flat_map(text => records_of(text))
       == expected + records_of(on_this_pipe)
+  })
+}
+
+test "a kept part isn't joined to a file's input, nor to a pipe's after a reboot" {
+  with_machine(() => {
+    boot_id = "/proc/sys/kernel/random/boot_id"
+    reboots = each(true, false)
+    if reboots { connect_new_pipe() } else { write_file("/dev/stdin", "") }
+    write_file(boot_id, "first")
+    stop_after("bra")
+    if reboots { write_file(boot_id, "second") }
+    expect run_command("run spool upload", input: "new\n").exit_code == 0
+    expect delivered_texts() == ["bra", "new\n"]
+  })
+}
+
+test "a kept part that has been changed is refused, and left as it is" {
+  with_machine(() => {
+    stop_after("bra")
+    path = "spool/parcels/0000000001.kept"
+    changed = (read_file_bytes(path) else panic("no part was kept")).replace("bra", each("bro", ""))
+    write_file(path, changed)
+    outcome = run_command("run spool upload", input: "new\n")
+    expect outcome.exit_code == 1 and outcome.stderr.contains("the spool is damaged")
+    expect read_file_bytes(path) == changed and Service.batches().is_empty()
+  })
+}
+
+test "a stop on a full disk waits for room to keep its part" {
+  with_machine(() => {
+    process = start_command("run spool upload")
+    process.type_text("bra")
+    wait(100ms)
+    main_host().edit_disk(disk => disk.free_bytes = 0)
+    process.signal(:term)
+    expect process.wait_for_exit(1m) is none
+    main_host().edit_disk(disk => disk.free_bytes = 100_000)
+    expect process.wait_for_exit(5s) == 143 and run_command("run spool upload").exit_code == 0
+    expect delivered_texts() == ["bra"]
+  })
+}
+
+// Gives a last run "z", and returns every parcel's text, with bars between them.
+fn texts_after_last_run() -> Text {
+  expect run_command("run spool upload", input: "z\n").exit_code == 0
+  power_loss()
+  expect run_command("run spool upload").exit_code == 0
+  delivered_texts().join("|")
+}
+
+test "whatever fails in the run that takes it up, a kept part is delivered in exactly one parcel" {
+  set_time_limit(300s)
+  with_machine(() => {
+    connect_new_pipe()
+    stop_after("bra")
+    is_same_pipe = each(true, false)
+    if not is_same_pipe { connect_new_pipe() }
+    process = simulate(() => {
+      started = start_command("run spool upload", piped_input: "vo\n")
+      _ = started.wait_for_exit(20s)
+      started
+    })
+
+    // A run that was cut short may not have accepted its input.
+    exit_code = process.wait_for_exit(1h) else panic("the run never ended")
+    (whole, cut_short) = if is_same_pipe {
+      ("bravo\n|z\n", "braz\n")
+    } else {
+      ("bra|vo\n|z\n", "bra|z\n")
+    }
+
+    texts = texts_after_last_run()
+    expect texts == whole or (exit_code != 0 and texts == cut_short)
+  })
+}
+
+test "whatever fails in a later stop, a kept part is delivered in exactly one parcel" {
+  set_time_limit(300s)
+  with_machine(() => {
+    connect_new_pipe()
+    stop_after("bra")
+    (input, whole, cut_short) =
+      each(("v", "bravz\n", "braz\n"), ("vo\ncha", "bravo\n|chaz\n", "bravo\n|z\n"))
+
+    process = start_command("run spool upload")
+    wait(100ms)
+    simulate(() => {
+      process.type_text(input)
+
+      // The simulation may send SIGTERM too, which here ends a stopping run at once, like a kill.
+      process.signal(:hup)
+      _ = process.wait_for_exit(20s)
+    })
+
+    exit_code = process.wait_for_exit(1h) else panic("the run never ended")
+    texts = texts_after_last_run()
+
+    // A stop whose disk or input fails says so, and still ends by its signal.
+    has_failed = exit_code != 129
+      or ["\"spool/", "can't read"].any(start => process.stderr().contains("parcels: {start}"))
+    expect texts == whole or (has_failed and (texts == cut_short or texts == "braz\n"))
   })
 }

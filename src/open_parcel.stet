@@ -111,10 +111,11 @@ pub fn OpenParcel.seal(take self) -> Tally {
 // Like `seal`, for the parcel that an earlier run left open. It keeps the records that its marks
 // vouch for. If there are none, it removes the files and returns none.
 pub fn salvage(spool: Spool, number: Int) -> Tally? {
-  // It removes only this parcel's files, and only if one is missing or no mark vouches for a
-  // record.
-  claim before Spool.remove(_, removed, _, _) {
+  // It removes only this parcel's records and marks, and only if one is missing or no mark vouches
+  // for a record.
+  claim before Spool.remove(_, removed, part, _) {
     removed == number
+      and part is :records | :marks
       and (io.exists returned false
         or any measure_marked(_, _, _) returned tally { tally.bytes == 0 })
   }

@@ -42,7 +42,7 @@ fn is_leftover(ledger: Ledger, number: Int, part: Part) -> Bool {
     number <= ledger.numbering.parcels and not ledger.waiting.has(number)
   }
 
-  number <= ledger.numbering.parcels and (part is :marks or not ledger.waiting.has(number))
+  number <= ledger.numbering.parcels and (part is :marks | :kept or not ledger.waiting.has(number))
 }
 
 // If the journal has lost its end, going on would give out numbers again and overwrite parcels.

@@ -5,6 +5,7 @@ import io
 pub type Part =
   | records  // its bytes, exactly as they arrived
   | marks    // while it's open, how to tell how many of those a crash has spared
+  | kept     // until it's closed, the start of its first line, if a stop left that unfinished
   | failure  // when and why its last try failed, which only the manifest reads
 
 pub type Spool { top: Path }

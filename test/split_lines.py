@@ -32,6 +32,8 @@ def stop_after(spool, source, sink, text):
     while run.poll() is None and any(fcntl.ioctl(source, termios.FIONREAD, bytes(4))):
         time.sleep(0.01)
     run.terminate()
+    time.sleep(0.3)
+    run.terminate()  # A second one doesn't cut the stop short.
     assert run.wait() == -signal.SIGTERM
 
 
