@@ -32,7 +32,15 @@ fails_once 100000 'exec <&-; sleep 0.2' 'the command exited before the whole par
 fails_once 3 'read line' 'the command exited without reading the whole parcel'
 fails_once 3 'cat > /dev/null; exit 7' 'the command exited with 7'
 fails_once 3 'cat > /dev/null; kill -9 $$' 'the command was killed by signal 9'
-fails_once 3 'cat > /dev/null; sleep 60 & exit 0' 'the command left processes running'
+
+# A command that starts a helper every time can deliver, if that's allowed. The helper is killed.
+fails_once 3 'cat > /dev/null; sleep 60 & exit 0' 'the command left processes running, which were killed (see --allow-leftovers)'
+printf 'a\nb\n' | "$PROGRAM" run helped --allow-leftovers -- \
+  sh -c 'cat; setsid sleep 60 & echo $! > helper; exit 0' > received 2> log
+printf 'a\nb\n' | cmp - received
+test ! -s log
+if kill -0 "$(cat helper)" 2> /dev/null; then echo 'the helper is still running'; exit 1; fi
+manifest_has helped 'complete through record 2 of 2, with 0 parcels waiting'
 
 # A child that's stopped partway never sees its input end, even if it ignores SIGTERM.
 fails_once 100000 'trap "" TERM; sleep 4; cat > /dev/null; touch ended' 'the command took too long'
