@@ -45,7 +45,9 @@ const piece_bytes = 64 << 10
 // Returns only if the parcel was delivered. `file` has its bytes.
 pub fn deliver(recipient: Recipient, parcel: Parcel, file: io.File) {
   claim if succeeds {
-    feed(parcel: parcel) returned true and exec.wait_for_end returned :exited(0)
+    feed(parcel: parcel) returned true
+      and is_drained returned true
+      and exec.wait_for_end returned :exited(0)
   }
 
   claim never uses Net.write except [feed]

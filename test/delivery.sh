@@ -17,21 +17,33 @@ manifest_has all 'with 0 parcels waiting'
 seq 100000 | "$PROGRAM" run exact --size 100K -- sh -c 'head -c "$PARCEL_BYTES" > /dev/null' 2> log
 test ! -s log
 
-# fails_once RECORDS COMMAND MESSAGE: runs COMMAND for the first try, and then one that works.
+# fails_once RECORDS COMMAND MESSAGE [OPTION]: runs COMMAND for the first try, and then one that works.
 fails_once() {
   rm -rf spool tried received
   seq "$1" > input
-  "$PROGRAM" run spool --pause 10ms --timeout 3s -- \
+  "$PROGRAM" run spool --pause 10ms --timeout 3s ${4-} -- \
     sh -c "if mkdir tried 2> /dev/null; then $2; else cat > received; fi" < input 2> log
   cmp input received
   grep -qF "parcel 1 failed: $3" log || { echo "$2: expected '$3', but got: $(cat log)"; exit 1; }
 }
 
-fails_once 100000 'exit 0' 'the command exited before the whole parcel was written'
-fails_once 100000 'exec <&-; sleep 0.2' 'the command exited before the whole parcel was written'
-fails_once 3 'read line' 'the command exited without reading the whole parcel'
-fails_once 3 'cat > /dev/null; exit 7' 'the command exited with 7'
-fails_once 3 'cat > /dev/null; kill -9 $$' 'the command was killed by signal 9'
+# each_failure START [OPTION]: fails in each way, with commands that begin with START.
+each_failure() {
+  unwritten='the command exited before the whole parcel was written'
+  fails_once 100000 "$1 exit 0" "$unwritten" ${2-}
+  fails_once 100000 "$1 exec <&-; sleep 0.2" "$unwritten" ${2-}
+  fails_once 3 "$1 read line" 'the command exited without reading the whole parcel' ${2-}
+  fails_once 3 "$1 cat > /dev/null; exit 7" 'the command exited with 7' ${2-}
+  fails_once 3 "$1 cat > /dev/null; kill -9 \$\$" 'the command was killed by signal 9' ${2-}
+}
+
+each_failure ''
+
+# Allowing leftovers excuses nothing else, even if the helper has the pipe open too.
+for start in '' 'sleep 60 &' 'exec 4<&0; sleep 60 <&4 &'; do
+  each_failure "$start" --allow-leftovers
+done
+fails_once 3 'sleep 60 & cat > /dev/null; wait' 'the command took too long' --allow-leftovers
 
 # A command that starts a helper every time can deliver, if that's allowed. The helper is killed.
 fails_once 3 'cat > /dev/null; sleep 60 & exit 0' 'the command left processes running, which were killed (see --allow-leftovers)'
