@@ -4,7 +4,6 @@
 - **May a command that hangs hold up later parcels?** Until `--timeout`, it can't be told from a slow one, so it keeps its job. Later parcels therefore wait while first tries hang in every job, or while any try hangs in a run with one job. The only ways round that are to run more commands than `--jobs`, or to stop one before `--timeout`, and both options are taken to be promises.
 - **May a kill show a command a false end of its input?** If `parcels` is killed partway through a parcel, a command that's waiting to read is likely to see its input end before it's killed too. A receiver that keeps that part, and then drops the retry as a repeat, loses records. A pipe can't signal an error, so commands have to check `PARCEL_BYTES`. Giving them the parcel's file would avoid this, but the spec says to pipe it.
 - **Should a stop on a full disk give up?** It waits for room for what it has read, and starts no deliveries that would make any, so it waits until someone else does. Giving up would lose that input, as the kill that a supervisor then sends does.
-- **Has a command that leaves a process running delivered?** Taken not to have, since that process may be the one that does the work. So a command that starts a helper each time, as ssh does with ControlPersist, is sent its parcels for ever.
 - **Should the spool notice more of what others do to it?** Today these pass without a word:
   - If the journal loses whole lines at its end, and their parcels have been delivered, those numbers are used again. Noticing that takes a second record of the last number.
   - If the open parcel's file is damaged between a crash and the next run, its records from there on are dropped, since that looks like a power cut. They could be set aside and reported.
@@ -17,7 +16,7 @@
 ## Rules that must always hold
 1. Every accepted record is in exactly one parcel. Parcels are numbered 1, 2, 3 and so on, and each one's range starts right after the last one's, even across a restart.
 2. A retried parcel has the same number and the same bytes as before.
-3. A parcel counts as delivered only if its child got every byte and exited successfully.
+3. A parcel counts as delivered only if its child read every byte and exited with 0, whatever the options.
 4. A parcel stays on disk until its delivery has been recorded.
 5. The manifest never says that delivery is complete past a record that hasn't been delivered.
 6. A failing parcel holds up neither the input nor later parcels, and its pauses never shrink during a run. The one limit is that a try keeps its job until it ends or times out. That can delay later parcels only if it's the parcel's first try in this run, or the run has a single job (see the first question).

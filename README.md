@@ -22,6 +22,7 @@ The manifest's columns are separated by tabs. With `--waiting`, it leaves out de
 | `--jobs` | 4 | How many parcels are delivered at once, up to 256. If it's more than 1, retries leave one job for fresh parcels |
 | `--timeout` | 10m | A command that runs for longer is stopped, and has failed. Until then it keeps its job, so later parcels wait if every job hangs |
 | `--pause`, `--max-pause` | 1s, 5m | The pause after a failure starts at the first, and doubles up to the second |
+| `--allow-leftovers` | off | Processes that a command leaves running are still killed, but don't fail its try |
 
 When its input ends, a run goes on until everything is delivered, and exits with 0. SIGTERM, SIGINT or SIGHUP stops it sooner. The next run on that spool picks up what's left, so `< /dev/null` only delivers the backlog. It exits with 1 if the disk or the input fails, the spool is damaged or in use, or the limit on open files leaves no room for a job, and with 2 for a wrong command line.
 
@@ -33,6 +34,7 @@ Give the spool a folder of its own, and leave its files alone. In particular, do
 The command gets the parcel on its standard input, and the variables `PARCEL_NUMBER`, `PARCEL_FIRST_RECORD`, `PARCEL_LAST_RECORD`, `PARCEL_BYTES` and `PARCEL_CRC32`. It has delivered the parcel if it reads all of it, exits with 0 and leaves no process running.
 
 - **It may get a parcel again,** even after it succeeded, if there's a crash before that's recorded. Use the number to tell a repeat.
+- **If it starts a helper,** as `gpg` starts an agent, it fails every try unless you pass `--allow-leftovers`. A helper can't be told from a worker, and both are killed when the command exits. So with that option, **their unfinished work is lost,** though the parcel counts as delivered.
 - **Parcels may arrive out of order,** even with `--jobs 1`, since a failed one is overtaken.
 - **If `parcels` itself is killed,** the command is killed too, but is likely to see its input end just before. Check `PARCEL_BYTES` if part of a parcel would do harm.
 
@@ -41,7 +43,7 @@ The rules are numbered as in NOTES.md. The proofs are about the calls that the p
 
 1. **Ranges.** Each parcel gets the next number, and a range that starts right after the last one's, and a run carries on from what it read in the journal. A journal entry that would break this is refused, and no entry that was read is cut off. Telling a torn end of the journal from a damaged one is only tested. Unless the run fails, every byte that it reads goes into exactly one closed parcel, in order, or into the part of a line that it keeps. The range, size and checksum that are journaled are those of the bytes that were written to the parcel's file. For a parcel that a crash left open, they're those of the file's first bytes. How many of those to keep, and saving them again, are only tested.
 2. **Retries.** A parcel is journaled before it's scheduled, each that the journal has waiting is scheduled at the start of a run, and one that fails is scheduled again with the same number, range and checksum. The intake never opens or salvages a closed parcel's file. Since something else could change it, that a try has the same bytes is checked at run time, by their size and CRC-32. What's proved is that the check can't be skipped: a child is started only after it has passed, and is sent its last byte only if all that it's sent passes too. A change that keeps the CRC-32 wouldn't be noticed.
-3. **Delivery.** A try succeeds only if the whole parcel was written to the pipe, and the child exited with 0. Only then is the delivery journaled. Noticing unread bytes or leftover processes is only tested.
+3. **Delivery.** Whatever the options, a try succeeds only if the whole parcel was written to the pipe, the pipe was then found empty, and the child exited with 0. Only then is the delivery journaled. The look into the pipe, and noticing leftover processes, are only tested.
 4. **Removal.** A courier removes only its own parcel's files, after journaling its delivery. Recovery removes a closed parcel's records only if the journal doesn't have it waiting. It removes the open parcel only if one of its two files is missing, or it found no records there to keep. Nothing else removes a parcel's records, except that clearing away unfinished saves is left to the standard library. That each parcel's files have names of their own is only tested.
 5. **The mark.** "Complete through" is the record just before the first waiting parcel, or the last record if none is waiting. Reading the journal and printing the manifest are only tested.
 6. **The schedule.** Each parcel that's added to it stays queued or in progress, exactly once, until its delivery is journaled. It says that all is delivered only when none is left. It never hands out a parcel early. It hands one out whenever one is due, unless that's a retry that would take the job kept for first tries. While a first try may need that job, retries never have it. Each pause is longer than the one before, up to the longest. That the input goes on meanwhile is only tested.

@@ -6,8 +6,8 @@ import net
 import tasks
 import ./ledger { Parcel }
 
-// What to run for each parcel, and how long it may take.
-pub data Recipient { command: Command, timeout: Duration }
+// What to run for each parcel, how long it may take, and whether it may leave processes running.
+pub data Recipient { command: Command, timeout: Duration, allows_leftovers: Bool = false }
 
 // Why a parcel wasn't delivered.
 pub type Undelivered =
@@ -32,7 +32,8 @@ pub Undelivered is Shown {
       :killed(signal) => "the command was killed by signal {signal}"
       :unwritten => "the command exited before the whole parcel was written"
       :unread => "the command exited without reading the whole parcel"
-      :left_processes => "the command left processes running, which were killed"
+      :left_processes =>
+        "the command left processes running, which were killed (see --allow-leftovers)"
     }
   }
 }
@@ -90,7 +91,7 @@ fn run_child(recipient: Recipient, parcel: Parcel, file: io.File) {
   })
 
   Net.close(write_end)
-  judge(ending, is_written, is_drained(read_end), left_processes)
+  judge(ending, is_written, is_drained(read_end), left_processes and not recipient.allows_leftovers)
 }
 
 fn judge(ending: exec.StopResult, is_written: Bool, is_read: Bool, left_processes: Bool) {

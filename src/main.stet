@@ -70,6 +70,7 @@ data Run {
   timeout: Period = 10m,  // stop a command that has run for this long
   pause: Period = 1s,  // the pause after a first failure, which doubles each time
   max_pause: Period = 5m,  // the longest pause
+  allow_leftovers: Bool,  // kill the processes that a command leaves, but don't fail its try
 } where pause <= max_pause, "--pause is longer than --max-pause"
 
 data Manifest {
@@ -151,7 +152,12 @@ fn run(spool: Spool, command: Command, options: Run) -> u8 {
   }
 
   limits = intake.Limits { max_bytes: options.size.bytes, max_age: options.age }
-  recipient = Recipient { command, timeout: options.timeout }
+  recipient = Recipient {
+    command,
+    timeout: options.timeout,
+    allows_leftovers: options.allow_leftovers,
+  }
+
   with Jobs = Schedule.new(Pauses { first: options.pause, longest: options.max_pause }, jobs) {
     schedule_backlog(ledger)
 
