@@ -1,6 +1,6 @@
 #!/usr/bin/env python3
 # Runs with a standard error that nobody reads for a while.
-import os, re, select, signal, subprocess, sys, time
+import concurrent.futures, itertools, os, pty, re, select, signal, socket, subprocess, sys, time
 
 PROGRAM = os.environ["PROGRAM"]
 signal.signal(signal.SIGTERM, lambda *_: sys.exit(1))  # So no child inherits that it's ignored.
@@ -60,4 +60,73 @@ def check_failing_parcels():
     assert last == f"parcels: dropped {dropped} messages while standard error was full", last
 
 
+def full_stream(kind):
+    """Returns both ends of a stream that has no room, and on which a write would wait."""
+    if kind == "socket":
+        source, sink = [end.detach() for end in socket.socketpair()]
+    else:
+        source, sink = os.pipe() if kind == "pipe" else pty.openpty()
+    os.set_blocking(sink, False)
+    for _ in range(3):  # A terminal makes more room a moment after it has filled.
+        try:
+            while True:
+                os.write(sink, b".")
+        except BlockingIOError:
+            time.sleep(0.1)
+    os.set_blocking(sink, True)
+    return source, sink
+
+
+# Each gives a run something to say. They're shell lines, with the exit code and the output.
+RUN = 'exec "$PROGRAM" run s --pause 10ms'
+occasions = {
+    "failure": (f"{RUN} -- sh -c 'mkdir tried 2> /dev/null || cat'", 0, b"a\n"),
+    "open-files": (f"ulimit -n 100; {RUN} --jobs 128 cat", 0, b"a\n"),
+    "damage": (f"mkdir s; seq 1000 > s/journal; {RUN} cat", 1, b""),
+    "no-command": (f"{RUN} no-such-command", 2, b""),
+    "stop": ('exec timeout --preserve-status 1 "$PROGRAM" run s false', 143, b""),
+}
+
+
+def check_occasion(kind, name):
+    """Whatever a run has to say, and to whatever kind of full stream, it does its work and ends."""
+    line, code, output = occasions[name]
+    os.mkdir(f"{kind}-{name}")
+    source, sink = full_stream(kind)
+    run = subprocess.Popen(line, shell=True, cwd=f"{kind}-{name}", stdin=subprocess.PIPE,
+                           stdout=subprocess.PIPE, stderr=sink, start_new_session=True)
+    try:
+        assert (run.communicate(b"a\n", 20)[0], run.returncode) == (output, code), (kind, name)
+    finally:
+        if run.poll() is None:
+            os.killpg(run.pid, signal.SIGKILL)
+    assert os.get_blocking(sink), "a command's writes there would fail"
+
+
+def check_new_reader():
+    """A run outlives the reader of a named pipe, and writes to the next one."""
+    os.mkfifo("errors")
+    source = os.open("errors", os.O_RDONLY | os.O_NONBLOCK)
+    command = ["--max-pause", "10ms", "--pause", "10ms", "--", "sh", "-c", "echo >> tries; exit 1"]
+    run = subprocess.Popen([PROGRAM, "run", "orphan", *command], stdin=subprocess.PIPE,
+                           stderr=os.open("errors", os.O_WRONLY))
+    try:
+        run.stdin.write(b"a\n")
+        run.stdin.close()
+        wait_for("a try has failed", lambda: read("tries"))
+        os.close(source)
+        enough = len(read("tries")) + 5
+        wait_for("retries go on", lambda: len(read("tries")) > enough)
+        source = os.open("errors", os.O_RDONLY | os.O_NONBLOCK)
+        wait_for("messages go on", lambda: select.select([source], [], [], 0)[0]
+                 and b"parcel 1 failed" in os.read(source, 1 << 20))
+    finally:
+        run.kill()
+
+
 check_failing_parcels()
+check_new_reader()
+with concurrent.futures.ThreadPoolExecutor(15) as pool:
+    cases = itertools.product(["pipe", "socket", "terminal"], occasions)
+    problems = [job.exception() for job in [pool.submit(check_occasion, *case) for case in cases]]
+sys.exit("\n".join(repr(problem) for problem in problems if problem) or 0)
