@@ -1,6 +1,7 @@
 # Notes
 
 ## Open questions about the spec
+- **May a command's own messages be dropped too?** A command shares the run's standard error. While that's full, one that writes there waits until there's room or it times out, so its parcel isn't delivered meanwhile. The run could relay what commands write and drop that too, but only its own messages are taken to be expendable.
 - **May a command that hangs hold up later parcels?** Until `--timeout`, it can't be told from a slow one, so it keeps its job. Later parcels therefore wait while first tries hang in every job, or while any try hangs in a run with one job. The only ways round that are to run more commands than `--jobs`, or to stop one before `--timeout`, and both options are taken to be promises.
 - **May a kill show a command a false end of its input?** If `parcels` is killed partway through a parcel, a command that's waiting to read is likely to see its input end before it's killed too. A receiver that keeps that part, and then drops the retry as a repeat, loses records. A pipe can't signal an error, so commands have to check `PARCEL_BYTES`. Giving them the parcel's file would avoid this, but the spec says to pipe it.
 - **Should a stop on a full disk give up?** It waits for room for what it has read, and starts no deliveries that would make any, so it waits until someone else does. Giving up would lose that input, as the kill that a supervisor then sends does.
@@ -23,6 +24,7 @@
 7. A parcel closes when it reaches the size, the age or the end of the hour, and never in the middle of a record. Only the end of its input can end a record before its newline, or the next run's reading another input.
 8. Runs that are stopped in turn on one pipe deliver exactly the records that one run would.
 9. A part of a line that a stop has kept is never lost or delivered in two parcels, whatever stop or crash follows.
+10. The run's own messages hold up neither the input nor deliveries.
 
 ## Other rules that a user would notice
 - Bytes pass through unchanged. A last line with no newline is a record, and none is added to it.
@@ -35,7 +37,8 @@
 - A kept part is no record, so the manifest doesn't count it. A named pipe that has been made again is another pipe, and so is any pipe after a reboot. A file or a terminal never counts as the same input, nor does anything where /proc is hidden. If the same pipe has ended, the part is its last record.
 - A kept part stays on disk until the parcel that it begins is closed, so for that time the disk needs room for it twice. After a kill, it's joined to whatever the same pipe gives next. A run refuses a spool whose kept part has been changed.
 - A command that has to be stopped gets SIGTERM, and SIGKILL 2 s later. If its parcel isn't all written yet, it gets SIGKILL at once.
-- A command shares the run's standard output and error. If nobody reads that error stream and it fills, the whole run waits at its next message. A command that can't be found is refused at the start. If it goes missing later, that's a failed try.
+- A command shares the run's standard output and error. A command that can't be found is refused at the start. If it goes missing later, that's a failed try.
+- While standard error is full, or has no reader, the run holds back one message and counts the rest. At its end it waits up to a second for room, and then exits without them.
 - While the disk is full, no more input is read, so the service's writes block. Deliveries go on, and make room. The spool keeps 64 KB in reserve for recording them, but once that's been given up, another program can take it. A stop waits for room too.
 - A job takes about ten open files. If the limit leaves too few for `--jobs`, a run says so and uses fewer jobs. With too few for one, it takes no input. They're counted at the start, so a run still exits with 1 if the whole machine runs out of open files later.
 - A parcel whose file is missing or changed isn't sent. It fails each try until the file is restored. If the file changes during a try, the command may get some changed bytes, but is killed before it gets the last piece or the end of its input.

@@ -28,6 +28,8 @@ When its input ends, a run goes on until everything is delivered, and exits with
 
 A line that a stop leaves unfinished is kept in the spool, and is no record yet. If the next run reads the same pipe or socket, named or not, that part begins its input. Otherwise, as with `< /dev/null`, the part is a record in a parcel of its own, which is closed as `recovery` before any new input. **A service that restarts on the same pipe has its first line joined to the part.**
 
+If nobody reads standard error and it fills, the run goes on, and drops its messages. When there's room again, one line says how many. A command that writes there still waits for room.
+
 Give the spool a folder of its own, and leave its files alone. In particular, don't rotate `journal` or remove `lock`.
 
 ## Writing a delivery command
@@ -52,6 +54,6 @@ The rules are numbered as in NOTES.md. The proofs are about the calls that the p
 9. **Kept parts.** While a run takes input, it removes a kept part only after journaling the parcel that it was kept for. Recovery removes only those of closed parcels. That a part comes through a crash in exactly one parcel is only tested.
 
 ## What's only tested
-Besides what's named above: the journal's format, recovery after a crash as a whole, the exit code, signals, stopping a child before it sees its input end, a full disk, commands that hang, and the limit on open files.
+Besides what's named above: the journal's format, recovery after a crash as a whole, the exit code, signals, stopping a child before it sees its input end, a full disk, a full standard error, commands that hang, and the limit on open files.
 
 src/main.tests compares the whole program with a simple model, and tries kills, power cuts and disk faults at each step. It also checks the manifest against the receiver and the disk, through generated refusals, hangs and restarts, and tries garbled journals, small disks and stops partway through lines. The scripts in test/ use real pipes, processes, signals and limits.

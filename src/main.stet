@@ -12,6 +12,7 @@ import ./journal
 import ./kept_part
 import ./ledger { Ledger, Positive }
 import ./manifest
+import ./messages { Messages, Outlet }
 import ./open_files
 import ./open_parcel { OpenParcel }
 import ./recovery
@@ -174,8 +175,14 @@ fn run(spool: Spool, command: Command, options: Run) -> u8 {
 
 fn perform(command: Parcels) -> u8 {
   match command {
-    :run(folder, program, arguments, options) =>
-      run(Spool.at(folder.path()), exec.any_program(program.setting(), arguments), options)
+    :run(folder, program, arguments, options) => {
+      delivery = exec.any_program(program.setting(), arguments)
+      with Messages = Outlet.open(), Log = messages.Unblocked {} {
+        messages.beside(() => run(Spool.at(folder.path()), delivery, options) catch e {
+          io.report(1, "parcels: {e}")
+        })
+      }
+    }
     :manifest(folder, options) => {
       manifest.print(Spool.at(folder.path()), options.waiting)
       0
