@@ -1018,3 +1018,29 @@ test "whatever fails in a later stop, a kept part is delivered in exactly one pa
     expect texts == whole or (has_failed and (texts == cut_short or texts == "braz\n"))
   })
 }
+
+fn dropped_message(bytes: Int, number: Int) -> Text {
+  "parcels: dropped {bytes} bytes of parcel {number} that couldn't be verified\n"
+}
+
+test "recovery says how much of a damaged open parcel it has dropped, and carries on" {
+  with_machine(() => {
+    start_filling(["one\n", "two\n", "three\n", "four\n", "five\n"])
+    kill()
+    write_file("spool/parcels/0000000001.records", "one\ntwX\nthree\nfour\nfive\n")
+    expect run_command("run spool upload", input: "new\n")
+      == CommandResult { stderr: dropped_message(20, 1) }
+    expect delivered_texts() == ["one\n", "new\n"]
+  })
+}
+
+test "it says so too when it drops the whole parcel, whose number then goes to new input" {
+  with_machine(() => {
+    write_file("spool/journal", "")
+    write_file("spool/parcels/0000000001.records", "lost\n")
+    write_file("spool/parcels/0000000001.marks", "")
+    expect run_command("run spool upload", input: "new\n")
+      == CommandResult { stderr: dropped_message(5, 1) }
+    expect delivered_texts() == ["new\n"]
+  })
+}
