@@ -1044,3 +1044,42 @@ test "it says so too when it drops the whole parcel, whose number then goes to n
     expect delivered_texts() == ["new\n"]
   })
 }
+
+type Harm = unharmed | change(u8) | cut_to(u8) | add(Piece)
+
+fn harm_file(path: Str, harm: Harm) -> List<u8> {
+  var contents = read_file_bytes(path) else return []
+  match harm {
+    :unharmed => {}
+    :change(at) => if not contents.is_empty() { contents[Int(at) % contents.size] ^= 0x40 }
+    :cut_to(size) => contents.truncate(Int(size) % (contents.size + 1))
+    :add(piece) => contents.extend(piece.text)
+  }
+
+  write_file(path, contents)
+  contents
+}
+
+test "however the open parcel is damaged, each of its bytes is delivered or reported as dropped" (
+  pieces: Pieces,
+  to_records: Harm,
+  to_marks: Harm,
+  has_room_for_copy: Bool,
+) {
+  set_time_limit(120s)
+  with_machine(() => {
+    expect run_command("run spool upload", input: "closed\n").exit_code == 0
+    start_filling(pieces.map(piece => piece.text))
+    kill()
+    found = harm_file("spool/parcels/0000000002.records", to_records)
+    _ = harm_file("spool/parcels/0000000002.marks", to_marks)
+    if not has_room_for_copy { main_host().edit_disk(disk => disk.free_bytes = 0) }
+
+    outcome = run_command("run spool upload")
+    kept = delivered_texts()[1..].join("")
+    expect outcome.exit_code == 0 and found.starts_with(kept)
+    expect outcome.stderr
+      == if kept.size < found.size { dropped_message(found.size - kept.size, 2) } else { "" }
+    expect run_command("run spool upload") == CommandResult {}
+  })
+}
