@@ -7,7 +7,6 @@
 - **Should a stop on a full disk give up?** It waits for room for what it has read, and starts no deliveries that would make any, so it waits until someone else does. Giving up would lose that input, as the kill that a supervisor then sends does.
 - **Should the spool notice more of what others do to it?** Today these pass without a word:
   - If the journal loses whole lines at its end, and their parcels have been delivered, those numbers are used again. Noticing that takes a second record of the last number.
-  - If the open parcel's file is damaged between a crash and the next run, its records from there on are dropped, since that looks like a power cut. They could be set aside and reported.
   - A change to a waiting parcel that keeps its CRC-32 is delivered. A stronger hash would change the journal's format.
 - **What is a record, and when is it accepted?** Taken to be a line, accepted once it's written to the spool. A pipe has no way to acknowledge, so the service can't be told.
 - **Whose clock hour?** Taken to be UTC's. That differs from the local hour only in zones such as India's.
@@ -31,6 +30,7 @@
 - A record that's larger than `--size` gets a parcel of its own. A record is held in memory until its newline arrives. No parcel is empty.
 - An accepted record survives a kill. A power cut can take back about the last second of the open parcel, but nothing from a closed one. A kill loses what had been read and not yet accepted, such as an unfinished line.
 - The next run closes a parcel that a crash left open, as `recovery`. It saves a new copy, in case a sync had failed, or does without one if there's no room. It tries every waiting parcel at once, within `--jobs`, and pauses start again from `--pause`.
+- Recovery keeps the open parcel up to the first write that it can't verify, and a write holds the lines of one read. The bytes that it reports as dropped are those that were in the file after that, so any that a power cut or someone else has cut off aren't counted.
 - Setting the clock to another hour, earlier or later, ends the hour. It doesn't affect ages or pauses.
 - Parcels start in the order in which they fell due, except that retries leave one job for first tries. They can take that one too if it's the only job, or once the input has ended and every parcel has been tried.
 - After a signal, a run reads on for a second, and for up to another to finish a line. That second is enough for some hundreds of KB. The run then closes the open parcel, as `stop`, leaves it for the next run, and keeps any line that's still unfinished. Running commands get 5 s to finish, no new one starts, and the run ends by that signal, even if it has to report that its disk or its input failed. A further SIGINT ends it at once, like a kill.

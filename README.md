@@ -28,6 +28,8 @@ When its input ends, a run goes on until everything is delivered, and exits with
 
 A line that a stop leaves unfinished is kept in the spool, and is no record yet. If the next run reads the same pipe or socket, named or not, that part begins its input. Otherwise, as with `< /dev/null`, the part is a record in a parcel of its own, which is closed as `recovery` before any new input. **A service that restarts on the same pipe has its first line joined to the part.**
 
+After a crash, the next run closes the open parcel as `recovery`. If its file is torn or damaged, the run keeps what comes before that, prints `parcels: dropped N bytes of parcel P that couldn't be verified`, and carries on.
+
 If nobody reads standard error and it fills, the run goes on, and drops its messages. When there's room again, one line says how many. A command that writes there still waits for room.
 
 Give the spool a folder of its own, and leave its files alone. In particular, don't rotate `journal` or remove `lock`.
@@ -43,7 +45,7 @@ The command gets the parcel on its standard input, and the variables `PARCEL_NUM
 ## What's proved
 The rules are numbered as in NOTES.md. The proofs are about the calls that the program makes. They don't cover what the disk, the system or the command then does, or a crash between two calls. That each rule is given the right options and the true time is only tested.
 
-1. **Ranges.** Each parcel gets the next number, and a range that starts right after the last one's, and a run carries on from what it read in the journal. A journal entry that would break this is refused, and no entry that was read is cut off. Telling a torn end of the journal from a damaged one is only tested. Unless the run fails, every byte that it reads goes into exactly one closed parcel, in order, or into the part of a line that it keeps. The range, size and checksum that are journaled are those of the bytes that were written to the parcel's file. For a parcel that a crash left open, they're those of the file's first bytes. How many of those to keep, and saving them again, are only tested.
+1. **Ranges.** Each parcel gets the next number, and a range that starts right after the last one's, and a run carries on from what it read in the journal. A journal entry that would break this is refused, and no entry that was read is cut off. Telling a torn end of the journal from a damaged one is only tested. Unless the run fails, every byte that it reads goes into exactly one closed parcel, in order, or into the part of a line that it keeps. The range, size and checksum that are journaled are those of the bytes that were written to the parcel's file. For a parcel that a crash left open, they're those of the file's first bytes. How many of those to keep, saving them again, and reporting the rest are only tested.
 2. **Retries.** A parcel is journaled before it's scheduled, each that the journal has waiting is scheduled at the start of a run, and one that fails is scheduled again with the same number, range and checksum. The intake never opens or salvages a closed parcel's file. Since something else could change it, that a try has the same bytes is checked at run time, by their size and CRC-32. What's proved is that the check can't be skipped: a child is started only after it has passed, and is sent its last byte only if all that it's sent passes too. A change that keeps the CRC-32 wouldn't be noticed.
 3. **Delivery.** Whatever the options, a try succeeds only if the whole parcel was written to the pipe, the pipe was then found empty, and the child exited with 0. Only then is the delivery journaled. The look into the pipe, and noticing leftover processes, are only tested.
 4. **Removal.** A courier removes only its own parcel's files, after journaling its delivery. Recovery removes a closed parcel's records only if the journal doesn't have it waiting. It removes the open parcel only if one of its two files is missing, or it found no records there to keep. Nothing else removes a parcel's records, except that clearing away unfinished saves is left to the standard library. That each parcel's files have names of their own is only tested.

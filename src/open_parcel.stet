@@ -109,7 +109,8 @@ pub fn OpenParcel.seal(take self) -> Tally {
 }
 
 // Like `seal`, for the parcel that an earlier run left open. It keeps the records that its marks
-// vouch for. If there are none, it removes the files and returns none.
+// vouch for, and reports any other bytes. If it keeps nothing, it removes the files and returns
+// none.
 pub fn salvage(spool: Spool, number: Int) -> Tally? {
   // It removes only this parcel's records and marks, and only if one is missing or no mark vouches
   // for a record.
@@ -133,6 +134,13 @@ pub fn salvage(spool: Spool, number: Int) -> Tally? {
   if io.exists(path) and io.exists(marks_path) {
     records = io.open(path)
     tally = measure_marked(number, records, io.open(marks_path))
+
+    // This comes first, so that a crash can't leave them dropped and unreported.
+    dropped = records.size() - tally.bytes
+    if dropped > 0 {
+      Log.line("parcels: dropped {dropped} bytes of parcel {number} that couldn't be verified")
+    }
+
     if tally.bytes > 0 {
       keep_first_bytes(path, records, tally.bytes)
       return tally
