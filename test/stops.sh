@@ -20,6 +20,15 @@ wait $run || test $? = 143
 printf 'a\n%04999d\n' 0 | cmp - spool/parcels/0000000001.records
 run=
 
+# A stop that has to kill a command says only that its parcel failed.
+echo a | "$PROGRAM" run hung -- sh -c 'cat > started; sleep 60' 2> log &
+run=$!
+wait_for test -s started
+kill $run
+wait $run || test $? = 143
+run=
+echo 'parcels: parcel 1 failed: the try was interrupted; trying again in the next run' | diff - log
+
 # Whatever the signal, the kind of input and the length of its lines, a stop takes whole lines from
 # a busy stream, and leaves the others.
 cat > stop_busy.py <<'END'
