@@ -1083,3 +1083,43 @@ test "however the open parcel is damaged, each of its bytes is delivered or repo
     expect run_command("run spool upload") == CommandResult {}
   })
 }
+
+table Habit | works_for: Duration | reads: Bool | ignores_signals: Bool {
+  quick     | 5s                  | true        | false
+  slow      | 6s                  | true        | false
+  stubborn  | 24h                 | true        | true
+  deaf      | 24h                 | false       | true
+}
+
+type Habits = List<Habit> where it.size <= 4
+
+test "whatever its commands are doing, a stop gives them 5 s, and then says only which failed" (
+  habits: Habits,
+  times_out: Bool,
+) {
+  with_machine(() => {
+    process =
+      start_command("run spool --size 1 --timeout {if times_out { "3s" } else { "1h" }} upload")
+    reason = if times_out { "the command took too long" } else { "the try was interrupted" }
+    var expected = List<Text>()
+    for at, habit in habits {
+      steps: List<exec.ScriptStep> = if habit.reads {
+        [:read_to_end, :sleep(habit.works_for)]
+      } else {
+        [:sleep(habit.works_for)]
+      }
+
+      Exec.register_once("upload", Script { steps, ignores_signals: habit.ignores_signals })
+      process.type_text("x".repeat(99_999) + "\n")
+      wait(50ms)
+      if times_out or habit is not :quick {
+        expected.push("parcels: parcel {at + 1} failed: {reason}; trying again in the next run")
+      }
+    }
+
+    wait(500ms)
+    process.signal(:term)
+    expect process.wait_for_exit(7500ms) == 143
+    expect process.stderr().lines().map(line => copy line).sorted() == expected
+  })
+}

@@ -29,6 +29,20 @@ wait $run || test $? = 143
 run=
 echo 'parcels: parcel 1 failed: the try was interrupted; trying again in the next run' | diff - log
 
+# So does one whose commands ignore SIGTERM, have helpers, or haven't read their parcels.
+for _ in 1 2 3 4; do printf '%099999d\n' 0; done > input
+"$PROGRAM" run stubborn --size 1 -- sh -c '
+  case $PARCEL_NUMBER in 1 | 2) trap "" TERM ;; *) setsid sleep 60 & ;; esac
+  case $PARCEL_NUMBER in 1 | 3) cat > /dev/null ;; esac
+  touch "ready.$PARCEL_NUMBER"; sleep 60' < input 2> log &
+run=$!
+for number in 1 2 3 4; do wait_for test -e ready.$number; done
+kill $run
+wait $run || test $? = 143
+run=
+seq -f 'parcels: parcel %g failed: the try was interrupted; trying again in the next run' 4 > expected
+sort log | diff expected -
+
 # Whatever the signal, the kind of input and the length of its lines, a stop takes whole lines from
 # a busy stream, and leaves the others.
 cat > stop_busy.py <<'END'
