@@ -5,6 +5,7 @@ import io
 import net
 import tasks
 import ./ledger { Parcel }
+import ./stopping
 
 // What to run for each parcel, how long it may take, and whether it may leave processes running.
 pub data Recipient { command: Command, timeout: Duration, allows_leftovers: Bool = false }
@@ -38,6 +39,9 @@ pub Undelivered is Shown {
   }
 }
 
+// How long a child that has started may go on after a cancel, so its parcel needn't be sent again.
+const time_to_finish = 5s
+
 // How long a child has between SIGTERM and SIGKILL.
 const grace = 2s
 
@@ -57,10 +61,7 @@ pub fn deliver(recipient: Recipient, parcel: Parcel, file: io.File) {
   claim before start(_, started, _) { started == parcel and verify(parcel: parcel) returned _ }
 
   verify(parcel, file)
-
-  // After a cancel, a child that has started has 5 s to finish, so its parcel needn't be sent
-  // again.
-  as_cleanup(() => run_child(recipient, parcel, file))
+  stopping.delay_cancel(time_to_finish, () => run_child(recipient, parcel, file))
 }
 
 fn run_child(recipient: Recipient, parcel: Parcel, file: io.File) {
