@@ -136,6 +136,11 @@ fn run(spool: Spool, command: Command, options: Run) -> u8 {
     }
   }
 
+  // The schedule keeps a job for first tries, so it has to know how many there really are.
+  claim before Schedule.new(_, couriers) {
+    any open_files.jobs_that_fit(_, _) returned fit { couriers == fit }
+  }
+
   // A mistyped command is refused before any input is taken.
   exec.check_exists(command) catch e { return io.report(2, "parcels: can't run the command: {e}") }
 

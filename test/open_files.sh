@@ -38,6 +38,28 @@ for inherited in 0 900; do
     'parcels: the limit on open files leaves room for only N of the 128 jobs'
 done
 
+# Retries that hang leave one of the jobs that there's room for, so a fresh parcel still goes.
+mkfifo pipe
+exec 3<> pipe
+limited 100 0 "$PROGRAM" run retries --size 1 --jobs 128 --pause 500ms -- sh -c '
+  read line
+  if test $line = fresh; then exit 0; fi
+  if mkdir tried.$line 2> /dev/null; then exit 1; fi
+  echo >> hung; exec sleep 600' < pipe 3>&- 2> log &
+run=$!
+seq 10 >&3
+wait_for grep -qF 'parcel 10 failed' log
+jobs=$(said | sed -n 's/.*only \([0-9]*\) of the 128 jobs/\1/p')
+test "$jobs" -ge 2 -a "$jobs" -le 10
+have_hung() { test -e hung && test "$(wc -l < hung)" -ge $((jobs - 1)); }
+wait_for have_hung
+sleep 1  # All ten are due by now.
+echo fresh >&3
+wait_for manifest_has retries 'of 11, with 10 parcels waiting'
+test "$(wc -l < hung)" = $((jobs - 1))
+kill -9 $run
+exec 3>&-
+
 # With no room for even one job, no input is taken.
 code=0
 echo a | (limited 30 0 "$PROGRAM" run cramped cat) 2> log || code=$?
