@@ -14,7 +14,7 @@ shared port Service = FakeService { receive, refuse, batches, has_taken }
 
 type FakeService { received: List<Batch> = [], refused: List<Int> = [], taken: Set<Int> = Set() }
 
-data Batch { number: Int, first: Int, last: Int, text: Text, at: MonotonicTime }
+data Batch { number: Int, first: Int, last: Int, crc32: Text, text: Text, at: MonotonicTime }
 
 fn FakeService.receive(edit self, batch: Batch) -> Bool {
   @received.push(batch)
@@ -35,6 +35,7 @@ fn upload() -> u8 {
     number: variable("PARCEL_NUMBER"),
     first: variable("PARCEL_FIRST_RECORD"),
     last: variable("PARCEL_LAST_RECORD"),
+    crc32: copy Str(Env.get("PARCEL_CRC32") else panic("PARCEL_CRC32 isn't set")),
     text: bytes.utf8_lossy(),
     at: Clock.monotonic(),
   }
@@ -142,6 +143,14 @@ test "the next run carries on the numbers, and an empty input makes no parcel" {
     }
 
     expect parcels() == ["1 1-2 end_of_input delivered", "2 3-3 end_of_input delivered"]
+  })
+}
+
+test "a command gets the same eight digits of checksum as the manifest shows" {
+  with_machine(() => {
+    expect run_command("run spool upload", input: "195\n").exit_code == 0
+    expect Service.batches().map(batch => batch.crc32) == ["008db56f"]
+    check_manifest()
   })
 }
 
@@ -580,6 +589,7 @@ fn check_manifest() {
       panic("a row begins with four numbers")
     }
 
+    expect Service.batches().all(batch => batch.number != number or batch.crc32 == columns[4])
     if columns[7] == "delivered" {
       for record in first..=last { expect Service.has_taken(record) }
     } else {
