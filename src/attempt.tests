@@ -51,6 +51,14 @@ test "a child that hangs is stopped, and at once if it has only part of the parc
   expect Exec.signals.first() == first_signal and Exec.signals.has(:kill)
 }
 
+test "a child that has timed out has 2 s between SIGTERM and SIGKILL" {
+  started = Clock.monotonic()
+  stuck = Script { steps: [:read_to_end, :sleep(24h)], ignores_signals: true }
+  expect try_parcel(stuck, "a\n") fails Undelivered.timed_out
+  expect 1m + 2s <= Clock.monotonic() - started < 1m + 2100ms
+  expect Exec.signals.first() == :term and Exec.signals.has(:kill)
+}
+
 test "a command that can't start is a failure like any other" {
   expect try_parcel(Script { runnable: false }, "a\n") fails Undelivered.not_started(_)
 }

@@ -54,6 +54,11 @@ test -z "$(grep -v '^Exec: a child started with group' log)"  # Only a developme
 if kill -0 "$(cat helper)" 2> /dev/null; then echo 'the helper is still running'; exit 1; fi
 manifest_has helped 'complete through record 2 of 2, with 0 parcels waiting'
 
+# A child that has timed out has time to tidy up.
+fails_once 3 'trap "sleep 0.5; touch tidied; exit 1" TERM; cat > /dev/null; sleep 30 & wait' \
+  'the command took too long'
+test -e tidied || { echo 'the command had no time to tidy up'; exit 1; }
+
 # A child that's stopped partway never sees its input end, even if it ignores SIGTERM.
 fails_once 100000 'trap "" TERM; sleep 4; cat > /dev/null; touch ended' 'the command took too long'
 sleep 2
