@@ -174,6 +174,11 @@ fn Intake.read_all(edit self) {
     is_whole_lines(tally.seen) or intake.has_input_ended
   }
 
+  // And only the input itself can say that it has. A cancel or a quiet spell doesn't.
+  claim if succeeds and @has_input_ended and not old @has_input_ended {
+    read_stdin returned :closed
+  }
+
   // Every byte that's read goes into exactly one closed parcel, in order, or else is kept.
   claim if succeeds {
     @closed.flat_map(bytes => bytes[..]) + @splitter.unfinished == old @taken() + input()
