@@ -33,8 +33,8 @@ pub fn Outlet.say(edit self, line: LogLine) {
 pub fn Outlet.catch_up(edit self) -> Bool {
   if not @unsent.is_empty() { @unsent = @write(@unsent) }
   if @unsent.is_empty() and @dropped > 0 {
-    count =
-      "parcels: dropped {@dropped.with_noun("message", "messages")} while standard error was full\n"
+    noun = if @dropped == 1 { "message" } else { "messages" }
+    count = "parcels: dropped {@dropped} {noun} while standard error was full\n"
     rest = @write(count)
 
     // Until some of this line has gone, it can still count more.
