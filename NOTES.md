@@ -1,26 +1,29 @@
 # Notes
 
 ## Open questions about the spec
-- **May a command's own messages be dropped too?** A command shares the run's standard error. While that's full, one that writes there waits until there's room or it times out, so its parcel isn't delivered meanwhile. The run could relay what commands write and drop that too, but only its own messages are taken to be expendable.
+- **Should `retry` start the count afresh for a parcel whose try is running?** "Its outcome stands" is taken to mean that the `retry` does nothing to that parcel. If the try then fails, it pauses or is set aside just as it would have been, though `retry` exited with 0.
 
 ## Rules that must always hold
 1. Every accepted record is in exactly one parcel. Parcels are numbered 1, 2, 3 and so on, and each one's range starts right after the last one's, even across a restart.
-2. A retried parcel has the same number and the same bytes as before.
+2. A parcel that's retried or put back has the same number and the same bytes as before, and never has two tries at once.
 3. A parcel counts as delivered only if its child read every byte and exited with 0, whatever the options.
-4. A parcel stays on disk until its delivery has been recorded.
-5. The manifest never says that delivery is complete past a record that hasn't been delivered.
-6. A failing parcel holds up neither the input nor later parcels, and its pauses never shrink during a run. The one limit is that a try keeps its job until it ends or times out. That can delay later parcels only if it's the parcel's first try in this run, or the run has a single job.
+4. A parcel stays on disk until its delivery or the operator's write-off has been recorded. A run never writes one off by itself.
+5. The manifest never says that delivery is complete past a record that hasn't been delivered, even if it's set aside or written off.
+6. A failing parcel holds up neither the input nor later parcels, and its pauses never shrink during a run, except by `retry`. The one limit is that a try keeps its job until it ends or times out. That can delay later parcels only if it's the parcel's first try in this run, or the run has a single job.
 7. A parcel closes when it reaches the size, the age or the end of the hour, and never in the middle of a record. A record ends before its newline only if its input has ended, or if a stop has kept it and the next run reads another input.
 8. Runs that are stopped in turn on one pipe deliver exactly the records that one run would.
 9. A part of a line that a stop has kept is never lost or delivered in two parcels, whatever stop or crash follows.
 10. The run's own messages hold up neither the input nor deliveries.
+11. Once `write-off` has exited with 0, no command has that parcel or ever gets it, whatever stop, crash or simultaneous `retry` occurs. No parcel is both delivered and written off.
+12. No run tries a parcel that's set aside until `retry` puts it back, whatever that run's options.
+13. `show`, `retry` and `write-off` hold up neither a run's input nor other parcels, even if they're suspended, and never make a starting run refuse the spool.
 
 ## Other rules that a user would notice
 - A record is a line, and is accepted once it's written to the spool. A pipe has no way to acknowledge, so the service isn't told.
 - Bytes pass through unchanged. A last line with no newline is a record, and none is added to it.
 - A record that's larger than `--size` gets a parcel of its own. A record is held in memory until its newline arrives. No parcel is empty.
 - An accepted record survives a kill. A power cut can take back about the last second of the open parcel, but nothing from a closed one. A kill loses what had been read and not yet accepted, such as an unfinished line.
-- The next run closes a parcel that a crash left open, as `recovery`. It saves a new copy, in case a sync had failed, or does without one if there's no room. It tries every waiting parcel at once, within `--jobs`, and pauses start again from `--pause`.
+- The next run closes a parcel that a crash left open, as `recovery`. It saves a new copy, in case a sync had failed, or does without one if there's no room. It tries at once every waiting parcel that isn't set aside, within `--jobs`, and pauses start again from `--pause`.
 - Recovery keeps the open parcel up to the first write that it can't verify, and a write holds the lines of one read. The bytes that it reports as dropped are those that were in the file after that, so any that a power cut or someone else has cut off aren't counted.
 - Hours are UTC's. Setting the clock to another hour, earlier or later, ends the hour. It doesn't affect ages or pauses.
 - Parcels start in the order in which they fell due, except that retries leave one job for first tries. They can take that one too if it's the only job, or once the input has ended and every parcel has been tried.
@@ -28,19 +31,27 @@
 - A kept part is no record, so the manifest doesn't count it. A named pipe that has been made again is another pipe, and so is any pipe after a reboot. A file or a terminal never counts as the same input, nor does anything where /proc is hidden. If the same pipe has ended, the part is its last record.
 - A kept part stays on disk until the parcel that it begins is closed, so for that time the disk needs room for it twice. After a kill, it's joined to whatever the same pipe gives next. A run refuses a spool whose kept part has been changed.
 - Bytes that a command leaves unread count as unwritten, even if they fit in the pipe.
-- No parcel is ever given up. One that always fails, or whose file is lost, holds the manifest's "complete through" mark back until someone mends the cause.
+- For `--max-tries`, a stop has cut a try short if the run interrupted it, or if its command died of SIGTERM, SIGINT or SIGHUP while the run was stopping. A command that exits by itself during a stop counts as usual. One that has timed out hasn't exited by itself, whatever its code.
+- A parcel that `retry` puts back during a run is a retry, so it leaves the job that's kept for first tries.
+- `show` takes a file with extra bytes at its end as changed, though a try sends the parcel without them.
+- A reason is kept and printed byte for byte, and needn't be UTF-8. The control characters are U+0000 to U+001F and U+007F to U+009F.
+- A parcel that's written off can't be written off again. If a `write-off` is cut short after its record was saved, it stands, and the next run removes the files.
+- A try lasts until its command and all that it started are gone, even if the run has been killed. Until then the parcel gets no other try, and can't be written off.
 - A command that has to be stopped gets SIGTERM, and SIGKILL 2 s later. If its parcel isn't all written yet, it gets SIGKILL at once.
 - A command shares the run's standard output and error. A command that can't be found is refused at the start. If it goes missing later, that's a failed try.
 - While standard error is full, or has no reader, the run holds back one message and counts the rest. At its end it waits up to a second for room, and then exits without them.
-- While the disk is full, no more input is read, so the service's writes block. Deliveries go on, and make room. The spool keeps 64 KB in reserve for recording them, but once that's been given up, another program can take it.
+- While the disk is full, no more input is read, so the service's writes block. Deliveries go on, and make room. The spool keeps 64 KB in reserve for recording them, write-offs, retries and parcels that are set aside, but once that's been given up, another program can take it. Once half of it has gone, a parcel is set aside without its cause.
 - A job takes about ten open files. If the limit leaves too few for `--jobs`, a run says so and uses fewer jobs. With too few for one, it takes no input. They're counted at the start, so a run still exits with 1 if the whole machine runs out of open files later.
-- A parcel whose file is missing or changed isn't sent. It fails each try until the file is restored. If the file changes during a try, the command may get some changed bytes, but is killed before it gets the last piece or the end of its input.
-- A run refuses a spool whose journal doesn't know of a parcel that's on disk, or is garbled anywhere but at its end. There it cuts off no more than a crash could have torn: one entry's length, for the open parcel or a waiting one.
-- The journal keeps about 200 bytes for every parcel, for ever. Delivered parcels' files are removed.
+- A parcel whose file is missing or changed isn't sent. It fails each try until the file is restored or it's written off. If the file changes during a try, the command may get some changed bytes, but is killed before it gets the last piece or the end of its input.
+- A run refuses a spool whose journal doesn't know of a parcel that's on disk or written off, or is garbled anywhere but at its end. There it cuts off no more than a crash could have torn: one entry's length, for the open parcel or a waiting one.
+- The journal keeps about 200 bytes for every parcel, for ever. Delivered parcels' files are removed. Each write-off keeps one small file, for ever.
 
 ## Limits
+- A command shares the run's standard error. While that's full, one that writes there waits until there's room or it times out.
 - A try that hangs keeps its job until `--timeout`, since it can't be told from a slow one. So later parcels wait while first tries hang in every job, or while any try hangs in a run with one job.
 - If `parcels` is killed partway through a parcel, a command that's waiting to read is likely to see a false end of its input before it's killed too. A pipe can't signal an error, so commands have to check `PARCEL_BYTES`.
 - A stop on a full disk waits for room for what it has read. It starts no deliveries that would make any, so it waits until someone else does.
 - If the journal loses whole lines at its end, and their parcels have been delivered, that goes unnoticed, and those numbers are used again.
 - A change to a waiting parcel that keeps its CRC-32 goes unnoticed, and is delivered.
+- `show` checks a parcel before it prints any. If one of over 64 MB is changed while it's being printed, `show` exits with 1 before the last piece, but has printed the others.
+- A run of a version that has no `write-off` doesn't know of these commands, so restart it before you use them.
