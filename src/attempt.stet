@@ -4,7 +4,7 @@ import exec
 import io
 import net
 import tasks
-import ./ledger { Parcel }
+import ./ledger { Parcel, Positive }
 import ./stopping
 
 // What to run for each parcel, how long it may take, and whether it may leave processes running.
@@ -141,6 +141,7 @@ spec fn matches(parcel: Parcel, bytes: [u8]) -> Bool {
 // Reads a parcel's file a piece at a time. `given` is all the pieces so far.
 type Reader {
   parcel: Parcel,
+  max_piece: Positive = piece_bytes,
   at: Size = 0,
   checksum: u32 = 0,
   given: ProofOnly<List<u8>> = proof_only([]),
@@ -163,7 +164,7 @@ fn Reader.next(edit self, file: io.File) -> List<u8>? {
 
   left = @parcel.bytes - @at
   if left == 0 { return none }
-  piece = file.read_exact(@at, min(piece_bytes, left)) else fail Undelivered.damaged
+  piece = file.read_exact(@at, min(@max_piece, left)) else fail Undelivered.damaged
   checksum = crc.crc32(@checksum, piece)
   if piece.size == left and checksum != @parcel.crc32 { fail Undelivered.damaged }
   (@at, @checksum, @given) = (@at + piece.size, checksum, proof_only(@given + piece))
@@ -187,6 +188,15 @@ fn verify(parcel: Parcel, file: io.File) {
 
     if not tasks.yield_now() { fail Undelivered.interrupted }
   }
+}
+
+// Gives the parcel's bytes to `add`, or none of them if the file has anything else. A parcel that
+// fits in one piece is all or nothing even if its file changes meanwhile.
+pub fn copy_out<E>(parcel: Parcel, file: io.File, add: fn([u8]) fails E) {
+  if file.size() != parcel.bytes { fail Undelivered.damaged }
+  verify(parcel, file)
+  var reader = Reader { parcel, max_piece: 64 << 20 }
+  while reader.next(file) is some(piece) { add(piece) }
 }
 
 spec fn written() -> [u8] { Net.write.calls.flat_map(call => call.args.bytes) }

@@ -15,6 +15,7 @@ import ./manifest
 import ./messages { Messages, Outlet }
 import ./open_files
 import ./open_parcel { OpenParcel }
+import ./operator
 import ./recovery
 import ./room
 import ./schedule { Jobs, Pauses, Schedule }
@@ -63,6 +64,8 @@ type Parcels =
   | run(spool: cli.File, program: cli.Setting, arguments: List<Text>, Run)
   // list the parcels, and how far delivery is complete
   | manifest(spool: cli.File, Manifest)
+  // print the bytes of a parcel that's waiting or set aside
+  | show(spool: cli.File, number: Int)
 
 data Run {
   size: ByteCount = ByteCount { bytes: 8 << 20 },  // close a parcel at this size, such as 64K
@@ -190,6 +193,10 @@ fn perform(command: Parcels) -> u8 {
     }
     :manifest(folder, options) => {
       manifest.print(Spool.at(folder.path()), options.waiting)
+      0
+    }
+    :show(folder, number) => {
+      operator.show(Spool.at(folder.path()), number)
       0
     }
   }

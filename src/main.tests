@@ -1133,3 +1133,56 @@ test "whatever its commands are doing, a stop gives them 5 s, and then says only
     expect process.stderr().lines().map(line => copy line).sorted() == expected
   })
 }
+
+// Starts a run whose input stays open, with a parcel for each line, and waits for their first
+// tries.
+fn start_with(lines: Str, options: Str) -> HostProcess {
+  process = start_command("run spool --size 1 {options} upload")
+  process.type_text(lines)
+  wait(300ms)
+  process
+}
+
+test "show prints a waiting parcel's exact bytes, with or without a run" {
+  with_machine(() => {
+    Service.refuse([2])
+    _ = start_with("a\n\0\tb\r\n", "")
+    if each(true, false) { kill() }
+    expect run_command("show spool 2") == CommandResult { stdout: "\0\tb\r\n" }
+  })
+}
+
+test "show prints nothing of a parcel whose file is lost or changed" {
+  with_machine(() => {
+    Service.refuse([1])
+    line = "x".repeat(99_999) + "\n"
+    _ = start_with(line, "")
+    path = "spool/parcels/0000000001.records"
+    changed = each(line[1..], line + "\n", line[..99_999] + "x", "lost")
+    if changed == "lost" { remove_file(path) } else { write_file(path, changed) }
+    outcome = run_command("show spool 1")
+    expect outcome.exit_code == 1 and outcome.stdout.is_empty() and not outcome.stderr.is_empty()
+  })
+}
+
+fn all_files() -> Map<Text, List<u8>> {
+  var files = Map<Text, List<u8>>()
+  main_host().edit_disk(disk => files = disk.files)
+  files
+}
+
+test "for any other parcel, or a missing spool, a command says why and changes nothing" {
+  with_machine(() => {
+    write_file("spool/journal", saved_journal)
+    before = all_files()
+    (operands, why) = each(
+      ("spool 1", "parcel 1 has been delivered"),
+      ("spool 0", "there's no parcel 0"),
+      ("spool 4", "there's no parcel 4"),
+      ("typo 2", "\"typo/journal\": no such file or folder"),
+    )
+    expect run_command("show {operands}")
+      == CommandResult { exit_code: 1, stderr: "parcels: {why}\n" }
+    expect all_files() == before
+  })
+}
