@@ -1,26 +1,28 @@
 // A courier delivers one parcel at a time. Several share one schedule.
 import io
 import tasks
-import ./attempt { Recipient }
+import ./aside { Policy, Setback }
+import ./attempt { Recipient, Undelivered }
 import ./journal
 import ./room
 import ./schedule { Job, Jobs }
 import ./spool { Spool }
 
-// Returns once the input has ended and every parcel is delivered, or when it's canceled.
-pub fn run(spool: Spool, recipient: Recipient) {
-  claim if succeeds {
-    Jobs.next returned :all_delivered or is_stopping returned true
-  }
+// Returns once the input has ended and no parcel is left to try, or when it's canceled.
+pub fn run(spool: Spool, recipient: Recipient, policy: Policy) {
+  claim if succeeds { Jobs.next returned :all_done or is_stopping returned true }
 
   // Each job that the schedule hands out is tried.
-  claim after Jobs.next(_) returned :start(given) { try_job(job: given) called }
+  claim after Jobs.next(_) returned :start(given) { take_job(job: given) called }
 
   while not is_stopping() {
     match Jobs.next(Clock.monotonic()) {
-      :start(job) => try_job(spool, recipient, job)
+      :start(job) => {
+        take_job(spool, recipient, policy, job)
+        _ = tasks.yield_now()  // A long backlog may have no parcel that needs a try.
+      }
       :wait(time) => _ = schedule.changed.wait(time)
-      :all_delivered => return
+      :all_done => return
     }
   }
 }
@@ -28,24 +30,53 @@ pub fn run(spool: Spool, recipient: Recipient) {
 // A claim can name this, though not the call that it makes.
 fn is_stopping() -> Bool { tasks.is_canceled() }
 
-fn try_job(spool: Spool, recipient: Recipient, job: Job) {
+// The spool has the last word on whether a parcel is tried.
+fn take_job(spool: Spool, recipient: Recipient, policy: Policy, job: Job) {
+  claim before attempt.deliver(_, parcel, _) {
+    parcel == job.parcel and aside.has(number: parcel.number) returned false
+  }
+
+  if aside.has(spool, job.parcel.number) { return Jobs.set_aside(job) }
+  try_job(spool, recipient, policy, job)
+}
+
+fn try_job(spool: Spool, recipient: Recipient, policy: Policy, job: Job) {
   // A delivery is recorded only once it has happened, and until then the parcel stays on disk.
   claim before journal.append(_, entry) {
     entry == :delivered(job.parcel.number) and attempt.deliver(parcel: job.parcel) returned _
   }
 
-  claim before Spool.remove(_, removed, _, _) {
-    removed == job.parcel.number and journal.append returned _
+  claim before Spool.remove(_, removed, part, _) {
+    removed == job.parcel.number and (part is :failure or journal.append returned _)
   }
 
   // A parcel that wasn't delivered goes back in the schedule, and only a delivered one leaves it.
-  claim if succeeds { Jobs.finish(job: job) called or Jobs.retry(job: job) called }
+  claim if succeeds {
+    Jobs.finish(job: job) called or Jobs.retry(job: job) called or Jobs.set_aside(job: job) called
+  }
+
   claim before Jobs.finish(finished) { finished == job and journal.append returned _ }
 
   number = job.parcel.number
   path = spool.file(number, :records)
 
   attempt.deliver(recipient, job.parcel, io.open(path)) catch e {
+    setback = match e {
+      Undelivered(cause) => setback_of(cause, is_stopping())
+      io.Error(_) => Setback.other
+    }
+
+    if policy.sets_aside(setback, job.failures) {
+      tasks.uncanceled(forever, () => {
+        spool.remove(number, :failure)
+        aside.save(spool, number, "{e}")
+      })
+
+      Jobs.set_aside(job)
+      Log.line("parcels: parcel {number} set aside: {e}")
+      return
+    }
+
     note_failure(spool, number, "{e}")
     pause = Jobs.retry(job, Clock.monotonic())
     plan: LogLine = if tasks.is_canceled() { "the next run" } else { "{pause}" }
@@ -60,6 +91,13 @@ fn try_job(spool: Spool, recipient: Recipient, job: Job) {
   })
 
   Jobs.finish(job)
+}
+
+// A service manager may send its stopping signal to the commands as well as to the run.
+table setback_of(cause: Undelivered, is_stopping: Bool) -> Setback {
+  :exited(code)                       | _    => :exited(code)
+  :interrupted or :killed(1 | 2 | 15) | true => :cut_short
+  _                                   | _    => :other
 }
 
 // Delivery doesn't depend on this note, so it goes on even if the disk has no room for it.

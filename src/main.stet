@@ -5,6 +5,7 @@ import io
 import settings
 import sockets
 import tasks
+import ./aside { ExitCode, Policy }
 import ./attempt { Recipient }
 import ./courier
 import ./intake
@@ -32,6 +33,7 @@ claim never uses files except [
   journal.append,
   room.restore_reserve,
   courier.note_failure,
+  aside.save,
   kept_part.save,
   OpenParcel.create,
   OpenParcel.add,
@@ -56,6 +58,7 @@ claim never uses OpenParcel.create except [intake.Intake.store]
 claim never uses OpenParcel.add except [intake.Intake.store]
 claim never uses open_parcel.salvage except [intake.Intake.close_salvaged]
 claim never uses kept_part.save except [intake.Intake.keep_part]
+claim never uses aside.save except [courier.try_job]
 claim never uses Jobs.finish except [courier.try_job]
 
 // Divides a stream of lines into numbered parcels, and pipes each one to a command.
@@ -75,6 +78,9 @@ data Run {
   pause: Period = 1s,  // the pause after a first failure, which doubles each time
   max_pause: Period = 5m,  // the longest pause
   allow_leftovers: Bool,  // kill the processes that a command leaves, but don't fail its try
+  // set a parcel aside if its command exits with one of these, as in 65,66
+  set_aside_on: ExitCodes?,
+  max_tries: Positive?,  // set a parcel aside once this many of its tries have failed in this run
 } where pause <= max_pause, "--pause is longer than --max-pause"
 
 data Manifest {
@@ -82,7 +88,10 @@ data Manifest {
 }
 
 Parcels is cli.Cli
-Run is cli.Cli { size as "--size BYTES" }
+
+Run is cli.Cli {
+  size as "--size BYTES", set_aside_on as "--set-aside-on CODES"
+}
 
 type Period = Duration where it > 0s, "has to be longer than 0s"
 
@@ -99,6 +108,22 @@ ByteCount is FromText {
 
   fn read(text: Str) -> ByteCount? {
     ByteCount { bytes: try Positive.of(try settings.SizeBase.binary.parse_size(text)) }
+  }
+}
+
+type ExitCodes { codes: List<ExitCode> }
+
+ExitCodes is Shown {
+  fn text(self) -> Text { @codes.map(code => "{code}").join(",") }
+}
+
+ExitCodes is FromText {
+  misfit = "has to be exit codes from 1 to 255, with commas between them"
+
+  fn read(text: Str) -> ExitCodes? {
+    var codes = List<ExitCode>()
+    for digits in text.split(',') { codes.push(try ExitCode.of(try digits.parse_digits(10))) }
+    ExitCodes { codes }
   }
 }
 
@@ -167,18 +192,20 @@ fn run(spool: Spool, command: Command, options: Run) -> u8 {
     allows_leftovers: options.allow_leftovers,
   }
 
+  policy = Policy { codes: options.set_aside_on?.codes else [], max_tries: options.max_tries }
+
   with Jobs = Schedule.new(Pauses { first: options.pause, longest: options.max_pause }, jobs) {
     schedule_backlog(ledger)
 
     until_stopped(() => {
       _ = tasks.all(
         () => intake.run(spool, limits, ledger.numbering),
-        () => tasks.each_index(jobs, _ => courier.run(spool, recipient)),
+        () => tasks.each_index(jobs, _ => courier.run(spool, recipient, policy)),
       )
     })
-  }
 
-  0
+    if Jobs.has_set_aside() { 3 } else { 0 }
+  }
 }
 
 fn perform(command: Parcels) -> u8 {

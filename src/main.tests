@@ -165,7 +165,18 @@ test "a second run is kept out of the spool" {
 
 test "an option that's out of range is refused" {
   with_machine(() => {
-    option = each("--size 0", "--size big", "--age 0s", "--jobs 0", "--pause 1h")
+    option = each(
+      "--size 0",
+      "--size big",
+      "--age 0s",
+      "--jobs 0",
+      "--pause 1h",
+      "--max-tries 0",
+      "--set-aside-on 0",
+      "--set-aside-on 65,256",
+      "--set-aside-on 65,",
+      "--set-aside-on=",
+    )
     expect run_command("run spool {option} upload").exit_code == 2
   })
 }
@@ -1184,5 +1195,97 @@ test "for any other parcel, or a missing spool, a command says why and changes n
     expect run_command("show {operands}")
       == CommandResult { exit_code: 1, stderr: "parcels: {why}\n" }
     expect all_files() == before
+  })
+}
+
+// Returns each parcel's state in full, and then the lines that follow the rows.
+fn states(options: Str = "") -> List<Text> {
+  manifest = run_command("manifest spool {options}")
+  expect manifest.exit_code == 0
+  manifest.stdout.lines()[1..].map(line => copy line.cut_last('\t').1 else line)
+}
+
+const refused_state = "set aside: the command exited with 1"
+
+test "a listed exit code sets a parcel aside, even unread, and no later run tries it" {
+  with_machine(() => {
+    steps: List<exec.ScriptStep> = if each(true, false) { [:read_to_end] } else { [] }
+    Exec.register_once("upload", Script { steps, code: 66 })
+    line = "x".repeat(99_999) + "\n"
+    expect run_command("run spool --size 1 --set-aside-on 65,66 upload", input: line + "b\n")
+      == CommandResult {
+        exit_code: 3,
+        stderr: "parcels: parcel 1 set aside: the command exited with 66\n",
+      }
+
+    power_loss()
+    expect run_command("run spool upload", input: "c\n") == CommandResult { exit_code: 3 }
+    expect sent(1).is_empty() and run_command("show spool 1").stdout == line
+    expect states("--waiting") == [
+      "set aside: the command exited with 66",
+      "settled through record 0, with 1 set aside and 0 written off",
+      "complete through record 0 of 3, with 1 parcel waiting",
+    ]
+  })
+}
+
+test "--max-tries counts this run's failures, and a code that isn't listed is just one of them" {
+  with_machine(() => {
+    Service.refuse([1])
+    _ = start_with("a\n", "--max-tries 3")
+    wait(1s)
+    kill()
+    expect sent(1).size == 2
+    outcome = run_command("run spool --max-tries 3 --set-aside-on 65 upload")
+    expect outcome.exit_code == 3 and sent(1).size == 5 and states()[0] == refused_state
+    expect outcome.stderr.lines() == [
+      "parcels: parcel 1 failed: the command exited with 1; trying again in 1s",
+      "parcels: parcel 1 failed: the command exited with 1; trying again in 2s",
+      "parcels: parcel 1 set aside: the command exited with 1",
+    ]
+  })
+}
+
+test "a timeout and a lost file count as failed tries" {
+  with_machine(() => {
+    Service.refuse([1])
+    _ = start_with("a\n", "")
+    kill()
+    remove_file("spool/parcels/0000000001.records")
+    Exec.register_once("upload", Script { steps: [:sleep(24h)] })
+    expect run_command("run spool --max-tries 1 --timeout 3s upload", input: "b\n").exit_code == 3
+    expect states()[..2] == [
+      "set aside: \"spool/parcels/0000000001.records\": no such file or folder",
+      "set aside: the command took too long",
+    ]
+  })
+}
+
+test "a try that a stop cuts short doesn't count, but one that fails by itself meanwhile does" {
+  with_machine(() => {
+    for time in [3s, 1h] {
+      Exec.register_once("upload", Script { steps: [:read_to_end, :sleep(time)], code: 1 })
+    }
+
+    process = start_with("a\nb\n", each("--max-tries 1", "--set-aside-on 1"))
+    process.signal(:term)
+    expect process.wait_for_exit(10s) == 143
+    expect states()[0] == refused_state and parcels()[1] == "2 2-2 size waiting"
+  })
+}
+
+test "on a full disk parcels are set aside, but leave half of the reserve" {
+  with_machine(() => {
+    _ = start_hanging(2, tries: 2)
+    wait(500ms)
+    kill()
+    main_host().edit_disk(disk => disk.free_bytes = 0)
+    Exec.register_once("upload", Script { code: 1 })
+    Exec.register_once("upload", Script { steps: [:sleep(1s)], code: 1 })
+    process = start_command("run spool --jobs 1 --max-tries 1 upload", piped_input: "")
+    wait(500ms)
+    main_host().edit_disk(disk => disk.free_bytes = 30_000)
+    expect process.wait_for_exit(5s) == 3
+    expect states()[..2] == [refused_state, "set aside: the disk had no room to note why"]
   })
 }

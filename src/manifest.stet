@@ -2,6 +2,7 @@
 // neither waits for a run nor holds one up.
 import io
 import system
+import ./aside
 import ./journal
 import ./ledger { Ledger, Parcel }
 import ./spool { Spool }
@@ -14,13 +15,21 @@ fn row(parcel: Parcel, state: Str) -> Text {
     + "{closed_at.round_down(1ms)}\t{closed_by.name}\t{state}\n"
 }
 
-fn waiting_state(spool: Spool, parcel: Parcel) -> Text {
+fn waiting_state(spool: Spool, parcel: Parcel, causes: Map<Int, Text>) -> Text {
+  if causes.get(parcel.number) is some(cause) { return "set aside: {system.unquoted_line(cause)}" }
   note = io.read(spool.file(parcel.number, :failure)) catch io.Error { reason: :missing, .. } {
     return "waiting"
   }
 
   // The note isn't synced, so a power cut may have left anything in it.
   "waiting, failed at {system.unquoted_line(note.utf8_lossy())}"
+}
+
+fn settled_line(ledger: Ledger, causes: Map<Int, Text>) -> Text {
+  set_aside = causes.count((number, _) => ledger.waiting.has(number))
+  if set_aside == 0 { return "" }
+  "settled through record {ledger.complete_through()}, "
+    + "with {set_aside} set aside and 0 written off\n"
 }
 
 fn summary(ledger: Ledger) -> Text {
@@ -31,17 +40,19 @@ fn summary(ledger: Ledger) -> Text {
 pub fn print(spool: Spool, only_waiting: Bool) {
   // The journal is read twice, so that a long history needn't fit in memory.
   file = io.open(spool.journal())
+  causes = aside.causes(spool)
   (ledger, end) = journal.replay(file)
   io.with_stdout(add => {
     add(heading)
     _ = journal.each_entry(file, end, (entry, _) => if entry is :closed(parcel) {
       if ledger.waiting.has(parcel.number) {
-        add(row(parcel, waiting_state(spool, parcel)))
+        add(row(parcel, waiting_state(spool, parcel, causes)))
       } else if not only_waiting {
         add(row(parcel, "delivered"))
       }
     })
 
+    add(settled_line(ledger, causes))
     add(summary(ledger))
   })
 }

@@ -51,6 +51,7 @@ fn check_nothing_is_forgotten(spool: Spool, files: [(Int, Part)], ledger: Ledger
   for (number, part) in files {
     // Only closing a parcel leaves it with records and no marks.
     is_forgotten = number > next
+      or (number == next and part is :aside)
       or (number == next
         and part is :records
         and not files.has((next, :marks))

@@ -47,3 +47,10 @@ pub fn restore_reserve(spool: Spool) {
   if io.stat(spool.reserve())?.size == reserve_bytes { return }
   io.save(spool.reserve(), List.filled(reserve_bytes, u8(0)), durable: false)
 }
+
+// Whether the reserve has been given up, and less than half of its room is left.
+pub fn is_running_low(spool: Spool) -> Bool {
+  not io.exists(spool.reserve())
+    and Disk.free_space(io.open(spool.journal()).handle) is :ok(free)
+    and free < reserve_bytes / 2
+}

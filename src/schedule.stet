@@ -16,7 +16,7 @@ pub fn next_pause(previous: Duration, pauses: Pauses) -> Duration {
 }
 
 // A parcel that's still to be delivered. `pause` is what it waited after its last failure.
-pub data Job { parcel: Parcel, due: MonotonicTime, pause: Duration = 0s }
+pub data Job { parcel: Parcel, due: MonotonicTime, pause: Duration = 0s, failures: Size = 0 }
 
 // Going by when each fell due means that neither retries nor fresh parcels can starve the others.
 fn comes_before(a: Job, b: Job) -> Bool {
@@ -33,18 +33,20 @@ pub type Schedule {
   fresh: Heap<Job> = Heap(),
   failed: Heap<Job> = Heap(),
   in_progress: List<Job> = [],
+  aside: List<Job> = [],
   expects_more: Bool = true,
   added: ProofOnly<List<Parcel>> = proof_only([]),
   finished: ProofOnly<List<Parcel>> = proof_only([]),
 }
-  // No parcel is dropped, made up or doubled: each that was added is finished, queued or in
-  // progress.
+  // No parcel is dropped, made up or doubled: each that was added is finished, queued, in progress
+  // or set aside.
   claim every parcel: Parcel {
     @added.count_of(parcel)
       == @finished.count_of(parcel)
         + jobs_for(parcel, @fresh.items())
         + jobs_for(parcel, @failed.items())
         + jobs_for(parcel, @in_progress)
+        + jobs_for(parcel, @aside)
   }
 
   claim is_heap(@fresh.items(), comes_before) and is_heap(@failed.items(), comes_before)
@@ -58,7 +60,7 @@ pub type Schedule {
 
 spec fn Schedule.queued(self) -> [Job] { @fresh.items() + @failed.items() }
 
-pub shared port Jobs = Schedule { add, end_input, next, finish, retry }
+pub shared port Jobs = Schedule { add, end_input, next, finish, retry, set_aside, has_set_aside }
 
 // Woken when `next` may have a different answer.
 pub const changed = tasks.Notify.new()
@@ -104,9 +106,9 @@ fn Schedule.is_over(self) -> Bool {
   @fresh.is_empty() and @failed.is_empty() and @in_progress.is_empty() and not @expects_more
 }
 
-pub type Next = start(Job) | wait(Duration) | all_delivered
+pub type Next = start(Job) | wait(Duration) | all_done
 
-// A job that this hands out has to come back to `finish` or `retry`.
+// A job that this hands out has to come back to `finish`, `retry` or `set_aside`.
 pub fn Schedule.next(edit self, now: MonotonicTime) -> Next {
   // A parcel that's pausing isn't tried early, and doesn't hold up one that's due.
   claim (result is :start(_))
@@ -132,15 +134,15 @@ pub fn Schedule.next(edit self, now: MonotonicTime) -> Next {
       }
   }
 
-  claim (result is :all_delivered)
+  claim (result is :all_done)
     == old (@queued().is_empty() and @in_progress.is_empty() and not @expects_more)
 
-  // A run never ends while a parcel waits.
-  claim if result is :all_delivered {
-    every parcel in @added { @finished.has(parcel) }
+  // A run never ends while a parcel waits, unless it's set aside.
+  claim if result is :all_done {
+    every parcel in @added { @finished.has(parcel) or jobs_for(parcel, @aside) > 0 }
   }
 
-  if @is_over() { return :all_delivered }
+  if @is_over() { return :all_done }
   edit queue = if @is_retry_next() { @failed } else { @fresh }
   due = queue.peek()?.due else return :wait(forever)
   if due > now { return :wait(due - now) }
@@ -164,7 +166,8 @@ pub fn Schedule.retry(edit self, job: Job, now: MonotonicTime) -> Duration {
   // It's the very same parcel that's tried again, and the other jobs stay.
   claim is_permutation(
     @queued(),
-    old @queued() + [Job { parcel: job.parcel, due: now + result, pause: result }],
+    old @queued()
+      + [Job { parcel: job.parcel, due: now + result, pause: result, failures: job.failures + 1 }],
   )
   claim @added == old @added and @finished == old @finished
   claim result > job.pause or result == @pauses.longest
@@ -174,10 +177,22 @@ pub fn Schedule.retry(edit self, job: Job, now: MonotonicTime) -> Duration {
 
   pause = next_pause(job.pause, @pauses)
   take_back(edit @in_progress, job)
-  @failed.push(Job { ..job, due: now + pause, pause }, comes_before)
+  @failed.push(Job { ..job, due: now + pause, pause, failures: job.failures + 1 }, comes_before)
   changed.wake_all()
   pause
 }
+
+// Takes back a job whose parcel is set aside, and hands it out no more.
+pub fn Schedule.set_aside(edit self, job: Job) {
+  claim @aside == old @aside + [job] and @queued() == old @queued()
+  claim @added == old @added and @finished == old @finished
+
+  take_back(edit @in_progress, job)
+  @aside.push(job)
+  changed.wake_all()
+}
+
+pub fn Schedule.has_set_aside(self) -> Bool { not @aside.is_empty() }
 
 fn take_back(edit in_progress: List<Job>, job: Job) {
   in_progress.remove(in_progress.find(job) else panic("the job was handed out"))

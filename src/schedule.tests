@@ -41,7 +41,7 @@ test "the work isn't over while a parcel is in progress, or more may come" {
   job = schedule.start(0)
   expect schedule.next(at(0)) == :wait(forever)
   schedule.finish(job)
-  expect schedule.next(at(0)) == :all_delivered
+  expect schedule.next(at(0)) == :all_done
 }
 
 test "retries leave the last courier free, until no fresh parcel can need it" {

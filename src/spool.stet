@@ -7,6 +7,7 @@ pub type Part =
   | marks    // while it's open, how to tell how many of those a crash has spared
   | kept     // until it's closed, the start of its first line, if a stop left that unfinished
   | failure  // when and why its last try failed, which only the manifest reads
+  | aside    // while it's set aside, why
 
 pub type Spool { top: Path }
 
