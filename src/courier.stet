@@ -4,6 +4,7 @@ import tasks
 import ./aside { Policy, Setback }
 import ./attempt { Recipient, Undelivered }
 import ./journal
+import ./requests
 import ./room
 import ./schedule { Job, Jobs }
 import ./spool { Spool }
@@ -37,7 +38,8 @@ fn take_job(spool: Spool, recipient: Recipient, policy: Policy, job: Job) {
   }
 
   if aside.has(spool, job.parcel.number) { return Jobs.set_aside(job) }
-  try_job(spool, recipient, policy, job)
+  is_requested = requests.collect(spool, job.parcel.number)
+  try_job(spool, recipient, policy, if is_requested { job.afresh() } else { job })
 }
 
 fn try_job(spool: Spool, recipient: Recipient, policy: Policy, job: Job) {
@@ -61,6 +63,9 @@ fn try_job(spool: Spool, recipient: Recipient, policy: Policy, job: Job) {
   path = spool.file(number, :records)
 
   attempt.deliver(recipient, job.parcel, io.open(path)) catch e {
+    // The outcome stands, whatever was asked meanwhile. This comes before anyone can see it.
+    _ = requests.collect(spool, number)
+
     setback = match e {
       Undelivered(cause) => setback_of(cause, is_stopping())
       io.Error(_) => Setback.other

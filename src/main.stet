@@ -18,15 +18,18 @@ import ./open_files
 import ./open_parcel { OpenParcel }
 import ./operator
 import ./recovery
+import ./requests
 import ./room
 import ./schedule { Jobs, Pauses, Schedule }
 import ./spool { Spool }
+import ./watcher
 
 // Nothing else changes the spool. The delivery command is outside every proof.
 claim never uses files except [
   files.read,
   Spool.lock,
   Spool.remove,
+  Spool.remove_request,
   Spool.remove_reserve,
   file_changes.remove_temps,
   journal.recover,
@@ -34,6 +37,7 @@ claim never uses files except [
   room.restore_reserve,
   courier.note_failure,
   aside.save,
+  requests.send,
   kept_part.save,
   OpenParcel.create,
   OpenParcel.add,
@@ -43,7 +47,7 @@ claim never uses files except [
   exec.start,
 ]
 
-claim never uses io.remove except [Spool.remove, Spool.remove_reserve]
+claim never uses io.remove except [Spool.remove, Spool.remove_request, Spool.remove_reserve]
 
 // Each of these has a claim on when it makes the call, and for which parcel.
 claim never uses Spool.remove except [
@@ -59,6 +63,7 @@ claim never uses OpenParcel.add except [intake.Intake.store]
 claim never uses open_parcel.salvage except [intake.Intake.close_salvaged]
 claim never uses kept_part.save except [intake.Intake.keep_part]
 claim never uses aside.save except [courier.try_job]
+claim never uses requests.send except [operator.retry]
 claim never uses Jobs.finish except [courier.try_job]
 
 // Divides a stream of lines into numbered parcels, and pipes each one to a command.
@@ -69,6 +74,8 @@ type Parcels =
   | manifest(spool: cli.File, Manifest)
   // print the bytes of a parcel that's waiting or set aside
   | show(spool: cli.File, number: Int)
+  // make a parcel that's waiting or set aside due now
+  | retry(spool: cli.File, number: Int?, Retry)
 
 data Run {
   size: ByteCount = ByteCount { bytes: 8 << 20 },  // close a parcel at this size, such as 64K
@@ -85,6 +92,10 @@ data Run {
 
 data Manifest {
   waiting: Bool,  // leave out the parcels that have been delivered
+}
+
+data Retry {
+  all: Bool,  // retry every such parcel, in place of NUMBER
 }
 
 Parcels is cli.Cli
@@ -201,6 +212,7 @@ fn run(spool: Spool, command: Command, options: Run) -> u8 {
       _ = tasks.all(
         () => intake.run(spool, limits, ledger.numbering),
         () => tasks.each_index(jobs, _ => courier.run(spool, recipient, policy)),
+        () => watcher.run(spool),
       )
     })
 
@@ -224,6 +236,14 @@ fn perform(command: Parcels) -> u8 {
     }
     :show(folder, number) => {
       operator.show(Spool.at(folder.path()), number)
+      0
+    }
+    :retry(folder, number, options) => {
+      if options.all == (number is not none) {
+        return cli.report(cli.invalid("parcels", "retry needs either a NUMBER or --all"))
+      }
+
+      operator.retry(Spool.at(folder.path()), number)
       0
     }
   }

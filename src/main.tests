@@ -1192,7 +1192,7 @@ test "for any other parcel, or a missing spool, a command says why and changes n
       ("spool 4", "there's no parcel 4"),
       ("typo 2", "\"typo/journal\": no such file or folder"),
     )
-    expect run_command("show {operands}")
+    expect run_command("{each("show", "retry")} {operands}")
       == CommandResult { exit_code: 1, stderr: "parcels: {why}\n" }
     expect all_files() == before
   })
@@ -1287,5 +1287,94 @@ test "on a full disk parcels are set aside, but leave half of the reserve" {
     main_host().edit_disk(disk => disk.free_bytes = 30_000)
     expect process.wait_for_exit(5s) == 3
     expect states()[..2] == [refused_state, "set aside: the disk had no room to note why"]
+  })
+}
+
+test "retry has a parcel tried within 2 s, and starts its pauses and its count afresh" {
+  with_machine(() => {
+    Service.refuse([1, 2])
+    _ = start_with("a\nb\n", "--pause 1m --max-tries 3")
+    wait(each(1m, 3m))  // It has failed twice, or it has been set aside.
+    tries = sent(1).size
+    expect run_command("retry spool 1") == CommandResult {}
+    expect states()[0].starts_with("waiting")
+    wait(2s)
+    expect sent(1).size == tries + 1 and sent(2).size == tries
+    wait(1m)
+    expect sent(1).size == tries + 2 and states()[0].starts_with("waiting")
+    wait(1h)
+    expect sent(1) == List.filled(tries + 3, "a\n") and states()[0] == refused_state
+  })
+}
+
+test "the count starts afresh even if the parcel falls due before the run has looked" {
+  with_machine(() => {
+    Service.refuse([1])
+    _ = start_with("a\n", "--pause 700ms --max-tries 2")
+    wait(350ms)
+    expect run_command("retry spool 1").exit_code == 0 and sent(1).size == 1
+    wait(5s)
+    expect sent(1).size == 3
+  })
+}
+
+test "with no run, retry survives a power cut, and the next run tries the parcel first" {
+  with_machine(() => {
+    Service.refuse([1])
+    expect run_command("run spool --max-tries 3 upload", input: "a\n").exit_code == 3
+    if each(true, false) { main_host().edit_disk(disk => disk.free_bytes = 0) }
+    expect run_command("retry spool {each("1", "--all")}") == CommandResult {}
+    power_loss()
+    expect states() == ["waiting", "complete through record 0 of 1, with 1 parcel waiting"]
+
+    main_host().edit_disk(disk => disk.free_bytes = 1_000_000)
+    Service.refuse([])
+    expect run_command("run spool --jobs 1 upload", input: "b\n") == CommandResult {}
+    expect Service.batches()[3..].map(batch => batch.text) == ["a\n", "b\n"]
+    expect run_command("retry spool --all") == CommandResult {}
+  })
+}
+
+test "a run whose input ends just after a retry still delivers that parcel" {
+  with_machine(() => {
+    Service.refuse([1])
+    process = start_with("a\n", "--max-tries 1")
+    Service.refuse([])
+    expect run_command("retry spool 1").exit_code == 0
+    process.close_input()
+    expect process.wait_for_exit(2s) == 0 and delivered_texts() == ["a\n"]
+  })
+}
+
+test "retry leaves a running try alone, and its outcome stands" {
+  with_machine(() => {
+    Exec.register_once("upload", Script { steps: [:read_to_end, :sleep(3s)], code: 1 })
+    (options, state) = each(("--max-tries 1", refused_state), ("--pause 1m", "waiting, failed"))
+    _ = start_with("a\n", options)
+    wait(each(0s, 2650ms))
+    expect run_command("retry spool {each("1", "--all")}") == CommandResult {}
+    wait(30s)
+    expect Exec.calls.size == 1 and states()[0].starts_with(state)
+  })
+}
+
+test "parcels that are put back and hang leave a job for later ones" {
+  with_machine(() => {
+    Service.refuse([1, 2])
+    process = start_with("a\nb\n", "--jobs 2 --max-tries 1")
+    Exec.register_once("upload", Script { steps: [:sleep(24h)] })
+    expect run_command("retry spool --all").exit_code == 0
+    wait(2s)
+    process.type_text("c\n")
+    wait(500ms)
+    expect sent(3) == ["c\n"] and Exec.calls.size == 4
+  })
+}
+
+test "a wrong command line for a parcel is refused" {
+  with_machine(() => {
+    write_file("spool/journal", saved_journal)
+    line = each("show spool", "show spool two", "retry spool", "retry spool 2 --all")
+    expect run_command(line).exit_code == 2
   })
 }

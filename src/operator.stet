@@ -3,6 +3,7 @@ import io
 import ./attempt { Undelivered }
 import ./journal
 import ./ledger { Ledger, Parcel }
+import ./requests
 import ./spool { Spool }
 
 pub type Refusal = unknown(Int) | delivered(Int) | damaged(Int)
@@ -34,5 +35,21 @@ pub fn show(spool: Spool, number: Int) {
   file = io.open(spool.file(number, :records))
   io.with_stdout(add => attempt.copy_out(parcel, file, add)) catch Undelivered(_) {
     fail Refusal.damaged(number)
+  }
+}
+
+// With no number, it puts back every parcel that's waiting or set aside.
+pub fn retry(spool: Spool, only: Int?) {
+  claim before requests.send(_, numbers) {
+    if only is some(number) {
+      numbers == [number] and find_waiting(number: number) returned _
+    }
+  }
+
+  if only is some(number) {
+    _ = find_waiting(spool, number)
+    requests.send(spool, [number])
+  } else {
+    requests.send(spool, read_ledger(spool).waiting.keys().sorted())
   }
 }

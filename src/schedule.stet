@@ -16,14 +16,20 @@ pub fn next_pause(previous: Duration, pauses: Pauses) -> Duration {
 }
 
 // A parcel that's still to be delivered. `pause` is what it waited after its last failure.
-pub data Job { parcel: Parcel, due: MonotonicTime, pause: Duration = 0s, failures: Size = 0 }
+pub data Job {
+  parcel: Parcel,
+  due: MonotonicTime,
+  pause: Duration = 0s,
+  failures: Size = 0,
+  is_retry: Bool = false,
+}
+
+pub fn Job.afresh(self) -> Job { Job { ..self, pause: 0s, failures: 0 } }
 
 // Going by when each fell due means that neither retries nor fresh parcels can starve the others.
 fn comes_before(a: Job, b: Job) -> Bool {
   a.due < b.due or (a.due == b.due and a.parcel.number < b.parcel.number)
 }
-
-fn Job.is_retry(self) -> Bool { @pause > 0s }
 
 spec fn jobs_for(parcel: Parcel, jobs: [Job]) -> Int { jobs.count(job => job.parcel == parcel) }
 
@@ -35,6 +41,7 @@ pub type Schedule {
   in_progress: List<Job> = [],
   aside: List<Job> = [],
   expects_more: Bool = true,
+  is_closed: Bool = false,
   added: ProofOnly<List<Parcel>> = proof_only([]),
   finished: ProofOnly<List<Parcel>> = proof_only([]),
 }
@@ -50,17 +57,29 @@ pub type Schedule {
   }
 
   claim is_heap(@fresh.items(), comes_before) and is_heap(@failed.items(), comes_before)
-  claim every job in @fresh.items() { not job.is_retry() }
-  claim every job in @failed.items() { job.is_retry() }
+  claim every job in @fresh.items() { not job.is_retry }
+  claim every job in @failed.items() { job.is_retry }
 
   // While a fresh parcel may need a courier, retries don't have them all, unless there's only one.
   claim if @expects_more or not @fresh.is_empty() {
-    @in_progress.count(job => job.is_retry()) <= max(@couriers - 1, 1)
+    @in_progress.count(job => job.is_retry) <= max(@couriers - 1, 1)
   }
 
 spec fn Schedule.queued(self) -> [Job] { @fresh.items() + @failed.items() }
 
-pub shared port Jobs = Schedule { add, end_input, next, finish, retry, set_aside, has_set_aside }
+pub shared port Jobs = Schedule {
+  add,
+  end_input,
+  next,
+  finish,
+  retry,
+  set_aside,
+  put_back,
+  is_in_progress,
+  is_idle,
+  close_if_idle,
+  has_set_aside,
+}
 
 // Woken when `next` may have a different answer.
 pub const changed = tasks.Notify.new()
@@ -88,11 +107,11 @@ pub fn Schedule.end_input(edit self) {
 fn Schedule.has_room_for_retry(self) -> Bool {
   // A retry is held back only by other retries, and only from the last courier that they've left.
   claim result
-    or (@in_progress.any(job => job.is_retry())
-      and @couriers - @in_progress.count(job => job.is_retry()) <= 1
+    or (@in_progress.any(job => job.is_retry)
+      and @couriers - @in_progress.count(job => job.is_retry) <= 1
       and (@expects_more or not @fresh.is_empty()))
 
-  @in_progress.count(job => job.is_retry()) < max(@couriers - 1, 1)
+  @in_progress.count(job => job.is_retry) < max(@couriers - 1, 1)
     or (@fresh.is_empty() and not @expects_more)
 }
 
@@ -102,8 +121,16 @@ fn Schedule.is_retry_next(self) -> Bool {
   @has_room_for_retry()
 }
 
-fn Schedule.is_over(self) -> Bool {
+// Whether the input has ended, and every parcel is finished or set aside.
+pub fn Schedule.is_idle(self) -> Bool {
   @fresh.is_empty() and @failed.is_empty() and @in_progress.is_empty() and not @expects_more
+}
+
+// Until it's closed, the couriers stay for any parcel that may yet be put back.
+pub fn Schedule.close_if_idle(edit self) -> Bool {
+  @is_closed = @is_idle()
+  changed.wake_all()
+  @is_closed
 }
 
 pub type Next = start(Job) | wait(Duration) | all_done
@@ -135,14 +162,17 @@ pub fn Schedule.next(edit self, now: MonotonicTime) -> Next {
   }
 
   claim (result is :all_done)
-    == old (@queued().is_empty() and @in_progress.is_empty() and not @expects_more)
+    == old (@queued().is_empty()
+      and @in_progress.is_empty()
+      and not @expects_more
+      and (@aside.is_empty() or @is_closed))
 
   // A run never ends while a parcel waits, unless it's set aside.
   claim if result is :all_done {
     every parcel in @added { @finished.has(parcel) or jobs_for(parcel, @aside) > 0 }
   }
 
-  if @is_over() { return :all_done }
+  if @is_idle() and (@aside.is_empty() or @is_closed) { return :all_done }
   edit queue = if @is_retry_next() { @failed } else { @fresh }
   due = queue.peek()?.due else return :wait(forever)
   if due > now { return :wait(due - now) }
@@ -166,18 +196,26 @@ pub fn Schedule.retry(edit self, job: Job, now: MonotonicTime) -> Duration {
   // It's the very same parcel that's tried again, and the other jobs stay.
   claim is_permutation(
     @queued(),
-    old @queued()
-      + [Job { parcel: job.parcel, due: now + result, pause: result, failures: job.failures + 1 }],
+    old @queued() + [
+      Job {
+        parcel: job.parcel,
+        due: now + result,
+        pause: result,
+        failures: job.failures + 1,
+        is_retry: true,
+      },
+    ],
   )
   claim @added == old @added and @finished == old @finished
   claim result > job.pause or result == @pauses.longest
-
-  // So it counts as a retry from now on.
   claim result > 0s
 
   pause = next_pause(job.pause, @pauses)
   take_back(edit @in_progress, job)
-  @failed.push(Job { ..job, due: now + pause, pause, failures: job.failures + 1 }, comes_before)
+  @failed.push(
+    Job { ..job, due: now + pause, pause, failures: job.failures + 1, is_retry: true },
+    comes_before,
+  )
   changed.wake_all()
   pause
 }
@@ -192,8 +230,40 @@ pub fn Schedule.set_aside(edit self, job: Job) {
   changed.wake_all()
 }
 
+// Makes those of these parcels that are pausing or set aside due now, with their pauses and counts
+// started afresh. They're retries, or one order could fill every job with commands that hang.
+pub fn Schedule.put_back(edit self, numbers: Set<Int>, now: MonotonicTime) {
+  claim every job in old @failed.items() + old @aside {
+    if numbers.has(job.parcel.number) {
+      @failed.items().has(Job { parcel: job.parcel, due: now, is_retry: true })
+    }
+  }
+
+  // The other jobs stay as they were.
+  claim every job in old @failed.items() {
+    numbers.has(job.parcel.number) or @failed.items().has(job)
+  }
+
+  claim @aside == (old @aside).filter(job => not numbers.has(job.parcel.number))
+  claim identical(self, Schedule { ..old self, failed: @failed, aside: @aside })
+
+  chosen = (@failed.unordered() + @aside).filter(job => numbers.has(job.parcel.number))
+  @failed.retain(job => not numbers.has(job.parcel.number), comes_before)
+  @aside.retain(job => not numbers.has(job.parcel.number))
+  for job in chosen {
+    @failed.push(Job { parcel: job.parcel, due: now, is_retry: true }, comes_before)
+  }
+
+  changed.wake_all()
+}
+
+pub fn Schedule.is_in_progress(self, number: Int) -> Bool {
+  @in_progress.any(job => job.parcel.number == number)
+}
+
 pub fn Schedule.has_set_aside(self) -> Bool { not @aside.is_empty() }
 
 fn take_back(edit in_progress: List<Job>, job: Job) {
-  in_progress.remove(in_progress.find(job) else panic("the job was handed out"))
+  at = in_progress.find_where(given => given.parcel == job.parcel)
+  in_progress.remove(at else panic("the job was handed out"))
 }

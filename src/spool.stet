@@ -9,7 +9,12 @@ pub type Part =
   | failure  // when and why its last try failed, which only the manifest reads
   | aside    // while it's set aside, why
 
-pub type Spool { top: Path }
+// What the operator has ordered for a parcel. Each order is a file at the top of the spool, where a
+// run can look often without listing its whole backlog.
+pub type Order =
+  | retry  // until a run has seen it
+
+pub type Spool { pub readonly top: Path }
 
 pub fn Spool.at(top: Path) -> Spool { Spool { top } }
 
@@ -22,11 +27,22 @@ pub fn Spool.file(self, number: Int, part: Part) -> Path {
   "{@parcels()}/{name}"
 }
 
+pub fn Spool.order(self, number: Int, order: Order) -> Path {
+  name = "{order.name}.{number}"
+  "{@top}/{name}"
+}
+
 // Every removal of a parcel's file goes through here, so that claims can say which file it is.
 pub fn Spool.remove(self, number: Int, part: Part, durable: Bool = false) {
   claim before io.remove(path, _) { identical(path, @file(number, part)) }
 
   io.remove(@file(number, part), durable: durable)
+}
+
+pub fn Spool.remove_request(self, number: Int) {
+  claim before io.remove(path, _) { identical(path, @order(number, :retry)) }
+
+  io.remove(@order(number, :retry), durable: false)
 }
 
 pub fn Spool.remove_reserve(self) {
@@ -49,4 +65,10 @@ pub fn Spool.list(self) -> List<(Int, Part)> {
     (digits, ending) = name.cut('.')
     (try digits.parse_digits(10), try Part.from_name(try ending))
   })
+}
+
+// Lists the parcels that have this order, from the first on.
+pub fn Spool.list_orders(self, order: Order) -> List<Int> {
+  start = "{order.name}."
+  io.list_names(@top).filter_map(name => (try name.strip_prefix(start)).parse_digits(10)).sorted()
 }
