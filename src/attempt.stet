@@ -47,8 +47,9 @@ const grace = 2s
 
 const piece_bytes = 64 << 10
 
-// Returns only if the parcel was delivered. `file` has its bytes.
-pub fn deliver(recipient: Recipient, parcel: Parcel, file: io.File) {
+// Returns only if the parcel was delivered. `file` has its bytes. `held` stays open until the
+// child and all that it starts are gone, even if this program is killed.
+pub fn deliver(recipient: Recipient, parcel: Parcel, file: io.File, held: [net.ConnId] = []) {
   claim if succeeds {
     feed(parcel: parcel) returned true
       and is_drained returned true
@@ -58,20 +59,20 @@ pub fn deliver(recipient: Recipient, parcel: Parcel, file: io.File) {
   claim never uses Net.write except [feed]
 
   // No child sees any of a file that was damaged while it waited.
-  claim before start(_, started, _) { started == parcel and verify(parcel: parcel) returned _ }
+  claim before start(_, started, _, _) { started == parcel and verify(parcel: parcel) returned _ }
 
   verify(parcel, file)
-  stopping.delay_cancel(time_to_finish, () => run_child(recipient, parcel, file))
+  stopping.delay_cancel(time_to_finish, () => run_child(recipient, parcel, file, held))
 }
 
-fn run_child(recipient: Recipient, parcel: Parcel, file: io.File) {
+fn run_child(recipient: Recipient, parcel: Parcel, file: io.File, held: [net.ConnId]) {
   // Keeping the read end shows afterward whether the child left anything in the pipe.
   (read_end, write_end) = match take Exec.pipe() {
     :ok(reader, writer) => (reader, writer)
     :failed(cause) => fail Undelivered.not_started("{cause}")
   }
 
-  child = start(recipient, parcel, read_end)
+  child = start(recipient, parcel, read_end, held)
   is_written = tasks.limit_waits(recipient.timeout, () => {
     is_fed = tasks.cancel_when(() => feed(parcel, file, write_end), () => wait_for_exit(child))
     wait_for_exit(child)
@@ -112,12 +113,14 @@ fn judge(ending: exec.StopResult, is_written: Bool, is_read: Bool, left_processe
   if left_processes { fail Undelivered.left_processes }
 }
 
-fn start(recipient: Recipient, parcel: Parcel, input: net.Conn) -> exec.Child {
+fn start(recipient: Recipient, parcel: Parcel, input: net.Conn, held: [net.ConnId]) -> exec.Child {
   options = exec.Start {
     input: :conn(input.id()),
     output: :inherit,
     error: :inherit,
-    group: :tree(0s),  // Nothing from this attempt can still be running during the next.
+    extra_fds: copy held,
+    first_extra_fd: 10,  // Shell scripts use those below for themselves.
+    group: :tree(0s),    // Nothing from this attempt can still be running during the next.
     env: [
       exec.Variable { name: "PARCEL_NUMBER", value: "{parcel.number}" },
       exec.Variable { name: "PARCEL_FIRST_RECORD", value: "{parcel.first_record}" },

@@ -1,5 +1,6 @@
 // A courier delivers one parcel at a time. Several share one schedule.
 import io
+import net
 import tasks
 import ./aside { Policy, Setback }
 import ./attempt { Recipient, Undelivered }
@@ -8,6 +9,10 @@ import ./requests
 import ./room
 import ./schedule { Job, Jobs }
 import ./spool { Spool }
+import ./turns { Turn }
+
+// How soon to come back to a parcel that another process has. Waiting for it would take up a job.
+const busy_interval = 100ms
 
 // Returns once the input has ended and no parcel is left to try, or when it's canceled.
 pub fn run(spool: Spool, recipient: Recipient, policy: Policy) {
@@ -33,16 +38,28 @@ fn is_stopping() -> Bool { tasks.is_canceled() }
 
 // The spool has the last word on whether a parcel is tried.
 fn take_job(spool: Spool, recipient: Recipient, policy: Policy, job: Job) {
-  claim before attempt.deliver(_, parcel, _) {
+  claim before attempt.deliver(_, parcel, _, _) {
     parcel == job.parcel and aside.has(number: parcel.number) returned false
   }
 
-  if aside.has(spool, job.parcel.number) { return Jobs.set_aside(job) }
-  is_requested = requests.collect(spool, job.parcel.number)
-  try_job(spool, recipient, policy, if is_requested { job.afresh() } else { job })
+  number = job.parcel.number
+  _turn = Turn.of(spool, number) else return postpone(job)
+  if aside.has(spool, number) { return Jobs.set_aside(job) }
+  held = turns.begin_try(spool, number) else return postpone(job)
+  is_requested = requests.collect(spool, number)
+  try_job(spool, recipient, policy, if is_requested { job.afresh() } else { job }, held)
 }
 
-fn try_job(spool: Spool, recipient: Recipient, policy: Policy, job: Job) {
+fn postpone(job: Job) { Jobs.postpone(job, Clock.monotonic() + busy_interval) }
+
+// The try is over once this returns, which is before anyone can see its outcome.
+fn deliver(spool: Spool, recipient: Recipient, job: Job, take held: net.Conn) {
+  attempt.deliver(recipient, job.parcel, io.open(spool.file(job.parcel.number, :records)), [
+    held.id(),
+  ])
+}
+
+fn try_job(spool: Spool, recipient: Recipient, policy: Policy, job: Job, take held: net.Conn) {
   // A delivery is recorded only once it has happened, and until then the parcel stays on disk.
   claim before journal.append(_, entry) {
     entry == :delivered(job.parcel.number) and attempt.deliver(parcel: job.parcel) returned _
@@ -60,9 +77,7 @@ fn try_job(spool: Spool, recipient: Recipient, policy: Policy, job: Job) {
   claim before Jobs.finish(finished) { finished == job and journal.append returned _ }
 
   number = job.parcel.number
-  path = spool.file(number, :records)
-
-  attempt.deliver(recipient, job.parcel, io.open(path)) catch e {
+  deliver(spool, recipient, job, held) catch e {
     // The outcome stands, whatever was asked meanwhile. This comes before anyone can see it.
     _ = requests.collect(spool, number)
 

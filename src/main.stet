@@ -22,6 +22,7 @@ import ./requests
 import ./room
 import ./schedule { Jobs, Pauses, Schedule }
 import ./spool { Spool }
+import ./turns
 import ./watcher
 
 // Nothing else changes the spool. The delivery command is outside every proof.
@@ -38,6 +39,7 @@ claim never uses files except [
   courier.note_failure,
   aside.save,
   requests.send,
+  turns.lock_byte,
   kept_part.save,
   OpenParcel.create,
   OpenParcel.add,

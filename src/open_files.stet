@@ -3,11 +3,12 @@
 import io
 import ./spool { Spool }
 
-// A try holds eight: the parcel's file, and the pipe and the handles that go with its child.
-// Starting the child takes more for a moment.
+// A try holds ten: the parcel's file and locks, and the pipe and the handles that go with its
+// child.
 const files_per_job = 10
 
-// For the open parcel, the journal, a file that's being saved, and the runtime.
+// For the open parcel, the journal, a file that's being saved, a child that's being started, and
+// the runtime.
 const files_for_the_rest = 20
 
 // Returns how many of the `wanted` jobs can run at once, which may be none.

@@ -73,6 +73,7 @@ pub shared port Jobs = Schedule {
   next,
   finish,
   retry,
+  postpone,
   set_aside,
   put_back,
   is_in_progress,
@@ -135,7 +136,7 @@ pub fn Schedule.close_if_idle(edit self) -> Bool {
 
 pub type Next = start(Job) | wait(Duration) | all_done
 
-// A job that this hands out has to come back to `finish`, `retry` or `set_aside`.
+// A job that this hands out has to come back to `finish`, `retry`, `postpone` or `set_aside`.
 pub fn Schedule.next(edit self, now: MonotonicTime) -> Next {
   // A parcel that's pausing isn't tried early, and doesn't hold up one that's due.
   claim (result is :start(_))
@@ -218,6 +219,17 @@ pub fn Schedule.retry(edit self, job: Job, now: MonotonicTime) -> Duration {
   )
   changed.wake_all()
   pause
+}
+
+// Queues a job that couldn't be tried just now. That's no failure.
+pub fn Schedule.postpone(edit self, job: Job, due: MonotonicTime) {
+  claim is_permutation(@queued(), old @queued() + [Job { ..job, due }])
+  claim @added == old @added and @finished == old @finished
+
+  take_back(edit @in_progress, job)
+  edit queue = if job.is_retry { @failed } else { @fresh }
+  queue.push(Job { ..job, due }, comes_before)
+  changed.wake_all()
 }
 
 // Takes back a job whose parcel is set aside, and hands it out no more.

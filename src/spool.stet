@@ -20,6 +20,7 @@ pub fn Spool.at(top: Path) -> Spool { Spool { top } }
 
 pub fn Spool.journal(self) -> Path { "{@top}/journal" }
 pub fn Spool.reserve(self) -> Path { "{@top}/reserve" }
+pub fn Spool.turns(self) -> Path { "{@top}/turns" }
 pub fn Spool.parcels(self) -> Path { "{@top}/parcels" }
 
 pub fn Spool.file(self, number: Int, part: Part) -> Path {
