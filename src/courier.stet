@@ -25,7 +25,9 @@ pub fn run(spool: Spool, recipient: Recipient, policy: Policy) {
     match Jobs.next(Clock.monotonic()) {
       :start(job) => {
         take_job(spool, recipient, policy, job)
-        _ = tasks.yield_now()  // A long backlog may have no parcel that needs a try.
+
+        // A long backlog may have no parcel that needs a try.
+        if not is_stopping() { _ = tasks.yield_now() }
       }
       :wait(time) => _ = schedule.changed.wait(time)
       :all_done => return
