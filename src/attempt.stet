@@ -49,7 +49,7 @@ const piece_bytes = 64 << 10
 
 // Returns only if the parcel was delivered. `file` has its bytes. `held` stays open until the
 // child and all that it starts are gone, even if this program is killed.
-pub fn deliver(recipient: Recipient, parcel: Parcel, file: io.File, held: [net.ConnId] = []) {
+pub fn deliver(recipient: Recipient, parcel: Parcel, file: io.File, held: io.File) {
   claim if succeeds {
     feed(parcel: parcel) returned true
       and is_drained returned true
@@ -65,7 +65,7 @@ pub fn deliver(recipient: Recipient, parcel: Parcel, file: io.File, held: [net.C
   stopping.delay_cancel(time_to_finish, () => run_child(recipient, parcel, file, held))
 }
 
-fn run_child(recipient: Recipient, parcel: Parcel, file: io.File, held: [net.ConnId]) {
+fn run_child(recipient: Recipient, parcel: Parcel, file: io.File, held: io.File) {
   // Keeping the read end shows afterward whether the child left anything in the pipe.
   (read_end, write_end) = match take Exec.pipe() {
     :ok(reader, writer) => (reader, writer)
@@ -113,12 +113,17 @@ fn judge(ending: exec.StopResult, is_written: Bool, is_read: Bool, left_processe
   if left_processes { fail Undelivered.left_processes }
 }
 
-fn start(recipient: Recipient, parcel: Parcel, input: net.Conn, held: [net.ConnId]) -> exec.Child {
+fn start(recipient: Recipient, parcel: Parcel, input: net.Conn, held: io.File) -> exec.Child {
+  lent = match take Exec.from_file(held.handle, 0) {
+    :ok(conn) => conn
+    :failed(cause) => fail Undelivered.not_started("{cause}")
+  }
+
   options = exec.Start {
     input: :conn(input.id()),
     output: :inherit,
     error: :inherit,
-    extra_fds: copy held,
+    extra_fds: [lent.id()],
     first_extra_fd: 10,  // Shell scripts use those below for themselves.
     group: :tree(0s),    // Nothing from this attempt can still be running during the next.
     env: [

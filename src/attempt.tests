@@ -24,7 +24,8 @@ fn try_stored(script: Script, contents: Str, stored: Str) {
     closed_by: :size,
   }
 
-  deliver(Recipient { command: exec.any_program("upload"), timeout: 1m }, parcel, io.open("parcel"))
+  recipient = Recipient { command: exec.any_program("upload"), timeout: 1m }
+  deliver(recipient, parcel, io.open("parcel"), held: io.open_to_write("turns"))
 }
 
 fn try_parcel(script: Script, contents: Str) { try_stored(script, contents, contents) }

@@ -1,6 +1,5 @@
 // A courier delivers one parcel at a time. Several share one schedule.
 import io
-import net
 import tasks
 import ./aside { Policy, Setback }
 import ./attempt { Recipient, Undelivered }
@@ -10,6 +9,7 @@ import ./room
 import ./schedule { Job, Jobs }
 import ./spool { Spool }
 import ./turns { Turn }
+import ./write_offs
 
 // How soon to come back to a parcel that another process has. Waiting for it would take up a job.
 const busy_interval = 100ms
@@ -41,11 +41,25 @@ fn is_stopping() -> Bool { tasks.is_canceled() }
 // The spool has the last word on whether a parcel is tried.
 fn take_job(spool: Spool, recipient: Recipient, policy: Policy, job: Job) {
   claim before attempt.deliver(_, parcel, _, _) {
-    parcel == job.parcel and aside.has(number: parcel.number) returned false
+    parcel == job.parcel
+      and write_offs.has(number: parcel.number) returned false
+      and aside.has(number: parcel.number) returned false
+      and turns.begin_try(number: parcel.number) returned some(_)
+  }
+
+  // It looks only once it has the turn, which keeps a write-off out.
+  claim before write_offs.has(_, number) { Turn.of(number: number) returned some(_) }
+
+  // A parcel leaves the schedule only when it's written off or its delivery has been journaled.
+  claim before Jobs.finish(finished) {
+    finished.parcel == job.parcel
+      and (write_offs.has(number: job.parcel.number) returned true
+        or journal.append(entry: :delivered(job.parcel.number)) returned _)
   }
 
   number = job.parcel.number
   _turn = Turn.of(spool, number) else return postpone(job)
+  if write_offs.has(spool, number) { return Jobs.finish(job) }
   if aside.has(spool, number) { return Jobs.set_aside(job) }
   held = turns.begin_try(spool, number) else return postpone(job)
   is_requested = requests.collect(spool, number)
@@ -55,13 +69,11 @@ fn take_job(spool: Spool, recipient: Recipient, policy: Policy, job: Job) {
 fn postpone(job: Job) { Jobs.postpone(job, Clock.monotonic() + busy_interval) }
 
 // The try is over once this returns, which is before anyone can see its outcome.
-fn deliver(spool: Spool, recipient: Recipient, job: Job, take held: net.Conn) {
-  attempt.deliver(recipient, job.parcel, io.open(spool.file(job.parcel.number, :records)), [
-    held.id(),
-  ])
+fn deliver(spool: Spool, recipient: Recipient, job: Job, take held: io.File) {
+  attempt.deliver(recipient, job.parcel, io.open(spool.file(job.parcel.number, :records)), held)
 }
 
-fn try_job(spool: Spool, recipient: Recipient, policy: Policy, job: Job, take held: net.Conn) {
+fn try_job(spool: Spool, recipient: Recipient, policy: Policy, job: Job, take held: io.File) {
   // A delivery is recorded only once it has happened, and until then the parcel stays on disk.
   claim before journal.append(_, entry) {
     entry == :delivered(job.parcel.number) and attempt.deliver(parcel: job.parcel) returned _

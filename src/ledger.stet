@@ -84,14 +84,21 @@ pub type Entry = closed(Parcel) | delivered(Positive)
 
 pub Entry is Json { is_saved = true }
 
-// What a series of entries adds up to. Delivered parcels are forgotten, since there's no end to
-// them.
+// What a series of entries and write-offs adds up to. `waiting` includes those set aside. Delivered
+// parcels are forgotten, since there's no end to them.
 pub type Ledger {
   pub readonly numbering: Numbering = Numbering {},
   pub readonly waiting: Map<Int, Parcel> = Map(),
+  pub readonly written_off: Map<Int, Parcel> = Map(),
 }
   claim every number, parcel in @waiting {
     1 <= number <= @numbering.parcels and parcel == @numbering.history[number - 1]
+  }
+
+  claim every number, parcel in @written_off {
+    1 <= number <= @numbering.parcels
+      and parcel == @numbering.history[number - 1]
+      and not @waiting.has(number)
   }
 
 pub fn Ledger.new() -> Ledger { Ledger {} }
@@ -112,7 +119,10 @@ pub fn Ledger.apply(edit self, entry: Entry) -> Bool {
       old @numbering.history
     }
 
-  // A parcel waits from when it's closed until its own delivery, and nothing else ends that.
+  // No entry writes a parcel off, or takes that back.
+  claim identical(@written_off, old @written_off)
+
+  // A parcel waits from when it's closed until its own delivery, and no other entry ends that.
   claim every number: Int {
     @waiting.has(number) == match entry {
       :closed(parcel) => (old @waiting).has(number) or (result and number == parcel.number)
@@ -130,8 +140,37 @@ pub fn Ledger.apply(edit self, entry: Entry) -> Bool {
   }
 }
 
+// Does nothing unless the parcel is waiting.
+pub fn Ledger.write_off(edit self, number: Int) {
+  claim identical(@numbering, old @numbering)
+  claim every other: Int {
+    @waiting.has(other) == ((old @waiting).has(other) and other != number)
+      and @written_off.has(other)
+        == ((old @written_off).has(other) or (other == number and (old @waiting).has(number)))
+  }
+
+  if @waiting.swap_remove(number) is some(parcel) { @written_off[number] = parcel }
+}
+
 // Returns the last record before the first gap in delivery, or 0 if record 1 isn't delivered.
 pub fn Ledger.complete_through(self) -> Int {
+  // It passes no record that's waiting or written off, and none that isn't in a parcel yet.
+  claim every _, parcel in @waiting { result < parcel.first_record }
+  claim every _, parcel in @written_off { result < parcel.first_record }
+  claim 0 <= result <= @numbering.records
+
+  // And it goes as far as it can.
+  claim result == @numbering.records
+    or (any _, parcel in @waiting { parcel.first_record == result + 1 })
+    or any _, parcel in @written_off { parcel.first_record == result + 1 }
+
+  var through = @settled_through()
+  for _, parcel in @written_off { through = min(through, parcel.first_record - 1) }
+  through
+}
+
+// Returns the last record up to which all are delivered or written off, or 0.
+pub fn Ledger.settled_through(self) -> Int {
   // It passes no record that's still waiting, and none that isn't in a parcel yet.
   claim every _, parcel in @waiting { result < parcel.first_record }
   claim 0 <= result <= @numbering.records

@@ -4,6 +4,7 @@ import file_changes
 import io
 import settings
 import sockets
+import system
 import tasks
 import ./aside { ExitCode, Policy }
 import ./attempt { Recipient }
@@ -24,6 +25,7 @@ import ./schedule { Jobs, Pauses, Schedule }
 import ./spool { Spool }
 import ./turns
 import ./watcher
+import ./write_offs
 
 // Nothing else changes the spool. The delivery command is outside every proof.
 claim never uses files except [
@@ -40,6 +42,8 @@ claim never uses files except [
   aside.save,
   requests.send,
   turns.lock_byte,
+  write_offs.record,
+  io.sync,
   kept_part.save,
   OpenParcel.create,
   OpenParcel.add,
@@ -56,6 +60,7 @@ claim never uses Spool.remove except [
   courier.try_job,
   intake.Intake.record,
   open_parcel.salvage,
+  operator.give_up,
   recovery.open_ledger,
 ]
 
@@ -66,7 +71,9 @@ claim never uses open_parcel.salvage except [intake.Intake.close_salvaged]
 claim never uses kept_part.save except [intake.Intake.keep_part]
 claim never uses aside.save except [courier.try_job]
 claim never uses requests.send except [operator.retry]
-claim never uses Jobs.finish except [courier.try_job]
+claim never uses Jobs.finish except [courier.take_job]
+claim never uses attempt.deliver except [courier.take_job]
+claim never uses write_offs.record except [operator.write_off]
 
 // Divides a stream of lines into numbered parcels, and pipes each one to a command.
 type Parcels =
@@ -78,6 +85,8 @@ type Parcels =
   | show(spool: cli.File, number: Int)
   // make a parcel that's waiting or set aside due now
   | retry(spool: cli.File, number: Int?, Retry)
+  // give up a parcel that's waiting or set aside, for good, and remove its files
+  | write_off(spool: cli.File, number: Int, WriteOff)
 
 data Run {
   size: ByteCount = ByteCount { bytes: 8 << 20 },  // close a parcel at this size, such as 64K
@@ -100,10 +109,19 @@ data Retry {
   all: Bool,  // retry every such parcel, in place of NUMBER
 }
 
+data WriteOff {
+  reason: cli.AnyText,  // why, for the manifest
+} where is_reason(reason.text()), "--reason has to be 1 to 200 bytes, with no control characters"
+
 Parcels is cli.Cli
 
 Run is cli.Cli {
   size as "--size BYTES", set_aside_on as "--set-aside-on CODES"
+}
+
+fn is_reason(text: Str) -> Bool {
+  1 <= system.raw_name_bytes(text).size <= 200
+    and not text.char_list().any(char => Int(char) is 0..=0x1f | 0x7f..=0x9f)
 }
 
 type Period = Duration where it > 0s, "has to be longer than 0s"
@@ -182,6 +200,10 @@ fn run(spool: Spool, command: Command, options: Run) -> u8 {
     any open_files.jobs_that_fit(_, _) returned fit { couriers == fit }
   }
 
+  // A run never writes a parcel off, nor puts one back.
+  claim never uses write_offs.record
+  claim never uses requests.send
+
   // A mistyped command is refused before any input is taken.
   exec.check_exists(command) catch e { return io.report(2, "parcels: can't run the command: {e}") }
 
@@ -246,6 +268,14 @@ fn perform(command: Parcels) -> u8 {
       }
 
       operator.retry(Spool.at(folder.path()), number)
+      0
+    }
+    :write_off(folder, number, options) => {
+      operator.write_off(
+        Spool.at(folder.path()),
+        number,
+        system.raw_name_bytes(options.reason.text()),
+      )
       0
     }
   }

@@ -10,9 +10,14 @@ import server/scenarios {
 with scenarios, Service = FakeService {}
 
 // The far end of the command `upload`. It notes each batch, and refuses the parcels in `refused`.
-shared port Service = FakeService { receive, refuse, batches, has_taken }
+shared port Service = FakeService { receive, refuse, batches, has_taken, slow_down, delay }
 
-type FakeService { received: List<Batch> = [], refused: List<Int> = [], taken: Set<Int> = Set() }
+type FakeService {
+  received: List<Batch> = [],
+  refused: List<Int> = [],
+  taken: Set<Int> = Set(),
+  slowness: Duration = 0s,
+}
 
 data Batch { number: Int, first: Int, last: Int, crc32: Text, text: Text, at: MonotonicTime }
 
@@ -24,6 +29,8 @@ fn FakeService.receive(edit self, batch: Batch) -> Bool {
 }
 
 fn FakeService.refuse(edit self, numbers: List<Int>) { @refused = numbers }
+fn FakeService.slow_down(edit self, delay: Duration) { @slowness = delay }
+fn FakeService.delay(self) -> Duration { @slowness }
 fn FakeService.batches(self) -> List<Batch> { @received }
 fn FakeService.has_taken(self, record: Int) -> Bool { @taken.has(record) }
 
@@ -31,6 +38,7 @@ fn variable(name: Literal) -> Int { Env.get(name)?.to_int() else panic("{name} i
 
 fn upload() -> u8 {
   bytes = io.read_stdin() catch _ { return 2 }
+  if Service.delay() > 0s { _ = tasks.sleep(Service.delay()) }
   batch = Batch {
     number: variable("PARCEL_NUMBER"),
     first: variable("PARCEL_FIRST_RECORD"),
@@ -1192,7 +1200,7 @@ test "for any other parcel, or a missing spool, a command says why and changes n
       ("spool 4", "there's no parcel 4"),
       ("typo 2", "\"typo/journal\": no such file or folder"),
     )
-    expect run_command("{each("show", "retry")} {operands}")
+    expect run_command("{each("show", "retry", "write-off --reason x")} {operands}")
       == CommandResult { exit_code: 1, stderr: "parcels: {why}\n" }
     expect all_files() == before
   })
@@ -1374,7 +1382,82 @@ test "parcels that are put back and hang leave a job for later ones" {
 test "a wrong command line for a parcel is refused" {
   with_machine(() => {
     write_file("spool/journal", saved_journal)
-    line = each("show spool", "show spool two", "retry spool", "retry spool 2 --all")
+    line = each(
+      "show spool",
+      "show spool two",
+      "retry spool",
+      "retry spool 2 --all",
+      "write-off spool 2",
+      "write-off spool --reason x",
+      "write-off spool 2 --reason=",
+    )
     expect run_command(line).exit_code == 2
   })
 }
+
+fn files_of(number: Int) -> List<Text> {
+  all_files().keys().filter(path => path.contains("spool/parcels/{number.zero_pad(10)}."))
+}
+
+test "a parcel that's written off keeps its number and its row, and nothing else" {
+  with_machine(() => {
+    Service.refuse([1])
+    process = start_with("a\n", each("--max-tries 1", "--pause 5m"))
+    expect run_command("write-off spool 1 --reason x") == CommandResult {}
+    expect files_of(1).is_empty()
+    for command in ["retry", "show", "write-off --reason y"] {
+      expect run_command("{command} spool 1")
+        == CommandResult { exit_code: 1, stderr: "parcels: parcel 1 has been written off\n" }
+    }
+
+    expect run_command("retry spool --all") == CommandResult {}
+    if each(true, false) { wait(10m) }
+    process.type_text("b\n")
+    process.close_input()
+    expect process.wait_for_exit(2s) == 0 and sent(1).size == 1
+    expect parcels() == ["1 1-1 size written off: x", "2 2-2 size delivered"]
+    expect states("--waiting") == [
+      "settled through record 2, with 0 set aside and 1 written off",
+      "complete through record 0 of 2, with 0 parcels waiting",
+    ]
+  })
+}
+
+test "a write-off is refused while a try is running, which can then deliver" {
+  with_machine(() => {
+    Service.slow_down(3s)
+    _ = start_with("a\n", "")
+    expect run_command("write-off spool 1 --reason x")
+      == CommandResult { exit_code: 1, stderr: "parcels: a try of parcel 1 is running\n" }
+    wait(3s)
+    expect parcels() == ["1 1-1 size delivered"]
+  })
+}
+
+test "a write-off works on a full disk and with a lost file, and survives a power cut" {
+  with_machine(() => {
+    _ = start_hanging(1, tries: 1)
+    wait(500ms)
+    kill()
+    if each(true, false) { remove_file("spool/parcels/0000000001.records") }
+    main_host().edit_disk(disk => disk.free_bytes = 0)
+    expect run_command("write-off spool 1 --reason x") == CommandResult {}
+    power_loss()
+    expect files_of(1).is_empty() and states()[0] == "written off: x"
+    expect run_command("run spool upload") == CommandResult {} and sent(1).is_empty()
+  })
+}
+
+test "a run refuses a journal that has lost a parcel that's written off" {
+  with_machine(() => {
+    Service.refuse([1])
+    _ = run_command("run spool --max-tries 1 upload", input: "a\n")
+    expect run_command("write-off spool 1 --reason x").exit_code == 0
+    write_file("spool/journal", "")
+    outcome = run_command("run spool upload", input: "b\n")
+    expect outcome.exit_code == 1 and outcome.stderr.contains("1 is missing from the journal")
+  })
+}
+
+expect ["x", "x".repeat(200), "é".repeat(100), "-\"a\" \\ ~\u{a0}"].all(is_reason)
+expect not ["", "x".repeat(201), "é".repeat(101), "a\tb", "a\n", "\u{7f}", "\u{85}"].any(is_reason)

@@ -6,13 +6,15 @@ import ./aside
 import ./journal
 import ./ledger { Ledger, Parcel }
 import ./spool { Spool }
+import ./write_offs
 
 const heading = "parcel\tfirst\tlast\tbytes\tcrc32\tclosed_at\tclosed_by\tstate\n"
 
-fn row(parcel: Parcel, state: Str) -> Text {
+fn row(parcel: Parcel, state: [u8]) -> List<u8> {
   Parcel { number, first_record, last_record, bytes, crc32, closed_at, closed_by } = parcel
-  "{number}\t{first_record}\t{last_record}\t{bytes}\t{Int(crc32).hex(8)}\t"
-    + "{closed_at.round_down(1ms)}\t{closed_by.name}\t{state}\n"
+  columns = "{number}\t{first_record}\t{last_record}\t{bytes}\t{Int(crc32).hex(8)}\t"
+    + "{closed_at.round_down(1ms)}\t{closed_by.name}\t"
+  concat([columns, state, "\n"])
 }
 
 fn waiting_state(spool: Spool, parcel: Parcel, causes: Map<Int, Text>) -> Text {
@@ -27,9 +29,9 @@ fn waiting_state(spool: Spool, parcel: Parcel, causes: Map<Int, Text>) -> Text {
 
 fn settled_line(ledger: Ledger, causes: Map<Int, Text>) -> Text {
   set_aside = causes.count((number, _) => ledger.waiting.has(number))
-  if set_aside == 0 { return "" }
-  "settled through record {ledger.complete_through()}, "
-    + "with {set_aside} set aside and 0 written off\n"
+  if set_aside == 0 and ledger.written_off.is_empty() { return "" }
+  "settled through record {ledger.settled_through()}, "
+    + "with {set_aside} set aside and {ledger.written_off.size} written off\n"
 }
 
 fn summary(ledger: Ledger) -> Text {
@@ -40,14 +42,22 @@ fn summary(ledger: Ledger) -> Text {
 pub fn print(spool: Spool, only_waiting: Bool) {
   // The journal is read twice, so that a long history needn't fit in memory.
   file = io.open(spool.journal())
+
+  // In this order, a parcel that moves on meanwhile is shown in a state that it has had.
   causes = aside.causes(spool)
-  (ledger, end) = journal.replay(file)
+  written_off = spool.list_orders(:written_off)
+  (journaled, end) = journal.replay(file)
+  ledger = write_offs.applied_to(journaled, written_off)
   io.with_stdout(add => {
     add(heading)
     _ = journal.each_entry(file, end, (entry, _) => if entry is :closed(parcel) {
       if ledger.waiting.has(parcel.number) {
         add(row(parcel, waiting_state(spool, parcel, causes)))
-      } else if not only_waiting {
+      } else if only_waiting {
+        return
+      } else if ledger.written_off.has(parcel.number) {
+        add(row(parcel, concat(["written off: ", write_offs.reason_for(spool, parcel.number)])))
+      } else {
         add(row(parcel, "delivered"))
       }
     })

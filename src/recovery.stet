@@ -4,10 +4,12 @@ import io
 import ./journal { Damaged }
 import ./ledger { Ledger }
 import ./spool { Part, Spool }
+import ./write_offs
 
 // The parcel that was open is left for `open_parcel.salvage`.
 pub fn open_ledger(spool: Spool) -> Ledger {
-  // Nothing of the open parcel is removed, nor a closed one's records unless they were delivered.
+  // Nothing of the open parcel is removed, nor a closed one's records unless they were delivered
+  // or written off.
   claim before Spool.remove(_, number, part, _) {
     any read_journal(_, _) returned ledger {
       number <= ledger.numbering.parcels and not (part is :records and ledger.waiting.has(number))
@@ -29,15 +31,37 @@ pub fn open_ledger(spool: Spool) -> Ledger {
 }
 
 fn read_journal(spool: Spool, files: [(Int, Part)]) -> Ledger {
-  journal.recover(spool, (found, junk) => {
+  // A parcel stops waiting only by the journal's word, or by a write-off.
+  claim if succeeds {
+    any journal.recover(_, _) returned found {
+      identical(result.numbering, found.numbering)
+        and any Spool.list_orders(_, order) returned orders {
+          order is :written_off and every number: Int {
+            result.waiting.has(number) == (found.waiting.has(number) and not orders.has(number))
+          }
+        }
+    }
+  }
+
+  // Whoever recorded one may not have synced it yet, and this run will remove that parcel's files.
+  written_off = spool.list_orders(:written_off)
+  if not written_off.is_empty() { io.sync(spool.top) }
+
+  journaled = journal.recover(spool, (found, junk) => {
     check_nothing_is_forgotten(spool, files, found)
+    if written_off.last() is some(number) and number > found.numbering.parcels {
+      fail forgotten(number)
+    }
+
     has_open_parcel = files.has((found.numbering.parcels + 1, :records))
     journal.check_torn_end(found, junk, has_open_parcel)
   })
+
+  write_offs.applied_to(journaled, written_off)
 }
 
 fn is_leftover(ledger: Ledger, number: Int, part: Part) -> Bool {
-  // Records are kept unless they've been delivered.
+  // Records are kept unless they've been delivered or written off.
   claim if result and part is :records {
     number <= ledger.numbering.parcels and not ledger.waiting.has(number)
   }
@@ -56,8 +80,10 @@ fn check_nothing_is_forgotten(spool: Spool, files: [(Int, Part)], ledger: Ledger
         and part is :records
         and not files.has((next, :marks))
         and io.open(spool.file(next, :records)).size() > 0)
-    if is_forgotten {
-      fail Damaged { problem: "parcel {number} is missing from the journal" }
-    }
+    if is_forgotten { fail forgotten(number) }
   }
+}
+
+fn forgotten(number: Int) -> Damaged {
+  Damaged { problem: "parcel {number} is missing from the journal" }
 }

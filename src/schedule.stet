@@ -182,7 +182,7 @@ pub fn Schedule.next(edit self, now: MonotonicTime) -> Next {
   :start(job)
 }
 
-// Takes back a job whose parcel has been delivered.
+// Takes back a job whose parcel has been delivered or written off.
 pub fn Schedule.finish(edit self, job: Job) {
   claim @finished == old @finished + [job.parcel] and @added == old @added
   claim @queued() == old @queued()

@@ -12,7 +12,8 @@ pub type Part =
 // What the operator has ordered for a parcel. Each order is a file at the top of the spool, where a
 // run can look often without listing its whole backlog.
 pub type Order =
-  | retry  // until a run has seen it
+  | retry        // until a run has seen it
+  | written_off  // for ever
 
 pub type Spool { pub readonly top: Path }
 

@@ -4,9 +4,11 @@
 // The first byte is the parcel's turn, which lasts until what happened has been recorded. The
 // second is held by a try's processes, even if they outlive a run that's killed.
 import io
-import net
+import tasks
 import ./room
 import ./spool { Spool }
+
+const poll_interval = 10ms
 
 // Ends when it's dropped.
 pub type Turn { file: io.File }
@@ -16,14 +18,29 @@ pub fn Turn.of(spool: Spool, number: Int) -> Turn? {
   Turn { file: try lock_byte(spool, 2 * number) }
 }
 
-// Returns what the command has to be given, or none if an earlier try isn't over.
-pub fn begin_try(spool: Spool, number: Int) -> net.Conn? {
-  file = try lock_byte(spool, 2 * number + 1)
-  match take Exec.from_file(file.handle, 0) {
-    :ok(held) => held
+// Waits for the turn, but returns none if a try is running.
+pub fn Turn.between_tries(spool: Spool, number: Int) -> Turn? {
+  claim if succeeds and result is not none { last is_being_tried(number: number) returned false }
+
+  loop {
+    turn = Turn.of(spool, number)
+    if is_being_tried(spool, number) { return none }
+    if turn is not none { return turn }
+    if tasks.sleep(poll_interval) is not :woke { fail io.error(spool.turns(), :canceled) }
+  }
+}
+
+pub fn is_being_tried(spool: Spool, number: Int) -> Bool {
+  file = io.open(spool.turns())
+  match Disk.is_locked(file.handle, 2 * number + 1, 1) {
+    :locked => true
+    :unlocked => false
     :failed(reason) => fail file.error(reason)
   }
 }
+
+// Returns the file that the command has to hold, or none if an earlier try isn't over.
+pub fn begin_try(spool: Spool, number: Int) -> io.File? { lock_byte(spool, 2 * number + 1) }
 
 fn lock_byte(spool: Spool, at: Int) -> io.File? {
   file = open(spool)

@@ -1,0 +1,34 @@
+// A parcel is written off once it has a `written_off` order, which holds the reason and stays for
+// ever. It isn't in the journal, which only a run writes.
+import io
+import ./ledger { Ledger }
+import ./room
+import ./spool { Spool }
+
+pub fn has(spool: Spool, number: Int) -> Bool { io.exists(spool.order(number, :written_off)) }
+
+pub fn reason_for(spool: Spool, number: Int) -> List<u8> {
+  io.read(spool.order(number, :written_off))
+}
+
+pub fn record(spool: Spool, number: Int, reason: [u8]) {
+  claim before io.save(path, saved, durable) {
+    identical(path, spool.order(number, :written_off)) and saved == reason and durable
+  }
+
+  claim if succeeds { io.save returned _ }
+
+  room.use_reserve_for(spool, () => io.save(spool.order(number, :written_off), reason))
+}
+
+// Returns the journal's ledger, with these parcels written off.
+pub fn applied_to(take journaled: Ledger, numbers: [Int]) -> Ledger {
+  claim identical(result.numbering, journaled.numbering)
+  claim every number: Int {
+    result.waiting.has(number) == (journaled.waiting.has(number) and not numbers.has(number))
+  }
+
+  var ledger = journaled
+  for number in numbers { ledger.write_off(number) }
+  ledger
+}
