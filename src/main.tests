@@ -1,6 +1,7 @@
 // These tests run the real main on a simulated machine, whose clock starts just after 09:00.
 import exec { Script }
 import file_details
+import sim
 import unix
 import server/scenarios {
   CommandResult, HostProcess, kill, main_host, move_clock, power_loss, read_file, read_file_bytes,
@@ -1461,3 +1462,129 @@ test "a run refuses a journal that has lost a parcel that's written off" {
 
 expect ["x", "x".repeat(200), "é".repeat(100), "-\"a\" \\ ~\u{a0}"].all(is_reason)
 expect not ["", "x".repeat(201), "é".repeat(101), "a\tb", "a\n", "\u{7f}", "\u{85}"].any(is_reason)
+
+// Leaves a spool whose parcel 1 is set aside, after one try.
+fn set_first_aside() {
+  Service.refuse([1])
+  expect run_command("run spool --max-tries 1 upload", input: "a\n").exit_code == 3
+  Service.refuse([])
+}
+
+test "wherever a command is suspended, a run starts, takes input and delivers it" {
+  with_machine(() => {
+    set_first_aside()
+    command = each("show spool 1", "retry spool --all", "write-off spool 1 --reason x")
+    operation = each(1..=70)
+    (outcome, process) = sim.pause_at_file_operation(
+      operation,
+      1h,
+      () => run_command(command),
+      _ => {
+        started = start_with("b\nc\n", "--jobs 1")
+        wait(500ms)
+        expect sent(2) == ["b\n"] and sent(3) == ["c\n"]
+        started
+      },
+    )
+
+    if operation == 70 { expect process is none }  // So no operation was left out.
+    running = process else return
+    running.close_input()
+    is_shown = command.starts_with("show")
+    expect outcome.exit_code == 0 and running.wait_for_exit(2s) == if is_shown { 3 } else { 0 }
+    expect sent(1).size == if command.starts_with("retry") { 2 } else { 1 }
+  })
+}
+
+test "two commands at once act as if one came first" {
+  with_machine(() => {
+    set_first_aside()
+    others = ["retry spool 1", "write-off spool 1 --reason y"]
+    scenarios.check_concurrent("write-off spool 1 --reason x", others[each(0, 1)], reads: [
+      "manifest spool",
+    ])
+  })
+}
+
+test "whatever fails, a retry is all or nothing" {
+  with_machine(() => {
+    set_first_aside()
+    scenarios.check_all_or_nothing("retry spool 1", reads: ["manifest spool"])
+  })
+}
+
+// Gives a command a while. One that's waiting for room ends only once the fault has cleared.
+fn run_for_a_while(arguments: Str) -> HostProcess {
+  process = start_command(arguments, piped_input: "")
+  _ = process.wait_for_exit(5s)
+  process
+}
+
+fn ending_of(process: HostProcess) -> Int { process.wait_for_exit(1h) else panic("it never ended") }
+
+test "whatever fails in a write-off, the parcel is either written off or whole" {
+  set_time_limit(120s)
+  with_machine(() => {
+    set_first_aside()
+    has_succeeded = ending_of(simulate(() => run_for_a_while("write-off spool 1 --reason x"))) == 0
+    if each(true, false) { power_loss() }
+    if has_succeeded { expect files_of(1).is_empty() }
+    exit_code = run_command("run spool upload").exit_code
+    power_loss()
+    if has_succeeded or exit_code == 0 {
+      expect exit_code == 0 and states()[0] == "written off: x"
+    } else {
+      expect exit_code == 3 and states()[0] == refused_state and stored(1) == "a\n"
+    }
+
+    expect sent(1).size == 1
+  })
+}
+
+test "whatever fails while a parcel is set aside, it stays whole, and stays so once that's said" {
+  set_time_limit(120s)
+  with_machine(() => {
+    Service.refuse([1])
+    _ = start_with("a\n", "")
+    kill()
+    process = simulate(() => run_for_a_while("run spool --max-tries 1 upload"))
+    _ = ending_of(process)
+    power_loss()
+    expect stored(1) == "a\n"
+    if process.stderr().contains("set aside") { expect states()[0].starts_with("set aside: ") }
+  })
+}
+
+test "whatever fails, and however a run, a retry and a write-off meet, a write-off is final" {
+  set_time_limit(300s)
+  with_machine(() => {
+    set_first_aside()
+    Service.slow_down(50ms)
+    process = start_with("", "")
+    lag = each(0ms, 190ms, 230ms)  // The run next looks for orders in 200 ms.
+    (retry, write_off) = simulate(
+      () => tasks.all(
+        () => run_for_a_while("retry spool 1"),
+        () => {
+          wait(lag)
+          run_for_a_while("write-off spool 1 --reason x")
+        },
+      )
+    )
+
+    has_succeeded = ending_of(write_off) == 0
+    tries = sent(1).size
+    process.close_input()
+    for other in [retry, process] { _ = ending_of(other) }
+    expect run_command("retry spool --all").exit_code == 0
+    expect run_command("run spool upload").exit_code == 0
+    power_loss()
+    if states()[0] == "delivered" {
+      expect not has_succeeded and Service.has_taken(1)
+    } else {
+      expect states()[0] == "written off: x" and sent(1).size == tries
+    }
+
+    expect sent(1).all(text => text == "a\n")
+  })
+}
