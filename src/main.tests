@@ -1588,3 +1588,109 @@ test "whatever fails, and however a run, a retry and a write-off meet, a write-o
     expect sent(1).all(text => text == "a\n")
   })
 }
+
+type Step =
+  | feed(is_refused: Bool)
+  | relent
+  | retry(EarlyParcel)
+  | retry_all
+  | write_off(EarlyParcel)
+  | show(EarlyParcel)
+  | crash
+  | power_cut
+  | start
+
+type Steps = List<Step> where it.size <= 14
+
+table Fate    | state: Str       | is_open: Bool {
+  waiting     | "waiting"        | true
+  set_aside   | refused_state    | true
+  delivered   | "delivered"      | false
+  written_off | "written off: x" | false
+}
+
+// What `states` should return, if each parcel has two records.
+fn model_states(fates: [Fate]) -> List<Text> {
+  var lines = fates.map(fate => copy fate.state)
+  (set_aside, written_off) =
+    (fates.count(f => f is :set_aside), fates.count(f => f is :written_off))
+  if set_aside + written_off > 0 {
+    settled = 2 * (fates.find_where(fate => fate.is_open) else fates.size)
+    lines.push(
+      "settled through record {settled}, with {set_aside} set aside and {written_off} written off"
+    )
+  }
+
+  complete = 2 * (fates.find_where(fate => fate is not :delivered) else fates.size)
+  waiting = fates.count(fate => fate.is_open).with_noun("parcel", "parcels")
+  lines + ["complete through record {complete} of {2 * fates.size}, with {waiting} waiting"]
+}
+
+test "through any commands and restarts, each parcel's state and tries match a simple model" (
+  steps: Steps,
+  jobs: FewJobs,
+) {
+  set_time_limit(120s)
+  with_machine(() => {
+    command = "run spool --size 4 --jobs {jobs} --set-aside-on 1 upload"
+    var process: HostProcess? = start_command(command)
+    var fates = List<Fate>(), tries = List<Int>(), refused = List<Int>()
+    wait(100ms)
+    for step in [Step.feed(true), Step.feed(true)] + steps + [Step.start] {
+      match step {
+        :feed(is_refused) => if process is some(running) {
+          fates.push(:waiting)
+          tries.push(0)
+          if is_refused { refused.push(fates.size) }
+          Service.refuse(refused)
+          running.type_text("{fates.size % 10}\n.\n")
+        }
+        :relent => {
+          refused.clear()
+          Service.refuse([])
+        }
+        :retry(number) | :write_off(number) | :show(number) => {
+          is_open = fates.get(number - 1)?.is_open else false
+          (name, fate, stdout) = match step {
+            :retry(_) => ("retry", Fate.waiting, "")
+            :write_off(_) => ("write-off --reason x", Fate.written_off, "")
+            else => ("show", fates.get(number - 1) else Fate.waiting, "{number}\n.\n")
+          }
+
+          outcome = run_command("{name} spool {number}")
+          expect (outcome.exit_code, outcome.stdout) == if is_open { (0, stdout) } else { (1, "") }
+          if is_open { fates[number - 1] = fate }
+        }
+        :retry_all => {
+          expect run_command("retry spool --all") == CommandResult {}
+          for edit fate in fates {
+            if fate.is_open { fate = :waiting }
+          }
+        }
+        :crash | :power_cut => {
+          if step is :crash { kill() } else { power_loss() }
+          process = none
+        }
+        :start => if process is none { process = start_command(command) }
+      }
+
+      wait(1s)
+      for at in 0..fates.size {
+        if process is not none and fates[at] is :waiting {
+          fates[at] = if refused.has(at + 1) { :set_aside } else { :delivered }
+          tries[at] += 1
+        }
+
+        text = "{(at + 1) % 10}\n.\n"
+        expect sent(at + 1) == List.filled(tries[at], text)
+        if fates[at].is_open { expect stored(at + 1) == text }
+      }
+
+      expect states() == model_states(fates)
+    }
+
+    last = process else panic("the last step starts a run")
+    last.close_input()
+    expect last.wait_for_exit(2s) == if fates.has(:set_aside) { 3 } else { 0 }
+  })
+}
