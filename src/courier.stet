@@ -18,7 +18,7 @@ const busy_interval = 100ms
 pub fn run(spool: Spool, recipient: Recipient, policy: Policy) {
   claim if succeeds { Jobs.next returned :all_done or is_stopping returned true }
 
-  // Each job that the schedule hands out is tried.
+  // Each job that the schedule hands out is taken up.
   claim after Jobs.next(_) returned :start(given) { take_job(job: given) called }
 
   while not is_stopping() {
@@ -57,6 +57,18 @@ fn take_job(spool: Spool, recipient: Recipient, policy: Policy, job: Job) {
         or journal.append(entry: :delivered(job.parcel.number)) returned _)
   }
 
+  // It's tried unless it's written off or set aside, or another process has it.
+  claim if succeeds {
+    (any try_job(_, _, _, tried, _) returned _ { tried == job or tried == job.afresh() })
+      or (write_offs.has returned true and Jobs.finish(job: job) called)
+      or (aside.has returned true and Jobs.set_aside(job: job) called)
+      or ((Turn.of returned none or turns.begin_try returned none)
+        and Jobs.postpone(job: job) called)
+  }
+
+  // Only a request starts its pauses and its count afresh.
+  claim before try_job(_, _, _, tried, _) { tried == job or requests.collect returned true }
+
   number = job.parcel.number
   _turn = Turn.of(spool, number) else return postpone(job)
   if write_offs.has(spool, number) { return Jobs.finish(job) }
@@ -89,6 +101,14 @@ fn try_job(spool: Spool, recipient: Recipient, policy: Policy, job: Job, take he
   }
 
   claim before Jobs.finish(finished) { finished == job and journal.append returned _ }
+
+  // A failed try is followed by another unless the policy says otherwise, and that has been saved.
+  claim before Jobs.retry(_, _) { Policy.sets_aside(failures: job.failures) returned false }
+  claim before aside.save(_, saved, _) {
+    saved == job.parcel.number and Policy.sets_aside(failures: job.failures) returned true
+  }
+
+  claim before Jobs.set_aside(_) { aside.save returned _ }
 
   number = job.parcel.number
   deliver(spool, recipient, job, held) catch e {

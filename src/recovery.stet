@@ -12,7 +12,8 @@ pub fn open_ledger(spool: Spool) -> Ledger {
   // or written off.
   claim before Spool.remove(_, number, part, _) {
     any read_journal(_, _) returned ledger {
-      number <= ledger.numbering.parcels and not (part is :records and ledger.waiting.has(number))
+      number <= ledger.numbering.parcels
+        and not (part is :records | :aside and ledger.waiting.has(number))
     }
   }
 
@@ -61,8 +62,8 @@ fn read_journal(spool: Spool, files: [(Int, Part)]) -> Ledger {
 }
 
 fn is_leftover(ledger: Ledger, number: Int, part: Part) -> Bool {
-  // Records are kept unless they've been delivered or written off.
-  claim if result and part is :records {
+  // A parcel keeps its records, and stays set aside, unless it has been delivered or written off.
+  claim if result and part is :records | :aside {
     number <= ledger.numbering.parcels and not ledger.waiting.has(number)
   }
 

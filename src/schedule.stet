@@ -223,6 +223,7 @@ pub fn Schedule.retry(edit self, job: Job, now: MonotonicTime) -> Duration {
 
 // Queues a job that couldn't be tried just now. That's no failure.
 pub fn Schedule.postpone(edit self, job: Job, due: MonotonicTime) {
+  require @in_progress.size <= @couriers
   claim is_permutation(@queued(), old @queued() + [Job { ..job, due }])
   claim @added == old @added and @finished == old @finished
 
@@ -259,14 +260,61 @@ pub fn Schedule.put_back(edit self, numbers: Set<Int>, now: MonotonicTime) {
   claim @aside == (old @aside).filter(job => not numbers.has(job.parcel.number))
   claim identical(self, Schedule { ..old self, failed: @failed, aside: @aside })
 
-  chosen = (@failed.unordered() + @aside).filter(job => numbers.has(job.parcel.number))
-  @failed.retain(job => not numbers.has(job.parcel.number), comes_before)
-  @aside.retain(job => not numbers.has(job.parcel.number))
-  for job in chosen {
-    @failed.push(Job { parcel: job.parcel, due: now, is_retry: true }, comes_before)
+  pausing = @failed.unordered().filter(job => numbers.has(job.parcel.number))
+  chosen = @aside.filter(job => numbers.has(job.parcel.number))
+  prove every parcel: Parcel {
+    splits(parcel, @failed.items(), numbers) and splits(parcel, @aside, numbers)
+  } by {
+    filters_split(parcel, @failed.items(), numbers)
+    filters_split(parcel, @aside, numbers)
   }
 
+  @failed.retain(job => not numbers.has(job.parcel.number), comes_before)
+  @aside.retain(job => not numbers.has(job.parcel.number))
+  queue_again(edit @failed, pausing + chosen, now)
   changed.wake_all()
+}
+
+spec fn splits(parcel: Parcel, jobs: [Job], numbers: Set<Int>) -> Bool {
+  jobs_for(parcel, jobs)
+    == jobs_for(parcel, jobs.filter(job => numbers.has(job.parcel.number)))
+      + jobs_for(parcel, jobs.filter(job => not numbers.has(job.parcel.number)))
+}
+
+proof fn filters_split(parcel: Parcel, jobs: [Job], numbers: Set<Int>) {
+  claim splits(parcel, jobs, numbers)
+
+  if jobs.size > 0 { filters_split(parcel, jobs[..jobs.size - 1], numbers) }
+}
+
+fn due_again(job: Job, now: MonotonicTime) -> Job {
+  Job { parcel: job.parcel, due: now, is_retry: true }
+}
+
+fn queue_again(edit queue: Heap<Job>, jobs: [Job], now: MonotonicTime) {
+  proved require is_heap(queue.items(), comes_before)
+  claim is_heap(queue.items(), comes_before)
+  claim every parcel: Parcel {
+    jobs_for(parcel, queue.items()) == jobs_for(parcel, old queue.items()) + jobs_for(parcel, jobs)
+  }
+
+  claim every job in old queue.items() { queue.items().has(job) }
+  claim every job in jobs { queue.items().has(due_again(job, now)) }
+  claim every job in queue.items() { job.is_retry or (old queue.items()).has(job) }
+
+  for at, job in jobs {
+    invariant is_heap(queue.items(), comes_before)
+    invariant every parcel: Parcel {
+      jobs_for(parcel, queue.items())
+        == jobs_for(parcel, old queue.items()) + jobs_for(parcel, jobs[..at])
+    }
+
+    invariant every kept in old queue.items() { queue.items().has(kept) }
+    invariant every done in jobs[..at] { queue.items().has(due_again(done, now)) }
+    invariant every queued in queue.items() { queued.is_retry or (old queue.items()).has(queued) }
+
+    queue.push(due_again(job, now), comes_before)
+  }
 }
 
 pub fn Schedule.is_in_progress(self, number: Int) -> Bool {

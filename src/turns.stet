@@ -30,7 +30,7 @@ pub fn Turn.between_tries(spool: Spool, number: Int) -> Turn? {
   }
 }
 
-pub fn is_being_tried(spool: Spool, number: Int) -> Bool {
+fn is_being_tried(spool: Spool, number: Int) -> Bool {
   file = io.open(spool.turns())
   match Disk.is_locked(file.handle, 2 * number + 1, 1) {
     :locked => true

@@ -26,6 +26,9 @@ pub fn applied_to(take journaled: Ledger, numbers: [Int]) -> Ledger {
   claim identical(result.numbering, journaled.numbering)
   claim every number: Int {
     result.waiting.has(number) == (journaled.waiting.has(number) and not numbers.has(number))
+      and result.written_off.has(number)
+        == (journaled.written_off.has(number)
+          or (journaled.waiting.has(number) and numbers.has(number)))
   }
 
   var ledger = journaled
