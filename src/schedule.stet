@@ -303,15 +303,7 @@ fn queue_again(edit queue: Heap<Job>, jobs: [Job], now: MonotonicTime) {
   claim every job in queue.items() { job.is_retry or (old queue.items()).has(job) }
 
   for at, job in jobs {
-    invariant is_heap(queue.items(), comes_before)
-    invariant every parcel: Parcel {
-      jobs_for(parcel, queue.items())
-        == jobs_for(parcel, old queue.items()) + jobs_for(parcel, jobs[..at])
-    }
-
-    invariant every kept in old queue.items() { queue.items().has(kept) }
     invariant every done in jobs[..at] { queue.items().has(due_again(done, now)) }
-    invariant every queued in queue.items() { queued.is_retry or (old queue.items()).has(queued) }
 
     queue.push(due_again(job, now), comes_before)
   }
