@@ -1449,11 +1449,15 @@ test "a write-off works on a full disk and with a lost file, and survives a powe
   })
 }
 
-test "a run refuses a journal that has lost a parcel that's written off" {
+test "a run refuses a journal that has lost a parcel that's written off or set aside" {
   with_machine(() => {
-    Service.refuse([1])
-    _ = run_command("run spool --max-tries 1 upload", input: "a\n")
-    expect run_command("write-off spool 1 --reason x").exit_code == 0
+    set_first_aside()
+    if each(true, false) {
+      expect run_command("write-off spool 1 --reason x").exit_code == 0
+    } else {
+      remove_file("spool/parcels/0000000001.records")
+    }
+
     write_file("spool/journal", "")
     outcome = run_command("run spool upload", input: "b\n")
     expect outcome.exit_code == 1 and outcome.stderr.contains("1 is missing from the journal")

@@ -18,3 +18,16 @@ wait $run || test $? = 143
 trap - EXIT
 test "$("$PROGRAM" run backlog --jobs 64 cat < /dev/null | sort -n)" = "$(seq 500)"
 manifest_has backlog 'complete through record 500 of 500, with 0 parcels waiting'
+
+# A parcel of several pieces is shown whole, or not at all if its last byte has changed.
+stream | "$PROGRAM" run refused --size 1G --max-tries 1 false 2> log || test $? = 3
+test "$("$PROGRAM" show refused 1 | cksum)" = "$(stream | cksum)"
+printf X | dd of=refused/parcels/0000000001.records bs=1 seek=219999999 conv=notrunc status=none
+if "$PROGRAM" show refused 1 > shown 2> log; then echo 'a changed parcel was shown'; exit 1; fi
+test ! -s shown
+
+# A backlog that's set aside is put back at once, in more than one of a run's batches.
+seq 1100 | "$PROGRAM" run aside --size 1 --jobs 16 --max-tries 1 false 2> log || test $? = 3
+manifest_has aside 'with 1100 set aside and 0 written off'
+"$PROGRAM" retry aside --all
+test "$("$PROGRAM" run aside --jobs 16 cat < /dev/null | sort -n)" = "$(seq 1100)"
