@@ -73,7 +73,8 @@ claim never uses aside.save except [courier.try_job]
 claim never uses requests.send except [operator.retry]
 claim never uses Jobs.finish except [courier.take_job]
 claim never uses attempt.deliver except [courier.take_job]
-claim never uses write_offs.record except [operator.write_off]
+claim never uses write_offs.record except [operator.give_up]
+claim never uses operator.give_up except [operator.write_off]
 
 // Divides a stream of lines into numbered parcels, and pipes each one to a command.
 type Parcels =

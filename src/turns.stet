@@ -20,7 +20,9 @@ pub fn Turn.of(spool: Spool, number: Int) -> Turn? {
 
 // Waits for the turn, but returns none if a try is running.
 pub fn Turn.between_tries(spool: Spool, number: Int) -> Turn? {
-  claim if succeeds and result is not none { last is_being_tried(number: number) returned false }
+  claim if succeeds and result is not none {
+    Turn.of(number: number) returned some(_) and last is_being_tried(number: number) returned false
+  }
 
   loop {
     turn = Turn.of(spool, number)
