@@ -54,4 +54,5 @@
 - If the journal loses whole lines at its end, and their parcels have been delivered, that goes unnoticed, and those numbers are used again.
 - A change to a waiting parcel that keeps its CRC-32 goes unnoticed, and is delivered.
 - `show` checks a parcel before it prints any. If one of over 64 MB is changed while it's being printed, `show` exits with 1 before the last piece, but has printed the others.
+- A process that outlives its try, and has closed descriptor 10, is no longer seen to have its parcel. That can happen only if it can't be killed, or if the run's helper process was killed first.
 - A run of a version that has no `write-off` doesn't know of these commands, so restart it before you use them.
