@@ -1,11 +1,12 @@
 # Notes
 
 ## Open questions about the spec
-- **Should `retry` start the count afresh for a parcel whose try is running?** "Its outcome stands" is taken to mean that the `retry` does nothing to that parcel. If the try then fails, it pauses or is set aside just as it would have been, though `retry` exited with 0.
+- **Should a run's `--header` go on parcels that an earlier run closed?** The ticket says "every parcel that the run hands to the command", but that would break rule 2, and change a size and checksum that the manifest has already told. So a parcel keeps the header that it was closed with, or its lack of one, even if it has never been tried. Deliver the backlog before you drop a wrapper that prints the header.
+- **Which header should a parcel have that a crash left open?** It has no size or checksum yet, so it gets the header of the run that closes it, or none if that run has none. So does a kept part. If you change the columns just then, their records go under the new names.
 
 ## Rules that must always hold
 1. Every accepted record is in exactly one parcel. Parcels are numbered 1, 2, 3 and so on, and each one's range starts right after the last one's, even across a restart.
-2. A parcel that's retried or put back has the same number and the same bytes as before, and never has two tries at once.
+2. A parcel that's retried or put back has the same number and the same bytes as before, header included, whatever that run's `--header`. It never has two tries at once.
 3. A parcel counts as delivered only if its child read every byte and exited with 0, whatever the options.
 4. A parcel stays on disk until its delivery or the operator's write-off has been recorded. A run never writes one off by itself.
 5. The manifest never says that delivery is complete past a record that hasn't been delivered, even if it's set aside or written off.
@@ -17,6 +18,8 @@
 11. Once `write-off` has exited with 0, no command has that parcel or ever gets it, whatever stop, crash or simultaneous `retry` occurs. No parcel is both delivered and written off.
 12. No run tries a parcel that's set aside until `retry` puts it back, whatever that run's options.
 13. `show`, `retry` and `write-off` hold up neither a run's input nor other parcels, even if they're suspended, and never make a starting run refuse the spool.
+14. A header is never counted as a record, and no record is lost to one. No parcel is only a header.
+15. The size and checksum that the command and the manifest are told are those of the bytes that the command gets, header included.
 
 ## Other rules that a user would notice
 - A record is a line, and is accepted once it's written to the spool. A pipe has no way to acknowledge, so the service isn't told.
@@ -30,8 +33,11 @@
 - After a signal, a run reads on for a second, and for up to another to finish a line. That second is enough for some hundreds of KB. The run then closes the open parcel, as `stop`, leaves it for the next run, and keeps any line that's still unfinished. Running commands get 5 s to finish, no new one starts, and the run ends by that signal, even if it has to report that its disk or its input failed. A further SIGINT ends it at once, like a kill.
 - A kept part is no record, so the manifest doesn't count it. A named pipe that has been made again is another pipe, and so is any pipe after a reboot. A file or a terminal never counts as the same input, nor does anything where /proc is hidden. If the same pipe has ended, the part is its last record.
 - A kept part stays on disk until the parcel that it begins is closed, so for that time the disk needs room for it twice. After a kill, it's joined to whatever the same pipe gives next. A run refuses a spool whose kept part has been changed.
+- A header needn't be UTF-8, and may begin with a dash. Until a parcel is delivered or written off, its header is in a file beside its records, and takes room on the disk. If that file is missing or changed, so is the parcel.
+- On a full disk, a parcel that a crash left open takes room for its header from the reserve. If the header is over 16 KB, it waits for other room.
 - Bytes that a command leaves unread count as unwritten, even if they fit in the pipe.
 - For `--max-tries`, a stop has cut a try short if the run interrupted it, or if its command died of SIGTERM, SIGINT or SIGHUP while the run was stopping. A command that exits by itself during a stop counts as usual. One that has timed out hasn't exited by itself, whatever its code.
+- `retry` does nothing to a parcel whose try is running, though it exits with 0. If that try fails, the parcel pauses or is set aside just as it would have been.
 - A parcel that `retry` puts back during a run is a retry, so it leaves the job that's kept for first tries.
 - `show` takes a file with extra bytes at its end as changed, though a try sends the parcel without them.
 - A reason is kept and printed byte for byte, and needn't be UTF-8. The control characters are U+0000 to U+001F and U+007F to U+009F.
@@ -56,3 +62,4 @@
 - `show` checks a parcel before it prints any. If one of over 64 MB is changed while it's being printed, `show` exits with 1 before the last piece, but has printed the others.
 - A process that outlives its try, and has closed descriptor 10, is no longer seen to have its parcel. That can happen only if it can't be killed, or if the run's helper process was killed first.
 - A run of a version that has no `write-off` doesn't know of these commands, so restart it before you use them.
+- A version that has no `--header` takes a parcel that has one as changed, so deliver those before you go back to it.
