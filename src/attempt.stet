@@ -47,9 +47,10 @@ const grace = 2s
 
 const piece_bytes = 64 << 10
 
-// Returns only if the parcel was delivered. `file` has its bytes. `held` stays open until the
-// child and all that it starts are gone, even if this program is killed.
-pub fn deliver(recipient: Recipient, parcel: Parcel, file: io.File, held: io.File) {
+// Returns only if the parcel was delivered. Its bytes are `header`, and then those of `file`.
+// `held` stays open until the child and all that it starts are gone, even if this program is
+// killed.
+pub fn deliver(recipient: Recipient, parcel: Parcel, header: [u8], file: io.File, held: io.File) {
   claim if succeeds {
     feed(parcel: parcel) returned true
       and is_drained returned true
@@ -61,11 +62,11 @@ pub fn deliver(recipient: Recipient, parcel: Parcel, file: io.File, held: io.Fil
   // No child sees any of a file that was damaged while it waited.
   claim before start(_, started, _, _) { started == parcel and verify(parcel: parcel) returned _ }
 
-  verify(parcel, file)
-  stopping.delay_cancel(time_to_finish, () => run_child(recipient, parcel, file, held))
+  verify(parcel, header, file)
+  stopping.delay_cancel(time_to_finish, () => run_child(recipient, parcel, header, file, held))
 }
 
-fn run_child(recipient: Recipient, parcel: Parcel, file: io.File, held: io.File) {
+fn run_child(recipient: Recipient, parcel: Parcel, header: [u8], file: io.File, held: io.File) {
   // Keeping the read end shows afterward whether the child left anything in the pipe.
   (read_end, write_end) = match take Exec.pipe() {
     :ok(reader, writer) => (reader, writer)
@@ -74,7 +75,8 @@ fn run_child(recipient: Recipient, parcel: Parcel, file: io.File, held: io.File)
 
   child = start(recipient, parcel, read_end, held)
   is_written = tasks.limit_waits(recipient.timeout, () => {
-    is_fed = tasks.cancel_when(() => feed(parcel, file, write_end), () => wait_for_exit(child))
+    is_fed =
+      tasks.cancel_when(() => feed(parcel, header, file, write_end), () => wait_for_exit(child))
     wait_for_exit(child)
     is_fed
   }) catch e {
@@ -146,9 +148,11 @@ spec fn matches(parcel: Parcel, bytes: [u8]) -> Bool {
   bytes.size == parcel.bytes and crc.crc32_of(0, bytes) == parcel.crc32
 }
 
-// Reads a parcel's file a piece at a time. `given` is all the pieces so far.
+// Reads a parcel a piece at a time, with its header at the start of the first. `given` is all the
+// pieces so far.
 type Reader {
   parcel: Parcel,
+  header: List<u8>,
   max_piece: Positive = piece_bytes,
   at: Size = 0,
   checksum: u32 = 0,
@@ -156,15 +160,22 @@ type Reader {
 }
   claim @at == @given.size and @checksum == crc.crc32_of(0, @given)
   claim @at < @parcel.bytes or matches(@parcel, @given)
+  claim @at == 0 or @at > @header.size
 
 // Returns none after the last piece, which is held back unless the checksum is right.
 fn Reader.next(edit self, file: io.File) -> List<u8>? {
-  claim @parcel == old @parcel
+  claim @parcel == old @parcel and @header == old @header
   claim if succeeds {
     match result {
       some(piece) => @given == old @given + piece
         and any io.File.read_exact(from, at, _) returned got {
-          from.name == file.name and at == old @at and got == piece
+          from.name == file.name
+            and got is some(records)
+            and if old @at == 0 {
+              at == 0 and piece == @header + records
+            } else {
+              at == old @at - @header.size and piece == records
+            }
         }
       none => @given == old @given and matches(@parcel, @given)
     }
@@ -172,26 +183,31 @@ fn Reader.next(edit self, file: io.File) -> List<u8>? {
 
   left = @parcel.bytes - @at
   if left == 0 { return none }
-  piece = file.read_exact(@at, min(@max_piece, left)) else fail Undelivered.damaged
+  start = max(@at, @header.size)
+  if start >= @parcel.bytes { fail Undelivered.damaged }
+  size = min(@max_piece, @parcel.bytes - start)
+  records = file.read_exact(start - @header.size, size) else fail Undelivered.damaged
+  piece = if @at < start { @header + records } else { records }
   checksum = crc.crc32(@checksum, piece)
   if piece.size == left and checksum != @parcel.crc32 { fail Undelivered.damaged }
   (@at, @checksum, @given) = (@at + piece.size, checksum, proof_only(@given + piece))
   piece
 }
 
-// Fails unless the file has the parcel's bytes.
-fn verify(parcel: Parcel, file: io.File) {
+// Fails unless the header and the file together have the parcel's bytes.
+fn verify(parcel: Parcel, header: [u8], file: io.File) {
   claim never uses files except [files.read]
   claim every contents: List<u8> {
     if succeeds and io.holds(file.name, contents) {
-      contents.size >= parcel.bytes and matches(parcel, contents[..parcel.bytes])
+      header.size < parcel.bytes <= header.size + contents.size
+        and matches(parcel, header + contents[..parcel.bytes - header.size])
     }
   }
 
-  var reader = Reader { parcel }
+  var reader = Reader { parcel, header }
   while reader.next(file) is not none {
     invariant every contents: List<u8> {
-      if io.holds(file.name, contents) { reader.given.is_prefix_of(contents) }
+      if io.holds(file.name, contents) { reader.given.is_prefix_of(header + contents) }
     }
 
     if not tasks.yield_now() { fail Undelivered.interrupted }
@@ -200,17 +216,17 @@ fn verify(parcel: Parcel, file: io.File) {
 
 // Gives the parcel's bytes to `add`, or none of them if the file has anything else. A parcel that
 // fits in one piece is all or nothing even if its file changes meanwhile.
-pub fn copy_out<E>(parcel: Parcel, file: io.File, add: fn([u8]) fails E) {
-  if file.size() != parcel.bytes { fail Undelivered.damaged }
-  verify(parcel, file)
-  var reader = Reader { parcel, max_piece: 64 << 20 }
+pub fn copy_out<E>(parcel: Parcel, header: [u8], file: io.File, add: fn([u8]) fails E) {
+  if header.size + file.size() != parcel.bytes { fail Undelivered.damaged }
+  verify(parcel, header, file)
+  var reader = Reader { parcel, header, max_piece: 64 << 20 }
   while reader.next(file) is some(piece) { add(piece) }
 }
 
 spec fn written() -> [u8] { Net.write.calls.flat_map(call => call.args.bytes) }
 
 // Writes the parcel to the pipe, and returns whether all of it was written.
-fn feed(parcel: Parcel, file: io.File, pipe: net.Conn) -> Bool {
+fn feed(parcel: Parcel, header: [u8], file: io.File, pipe: net.Conn) -> Bool {
   claim if succeeds and result {
     matches(parcel, written()) and every Net.write(_, _) returned answer { answer is :sent }
   }
@@ -223,7 +239,7 @@ fn feed(parcel: Parcel, file: io.File, pipe: net.Conn) -> Bool {
   // A child is never told that its input has ended while it has only a part.
   claim before Net.close(_) { matches(parcel, written()) }
 
-  var reader = Reader { parcel }
+  var reader = Reader { parcel, header }
   while reader.next(file) is some(piece) {
     invariant reader.parcel == parcel and reader.given == written()
 

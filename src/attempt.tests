@@ -10,8 +10,8 @@ with Exec, Scripts = FakeExec.new(),
 // This is more than a pipe holds.
 fn large() -> Text { "record\n".repeat(30_000) }
 
-// Tries a parcel that was closed with `contents`, and whose file now has `stored`.
-fn try_stored(script: Script, contents: Str, stored: Str) {
+// Tries a parcel that was closed with `contents`, and whose files now have `header` and `stored`.
+fn try_stored(script: Script, contents: Str, stored: Str, header: Str = "") {
   Exec.register("upload", script)
   Fs.files["parcel"] = copy stored.bytes
   parcel = Parcel {
@@ -25,7 +25,7 @@ fn try_stored(script: Script, contents: Str, stored: Str) {
   }
 
   recipient = Recipient { command: exec.any_program("upload"), timeout: 1m }
-  deliver(recipient, parcel, io.open("parcel"), held: io.open_to_write("turns"))
+  deliver(recipient, parcel, header, io.open("parcel"), held: io.open_to_write("turns"))
 }
 
 fn try_parcel(script: Script, contents: Str) { try_stored(script, contents, contents) }
@@ -67,6 +67,24 @@ test "a command that can't start is a failure like any other" {
 test "no child is started for a file that has changed" {
   stored = each("a\n", "a\nc\n")
   expect try_stored(Script { steps: [:read_to_end] }, "a\nb\n", stored) fails Undelivered.damaged
+  expect Exec.calls.is_empty()
+}
+
+test "a child gets the header and then the records, whichever is more than a pipe holds" {
+  header = each("id\n", "h".repeat(200_000) + "\n")
+  records = each("a", large())
+  try_stored(Script { steps: [:read_to_end] }, header + records, records, header)
+  expect Exec.stdin_of(0) == header + records
+}
+
+test "no child is started for a header that's lost or changed, or is all of the parcel" {
+  header = each("", "ID\n", "id\n\n", "id\na\n", "id\na\nb\n")
+  expect try_stored(
+    Script { steps: [:read_to_end] },
+    "id\na\n",
+    "a\n",
+    header,
+  ) fails Undelivered.damaged
   expect Exec.calls.is_empty()
 }
 

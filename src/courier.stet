@@ -3,6 +3,7 @@ import io
 import tasks
 import ./aside { Policy, Setback }
 import ./attempt { Recipient, Undelivered }
+import ./headers
 import ./journal
 import ./requests
 import ./room
@@ -40,7 +41,7 @@ fn is_stopping() -> Bool { tasks.is_canceled() }
 
 // The spool has the last word on whether a parcel is tried.
 fn take_job(spool: Spool, recipient: Recipient, policy: Policy, job: Job) {
-  claim before attempt.deliver(_, parcel, _, _) {
+  claim before attempt.deliver(_, parcel, _, _, _) {
     parcel == job.parcel
       and write_offs.has(number: parcel.number) returned false
       and aside.has(number: parcel.number) returned false
@@ -82,7 +83,9 @@ fn postpone(job: Job) { Jobs.postpone(job, Clock.monotonic() + busy_interval) }
 
 // The try is over once this returns, which is before anyone can see its outcome.
 fn deliver(spool: Spool, recipient: Recipient, job: Job, take held: io.File) {
-  attempt.deliver(recipient, job.parcel, io.open(spool.file(job.parcel.number, :records)), held)
+  header = headers.load(spool, job.parcel.number)
+  file = io.open(spool.file(job.parcel.number, :records))
+  attempt.deliver(recipient, job.parcel, header, file, held)
 }
 
 fn try_job(spool: Spool, recipient: Recipient, policy: Policy, job: Job, take held: io.File) {
@@ -141,6 +144,7 @@ fn try_job(spool: Spool, recipient: Recipient, policy: Policy, job: Job, take he
   tasks.uncanceled(forever, () => {
     journal.append(spool, :delivered(number))
     spool.remove(number, :records)
+    spool.remove(number, :header)
     spool.remove(number, :failure)
   })
 

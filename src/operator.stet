@@ -1,6 +1,7 @@
 // What an operator can do to a parcel, with or without a run on the spool.
 import io
 import ./attempt { Undelivered }
+import ./headers
 import ./journal
 import ./ledger { Ledger, Parcel }
 import ./requests
@@ -49,8 +50,9 @@ pub fn show(spool: Spool, number: Int) {
   claim never uses files except [files.read]
 
   parcel = find_waiting(spool, number)
+  header = headers.load(spool, number)
   file = io.open(spool.file(number, :records))
-  io.with_stdout(add => attempt.copy_out(parcel, file, add)) catch Undelivered(_) {
+  io.with_stdout(add => attempt.copy_out(parcel, header, file, add)) catch Undelivered(_) {
     fail Refusal.damaged(number)
   }
 }

@@ -8,12 +8,12 @@ import ./write_offs
 
 // The parcel that was open is left for `open_parcel.salvage`.
 pub fn open_ledger(spool: Spool) -> Ledger {
-  // Nothing of the open parcel is removed, nor a closed one's records unless they were delivered
-  // or written off.
+  // Nothing of the open parcel is removed, nor a closed one's bytes unless they were delivered or
+  // written off.
   claim before Spool.remove(_, number, part, _) {
     any read_journal(_, _) returned ledger {
       number <= ledger.numbering.parcels
-        and not (part is :records | :aside and ledger.waiting.has(number))
+        and not (part is :records | :header | :aside and ledger.waiting.has(number))
     }
   }
 
@@ -62,8 +62,8 @@ fn read_journal(spool: Spool, files: [(Int, Part)]) -> Ledger {
 }
 
 fn is_leftover(ledger: Ledger, number: Int, part: Part) -> Bool {
-  // A parcel keeps its records, and stays set aside, unless it has been delivered or written off.
-  claim if result and part is :records | :aside {
+  // A parcel keeps its bytes, and stays set aside, unless it has been delivered or written off.
+  claim if result and part is :records | :header | :aside {
     number <= ledger.numbering.parcels and not ledger.waiting.has(number)
   }
 

@@ -4,6 +4,7 @@ import io
 // The files that a parcel may have, by their endings.
 pub type Part =
   | records  // its bytes, exactly as they arrived
+  | header   // the line that goes before those, if it has one
   | marks    // while it's open, how to tell how many of those a crash has spared
   | kept     // until it's closed, the start of its first line, if a stop left that unfinished
   | failure  // when and why its last try failed, which only the manifest reads
