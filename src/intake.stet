@@ -2,6 +2,7 @@
 import crc
 import tasks
 import ./cutting { Instant, Splitter, ends_record }
+import ./headers
 import ./journal
 import ./kept_part { KeptPart }
 import ./ledger { Numbering, Parcel, Positive, Reason }
@@ -32,11 +33,12 @@ InputFailed is Shown {
   fn text(self) -> LogLine { "can't read standard input: {@reason}" }
 }
 
-// Whether the parcel's range, size and checksum are those of these bytes.
-spec fn is_label_for(parcel: Parcel, bytes: [u8]) -> Bool {
+// Whether the parcel's range counts just the records in `bytes`, while its size and checksum are
+// those of the header followed by them.
+spec fn is_label_for(parcel: Parcel, header: [u8], bytes: [u8]) -> Bool {
   parcel.last_record - parcel.first_record + 1 == records_in(bytes)
-    and parcel.bytes == bytes.size
-    and parcel.crc32 == crc.crc32_of(0, bytes)
+    and parcel.bytes == header.size + bytes.size
+    and parcel.crc32 == crc.crc32_of(0, header + bytes)
 }
 
 spec fn fits(bytes: [u8], max_bytes: Int) -> Bool {
@@ -50,10 +52,11 @@ spec fn input() -> [u8] {
   Stdin.read.calls.flat_map(call => if call.result is some(:ok(chunk)) { chunk[..] } else { [] })
 }
 
-// `closed` has the bytes of each parcel that this run has closed.
+// `closed` has the records of each parcel that this run has closed.
 type Intake {
   spool: Spool,
   limits: Limits,
+  header: List<u8>,
   numbering: Numbering,
   source: Source?,
   splitter: Splitter = Splitter.new(),
@@ -64,11 +67,11 @@ type Intake {
   // They're the latest parcels to be numbered, and each one's range counts the records in its
   // bytes.
   claim @closed.size <= @numbering.parcels and every at, bytes in @closed {
-    is_label_for(@numbering.history[@numbering.parcels - @closed.size + at], bytes)
+    is_label_for(@numbering.history[@numbering.parcels - @closed.size + at], @header, bytes)
   }
 
   claim if @open is some(open) {
-    open.number == @numbering.parcels + 1 and open.tally.bytes > 0
+    open.number == @numbering.parcels + 1 and open.tally.bytes > 0 and open.tally.header == @header
   }
 
   // A parcel is over the size only if it's a single record.
@@ -98,8 +101,9 @@ spec fn Intake.has_kept_the_rest(self) -> Bool {
 
 // Returns once the input has ended or the task is canceled, and all that was read is in closed
 // parcels, except for a line that a cancel leaves unfinished, which is kept for the next run. A
-// cancel only ends the wait for input, and never interrupts work on the disk.
-pub fn run(spool: Spool, limits: Limits, numbering: Numbering) {
+// cancel only ends the wait for input, and never interrupts work on the disk. Each parcel that it
+// closes begins with `header`.
+pub fn run(spool: Spool, limits: Limits, header: [u8], numbering: Numbering) {
   claim never uses Stdin except [Intake.read_all]
   claim never uses journal.append except [Intake.record]
   claim before Jobs.end_input() { Intake.read_all returned _ }
@@ -114,6 +118,7 @@ pub fn run(spool: Spool, limits: Limits, numbering: Numbering) {
   var intake = Intake {
     spool,
     limits,
+    header,
     numbering,
     source: tasks.uncanceled(forever, source.of_stdin),
   }
@@ -132,9 +137,13 @@ fn Intake.close_salvaged(edit self) {
   claim @open is none
 
   // Salvage rewrites or removes a parcel's files, so it's never given one that's closed.
-  claim before open_parcel.salvage(_, number) { number == old @numbering.parcels + 1 }
+  claim before open_parcel.salvage(_, number, _) { number == old @numbering.parcels + 1 }
 
-  tally = room.wait_for(() => open_parcel.salvage(@spool, @numbering.parcels + 1)) else return
+  // Whatever header the last run left for the next parcel is replaced or removed.
+  number = @numbering.parcels + 1
+  salvaged = room.wait_for(() => open_parcel.salvage(@spool, number, @header))
+  tally = salvaged else return room.wait_for(() => headers.save(@spool, number, []))
+  room.wait_for(() => headers.save(@spool, number, @header))
   @record(tally, :recovery)
 }
 
@@ -313,7 +322,7 @@ fn Intake.store(edit self, records: [u8]) {
   claim @accepted() == if succeeds { old @accepted() + records } else { old @accepted() }
 
   // A closed parcel's file is never opened for writing.
-  claim before OpenParcel.create(_, number, _) { number == old @numbering.parcels + 1 }
+  claim before OpenParcel.create(_, number, _, _) { number == old @numbering.parcels + 1 }
 
   // Records never take the room that's kept for the journal.
   claim before OpenParcel.add(_, _) { room.restore_reserve returned _ }
@@ -323,8 +332,14 @@ fn Intake.store(edit self, records: [u8]) {
     return open.add(records)
   }
 
+  // The header takes its room now, so that a parcel that fills the disk can still be closed.
+  if not @header.is_empty() {
+    room.restore_reserve(@spool)
+    headers.save(@spool, @numbering.parcels + 1, @header)
+  }
+
   // Creating it waits for the disk, and a delivery may give up the reserve meanwhile.
-  var fresh = OpenParcel.create(@spool, @numbering.parcels + 1, read_clocks())
+  var fresh = OpenParcel.create(@spool, @numbering.parcels + 1, @header, read_clocks())
   room.restore_reserve(@spool)
   fresh.add(records)
   @open = fresh
@@ -367,7 +382,7 @@ fn Intake.close(edit self, reason: Reason) {
     old @open is some(open)
       and entry is :closed(parcel)
       and parcel.number == open.number
-      and is_label_for(parcel, open.tally.seen)
+      and is_label_for(parcel, old @header, open.tally.seen)
   }
 
   claim if succeeds {
@@ -383,14 +398,14 @@ fn Intake.close(edit self, reason: Reason) {
 
 // Gives a parcel its range. Its bytes have to be durable already.
 fn Intake.record(edit self, tally: Tally, reason: Reason) {
-  proved require @open is none
+  proved require @open is none and tally.header == @header
   claim @closed == old @closed + [tally.seen]
 
   claim before journal.append(_, entry) {
     entry is :closed(parcel)
       and parcel.number == old @numbering.parcels + 1
       and parcel.first_record == old @numbering.records + 1
-      and is_label_for(parcel, tally.seen)
+      and is_label_for(parcel, old @header, tally.seen)
   }
 
   // No child hears of a parcel whose number or range a crash could still change.

@@ -9,6 +9,7 @@ import tasks
 import ./aside { ExitCode, Policy }
 import ./attempt { Recipient }
 import ./courier
+import ./headers
 import ./intake
 import ./journal
 import ./kept_part
@@ -45,6 +46,7 @@ claim never uses files except [
   write_offs.record,
   io.sync,
   kept_part.save,
+  headers.save,
   OpenParcel.create,
   OpenParcel.add,
   OpenParcel.sync,
@@ -58,6 +60,7 @@ claim never uses io.remove except [Spool.remove, Spool.remove_request, Spool.rem
 // Each of these has a claim on when it makes the call, and for which parcel.
 claim never uses Spool.remove except [
   courier.try_job,
+  headers.save,
   intake.Intake.record,
   open_parcel.salvage,
   operator.give_up,
@@ -69,6 +72,7 @@ claim never uses OpenParcel.create except [intake.Intake.store]
 claim never uses OpenParcel.add except [intake.Intake.store]
 claim never uses open_parcel.salvage except [intake.Intake.close_salvaged]
 claim never uses kept_part.save except [intake.Intake.keep_part]
+claim never uses headers.save except [intake.Intake.store, intake.Intake.close_salvaged]
 claim never uses aside.save except [courier.try_job]
 claim never uses requests.send except [operator.retry]
 claim never uses Jobs.finish except [courier.take_job]
@@ -100,6 +104,7 @@ data Run {
   // set a parcel aside if its command exits with one of these, as in 65,66
   set_aside_on: ExitCodes?,
   max_tries: Positive?,  // set a parcel aside once this many of its tries have failed in this run
+  header: HeaderText?,   // begin each parcel with this line, which is no record
 } where pause <= max_pause, "--pause is longer than --max-pause"
 
 data Manifest {
@@ -117,12 +122,19 @@ data WriteOff {
 Parcels is cli.Cli
 
 Run is cli.Cli {
-  size as "--size BYTES", set_aside_on as "--set-aside-on CODES"
+  size as "--size BYTES", set_aside_on as "--set-aside-on CODES", header as "--header TEXT"
 }
 
 fn is_reason(text: Str) -> Bool {
   1 <= system.raw_name_bytes(text).size <= 200
     and not text.char_list().any(char => Int(char) is 0..=0x1f | 0x7f..=0x9f)
+}
+
+type HeaderText = cli.AnyText
+  where not it.text().is_empty() and not it.text().has('\n'), "can't be empty or have a newline"
+
+fn header_line(option: HeaderText?) -> List<u8> {
+  if option is some(given) { concat([system.raw_name_bytes(given.text()), "\n"]) } else { [] }
 }
 
 type Period = Duration where it > 0s, "has to be longer than 0s"
@@ -189,7 +201,7 @@ fn until_stopped<E>(work: concurrent fn() fails E) {
 
 fn run(spool: Spool, command: Command, options: Run) -> u8 {
   // A run carries on from the journal: with its numbers, and with the parcels that it has waiting.
-  claim before intake.run(_, _, numbering) {
+  claim before intake.run(_, _, _, numbering) {
     any recovery.open_ledger(_) returned found {
       identical(numbering, found.numbering)
         and any schedule_backlog(backlog) returned _ { identical(backlog, found) }
@@ -235,7 +247,7 @@ fn run(spool: Spool, command: Command, options: Run) -> u8 {
 
     until_stopped(() => {
       _ = tasks.all(
-        () => intake.run(spool, limits, ledger.numbering),
+        () => intake.run(spool, limits, header_line(options.header), ledger.numbering),
         () => tasks.each_index(jobs, _ => courier.run(spool, recipient, policy)),
         () => watcher.run(spool),
       )

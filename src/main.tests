@@ -1698,3 +1698,114 @@ test "through any commands and restarts, each parcel's state and tries match a s
     expect last.wait_for_exit(2s) == if fates.has(:set_aside) { 3 } else { 0 }
   })
 }
+
+// Returns each try's number, range, checksum and text, as in "1 1-2 4d19c2a5 id,name\n1,a\n2,b\n".
+fn labeled_batches() -> List<Text> {
+  Service.batches().map(batch => {
+    "{batch.number} {batch.first}-{batch.last} {batch.crc32} {batch.text}"
+  })
+}
+
+test "each parcel begins with the header, which counts in its checksum but not toward --size" {
+  with_machine(() => {
+    command = "run spool --header id,name --size 8 --jobs 1 upload"
+    expect run_command(command, input: "1,a\n2,b\n3,c\n") == CommandResult {}
+    expect labeled_batches()
+      == ["1 1-2 4d19c2a5 id,name\n1,a\n2,b\n", "2 3-3 7686fedd id,name\n3,c\n"]
+    expect run_command("manifest spool").stdout.contains("\n1\t1\t2\t16\t4d19c2a5\t")
+    expect states("--waiting") == ["complete through record 3 of 3, with 0 parcels waiting"]
+    expect files_of(1).is_empty() and files_of(2).is_empty()
+  })
+}
+
+test "a header has no escapes and may be over the size, and a line that equals it is a record" {
+  with_machine(() => {
+    command = "run spool --header 'näme\t\\n' --size 4 --jobs 1 upload"
+    expect run_command(command, input: "a\n\nnäme\t\\n\nz") == CommandResult {}
+    expect labeled_batches() == [
+      "1 1-2 e32d551b näme\t\\n\na\n\n",
+      "2 3-3 9aa5e274 näme\t\\n\nnäme\t\\n\n",
+      "3 4-4 b50c7d6b näme\t\\n\nz",
+    ]
+  })
+}
+
+test "with no records, a header makes no parcel" {
+  with_machine(() => {
+    expect run_command("run spool --header id,name upload") == CommandResult {}
+    expect Exec.calls.is_empty() and parcels().is_empty() and files_of(1).is_empty()
+  })
+}
+
+test "a header that's empty or has a newline is refused before any input is taken" {
+  with_machine(() => {
+    header = each("", "id\nname", "id\n", "\n")
+    outcome = run_command("run spool --header '{header}' upload", input: "1\n")
+    expect outcome.exit_code == 2 and outcome.stderr.contains("--header")
+    expect read_file("spool/journal") is none
+  })
+}
+
+fn header_option(header: Str) -> Text {
+  if header.is_empty() { "" } else { "--header {header.trim()}" }
+}
+
+test "a closed parcel keeps its header, or its lack of one, whatever the next run's is" {
+  with_machine(() => {
+    (first, second) = (each("", "old\n"), each("", "old\n", "newer\n"))
+    Service.refuse([1])
+    process = start_command("run spool --size 4 --max-tries 1 {header_option(first)} upload")
+    process.type_text("a\nb\nc\n")
+    wait(300ms)
+    process.signal(:term)
+    expect process.wait_for_exit(10s) == 143
+    power_loss()
+    Service.refuse([])
+    expect run_command("show spool 1").stdout == first + "a\nb\n"
+    expect run_command("retry spool 1").exit_code == 0
+    expect run_command("run spool {header_option(second)} upload", input: "d\n") == CommandResult {}
+    expect sent(1) == List.filled(2, first + "a\nb\n")
+    expect sent(2) == [first + "c\n"] and sent(3) == [second + "d\n"]
+  })
+}
+
+test "a parcel that a crash left open, or a kept part, gets the header of the run that closes it" {
+  with_machine(() => {
+    (first, second) = (each("", "old\n"), each("", "old\n", "newer\n"))
+    records = each("old\na\n", "half")
+    if records == "half" {
+      stop_after(records, header_option(first))
+    } else {
+      start_command("run spool {header_option(first)} upload").type_text(records)
+      wait(100ms)
+      kill()
+    }
+
+    expect run_command("run spool {header_option(second)} upload") == CommandResult {}
+    expect sent(1) == [second + records]
+    expect parcels() == ["1 1-{records.lines().size} recovery delivered"]
+  })
+}
+
+test "a header that a crash left with no records is no parcel, and joins no later one" {
+  with_machine(() => {
+    write_file("spool/parcels/0000000001.header", "old\n")
+    expect run_command("run spool upload", input: "a\n") == CommandResult {}
+    expect delivered_texts() == ["a\n"]
+  })
+}
+
+test "a parcel whose header is lost or changed is neither sent nor shown, and can be written off" {
+  with_machine(() => {
+    Service.refuse([1])
+    _ = start_with("a\n", "--header id --max-tries 1")
+    path = "spool/parcels/0000000001.header"
+    if each(true, false) { write_file(path, "ID\n") } else { remove_file(path) }
+    outcome = run_command("show spool 1")
+    expect outcome.exit_code == 1 and outcome.stdout.is_empty()
+    expect run_command("retry spool 1").exit_code == 0
+    wait(2s)
+    expect sent(1) == ["id\na\n"] and states()[0].contains("no longer has the bytes")
+    expect run_command("write-off spool 1 --reason x").exit_code == 0 and files_of(1).is_empty()
+  })
+}

@@ -2,7 +2,7 @@
 //
 // A crash can leave half a write at the end of a file, and a power cut can leave zeros or old
 // bytes. So each write of records is followed by a mark, in a second file, of what the parcel then
-// holds.
+// holds. The marks leave out its header, which the next run may change.
 import io
 import ./cutting { Instant }
 import ./spool { Spool }
@@ -15,7 +15,7 @@ pub type OpenParcel {
   records: io.File,
   marks: io.File,
   marks_size: Size = 0,
-  pub readonly tally: Tally = Tally.new(),
+  pub readonly tally: Tally,
 }
 
 // A mark is the parcel's number, its size and its checksum.
@@ -31,10 +31,11 @@ fn mark_of(number: Int, tally: Tally) -> List<u8> {
   mark
 }
 
-pub fn OpenParcel.create(spool: Spool, number: Int, now: Instant) -> OpenParcel {
+pub fn OpenParcel.create(spool: Spool, number: Int, header: [u8], now: Instant) -> OpenParcel {
   claim if succeeds {
     result.number == number
       and result.tally.seen.is_empty()
+      and result.tally.header == header
       and any io.open_to_write(path, _) returned file {
         identical(path, spool.file(number, :records)) and identical(file, result.records)
       }
@@ -43,7 +44,7 @@ pub fn OpenParcel.create(spool: Spool, number: Int, now: Instant) -> OpenParcel 
   // Opening the second file syncs the folder, and so both names.
   marks = io.open_to_write(spool.file(number, :marks), durable: false)
   records = io.open_to_write(spool.file(number, :records))
-  OpenParcel { number, opened: now, records, marks }
+  OpenParcel { number, opened: now, records, marks, tally: Tally.new(header) }
 }
 
 pub fn OpenParcel.size(self) -> Size { @tally.bytes }
@@ -53,6 +54,7 @@ pub fn OpenParcel.size(self) -> Size { @tally.bytes }
 pub fn OpenParcel.add(edit self, records: [u8]) {
   claim @tally.seen == if succeeds { old @tally.seen + records } else { old @tally.seen }
   claim @number == old @number and identical(@records, old @records)
+  claim @tally.header == old @tally.header
 
   // What's counted is what was written, right after the bytes that had been accepted.
   claim if succeeds {
@@ -95,7 +97,9 @@ pub fn OpenParcel.sync(edit self) {
 
 // Makes the parcel's bytes durable, and says what they are.
 pub fn OpenParcel.seal(take self) -> Tally {
-  claim if succeeds { result.seen == @tally.seen }
+  claim if succeeds {
+    result.seen == @tally.seen and result.header == @tally.header
+  }
 
   // The file is cut to just those bytes, and then synced.
   claim if succeeds { io.File.sync returned _ }
@@ -111,14 +115,16 @@ pub fn OpenParcel.seal(take self) -> Tally {
 // Like `seal`, for the parcel that an earlier run left open. It keeps the records that its marks
 // vouch for, and reports any other bytes. If it keeps nothing, it removes the files and returns
 // none.
-pub fn salvage(spool: Spool, number: Int) -> Tally? {
+pub fn salvage(spool: Spool, number: Int, header: [u8]) -> Tally? {
+  claim if succeeds and result is some(tally) { tally.header == header }
+
   // It removes only this parcel's records and marks, and only if one is missing or no mark vouches
   // for a record.
   claim before Spool.remove(_, removed, part, _) {
     removed == number
       and part is :records | :marks
       and (io.exists returned false
-        or any measure_marked(_, _, _) returned tally { tally.bytes == 0 })
+        or any measure_marked(_, _, _, _) returned tally { tally.bytes == 0 })
   }
 
   claim before io.save_with(path, _, _) { identical(path, spool.file(number, :records)) }
@@ -126,14 +132,14 @@ pub fn salvage(spool: Spool, number: Int) -> Tally? {
 
   // It cuts off nothing that a mark vouches for.
   claim before io.File.resize(_, size) {
-    any measure_marked(_, _, _) returned tally { size == tally.bytes }
+    any measure_marked(_, _, _, _) returned tally { size == tally.bytes }
   }
 
   path = spool.file(number, :records)
   marks_path = spool.file(number, :marks)
   if io.exists(path) and io.exists(marks_path) {
     records = io.open(path)
-    tally = measure_marked(number, records, io.open(marks_path))
+    tally = measure_marked(number, header, records, io.open(marks_path))
 
     // This comes first, so that a crash can't leave them dropped and unreported.
     dropped = records.size() - tally.bytes
@@ -165,11 +171,11 @@ fn keep_first_bytes(path: Path, records: io.File, size: Size) {
 }
 
 // Measures the records up to the first mark that doesn't match them.
-fn measure_marked(number: Int, records: io.File, marks: io.File) -> Tally {
+fn measure_marked(number: Int, header: [u8], records: io.File, marks: io.File) -> Tally {
   claim never uses files except [files.read]
-  claim if succeeds { starts_file(result, records) }
+  claim if succeeds { starts_file(result, records) and result.header == header }
 
-  var tally = Tally.new(), at = 0
+  var tally = Tally.new(header), at = 0
   while marks.read_exact(at, mark_bytes) is some(mark) {
     size = mark.be64(8) else panic("a mark has a size")
     if not (tally.bytes < size <= records.size()) { break }
