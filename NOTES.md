@@ -34,7 +34,6 @@
 - A kept part is no record, so the manifest doesn't count it. A named pipe that has been made again is another pipe, and so is any pipe after a reboot. A file or a terminal never counts as the same input, nor does anything where /proc is hidden. If the same pipe has ended, the part is its last record.
 - A kept part stays on disk until the parcel that it begins is closed, so for that time the disk needs room for it twice. After a kill, it's joined to whatever the same pipe gives next. A run refuses a spool whose kept part has been changed.
 - A header needn't be UTF-8, and may begin with a dash. Until a parcel is delivered or written off, its header is in a file beside its records, and takes room on the disk. If that file is missing or changed, so is the parcel.
-- On a full disk, a parcel that a crash left open takes room for its header from the reserve. If the header is over 16 KB, it waits for other room.
 - Bytes that a command leaves unread count as unwritten, even if they fit in the pipe.
 - For `--max-tries`, a stop has cut a try short if the run interrupted it, or if its command died of SIGTERM, SIGINT or SIGHUP while the run was stopping. A command that exits by itself during a stop counts as usual. One that has timed out hasn't exited by itself, whatever its code.
 - `retry` does nothing to a parcel whose try is running, though it exits with 0. If that try fails, the parcel pauses or is set aside just as it would have been.
@@ -46,7 +45,7 @@
 - A command that has to be stopped gets SIGTERM, and SIGKILL 2 s later. If its parcel isn't all written yet, it gets SIGKILL at once.
 - A command shares the run's standard output and error. A command that can't be found is refused at the start. If it goes missing later, that's a failed try.
 - While standard error is full, or has no reader, the run holds back one message and counts the rest. At its end it waits up to a second for room, and then exits without them.
-- While the disk is full, no more input is read, so the service's writes block. Deliveries go on, and make room. The spool keeps 64 KB in reserve for recording them, write-offs, retries and parcels that are set aside, but once that's been given up, another program can take it. Once half of it has gone, a parcel is set aside without its cause.
+- While the disk is full, no more input is read, so the service's writes block. Deliveries go on, and make room. The spool keeps 64 KB in reserve for recording them, write-offs, retries, parcels that are set aside and the header of one that a crash left open, but once that's been given up, another program can take it. Once half of it has gone, a parcel is set aside without its cause.
 - A job takes about ten open files. If the limit leaves too few for `--jobs`, a run says so and uses fewer jobs. With too few for one, it takes no input. They're counted at the start, so a run still exits with 1 if the whole machine runs out of open files later.
 - A parcel whose file is missing or changed isn't sent. It fails each try until the file is restored or it's written off. If the file changes during a try, the command may get some changed bytes, but is killed before it gets the last piece or the end of its input.
 - A run refuses a spool whose journal doesn't know of a parcel that's on disk or written off, or is garbled anywhere but at its end. There it cuts off no more than a crash could have torn: one entry's length, for the open parcel or a waiting one.
@@ -57,6 +56,7 @@
 - A try that hangs keeps its job until `--timeout`, since it can't be told from a slow one. So later parcels wait while first tries hang in every job, or while any try hangs in a run with one job.
 - If `parcels` is killed partway through a parcel, a command that's waiting to read is likely to see a false end of its input before it's killed too. A pipe can't signal an error, so commands have to check `PARCEL_BYTES`.
 - A stop on a full disk waits for room for what it has read. It starts no deliveries that would make any, so it waits until someone else does.
+- After a crash on a full disk, a run whose header is longer than the last one's by about 64 KB or more can't close the open parcel until there's room. It may use up the reserve, and then deliveries wait too.
 - If the journal loses whole lines at its end, and their parcels have been delivered, that goes unnoticed, and those numbers are used again.
 - A change to a waiting parcel that keeps its CRC-32 goes unnoticed, and is delivered.
 - `show` checks a parcel before it prints any. If one of over 64 MB is changed while it's being printed, `show` exits with 1 before the last piece, but has printed the others.

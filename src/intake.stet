@@ -143,7 +143,9 @@ fn Intake.close_salvaged(edit self) {
   number = @numbering.parcels + 1
   salvaged = room.wait_for(() => open_parcel.salvage(@spool, number, @header))
   tally = salvaged else return room.wait_for(() => headers.save(@spool, number, []))
-  room.wait_for(() => headers.save(@spool, number, @header))
+
+  // It may be this parcel that has filled the disk, and then only its delivery would make room.
+  room.use_reserve_for(@spool, () => headers.save(@spool, number, @header))
   @record(tally, :recovery)
 }
 

@@ -1809,3 +1809,46 @@ test "a parcel whose header is lost or changed is neither sent nor shown, and ca
     expect run_command("write-off spool 1 --reason x").exit_code == 0 and files_of(1).is_empty()
   })
 }
+
+test "a parcel that has filled the disk closes with its header, which already has its room" {
+  with_machine(() => {
+    header = "h".repeat(99_999) + "\n"
+    process = start_command("run spool --age 10s {header_option(header)} upload")
+    process.type_text("a\n")
+    wait(500ms)
+    main_host().edit_disk(disk => disk.free_bytes = 0)
+    if each(true, false) {
+      kill()
+      _ = start_command("run spool {header_option(header)} upload")
+    }
+
+    wait(11s)
+    expect sent(1) == [header + "a\n"] and states()[0] == "delivered"
+  })
+}
+
+test "on a full disk, a parcel that a crash left open gets a new header from the reserve" {
+  with_machine(() => {
+    start_filling(["a\n"])
+    kill()
+    main_host().edit_disk(disk => disk.free_bytes = 0)
+    process = start_command("run spool --header id upload", piped_input: "")
+    expect process.wait_for_exit(1m) == 0 and sent(1) == ["id\na\n"]
+  })
+}
+
+test "a header that's larger than the reserve waits for room, while the backlog makes some" {
+  with_machine(() => {
+    (header, record) = ("h".repeat(99_999) + "\n", "x".repeat(199_999) + "\n")
+    Service.refuse([1])
+    start_command("run spool --size 100K upload").type_text(record + "a\n")
+    wait(500ms)
+    kill()
+    main_host().edit_disk(disk => disk.free_bytes = 0)
+    process = start_command("run spool {header_option(header)} upload", piped_input: "")
+    wait(5s)
+    expect process.stderr().contains("waiting for room on the disk") and stored(2) == "a\n"
+    Service.refuse([])
+    expect process.wait_for_exit(1m) == 0 and sent(2) == [header + "a\n"]
+  })
+}
