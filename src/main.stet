@@ -104,8 +104,11 @@ data Run {
   // set a parcel aside if its command exits with one of these, as in 65,66
   set_aside_on: ExitCodes?,
   max_tries: Positive?,  // set a parcel aside once this many of its tries have failed in this run
-  header: HeaderText?,   // begin each parcel with this line, which is no record
-} where pause <= max_pause, "--pause is longer than --max-pause"
+  header: cli.AnyText?,  // begin each parcel with this line, which is no record
+}
+  where pause <= max_pause, "--pause is longer than --max-pause",
+    header is not some(given) or is_header(given.text()),
+    "--header can't be empty or have a newline"
 
 data Manifest {
   waiting: Bool,  // leave out the parcels that have been delivered
@@ -130,10 +133,9 @@ fn is_reason(text: Str) -> Bool {
     and not text.char_list().any(char => Int(char) is 0..=0x1f | 0x7f..=0x9f)
 }
 
-type HeaderText = cli.AnyText
-  where not it.text().is_empty() and not it.text().has('\n'), "can't be empty or have a newline"
+fn is_header(text: Str) -> Bool { not text.is_empty() and not text.has('\n') }
 
-fn header_line(option: HeaderText?) -> List<u8> {
+fn header_line(option: cli.AnyText?) -> List<u8> {
   if option is some(given) { concat([system.raw_name_bytes(given.text()), "\n"]) } else { [] }
 }
 

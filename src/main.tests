@@ -1,4 +1,5 @@
 // These tests run the real main on a simulated machine, whose clock starts just after 09:00.
+import crc
 import exec { Script }
 import file_details
 import sim
@@ -20,7 +21,15 @@ type FakeService {
   slowness: Duration = 0s,
 }
 
-data Batch { number: Int, first: Int, last: Int, crc32: Text, text: Text, at: MonotonicTime }
+data Batch {
+  number: Int,
+  first: Int,
+  last: Int,
+  bytes: Int,
+  crc32: Text,
+  text: Text,
+  at: MonotonicTime,
+}
 
 fn FakeService.receive(edit self, batch: Batch) -> Bool {
   @received.push(batch)
@@ -44,6 +53,7 @@ fn upload() -> u8 {
     number: variable("PARCEL_NUMBER"),
     first: variable("PARCEL_FIRST_RECORD"),
     last: variable("PARCEL_LAST_RECORD"),
+    bytes: variable("PARCEL_BYTES"),
     crc32: copy Str(Env.get("PARCEL_CRC32") else panic("PARCEL_CRC32 isn't set")),
     text: bytes.utf8_lossy(),
     at: Clock.monotonic(),
@@ -536,14 +546,21 @@ test "a full disk holds the input back, and deliveries make room for the rest" {
   })
 }
 
+// In the tests that call this, a header begins with #, and no record does.
+fn without_header(text: Str) -> Str {
+  if text.starts_with("#") { text[text.find_or_end('\n') + 1..] } else { text }
+}
+
 // Checks what the service has against the manifest, and returns each parcel's text.
 fn delivered_texts() -> List<Text> {
   var texts = List<Text>(), records = 0
   for at, row in parcels() {
     tries = Service.batches().filter(batch => batch.number == at + 1)
     text = tries.first()?.text else panic("parcel {at + 1} was never sent")
-    (first, last) = (records + 1, records + text.lines().size)
+    (first, last) = (records + 1, records + without_header(text).lines().size)
     expect tries.all(batch => (batch.first, batch.last, batch.text) == (first, last, text))
+    checksum = Int(crc.crc32(0, text)).hex(8)
+    expect tries.all(batch => batch.bytes == text.size and batch.crc32 == checksum)
     expect row.starts_with("{at + 1} {first}-{last} ") and row.ends_with(" delivered")
     texts.push(text)
     records = last
@@ -578,15 +595,22 @@ table Piece | text: Str {
   several   | "d\nef\r\ng"
 }
 
+table Header | line: Str {
+  absent     | ""
+  short      | "#\n"
+  long       | "#longer,than,any,size\n"
+}
+
 type Pieces = List<Piece> where it.size <= 12
 type SmallSize = Int where 1 <= it <= 16
 
 test "the parcels match a simple model, however the input is split" (
   pieces: Pieces,
   size: SmallSize,
+  header: Header,
 ) {
   with_machine(() => {
-    process = start_command("run spool --size {size} upload")
+    process = start_command("run spool --size {size} {header_option(header.line)} upload")
     for piece in pieces {
       process.type_text(piece.text)
       wait(50ms)
@@ -594,7 +618,8 @@ test "the parcels match a simple model, however the input is split" (
 
     process.close_input()
     expect process.wait_for_exit(1m) == 0
-    expect delivered_texts() == model(pieces.map(piece => piece.text).join(""), size)
+    expect delivered_texts()
+      == model(pieces.map(piece => piece.text).join(""), size).map(text => "{header.line}{text}")
   })
 }
 
@@ -609,28 +634,42 @@ fn check_manifest() {
       panic("a row begins with four numbers")
     }
 
-    expect Service.batches().all(batch => batch.number != number or batch.crc32 == columns[4])
+    expect Service.batches()
+      .all(batch => batch.number != number or (batch.bytes, batch.crc32) == (bytes, columns[4]))
     if columns[7] == "delivered" {
       for record in first..=last { expect Service.has_taken(record) }
     } else {
-      expect through < first and stored(number)?.size == bytes
+      header = read_file("spool/parcels/{number.zero_pad(10)}.header") else ""
+      expect through < first and stored(number)?.size == bytes - header.size
     }
   }
 }
 
 type EarlyParcel = Int where 1 <= it <= 4
-type Event = record | refuse(EarlyParcel) | relent | hang | pause | crash | power_cut | stop
+
+type Event =
+  | record
+  | refuse(EarlyParcel)
+  | relent
+  | hang
+  | pause
+  | crash(Header)
+  | power_cut(Header)
+  | stop(Header)
+
 type Events = List<Event> where it.size <= 16
 type FewJobs = Int where 1 <= it <= 3
 
 test "through failures and restarts, the manifest is true, and a run ends with all delivered" (
   events: Events,
   jobs: FewJobs,
+  first_header: Header,
 ) {
   set_time_limit(120s)
   with_machine(() => {
     command = "run spool --size 4 --jobs {jobs} --timeout 3s --max-pause 4s upload"
-    var process = start_command(command), input = "", refused = List<Int>()
+    var process = start_command("{command} {header_option(first_header.line)}")
+    var header = first_header, closed_with = List<Header>(), input = "", refused = List<Int>()
     wait(100ms)
     for at, event in events {
       match event {
@@ -643,16 +682,20 @@ test "through failures and restarts, the manifest is true, and a run ends with a
         :relent => refused.clear()
         :hang => Exec.register_once("upload", Script { steps: [:sleep(24h)] })
         :pause => wait(3s)
-        :crash => kill()
-        :power_cut => power_loss()
-        :stop => {
+        :crash(_) => kill()
+        :power_cut(_) => power_loss()
+        :stop(_) => {
           process.signal(:term)
           expect process.wait_for_exit(10s) == 143
         }
       }
 
       Service.refuse(refused)
-      if event is :crash | :power_cut | :stop { process = start_command(command) }
+      if event is :crash(next) | :power_cut(next) | :stop(next) {
+        closed_with.grow_to(parcels().size, header)
+        header = next
+        process = start_command("{command} {header_option(header.line)}")
+      }
 
       // This is long enough for a record to be synced.
       wait(1200ms)
@@ -661,8 +704,16 @@ test "through failures and restarts, the manifest is true, and a run ends with a
 
     Service.refuse([])
     process.close_input()
-    expect process.wait_for_exit(10m) == 0 and delivered_texts().join("") == input
+    expect process.wait_for_exit(10m) == 0
+    texts = delivered_texts()
+    expect texts.map(text => copy without_header(text)).join("") == input
     check_manifest()
+
+    // Each parcel has the header of the run that closed it.
+    closed_with.grow_to(texts.size, header)
+    for at, text in texts {
+      expect text == "{closed_with[at].line}{without_header(text)}"
+    }
   })
 }
 
@@ -1850,5 +1901,43 @@ test "a header that's larger than the reserve waits for room, while the backlog 
     expect process.stderr().contains("waiting for room on the disk") and stored(2) == "a\n"
     Service.refuse([])
     expect process.wait_for_exit(1m) == 0 and sent(2) == [header + "a\n"]
+  })
+}
+
+test "whatever fails while the header changes, each parcel has one header and its own records" {
+  set_time_limit(300s)
+  with_machine(() => {
+    // This leaves a parcel that has failed, and one that's open.
+    Service.refuse([1])
+    start_command("run spool --size 4 --header '#old' upload").type_text("a\nb\nc\n")
+    wait(1500ms)
+    kill()
+    Service.refuse([])
+
+    header = each("", "#newer\n")
+    process = simulate(() => {
+      command = "run spool --size 4 {header_option(header)} upload"
+      started = start_command(command, piped_input: "d\n")
+      _ = started.wait_for_exit(20s)
+      started
+    })
+
+    exit_code = ending_of(process)
+    if each(true, false) { power_loss() }
+    check_manifest()
+    closed = parcels().size
+    expect run_command("run spool --header '#last' upload").exit_code == 0
+
+    // A run that was cut short may not have accepted its input.
+    texts = delivered_texts()
+    expect texts.size == 3 or (exit_code != 0 and texts.size == 2)
+    expect texts[0] == "#old\na\nb\n"
+    for at in 1..texts.size {
+      expect texts[at] == "{if at < closed { header } else { "#last\n" }}{["c", "d"][at - 1]}\n"
+    }
+
+    // A power cut may bring back a delivered parcel's files, until the next run.
+    expect run_command("run spool upload") == CommandResult {}
+    for at in 0..3 { expect files_of(at + 1).is_empty() }
   })
 }
