@@ -140,6 +140,10 @@ fn Intake.close_salvaged(edit self) {
   claim before open_parcel.salvage(_, number, _) { number == old @numbering.parcels + 1 }
 
   // Whatever header the last run left for the next parcel is replaced or removed.
+  claim before headers.save(_, number, _) { number == old @numbering.parcels + 1 }
+  claim before Intake.record(_, _, _) { last headers.save(header: old @header) returned _ }
+  claim if succeeds { headers.save returned _ }
+
   number = @numbering.parcels + 1
   salvaged = room.wait_for(() => open_parcel.salvage(@spool, number, @header))
   tally = salvaged else return room.wait_for(() => headers.save(@spool, number, []))
@@ -289,6 +293,7 @@ fn Intake.accept(edit self, records: [u8]) {
     if is_whole_lines(records) { is_whole_lines(tally.seen) }
   }
 
+  claim before Intake.record(intake, _, _) { intake.has_input_ended == old @has_input_ended }
   claim identical(@splitter, old @splitter)
 
   // A disk that has no room for these records may have room for fewer.
@@ -325,9 +330,18 @@ fn Intake.store(edit self, records: [u8]) {
 
   // A closed parcel's file is never opened for writing.
   claim before OpenParcel.create(_, number, _, _) { number == old @numbering.parcels + 1 }
+  claim before headers.save(_, number, header) {
+    old @open is none and number == old @numbering.parcels + 1 and header == old @header
+  }
 
-  // Records never take the room that's kept for the journal.
+  // The header is on disk before the parcel has any records.
+  claim before OpenParcel.create(_, _, header, _) {
+    header == old @header and (header.is_empty() or headers.save returned _)
+  }
+
+  // Records and headers never take the room that's kept for the journal.
   claim before OpenParcel.add(_, _) { room.restore_reserve returned _ }
+  claim before headers.save(_, _, _) { room.restore_reserve returned _ }
 
   if edit @open is some(open) {
     room.restore_reserve(@spool)
@@ -395,12 +409,15 @@ fn Intake.close(edit self, reason: Reason) {
   }
 
   open = @open.take() else return
-  @record(open.seal(), reason)
+  tally = open.seal()
+  prove tally.header == @header
+  @record(tally, reason)
 }
 
 // Gives a parcel its range. Its bytes have to be durable already.
 fn Intake.record(edit self, tally: Tally, reason: Reason) {
   proved require @open is none and tally.header == @header
+  claim @header == old @header
   claim @closed == old @closed + [tally.seen]
 
   claim before journal.append(_, entry) {
@@ -408,6 +425,11 @@ fn Intake.record(edit self, tally: Tally, reason: Reason) {
       and parcel.number == old @numbering.parcels + 1
       and parcel.first_record == old @numbering.records + 1
       and is_label_for(parcel, old @header, tally.seen)
+  }
+
+  // No parcel is only a header.
+  claim before journal.append(_, entry) {
+    entry is :closed(parcel) and parcel.bytes > old @header.size
   }
 
   // No child hears of a parcel whose number or range a crash could still change.
