@@ -57,6 +57,7 @@
 - If `parcels` is killed partway through a parcel, a command that's waiting to read is likely to see a false end of its input before it's killed too. A pipe can't signal an error, so commands have to check `PARCEL_BYTES`.
 - A stop on a full disk waits for room for what it has read. It starts no deliveries that would make any, so it waits until someone else does.
 - After a crash on a full disk, a run whose header is longer than the last one's by about 64 KB or more can't close the open parcel until there's room. It may use up the reserve, and then deliveries wait too.
+- The manifest syncs the journal before it shows the last parcel as waiting, and goes on if the disk refuses. `show` doesn't sync it. So then a power cut can still reopen a parcel that was being closed, and the next run gives it its own header.
 - If the journal loses whole lines at its end, and their parcels have been delivered, that goes unnoticed, and those numbers are used again.
 - A change to a waiting parcel that keeps its CRC-32 goes unnoticed, and is delivered.
 - `show` checks a parcel before it prints any. If one of over 64 MB is changed while it's being printed, `show` exits with 1 before the last piece, but has printed the others.

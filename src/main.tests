@@ -1904,8 +1904,8 @@ test "a header that's larger than the reserve waits for room, while the backlog 
   })
 }
 
-test "whatever fails while the header changes, each parcel has one header and its own records" {
-  set_time_limit(300s)
+// Runs with this header under faults, between two runs that have others.
+fn check_change_to(header: Str) {
   with_machine(() => {
     // This leaves a parcel that has failed, and one that's open.
     Service.refuse([1])
@@ -1914,7 +1914,6 @@ test "whatever fails while the header changes, each parcel has one header and it
     kill()
     Service.refuse([])
 
-    header = each("", "#newer\n")
     process = simulate(() => {
       command = "run spool --size 4 {header_option(header)} upload"
       started = start_command(command, piped_input: "d\n")
@@ -1939,5 +1938,34 @@ test "whatever fails while the header changes, each parcel has one header and it
     // A power cut may bring back a delivered parcel's files, until the next run.
     expect run_command("run spool upload") == CommandResult {}
     for at in 0..3 { expect files_of(at + 1).is_empty() }
+  })
+}
+
+test "whatever fails while the header changes, each parcel has one header and its own records" {
+  set_time_limit(300s)
+  check_change_to("#newer\n")
+}
+
+test "whatever fails once the header is dropped, each parcel has just the bytes that were told" {
+  set_time_limit(300s)
+  check_change_to("")
+}
+
+test "a size and checksum that the manifest has told survive a power cut and a new header" {
+  with_machine(() => {
+    start_filling(["a\n"])
+    kill()
+
+    // This is what a run leaves if it's killed before it has synced the parcel's entry.
+    entry = `{"closed":{"number":1,"first_record":1,"last_record":1,"bytes":2,"crc32":3723141383,`
+      + `"closed_at":"2027-03-01T09:00:00.125Z","closed_by":"age"}}`
+    main_host().run_function(() => {
+      io.sync_tree("spool")
+      io.open_to_write("spool/journal").add("{Int(crc.crc32(0, entry)).hex(8)} {entry}\n")
+    })
+
+    expect run_command("manifest spool").stdout.contains("\n1\t1\t1\t2\tddeaa107\t")
+    power_loss()
+    expect run_command("run spool --header id upload").exit_code == 0 and sent(1) == ["a\n"]
   })
 }

@@ -48,6 +48,14 @@ pub fn print(spool: Spool, only_waiting: Bool) {
   written_off = spool.list_orders(:written_off)
   (journaled, end) = journal.replay(file)
   ledger = write_offs.applied_to(journaled, written_off)
+
+  // The last parcel's entry may not be synced yet. If a power cut took it back, the next run would
+  // close that parcel again, perhaps with another header. A disk that has failed or is read-only
+  // still gets its manifest.
+  if ledger.waiting.has(ledger.numbering.parcels) {
+    io.sync(spool.journal()) catch _ {}
+  }
+
   io.with_stdout(add => {
     add(heading)
     _ = journal.each_entry(file, end, (entry, _) => if entry is :closed(parcel) {
