@@ -64,24 +64,27 @@ The command gets the parcel on its standard input, and the variables `PARCEL_NUM
 - **It has descriptor 10 open,** and needn't do anything with it. That's the lock that shows that its try is still running.
 
 ## What's proved
-The rules are numbered as in NOTES.md, and those that are missing here are only tested. The proofs are about the calls that the program makes. They don't cover what the disk, the system or the command then does, or a crash between two calls. That each rule is given the right options and the true time is only tested.
+The proofs are about the calls that the program makes. They don't cover what the disk, the system or the command then does, or a crash between two calls. These gaps are common to all the rules:
 
-1. **Ranges.** Each parcel gets the next number, and a range that starts right after the last one's, and a run carries on from what it read in the journal. A journal entry that would break this is refused, and no entry that was read is cut off. Telling a torn end of the journal from a damaged one is only tested. Unless the run fails, every byte that it reads goes into exactly one closed parcel, in order, or into the part of a line that it keeps. The range, size and checksum that are journaled are those of the bytes that were written to the parcel's file, except that the size and checksum count any header too. For a parcel that a crash left open, those bytes are the file's first ones. How many of those to keep, saving them again, and reporting the rest are only tested.
-2. **Retries.** A parcel is journaled before it's scheduled, each that the journal has waiting is scheduled at the start of a run, and one that fails is set aside or scheduled again. Then, or when it's put back, it has the same number, range and checksum. That it never has two tries at once rests on locks, which are only tested. The intake never opens or salvages a closed parcel's file, nor replaces or removes its header. Since something else could change it, that a try has the same bytes is checked at run time, by their size and CRC-32. What's proved is that the check can't be skipped: a child is started only after it has passed, and is sent its last byte only if all that it's sent passes too. A change that keeps the CRC-32 wouldn't be noticed.
-3. **Delivery.** Whatever the options, a try succeeds only if the whole parcel was written to the pipe, the pipe was then found empty, and the child exited with 0. Only then is the delivery journaled. The look into the pipe, and noticing leftover processes, are only tested.
-4. **Removal.** A courier removes only its own parcel's files, and its records and header only after journaling its delivery. `write-off` removes only that parcel's files, after saving the write-off durably, and a run never saves one. Recovery removes a closed parcel's records or header only if the journal doesn't have it waiting, or it's listed as written off. It removes the open parcel only if one of its two files is missing, or it found no records there to keep. Nothing else removes a parcel's records, except that clearing away unfinished saves is left to the standard library. That each parcel's files have names of their own is only tested.
-5. **The mark.** "Complete through" is the record just before the first parcel that's waiting, set aside or written off, or the last record if there's none. "Settled through" is the same, but passes those that are written off. Reading the journal, listing the write-offs and printing the manifest are only tested.
-6. **The schedule.** Each parcel that's added to it stays queued, in progress or set aside, exactly once, until its delivery is journaled or it's found written off. It says that the work is done only when none is queued or in progress. It never hands out a parcel early. It hands one out whenever one is due, unless that's a retry that would take the job kept for first tries. While a first try may need that job, retries never have it, given that no more tries run than there are jobs, which is checked at run time. Each pause is longer than the one before, up to the longest, until the parcel is put back. That the input goes on meanwhile is only tested.
-7. **Closing.** A parcel that's filled in this run closes once its records reach the size, goes over it only as a single record, and ends with a newline unless the input has ended or it's a kept part from another input. The rule for time says to close a parcel exactly when it has reached its age or its hour has ended. Asking that rule on time, and not closing a parcel too soon, are only tested.
-8. **Stops.** A stop saves just the bytes that it read and didn't put in a parcel, for the next parcel. Before it reads, the next run takes up the part that it finds for that parcel: as the start of its input, or else as a parcel by itself. Telling whether it reads the same pipe, and the format of the part's file, are only tested.
-9. **Kept parts.** While a run takes input, it removes a kept part only after journaling the parcel that it was kept for. Recovery removes only those of closed parcels. That a part comes through a crash in exactly one parcel is only tested.
+- **Where a rule says that something gets done, that's proved only if no step on the way fails.** If one does, the run may end with input unsaved, or with a try's outcome unrecorded, so that the next run sends that parcel again.
+- **Reading the spool back is only tested.** That covers the journal, headers, kept parts and the list of write-offs. The proofs take what was read as true, so they don't show that a restart or the manifest sees every parcel, or notices damage.
+- That each rule is given the right options and the true time is only tested.
 
-Four more have later numbers:
+The numbers are those of the rules in NOTES.md. Rules 10 and 13 are only tested.
 
-11. **Write-offs.** A courier starts a try only after it has taken the parcel's lock and then found no write-off. `write-off` records one only after it has taken that lock, and found no try running and the parcel still waiting. That the lock is kept for long enough, and keeps other processes out, is only tested.
-12. **Setting aside.** A try starts only for a parcel that wasn't found set aside. A failed try sets its parcel aside, durably, exactly when its exit code is listed or it's the Nth failure and wasn't cut short. Telling how a try ended, and that `retry` reaches a run in time, are only tested.
-14. **Headers.** A parcel's range counts only its records, and none is only a header. The proof of rule 1, that no byte of the input is lost, holds whatever the header. That the header is the option's text and a newline is only tested.
-15. **Size and checksum.** Those that are journaled are of the run's header followed by the parcel's records. That header is saved durably before the parcel gets its first record, or before it's journaled if a crash left it open. What a command is sent is checked against them on every try, as in rule 2. Reading the header back, and putting the size and checksum in the variables and the manifest, are only tested.
+- **Ranges (1).** Each parcel gets the next number, and a range that starts right after the last one's. A run carries on from what it read in the journal. Every byte that it takes from its input goes, in order, into exactly one closed parcel, or is kept as part of a line. A parcel's range counts the records that were written to its file. How much to keep of a parcel that a crash left open, saving that and reporting the rest are only tested.
+- **Retries (2).** A parcel is journaled before it's tried, and a run starts by scheduling each one that's waiting. One that fails is set aside or scheduled again, with the same number, range and checksum. Taking input never changes a closed parcel's records or header. Something else might, so every try checks their size and CRC-32, and that check can't be skipped: it has to pass before the command starts, and again before the command gets the last byte. A change that keeps the CRC-32 isn't noticed. That a parcel never has two tries at once is only tested.
+- **Delivery (3).** Whatever the options, a delivery is journaled only if the whole parcel was written to the pipe, the command exited with 0, and a look into the pipe found it empty. That this look comes last, and so shows that the command read everything, is only tested. So is noticing leftover processes.
+- **Removal (4).** A closed parcel's records and header are removed only after its delivery or its write-off is recorded, and a run never writes one off. A parcel that a crash left open is removed only if one of its files is missing, or no record in it could be verified. That each parcel's files have names of their own is only tested, and clearing away unfinished saves is left to the standard library.
+- **How far delivery is complete (5).** "Complete through" is the record just before the first parcel that's waiting, set aside or written off, or the last record if there's none. "Settled through" is the same, but passes those that are written off. Printing the manifest is only tested.
+- **The schedule (6).** A run forgets no parcel until it's delivered or written off, and never takes its work for done while one is left to try. No parcel is tried early. A free job gets a parcel whenever one is due, except that retries leave the last of several jobs for first tries, while there may be any. So a retry may wait for other retries. That no more tries run than there are jobs is checked at run time. Each pause is longer than the one before, up to `--max-pause`, until `retry` or a new run starts them afresh. That the input goes on meanwhile is only tested.
+- **Closing (7).** A parcel that's filled in this run closes once its records reach `--size`, and goes over that only as a single record. It ends with a newline, unless the input has ended or it's a kept part from another input. It's found due to close exactly when it has reached its age or its hour has ended. Looking at the clock on time, and not closing a parcel too soon, are only tested.
+- **Stops (8).** A stop keeps just the bytes that it read and didn't put in a parcel. Before the next run reads anything, it takes that part as the start of its input, or else as a parcel by itself. Telling whether it reads the same pipe is only tested.
+- **Kept parts (9).** A kept part is removed only after the parcel that it was kept for is journaled. That it comes through a crash in exactly one parcel is only tested.
+- **Write-offs (11).** A try starts only after the run has locked the parcel and then found no write-off. `write-off` records one only after it has taken that lock, and found no try running and the parcel still waiting. That the lock is kept for long enough, and keeps other processes out, is only tested.
+- **Setting aside (12).** A try starts only for a parcel that wasn't found set aside. After a failed try, a parcel is set aside only if the exit code is listed, or it has reached `--max-tries` and a stop didn't cut the try short. In those cases the run saves that durably, and doesn't schedule another try. Telling how a try ended, and all that `retry` does to reach a run or to leave a running try alone, are only tested.
+- **Headers (14).** A header is never counted as a record, no byte of the input is lost to one, and no parcel is only a header. That the header is the option's text and a newline is only tested.
+- **Size and checksum (15).** Those that are journaled are of the header of the run that closed the parcel, followed by the records that were written to its file. That header is saved durably first. Every try is checked against them, as under Retries. Putting them in the variables and the manifest is only tested.
 
 ## What's only tested
 Besides what's named above: the journal's format, recovery after a crash as a whole, the exit code, signals, stopping a child before it sees its input end, a full disk, a full standard error, commands that hang, the limit on open files, and what `show` prints.
