@@ -83,6 +83,25 @@ test "the manifest shows each range, and stops counting at the first gap" {
   })
 }
 
+fn journal_line(entry: Str) -> Text { "{Int(crc.crc32(0, entry)).hex(8)} {entry}\n" }
+
+// The journal's line for a parcel that has just the record "a", as has each one before it.
+fn closed_line(number: Int) -> Text {
+  journal_line(
+    `{"closed":{"number":N,"first_record":N,"last_record":N,"bytes":2,"crc32":3723141383,`.replace(
+      "N",
+      "{number}",
+    ) + `"closed_at":"2027-03-01T09:00:00.125Z","closed_by":"age"}}`
+  )
+}
+
+test "the manifest's numbers are plain digits, however large" {
+  with_machine(() => {
+    write_file("spool/journal", List.filled_by(1200, at => closed_line(at + 1)).join(""))
+    expect states().last() == "complete through record 0 of 1200, with 1200 parcels waiting"
+  })
+}
+
 test "a folder that isn't a spool has no manifest" {
   scenarios.run(main, autostart: false, () => {
     expect run_command("manifest typo") == CommandResult {
@@ -1957,11 +1976,9 @@ test "a size and checksum that the manifest has told survive a power cut and a n
     kill()
 
     // This is what a run leaves if it's killed before it has synced the parcel's entry.
-    entry = `{"closed":{"number":1,"first_record":1,"last_record":1,"bytes":2,"crc32":3723141383,`
-      + `"closed_at":"2027-03-01T09:00:00.125Z","closed_by":"age"}}`
     main_host().run_function(() => {
       io.sync_tree("spool")
-      io.open_to_write("spool/journal").add("{Int(crc.crc32(0, entry)).hex(8)} {entry}\n")
+      io.open_to_write("spool/journal").add(closed_line(1))
     })
 
     expect run_command("manifest spool").stdout.contains("\n1\t1\t1\t2\tddeaa107\t")
