@@ -1696,7 +1696,8 @@ fn model_states(fates: [Fate]) -> List<Text> {
   }
 
   complete = 2 * (fates.find_where(fate => fate is not :delivered) else fates.size)
-  waiting = fates.count(fate => fate.is_open).with_noun("parcel", "parcels")
+  open = fates.count(fate => fate.is_open)
+  waiting = if open == 1 { "1 parcel" } else { "{open} parcels" }
   lines + ["complete through record {complete} of {2 * fates.size}, with {waiting} waiting"]
 }
 

@@ -35,8 +35,9 @@ fn settled_line(ledger: Ledger, causes: Map<Int, Text>) -> Text {
 }
 
 fn summary(ledger: Ledger) -> Text {
+  noun = if ledger.waiting.size == 1 { "parcel" } else { "parcels" }
   "complete through record {ledger.complete_through()} of {ledger.numbering.records}, "
-    + "with {ledger.waiting.size.with_noun("parcel", "parcels")} waiting\n"
+    + "with {ledger.waiting.size} {noun} waiting\n"
 }
 
 pub fn print(spool: Spool, only_waiting: Bool) {
