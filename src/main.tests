@@ -1437,6 +1437,19 @@ test "retry leaves a running try alone, and its outcome stands" {
   })
 }
 
+test "a refusal that comes after a retry and a stop still sets its parcel aside" {
+  with_machine(() => {
+    Exec.register_once("upload", Script { steps: [:read_to_end, :sleep(2s)], code: 65 })
+    process = start_with("a\n", "--set-aside-on 65")
+    expect run_command("retry spool 1") == CommandResult {}
+    wait(500ms)
+    process.signal(:term)
+    expect process.wait_for_exit(10s) == 143
+    expect states()[0] == "set aside: the command exited with 65"
+    expect run_command("run spool upload") == CommandResult { exit_code: 3 } and sent(1).is_empty()
+  })
+}
+
 test "parcels that are put back and hang leave a job for later ones" {
   with_machine(() => {
     Service.refuse([1, 2])
