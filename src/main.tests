@@ -1450,6 +1450,69 @@ test "a refusal that comes after a retry and a stop still sets its parcel aside"
   })
 }
 
+table Ending     | works_for: Duration | code: Int | state: Str {
+  accepts        | 2s                  | 0         | "delivered"
+  refuses        | 2s                  | 1         | refused_state
+  needs_too_long | 1h                  | 1         | "waiting"
+}
+
+data Try { ending: Ending, is_retried: Bool }
+type Tries = List<Try> where 1 <= it.size <= 4
+type Tenths = Int where 0 <= it <= 25
+
+test "whatever was asked during a try, a stop keeps its outcome, or else leaves its parcel waiting" (
+  tries: Tries,
+  header: Header,
+  counts_tries: Bool,
+  stops_after: Tenths,
+) {
+  with_machine(() => {
+    policy = if counts_tries { "--max-tries 1" } else { "--set-aside-on 1" }
+    process = start_with("", "{policy} {header_option(header.line)}")
+    for at, Try { ending, is_retried } in tries {
+      script = Script { steps: [:read_to_end, :sleep(ending.works_for)], code: ending.code }
+      Exec.register_once("upload", script)
+      process.type_text("a\n")
+      wait(100ms)
+      if is_retried {
+        expect run_command("retry spool {at + 1}") == CommandResult {}
+      }
+    }
+
+    wait(100ms * stops_after)
+    process.signal(:term)
+    expect process.wait_for_exit(10s) == 143
+    power_loss()
+    expect states()[..tries.size].map(state => copy state.cut(',').0)
+      == tries.map(tried => copy tried.ending.state)
+  })
+}
+
+test "wherever a stop finds a run, a refusal is kept, and a try that's cut short doesn't count" {
+  set_time_limit(120s)
+  with_machine(() => {
+    process = start_with("", "--max-tries 1 --header id")
+    ending = each(Ending.refuses, Ending.needs_too_long)
+    script = Script { steps: [:read_to_end, :sleep(ending.works_for)], code: ending.code }
+    Exec.register_once("upload", script)
+    operation = each(1..=150)
+    (_, stopped) = sim.pause_at_file_operation(
+      operation,
+      1h,
+      () => {
+        process.type_text("a\n")
+        wait(2200ms)
+      },
+      _ => process.signal(:term),
+    )
+
+    if operation == 150 { expect stopped is none }  // So no operation was left out.
+    if stopped is none { return }
+    expect process.wait_for_exit(10s) == 143
+    expect states()[0].starts_with(if Exec.calls.is_empty() { "waiting" } else { ending.state })
+  })
+}
+
 test "parcels that are put back and hang leave a job for later ones" {
   with_machine(() => {
     Service.refuse([1, 2])
