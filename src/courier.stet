@@ -120,7 +120,7 @@ fn try_job(spool: Spool, recipient: Recipient, policy: Policy, job: Job, take he
 
     setback = match e {
       Undelivered(cause) => setback_of(cause, is_stopping())
-      io.Error(_) => Setback.other
+      io.Error(failure) => if failure.reason is :canceled { :cut_short } else { :other }
     }
 
     if policy.sets_aside(setback, job.failures) {

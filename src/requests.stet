@@ -3,6 +3,7 @@
 //
 // A request never overrules an `aside` file. It only makes the run look at the parcel again.
 import io
+import tasks
 import ./room
 import ./spool { Spool }
 
@@ -33,9 +34,10 @@ fn send_one(spool: Spool, number: Int) {
   }
 }
 
-// Removes this parcel's request, and returns whether there was one. No other task runs meanwhile.
+// Removes this parcel's request, even during a stop, and returns whether there was one. No other
+// task runs meanwhile.
 pub fn collect(spool: Spool, number: Int) -> Bool {
   if not io.exists(spool.order(number, :retry)) { return false }
-  spool.remove_request(number)
+  tasks.uncanceled(forever, () => spool.remove_request(number))
   true
 }
