@@ -43,6 +43,25 @@ run=
 seq -f 'parcels: parcel %g failed: the try was interrupted; trying again in the next run' 4 > expected
 sort log | diff expected -
 
+# A service manager signals the run and then its commands. The run is held up, so that it finds both
+# at once.
+seq 4 | "$PROGRAM" run managed --size 1 --max-tries 1 -- sh -c 'echo $$ >> pids; exec sleep 60' 2> log &
+run=$!
+have_started() { test -e pids && test "$(wc -l < pids)" = 4; }
+wait_for have_started
+kill -STOP $run
+kill $run $(cat pids)
+sleep 0.1
+kill -CONT $run
+wait $run || test $? = 143
+run=
+test "$("$PROGRAM" run managed cat < /dev/null | sort)" = "$(seq 4)"
+
+# A command that's killed by the same signal, with no stop, has failed.
+echo a | "$PROGRAM" run unmanaged --max-tries 1 -- sh -c 'cat; kill $$' > received 2> log || test $? = 3
+echo a | cmp - received
+echo 'parcels: parcel 1 set aside: the command was killed by signal 15' | diff - log
+
 # Whatever the signal, the kind of input and the length of its lines, a stop takes whole lines from
 # a busy stream, and leaves the others.
 cat > stop_busy.py <<'END'
