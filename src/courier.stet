@@ -9,6 +9,7 @@ import ./requests
 import ./room
 import ./schedule { Job, Jobs }
 import ./spool { Spool }
+import ./stopping { Stop }
 import ./turns { Turn }
 import ./write_offs
 
@@ -16,19 +17,19 @@ import ./write_offs
 const busy_interval = 100ms
 
 // Returns once the input has ended and no parcel is left to try, or when it's canceled.
-pub fn run(spool: Spool, recipient: Recipient, policy: Policy) {
-  claim if succeeds { Jobs.next returned :all_done or is_stopping returned true }
+pub fn run(spool: Spool, recipient: Recipient, policy: Policy, stop: Stop) {
+  claim if succeeds { Jobs.next returned :all_done or Stop.has_come returned true }
 
   // Each job that the schedule hands out is taken up.
   claim after Jobs.next(_) returned :start(given) { take_job(job: given) called }
 
-  while not is_stopping() {
+  while not stop.has_come() {
     match Jobs.next(Clock.monotonic()) {
       :start(job) => {
-        take_job(spool, recipient, policy, job)
+        take_job(spool, recipient, policy, stop, job)
 
         // A long backlog may have no parcel that needs a try.
-        if not is_stopping() { _ = tasks.yield_now() }
+        if not stop.has_come() { _ = tasks.yield_now() }
       }
       :wait(time) => _ = schedule.changed.wait(time)
       :all_done => return
@@ -36,11 +37,8 @@ pub fn run(spool: Spool, recipient: Recipient, policy: Policy) {
   }
 }
 
-// A claim can name this, though not the call that it makes.
-fn is_stopping() -> Bool { tasks.is_canceled() }
-
 // The spool has the last word on whether a parcel is tried.
-fn take_job(spool: Spool, recipient: Recipient, policy: Policy, job: Job) {
+fn take_job(spool: Spool, recipient: Recipient, policy: Policy, stop: Stop, job: Job) {
   claim before attempt.deliver(_, parcel, _, _, _) {
     parcel == job.parcel
       and write_offs.has(number: parcel.number) returned false
@@ -60,7 +58,7 @@ fn take_job(spool: Spool, recipient: Recipient, policy: Policy, job: Job) {
 
   // It's tried unless it's written off or set aside, or another process has it.
   claim if succeeds {
-    (any try_job(_, _, _, tried, _) returned _ { tried == job or tried == job.afresh() })
+    (any try_job(_, _, _, _, tried, _) returned _ { tried == job or tried == job.afresh() })
       or (write_offs.has returned true and Jobs.finish(job: job) called)
       or (aside.has returned true and Jobs.set_aside(job: job) called)
       or ((Turn.of returned none or turns.begin_try returned none)
@@ -68,7 +66,7 @@ fn take_job(spool: Spool, recipient: Recipient, policy: Policy, job: Job) {
   }
 
   // Only a request starts its pauses and its count afresh.
-  claim before try_job(_, _, _, tried, _) { tried == job or requests.collect returned true }
+  claim before try_job(_, _, _, _, tried, _) { tried == job or requests.collect returned true }
 
   number = job.parcel.number
   _turn = Turn.of(spool, number) else return postpone(job)
@@ -76,7 +74,7 @@ fn take_job(spool: Spool, recipient: Recipient, policy: Policy, job: Job) {
   if aside.has(spool, number) { return Jobs.set_aside(job) }
   held = turns.begin_try(spool, number) else return postpone(job)
   is_requested = requests.collect(spool, number)
-  try_job(spool, recipient, policy, if is_requested { job.afresh() } else { job }, held)
+  try_job(spool, recipient, policy, stop, if is_requested { job.afresh() } else { job }, held)
 }
 
 fn postpone(job: Job) { Jobs.postpone(job, Clock.monotonic() + busy_interval) }
@@ -88,7 +86,14 @@ fn deliver(spool: Spool, recipient: Recipient, job: Job, take held: io.File) {
   attempt.deliver(recipient, job.parcel, header, file, held)
 }
 
-fn try_job(spool: Spool, recipient: Recipient, policy: Policy, job: Job, take held: io.File) {
+fn try_job(
+  spool: Spool,
+  recipient: Recipient,
+  policy: Policy,
+  stop: Stop,
+  job: Job,
+  take held: io.File,
+) {
   // A delivery is recorded only once it has happened, and until then the parcel stays on disk.
   claim before journal.append(_, entry) {
     entry == :delivered(job.parcel.number) and attempt.deliver(parcel: job.parcel) returned _
@@ -119,7 +124,7 @@ fn try_job(spool: Spool, recipient: Recipient, policy: Policy, job: Job, take he
     _ = requests.collect(spool, number)
 
     setback = match e {
-      Undelivered(cause) => setback_of(cause, is_stopping())
+      Undelivered(cause) => setback_of(cause, stop.has_come())
       io.Error(failure) => if failure.reason is :canceled { :cut_short } else { :other }
     }
 
@@ -136,7 +141,7 @@ fn try_job(spool: Spool, recipient: Recipient, policy: Policy, job: Job, take he
 
     note_failure(spool, number, "{e}")
     pause = Jobs.retry(job, Clock.monotonic())
-    plan: LogLine = if tasks.is_canceled() { "the next run" } else { "{pause}" }
+    plan: LogLine = if stop.has_come() { "the next run" } else { "{pause}" }
     Log.line("parcels: parcel {number} failed: {e}; trying again in {plan}")
     return
   }

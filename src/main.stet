@@ -3,7 +3,6 @@ import exec
 import file_changes
 import io
 import settings
-import sockets
 import system
 import tasks
 import ./aside { ExitCode, Policy }
@@ -24,6 +23,7 @@ import ./requests
 import ./room
 import ./schedule { Jobs, Pauses, Schedule }
 import ./spool { Spool }
+import ./stopping
 import ./turns
 import ./watcher
 import ./write_offs
@@ -181,26 +181,6 @@ fn schedule_backlog(ledger: Ledger) {
   for parcel in ledger.waiting.values() { Jobs.add(parcel, now) }
 }
 
-// A signal cancels `work`, and the program ends by that signal once main returns. There's no limit
-// on the time to stop, since giving up would lose input that has been read.
-//
-// The work runs beside `until_signal`. Inside it, each read of standard input after a signal takes
-// a millisecond, and the intake finishes its last line a byte at a time.
-fn until_stopped<E>(work: concurrent fn() fails E) {
-  _ = tasks.all(
-    () => {
-      (_, received) = sockets.until_signal([:int, :term, :hup], forever, () => tasks.sleep(forever))
-      if received is some(signal) { Signals.exit_with_signal(signal) }
-      tasks.cancel_siblings()
-    },
-    () => {
-      _ = tasks.sleep(0s)  // No input is read before the signals are caught.
-      work()
-      tasks.cancel_siblings()
-    },
-  )
-}
-
 fn run(spool: Spool, command: Command, options: Run) -> u8 {
   // A run carries on from the journal: with its numbers, and with the parcels that it has waiting.
   claim before intake.run(_, _, _, numbering) {
@@ -247,10 +227,10 @@ fn run(spool: Spool, command: Command, options: Run) -> u8 {
   with Jobs = Schedule.new(Pauses { first: options.pause, longest: options.max_pause }, jobs) {
     schedule_backlog(ledger)
 
-    until_stopped(() => {
+    stopping.until_stopped(stop => {
       _ = tasks.all(
         () => intake.run(spool, limits, header_line(options.header), ledger.numbering),
-        () => tasks.each_index(jobs, _ => courier.run(spool, recipient, policy)),
+        () => tasks.each_index(jobs, _ => courier.run(spool, recipient, policy, stop)),
         () => watcher.run(spool),
       )
     })
