@@ -1610,6 +1610,48 @@ test "a run refuses a journal that has lost a parcel that's written off or set a
   })
 }
 
+const other_commands = [
+  "manifest spool",
+  "manifest spool --waiting",
+  "show spool 2",
+  "retry spool 1",
+  "retry spool --all",
+  "write-off spool 1 --reason x",
+]
+
+test "no command takes a parcel that the journal has lost for one that never was" {
+  with_machine(() => {
+    Service.refuse([2])
+    (options, cut) = (each("--max-tries 1", "--pause 1m"), each(10, closed_line(2).size + 1))
+    process = start_with("a\n", options)
+    process.type_text("b\n")
+    wait(300ms)
+    kill()
+    whole = read_file("spool/journal") else panic("there's no journal")
+    write_file("spool/journal", whole[..whole.size - cut])
+    before = all_files()
+    for command in other_commands {
+      expect run_command(command) == CommandResult {
+        exit_code: 1,
+        stderr: "parcels: the spool is damaged: parcel 2 is missing from the journal\n",
+      }
+    }
+
+    expect all_files() == before
+  })
+}
+
+test "an entry that a crash has torn is no damage, while its parcel is still open" {
+  with_machine(() => {
+    expect run_command("run spool upload", input: "a\n").exit_code == 0
+    start_filling(["b78\n"])
+    kill()
+    whole = read_file("spool/journal") else panic("there's no journal")
+    write_file("spool/journal", whole + closed_line(2)[..140])
+    expect states() == ["delivered", "complete through record 1 of 1, with 0 parcels waiting"]
+  })
+}
+
 expect ["x", "x".repeat(200), "é".repeat(100), "-\"a\" \\ ~\u{a0}"].all(is_reason)
 expect not ["", "x".repeat(201), "é".repeat(101), "a\tb", "a\n", "\u{7f}", "\u{85}"].any(is_reason)
 
