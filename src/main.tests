@@ -1641,6 +1641,99 @@ test "no command takes a parcel that the journal has lost for one that never was
   })
 }
 
+type Loss = bytes(u8) | lines(LineCount) | garbled(LineCount, Garbling) | the_file
+
+fn lose_from_journal(loss: Loss) {
+  whole = read_file("spool/journal") else panic("there's no journal")
+  lines = whole.lines()
+  match loss {
+    :bytes(count) => write_file("spool/journal", whole[..max(whole.size - count, 0)])
+    :lines(count) | :garbled(count, _) => {
+      kept = max(lines.size - count, 0)
+      var text = lines[..kept].map(line => "{line}\n").join("")
+      if loss is :garbled(_, garbling) {
+        for line in lines[kept..] { text.add(garble(line, garbling)) }
+      }
+
+      write_file("spool/journal", text)
+    }
+    :the_file => remove_file("spool/journal")
+  }
+}
+
+type Fates = List<Fate> where 1 <= it.size <= 3
+
+test "whatever the journal loses, the manifest hides no parcel, and commands agree with a run" (
+  fates: Fates,
+  leaves_open: Bool,
+  loss: Loss,
+) {
+  set_time_limit(120s)
+  with_machine(() => {
+    process = start_command("run spool --size 4 --pause 1m --set-aside-on 65 upload")
+    for at, fate in fates {
+      code = match fate {
+        :delivered => 0
+        :set_aside => 65
+        :waiting | :written_off => 1
+      }
+
+      Exec.register_once("upload", Script { steps: [:read_to_end], code })
+      process.type_text("a\nb\n")
+      wait(200ms)
+      if fate is :written_off { _ = run_command("write-off spool {at + 1} --reason x") }
+    }
+
+    if leaves_open { process.type_text("o\n") }
+    wait(200ms)
+    kill()
+    lose_from_journal(loss)
+    before = all_files()
+
+    manifest = run_command("manifest spool")
+    for at, fate in fates {
+      if fate.is_open and manifest.exit_code == 0 {
+        expect manifest.stdout.contains("\n{at + 1}\t")
+      }
+    }
+
+    outcomes = other_commands.map(command => run_command(command))
+    is_unchanged = all_files() == before
+    said = run_command("run spool upload").stderr
+    for outcome in outcomes {
+      if said.contains("missing from the journal") {
+        expect outcome == CommandResult { exit_code: 1, stderr: said } and is_unchanged
+      } else {
+        expect not outcome.stderr.contains("missing from the journal")
+      }
+    }
+  })
+}
+
+test "wherever the manifest is suspended, what a run does meanwhile is no damage" {
+  with_machine(() => {
+    Service.refuse([1, 2])
+    process = start_command("run spool --size 4 --max-tries 1 upload")
+    process.type_text("a\nb\nc\n")
+    wait(300ms)
+    (more, operation) = (each("d\n", "d\ne\nf\ng\n"), each(1..=50))
+    (outcome, resumed) = sim.pause_at_file_operation(
+      operation,
+      1h,
+      () => run_command("manifest spool"),
+      _ => {
+        // The pause has caught the run too.
+        process.signal(:kill)
+        start_command("run spool --size 4 --max-tries 1 upload").type_text(more)
+        wait(500ms)
+      },
+    )
+
+    if operation == 50 { expect resumed is none }  // So no operation was left out.
+    expect outcome.exit_code == 0 and outcome.stdout.contains(refused_state)
+  })
+}
+
 test "an entry that a crash has torn is no damage, while its parcel is still open" {
   with_machine(() => {
     expect run_command("run spool upload", input: "a\n").exit_code == 0
