@@ -2,7 +2,7 @@
 import io
 import ./ledger { Positive }
 import ./room
-import ./spool { Spool }
+import ./spool { Part, Spool }
 
 pub type ExitCode = Int where 1 <= it <= 255
 
@@ -40,10 +40,9 @@ pub fn save(spool: Spool, number: Int, cause: Str) {
   })
 }
 
-// Returns the cause for each parcel that has such a file.
-pub fn causes(spool: Spool) -> Map<Int, Text> {
+// Returns the cause for each parcel that has such a file among `files`.
+pub fn causes(spool: Spool, files: [(Int, Part)]) -> Map<Int, Text> {
   var found = Map<Int, Text>()
-  files = spool.list() catch io.Error { reason: :missing, .. } { return found }
   for (number, part) in files {
     if part is not :aside { continue }
     cause = io.read(spool.file(number, :aside)) catch io.Error { reason: :missing, .. } { continue }

@@ -24,6 +24,7 @@ import ./room
 import ./schedule { Jobs, Pauses, Schedule }
 import ./spool { Spool }
 import ./stopping
+import ./traces
 import ./turns
 import ./watcher
 import ./write_offs
@@ -79,6 +80,9 @@ claim never uses Jobs.finish except [courier.take_job]
 claim never uses attempt.deliver except [courier.take_job]
 claim never uses write_offs.record except [operator.give_up]
 claim never uses operator.give_up except [operator.write_off]
+
+// These two check the journal against the spool's files, and nothing else reads it.
+claim never uses journal.replay except [recovery.read_journal, traces.read_spool]
 
 // Divides a stream of lines into numbered parcels, and pipes each one to a command.
 type Parcels =

@@ -6,6 +6,7 @@ import ./aside
 import ./journal
 import ./ledger { Ledger, Parcel }
 import ./spool { Spool }
+import ./traces { Reading }
 import ./write_offs
 
 const heading = "parcel\tfirst\tlast\tbytes\tcrc32\tclosed_at\tclosed_by\tstate\n"
@@ -41,14 +42,10 @@ fn summary(ledger: Ledger) -> Text {
 }
 
 pub fn print(spool: Spool, only_waiting: Bool) {
-  // The journal is read twice, so that a long history needn't fit in memory.
-  file = io.open(spool.journal())
-
   // In this order, a parcel that moves on meanwhile is shown in a state that it has had.
-  causes = aside.causes(spool)
-  written_off = spool.list_orders(:written_off)
-  (journaled, end) = journal.replay(file)
-  ledger = write_offs.applied_to(journaled, written_off)
+  files = spool.list()
+  causes = aside.causes(spool, files)
+  Reading { ledger, journal: file, end } = traces.read_spool(spool, files)
 
   // The last parcel's entry may not be synced yet. If a power cut took it back, the next run would
   // close that parcel again, perhaps with another header. A disk that has failed or is read-only
@@ -59,6 +56,8 @@ pub fn print(spool: Spool, only_waiting: Bool) {
 
   io.with_stdout(add => {
     add(heading)
+
+    // The journal is read again, so that a long history needn't fit in memory.
     _ = journal.each_entry(file, end, (entry, _) => if entry is :closed(parcel) {
       if ledger.waiting.has(parcel.number) {
         add(row(parcel, waiting_state(spool, parcel, causes)))

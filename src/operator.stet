@@ -2,10 +2,10 @@
 import io
 import ./attempt { Undelivered }
 import ./headers
-import ./journal
 import ./ledger { Ledger, Parcel }
 import ./requests
 import ./spool { Part, Spool }
+import ./traces
 import ./turns { Turn }
 import ./write_offs
 
@@ -28,10 +28,7 @@ pub Refusal is Shown {
   }
 }
 
-fn read_ledger(spool: Spool) -> Ledger {
-  (journaled, _) = journal.replay(io.open(spool.journal()))
-  write_offs.applied_to(journaled, spool.list_orders(:written_off))
-}
+fn read_ledger(spool: Spool) -> Ledger { traces.read_spool(spool, spool.list()).ledger }
 
 // Fails unless the parcel is waiting or set aside.
 fn find_waiting(spool: Spool, number: Int) -> Parcel {

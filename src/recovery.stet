@@ -1,9 +1,10 @@
 // Brings the spool's files into line with its journal, however the last run ended.
 import file_changes
 import io
-import ./journal { Damaged }
+import ./journal
 import ./ledger { Ledger }
 import ./spool { Part, Spool }
+import ./traces { Traces }
 import ./write_offs
 
 // The parcel that was open is left for `open_parcel.salvage`.
@@ -44,21 +45,19 @@ fn read_journal(spool: Spool, files: [(Int, Part)]) -> Ledger {
     }
   }
 
-  // Whoever recorded one may not have synced it yet, and this run will remove that parcel's files.
-  written_off = spool.list_orders(:written_off)
-  if not written_off.is_empty() { io.sync(spool.top) }
+  traces = Traces.find(spool, files)
+
+  // Whoever recorded a write-off may not have synced it yet, and this run will remove that parcel's
+  // files.
+  if not traces.written_off.is_empty() { io.sync(spool.top) }
 
   journaled = journal.recover(spool, (found, junk) => {
-    check_nothing_is_forgotten(spool, files, found)
-    if written_off.last() is some(number) and number > found.numbering.parcels {
-      fail forgotten(number)
-    }
-
+    traces.check(found)
     has_open_parcel = files.has((found.numbering.parcels + 1, :records))
     journal.check_torn_end(found, junk, has_open_parcel)
   })
 
-  write_offs.applied_to(journaled, written_off)
+  write_offs.applied_to(journaled, traces.written_off)
 }
 
 fn is_leftover(ledger: Ledger, number: Int, part: Part) -> Bool {
@@ -68,23 +67,4 @@ fn is_leftover(ledger: Ledger, number: Int, part: Part) -> Bool {
   }
 
   number <= ledger.numbering.parcels and (part is :marks | :kept or not ledger.waiting.has(number))
-}
-
-// If the journal has lost its end, going on would give out numbers again and overwrite parcels.
-fn check_nothing_is_forgotten(spool: Spool, files: [(Int, Part)], ledger: Ledger) {
-  next = ledger.numbering.parcels + 1
-  for (number, part) in files {
-    // Only closing a parcel leaves it with records and no marks.
-    is_forgotten = number > next
-      or (number == next and part is :aside)
-      or (number == next
-        and part is :records
-        and not files.has((next, :marks))
-        and io.open(spool.file(next, :records)).size() > 0)
-    if is_forgotten { fail forgotten(number) }
-  }
-}
-
-fn forgotten(number: Int) -> Damaged {
-  Damaged { problem: "parcel {number} is missing from the journal" }
 }

@@ -62,9 +62,13 @@ pub fn Spool.lock(self) -> io.Lock? {
   io.lock("{@top}/lock", 0s) catch io.Error { reason: :busy, .. } { return none }
 }
 
+fn names_in(folder: Path) -> List<Text> {
+  io.list_names(folder) catch io.Error { reason: :missing, .. } { [] }
+}
+
 // Lists the files of all the parcels. Anything else in the folder is passed over.
 pub fn Spool.list(self) -> List<(Int, Part)> {
-  io.list_names(@parcels()).filter_map(name => {
+  names_in(@parcels()).filter_map(name => {
     (digits, ending) = name.cut('.')
     (try digits.parse_digits(10), try Part.from_name(try ending))
   })
@@ -73,5 +77,5 @@ pub fn Spool.list(self) -> List<(Int, Part)> {
 // Lists the parcels that have this order, from the first on.
 pub fn Spool.list_orders(self, order: Order) -> List<Int> {
   start = "{order.name}."
-  io.list_names(@top).filter_map(name => (try name.strip_prefix(start)).parse_digits(10)).sorted()
+  names_in(@top).filter_map(name => (try name.strip_prefix(start)).parse_digits(10)).sorted()
 }

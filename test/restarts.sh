@@ -32,6 +32,18 @@ exec 4< pipe 3>&-
 cat out/* | cmp - input
 manifest_has spool 'complete through record 300000 of 300000'
 
+# The manifest never takes a busy run's files for damage.
+seq 1500 | "$PROGRAM" run busy --size 1 --pause 1m -- sh -c 'cat > /dev/null; exit $((PARCEL_NUMBER % 2))' 2> log &
+run=$!
+wait_for test -e busy/journal
+while :; do
+  "$PROGRAM" manifest busy > manifest
+  if grep -qF ' of 1500,' manifest; then break; fi
+  kill -0 $run
+done
+kill -9 $run
+wait $run || true
+
 # A kill takes the child with it, and the next run delivers both its parcel and the open one.
 rm out/*
 exec 3<> pipe
