@@ -26,17 +26,20 @@ pub fn Policy.sets_aside(self, setback: Setback, failures: Size) -> Bool {
   @max_tries is some(most) and failures >= most - 1
 }
 
-pub fn has(spool: Spool, number: Int) -> Bool { io.exists(spool.file(number, :aside)) }
+pub fn has(spool: Spool, number: Int) -> Bool { spool.top.exists(spool.file(number, :aside)) }
 
 // Sets a parcel aside durably. That frees no room, so if the disk is full and the reserve is
 // running low, it leaves the file empty. Otherwise an outage could use up the room that deliveries
 // and write-offs need.
 pub fn save(spool: Spool, number: Int, cause: Str) {
-  claim before io.save(path, _, durable) { identical(path, spool.file(number, :aside)) and durable }
-  claim if succeeds { io.save returned _ }
+  claim before io.Folder.save(_, path, _, _, durable) {
+    path == spool.file(number, :aside) and durable
+  }
+
+  claim if succeeds { io.Folder.save returned _ }
 
   room.use_reserve_for(spool, () => {
-    io.save(spool.file(number, :aside), if room.is_running_low(spool) { "" } else { cause })
+    spool.top.save(spool.file(number, :aside), if room.is_running_low(spool) { "" } else { cause })
   })
 }
 
@@ -45,7 +48,7 @@ pub fn causes(spool: Spool, files: [(Int, Part)]) -> Map<Int, Text> {
   var found = Map<Int, Text>()
   for (number, part) in files {
     if part is not :aside { continue }
-    cause = io.read(spool.file(number, :aside)) catch io.Error { reason: :missing, .. } { continue }
+    cause = spool.read_if_there(number, :aside) else continue
     found[number] = if cause.is_empty() {
       "the disk had no room to note why"
     } else {

@@ -72,6 +72,7 @@ fn take_job(spool: Spool, recipient: Recipient, policy: Policy, stop: Stop, job:
   _turn = Turn.of(spool, number) else return postpone(job)
   if write_offs.has(spool, number) { return Jobs.finish(job) }
   if aside.has(spool, number) { return Jobs.set_aside(job) }
+  spool.check_in_place()
   held = turns.begin_try(spool, number) else return postpone(job)
   is_requested = requests.collect(spool, number)
   try_job(spool, recipient, policy, stop, if is_requested { job.afresh() } else { job }, held)
@@ -82,7 +83,7 @@ fn postpone(job: Job) { Jobs.postpone(job, Clock.monotonic() + busy_interval) }
 // The try is over once this returns, which is before anyone can see its outcome.
 fn deliver(spool: Spool, recipient: Recipient, job: Job, take held: io.File) {
   header = headers.load(spool, job.parcel.number)
-  file = io.open(spool.file(job.parcel.number, :records))
+  file = spool.top.open(spool.file(job.parcel.number, :records))
   attempt.deliver(recipient, job.parcel, header, file, held)
 }
 
@@ -166,15 +167,15 @@ table setback_of(cause: Undelivered, is_stopping: Bool) -> Setback {
 // Delivery doesn't depend on this note, so it goes on even if the disk has no room for it.
 fn note_failure(spool: Spool, number: Int, reason: Str) {
   // It writes only the note, and never in the room that's kept for the journal.
-  claim before io.save(path, _, _) {
-    identical(path, spool.reserve())
-      or (identical(path, spool.file(number, :failure)) and room.restore_reserve returned _)
+  claim before io.Folder.save(_, path, _, _, _) {
+    path == spool.reserve()
+      or (path == spool.file(number, :failure) and room.restore_reserve returned _)
   }
 
   note = "{Clock.now().round_down(1ms)}: {reason}"
   tasks.uncanceled(forever, () => {
     room.restore_reserve(spool)
-    io.save(spool.file(number, :failure), note, durable: false)
+    spool.top.save(spool.file(number, :failure), note, durable: false)
   }) catch e {
     Log.line("parcels: the manifest won't show this failure: {e}")
   }

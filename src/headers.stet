@@ -8,20 +8,22 @@ import ./spool { Spool }
 // Durably gives a parcel this header, in place of any that it had. It mustn't be closed yet.
 pub fn save(spool: Spool, number: Int, header: [u8]) {
   claim before Spool.remove(_, removed, part, _) { removed == number and part is :header }
-  claim before io.save(path, saved, durable) {
-    identical(path, spool.file(number, :header)) and saved == header and durable
+  claim before io.Folder.save(_, path, saved, _, durable) {
+    path == spool.file(number, :header) and saved == header and durable
   }
 
   claim if succeeds {
-    if header.is_empty() { Spool.remove(durable: true) returned _ } else { io.save returned _ }
+    if header.is_empty() {
+      Spool.remove(durable: true) returned _
+    } else {
+      io.Folder.save returned _
+    }
   }
 
   // Removing it first means that a full disk needs no room for two.
   spool.remove(number, :header, durable: header.is_empty())
-  if not header.is_empty() { io.save(spool.file(number, :header), header) }
+  if not header.is_empty() { spool.top.save(spool.file(number, :header), header) }
 }
 
 // A parcel that has lost this file gets no header here, and so fails its check.
-pub fn load(spool: Spool, number: Int) -> List<u8> {
-  io.read(spool.file(number, :header)) catch io.Error { reason: :missing, .. } { [] }
-}
+pub fn load(spool: Spool, number: Int) -> List<u8> { spool.read_if_there(number, :header) else [] }

@@ -54,7 +54,7 @@ spec fn input() -> [u8] {
 
 // `closed` has the records of each parcel that this run has closed.
 type Intake {
-  spool: Spool,
+  spool: read Spool,
   limits: Limits,
   header: List<u8>,
   numbering: Numbering,

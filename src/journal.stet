@@ -86,7 +86,7 @@ pub fn recover<E>(spool: Spool, check: fn(Ledger, Int) fails E) -> Ledger {
     any replay(_) returned read { size == read.1 }
   }
 
-  var log = io.open_appender(spool.journal())
+  var log = spool.top.open_appender(spool.journal())
   (ledger, end) = replay(log.file)
   check(ledger, log.size - end)
   log.cut_to(end)
@@ -101,7 +101,7 @@ pub fn append(spool: Spool, entry: Entry) {
   // What's synced is this entry's line, just once.
   claim before io.Appender.sync(log) { log.added == encode(entry).bytes }
 
-  var log = io.open_appender(spool.journal())
+  var log = spool.top.open_appender(spool.journal())
 
   // If a failed write left part of a line, an entry after it would be garbled too.
   if log.size > 0 and log.file.read_exact(log.size - 1, 1) is not some(['\n']) {

@@ -7,7 +7,7 @@ with Fs, Disk, FileInfo, FileControl = FakeDisk.new(),
   Random = FakeRandom.new(),
   Log = FakeLog.new()
 
-fn here() -> Spool { Spool.at(".") }
+fn here() -> Spool { Spool.open(".") }
 
 fn reopen() -> Ledger {
   recover(here(), (_, _) => {})

@@ -22,16 +22,19 @@ pub fn KeptPart.goes_on_in(self, source: Source?) -> Bool {
 
 // Replaces any part that's kept for this parcel, all at once and durably.
 pub fn save(spool: Spool, number: Int, part: KeptPart) {
-  claim before io.save(path, _, durable) { identical(path, spool.file(number, :kept)) and durable }
-  claim if succeeds { io.save returned _ }
+  claim before io.Folder.save(_, path, _, _, durable) {
+    path == spool.file(number, :kept) and durable
+  }
+
+  claim if succeeds { io.Folder.save returned _ }
 
   encoded = bytes.encode(part)
-  io.save(spool.file(number, :kept), concat([crc.crc32(0, encoded).be_bytes(), encoded]))
+  spool.top.save(spool.file(number, :kept), concat([crc.crc32(0, encoded).be_bytes(), encoded]))
 }
 
 // Returns the part that this parcel has to begin with, if there is one.
 pub fn load(spool: Spool, number: Int) -> KeptPart? {
-  saved = io.read(spool.file(number, :kept)) catch io.Error { reason: :missing, .. } { return none }
+  saved = try spool.read_if_there(number, :kept)
   if saved.be32(0) is some(checksum)
       and checksum == crc.crc32(0, saved[4..])
       and bytes.try_decode<KeptPart>(saved[4..]) is some(part) {

@@ -1,6 +1,5 @@
 import cli
 import exec
-import file_changes
 import io
 import settings
 import system
@@ -32,11 +31,13 @@ import ./write_offs
 // Nothing else changes the spool. The delivery command is outside every proof.
 claim never uses files except [
   files.read,
+  Spool.open,
+  Spool.open_or_create,
   Spool.lock,
   Spool.remove,
   Spool.remove_request,
   Spool.remove_reserve,
-  file_changes.remove_temps,
+  Spool.remove_unfinished,
   journal.recover,
   journal.append,
   room.restore_reserve,
@@ -45,7 +46,7 @@ claim never uses files except [
   requests.send,
   turns.lock_byte,
   write_offs.record,
-  io.sync,
+  io.Folder.sync,
   kept_part.save,
   headers.save,
   OpenParcel.create,
@@ -56,7 +57,12 @@ claim never uses files except [
   exec.start,
 ]
 
-claim never uses io.remove except [Spool.remove, Spool.remove_request, Spool.remove_reserve]
+claim never uses io.Folder.remove except [
+  Spool.remove,
+  Spool.remove_request,
+  Spool.remove_reserve,
+  Spool.remove_unfinished,
+]
 
 // Each of these has a claim on when it makes the call, and for which parcel.
 claim never uses Spool.remove except [
@@ -185,7 +191,23 @@ fn schedule_backlog(ledger: Ledger) {
   for parcel in ledger.waiting.values() { Jobs.add(parcel, now) }
 }
 
-fn run(spool: Spool, command: Command, options: Run) -> u8 {
+fn run(path: Path, command: Command, options: Run) -> u8 {
+  // A run never writes a parcel off, nor puts one back.
+  claim never uses write_offs.record
+  claim never uses requests.send
+
+  // A mistyped command is refused before any input is taken.
+  exec.check_exists(command) catch e { return io.report(2, "parcels: can't run the command: {e}") }
+
+  spool = Spool.open_or_create(path)
+  run_on(spool, command, options) catch io.Error(failure) {
+    // If the folder has been removed, that's what went wrong.
+    spool.check_in_place() catch io.Error(_) {}
+    fail failure
+  }
+}
+
+fn run_on(spool: Spool, command: Command, options: Run) -> u8 {
   // A run carries on from the journal: with its numbers, and with the parcels that it has waiting.
   claim before intake.run(_, _, _, numbering) {
     any recovery.open_ledger(_) returned found {
@@ -198,13 +220,6 @@ fn run(spool: Spool, command: Command, options: Run) -> u8 {
   claim before Schedule.new(_, couriers) {
     any open_files.jobs_that_fit(_, _) returned fit { couriers == fit }
   }
-
-  // A run never writes a parcel off, nor puts one back.
-  claim never uses write_offs.record
-  claim never uses requests.send
-
-  // A mistyped command is refused before any input is taken.
-  exec.check_exists(command) catch e { return io.report(2, "parcels: can't run the command: {e}") }
 
   _lock = spool.lock() else return io.report(1, "parcels: another run is using this spool")
   ledger = recovery.open_ledger(spool)
@@ -248,17 +263,17 @@ fn perform(command: Parcels) -> u8 {
     :run(folder, program, arguments, options) => {
       delivery = exec.any_program(program.setting(), arguments)
       with Messages = Outlet.open(), Log = messages.Unblocked {} {
-        messages.beside(() => run(Spool.at(folder.path()), delivery, options) catch e {
+        messages.beside(() => run(folder.path(), delivery, options) catch e {
           io.report(1, "parcels: {e}")
         })
       }
     }
     :manifest(folder, options) => {
-      manifest.print(Spool.at(folder.path()), options.waiting)
+      manifest.print(Spool.open(folder.path()), options.waiting)
       0
     }
     :show(folder, number) => {
-      operator.show(Spool.at(folder.path()), number)
+      operator.show(Spool.open(folder.path()), number)
       0
     }
     :retry(folder, number, options) => {
@@ -266,12 +281,12 @@ fn perform(command: Parcels) -> u8 {
         return cli.report(cli.invalid("parcels", "retry needs either a NUMBER or --all"))
       }
 
-      operator.retry(Spool.at(folder.path()), number)
+      operator.retry(Spool.open(folder.path()), number)
       0
     }
     :write_off(folder, number, options) => {
       operator.write_off(
-        Spool.at(folder.path()),
+        Spool.open(folder.path()),
         number,
         system.raw_name_bytes(options.reason.text()),
       )

@@ -1114,7 +1114,9 @@ test "whatever fails in a later stop, a kept part is delivered in exactly one pa
 
     // A stop whose disk or input fails says so, and still ends by its signal.
     has_failed = exit_code != 129
-      or ["\"spool/", "can't read"].any(start => process.stderr().contains("parcels: {start}"))
+      or ["\"spool/", "\"spool\"", "can't read"].any(
+        start => process.stderr().contains("parcels: {start}")
+      )
     expect texts == whole or (has_failed and (texts == cut_short or texts == "braz\n"))
   })
 }

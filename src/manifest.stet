@@ -20,9 +20,7 @@ fn row(parcel: Parcel, state: [u8]) -> List<u8> {
 
 fn waiting_state(spool: Spool, parcel: Parcel, causes: Map<Int, Text>) -> Text {
   if causes.get(parcel.number) is some(cause) { return "set aside: {system.unquoted_line(cause)}" }
-  note = io.read(spool.file(parcel.number, :failure)) catch io.Error { reason: :missing, .. } {
-    return "waiting"
-  }
+  note = spool.read_if_there(parcel.number, :failure) else return "waiting"
 
   // The note isn't synced, so a power cut may have left anything in it.
   "waiting, failed at {system.unquoted_line(note.utf8_lossy())}"
@@ -51,7 +49,7 @@ pub fn print(spool: Spool, only_waiting: Bool) {
   // close that parcel again, perhaps with another header. A disk that has failed or is read-only
   // still gets its manifest.
   if ledger.waiting.has(ledger.numbering.parcels) {
-    io.sync(spool.journal()) catch _ {}
+    spool.top.sync(spool.journal()) catch _ {}
   }
 
   io.with_stdout(add => {

@@ -21,7 +21,7 @@ pub fn jobs_that_fit(spool: Spool, wanted: Size) -> Size {
 fn count_spare(spool: Spool, enough: Size) -> Size {
   var held = List<io.File>()
   while held.size < enough {
-    held.push(io.open(spool.journal()) catch io.Error { reason: :too_many, .. } { break })
+    held.push(spool.top.open(spool.journal()) catch io.Error { reason: :too_many, .. } { break })
   }
 
   held.size

@@ -36,14 +36,14 @@ pub fn OpenParcel.create(spool: Spool, number: Int, header: [u8], now: Instant) 
     result.number == number
       and result.tally.seen.is_empty()
       and result.tally.header == header
-      and any io.open_to_write(path, _) returned file {
-        identical(path, spool.file(number, :records)) and identical(file, result.records)
+      and any io.Folder.open_to_write(_, path, _) returned file {
+        path == spool.file(number, :records) and identical(file, result.records)
       }
   }
 
-  // Opening the second file syncs the folder, and so both names.
-  marks = io.open_to_write(spool.file(number, :marks), durable: false)
-  records = io.open_to_write(spool.file(number, :records))
+  marks = spool.top.open_to_write(spool.file(number, :marks), durable: false)
+  records = spool.top.open_to_write(spool.file(number, :records), durable: false)
+  spool.top.sync(spool.parcels())
   OpenParcel { number, opened: now, records, marks, tally: Tally.new(header) }
 }
 
@@ -123,12 +123,12 @@ pub fn salvage(spool: Spool, number: Int, header: [u8]) -> Tally? {
   claim before Spool.remove(_, removed, part, _) {
     removed == number
       and part is :records | :marks
-      and (io.exists returned false
+      and (io.Folder.exists returned false
         or any measure_marked(_, _, _, _) returned tally { tally.bytes == 0 })
   }
 
-  claim before io.save_with(path, _, _) { identical(path, spool.file(number, :records)) }
-  claim before io.open_to_write(path, _) { identical(path, spool.file(number, :records)) }
+  claim before io.Folder.save_with(_, path, _, _) { path == spool.file(number, :records) }
+  claim before io.Folder.open_to_write(_, path, _) { path == spool.file(number, :records) }
 
   // It cuts off nothing that a mark vouches for.
   claim before io.File.resize(_, size) {
@@ -137,9 +137,9 @@ pub fn salvage(spool: Spool, number: Int, header: [u8]) -> Tally? {
 
   path = spool.file(number, :records)
   marks_path = spool.file(number, :marks)
-  if io.exists(path) and io.exists(marks_path) {
-    records = io.open(path)
-    tally = measure_marked(number, header, records, io.open(marks_path))
+  if spool.top.exists(path) and spool.top.exists(marks_path) {
+    records = spool.top.open(path)
+    tally = measure_marked(number, header, records, spool.top.open(marks_path))
 
     // This comes first, so that a crash can't leave them dropped and unreported.
     dropped = records.size() - tally.bytes
@@ -148,7 +148,7 @@ pub fn salvage(spool: Spool, number: Int, header: [u8]) -> Tally? {
     }
 
     if tally.bytes > 0 {
-      keep_first_bytes(path, records, tally.bytes)
+      keep_first_bytes(spool, path, records, tally.bytes)
       return tally
     }
   }
@@ -161,10 +161,13 @@ pub fn salvage(spool: Spool, number: Int, header: [u8]) -> Tally? {
 // Cuts the file to `size`, and makes it durable. If the last run ended with a failed sync, only a
 // new copy is sure to be on disk. But waiting for room for one could take for ever, since it may be
 // this parcel that has filled the disk.
-fn keep_first_bytes(path: Path, records: io.File, size: Size) {
-  io.save_with(path, add => records.read_with(max_bytes: size, piece => add(piece))) catch e {
+fn keep_first_bytes(spool: Spool, path: Str, records: io.File, size: Size) {
+  spool.top.save_with(
+    path,
+    add => records.read_with(max_bytes: size, piece => add(piece)),
+  ) catch e {
     if e.reason is not :full { fail e }
-    original = io.open_to_write(path, create: false)
+    original = spool.top.open_to_write(path, create: false)
     original.resize(size)
     original.sync()
   }

@@ -1,6 +1,4 @@
 // Brings the spool's files into line with its journal, however the last run ended.
-import file_changes
-import io
 import ./journal
 import ./ledger { Ledger }
 import ./spool { Part, Spool }
@@ -28,7 +26,7 @@ pub fn open_ledger(spool: Spool) -> Ledger {
     if is_leftover(ledger, number, part) { spool.remove(number, part) }
   }
 
-  _ = file_changes.remove_temps(spool.parcels())
+  spool.remove_unfinished()
   ledger
 }
 
@@ -49,7 +47,7 @@ fn read_journal(spool: Spool, files: [(Int, Part)]) -> Ledger {
 
   // Whoever recorded a write-off may not have synced it yet, and this run will remove that parcel's
   // files.
-  if not traces.written_off.is_empty() { io.sync(spool.top) }
+  if not traces.written_off.is_empty() { spool.top.sync() }
 
   journaled = journal.recover(spool, (found, junk) => {
     traces.check(found)

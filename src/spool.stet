@@ -1,4 +1,6 @@
 // The folder in which parcels wait, and the names of the files in it.
+import file_details
+import file_trees
 import io
 
 // The files that a parcel may have, by their endings.
@@ -16,59 +18,94 @@ pub type Order =
   | retry        // until a run has seen it
   | written_off  // for ever
 
-pub type Spool { pub readonly top: Path }
+// The folder stays open, and every file is reached through it. Its path is private, since that may
+// come to name another spool.
+pub type Spool { path: Path, pub readonly top: io.Folder }
 
-pub fn Spool.at(top: Path) -> Spool { Spool { top } }
+pub data Moved {}
 
-pub fn Spool.journal(self) -> Path { "{@top}/journal" }
-pub fn Spool.reserve(self) -> Path { "{@top}/reserve" }
-pub fn Spool.turns(self) -> Path { "{@top}/turns" }
-pub fn Spool.parcels(self) -> Path { "{@top}/parcels" }
-
-pub fn Spool.file(self, number: Int, part: Part) -> Path {
-  name = "{number.zero_pad(10)}.{part.name}"
-  "{@parcels()}/{name}"
+Moved is Shown {
+  fn text(self) -> LogLine { "the spool has been moved or replaced" }
 }
 
-pub fn Spool.order(self, number: Int, order: Order) -> Path {
-  name = "{order.name}.{number}"
-  "{@top}/{name}"
+pub fn Spool.open_or_create(path: Path) -> Spool {
+  spool = Spool { path, top: io.Folder.open_or_create(path) }
+  spool.top.make_folders(spool.parcels())
+  spool
+}
+
+// It's the journal that makes a folder a spool, so that's what a failure names.
+pub fn Spool.open(path: Path) -> Spool {
+  top = io.Folder.open_to_edit(path) catch e { fail io.error("{path}/journal", e.reason) }
+  Spool { path, top }
+}
+
+// Fails unless the path still leads to this folder.
+pub fn Spool.check_in_place(self) {
+  named = file_details.metadata(@path, follow: true) catch e {
+    if e.reason is :denied | :not_folder | :link { none } else { fail e }
+  }
+
+  if named?.is_same_file(file_details.metadata_of(@top)) != true { fail Moved {} }
+}
+
+// These return names within `top`.
+pub fn Spool.journal(self) -> Str { "journal" }
+pub fn Spool.reserve(self) -> Str { "reserve" }
+pub fn Spool.turns(self) -> Str { "turns" }
+pub fn Spool.parcels(self) -> Str { "parcels" }
+
+pub fn Spool.file(self, number: Int, part: Part) -> Text {
+  "{@parcels()}/{number.zero_pad(10)}.{part.name}"
+}
+
+pub fn Spool.order(self, number: Int, order: Order) -> Text { "{order.name}.{number}" }
+
+pub fn Spool.read_if_there(self, number: Int, part: Part) -> List<u8>? {
+  @top.read(@file(number, part)) catch io.Error { reason: :missing, .. } { none }
 }
 
 // Every removal of a parcel's file goes through here, so that claims can say which file it is.
 pub fn Spool.remove(self, number: Int, part: Part, durable: Bool = false) {
-  claim before io.remove(path, _) { identical(path, @file(number, part)) }
+  claim before io.Folder.remove(_, path, _) { path == @file(number, part) }
 
-  io.remove(@file(number, part), durable: durable)
+  @top.remove(@file(number, part), durable: durable)
 }
 
 pub fn Spool.remove_request(self, number: Int) {
-  claim before io.remove(path, _) { identical(path, @order(number, :retry)) }
+  claim before io.Folder.remove(_, path, _) { path == @order(number, :retry) }
 
-  io.remove(@order(number, :retry), durable: false)
+  @top.remove(@order(number, :retry), durable: false)
 }
 
 pub fn Spool.remove_reserve(self) {
-  claim before io.remove(path, _) { identical(path, @reserve()) }
+  claim before io.Folder.remove(_, path, _) { path == @reserve() }
 
-  io.remove(@reserve(), durable: false)
+  @top.remove(@reserve(), durable: false)
 }
 
-// Makes the spool if it's missing, and keeps other runs out of it until the result is dropped.
-// Returns none if one has it already.
-pub fn Spool.lock(self) -> io.Lock? {
-  io.make_folders(@top)
-  io.make_folders(@parcels())
-  io.lock("{@top}/lock", 0s) catch io.Error { reason: :busy, .. } { return none }
+// Removes what a kill has left of the run's saves. The caller has the lock, so none is under way.
+pub fn Spool.remove_unfinished(self) {
+  for name in @names_in(@parcels()) {
+    if file_trees.is_unfinished(name) { @top.remove("{@parcels()}/{name}", durable: false) }
+  }
 }
 
-fn names_in(folder: Path) -> List<Text> {
-  io.list_names(folder) catch io.Error { reason: :missing, .. } { [] }
+// Keeps other runs out of the spool until the result is dropped. Returns none if one has it
+// already.
+pub fn Spool.lock(self) -> io.File? {
+  file = @top.open_to_write("lock", mode: 0o600, durable: false)
+  file.lock(0s) catch io.Error { reason: :busy, .. } { return none }
+  file
+}
+
+fn Spool.names_in(self, folder: Str) -> List<Text> {
+  @top.list_names(folder) catch io.Error { reason: :missing, .. } { [] }
 }
 
 // Lists the files of all the parcels. Anything else in the folder is passed over.
 pub fn Spool.list(self) -> List<(Int, Part)> {
-  names_in(@parcels()).filter_map(name => {
+  @names_in(@parcels()).filter_map(name => {
     (digits, ending) = name.cut('.')
     (try digits.parse_digits(10), try Part.from_name(try ending))
   })
@@ -77,5 +114,5 @@ pub fn Spool.list(self) -> List<(Int, Part)> {
 // Lists the parcels that have this order, from the first on.
 pub fn Spool.list_orders(self, order: Order) -> List<Int> {
   start = "{order.name}."
-  names_in(@top).filter_map(name => (try name.strip_prefix(start)).parse_digits(10)).sorted()
+  @names_in("").filter_map(name => (try name.strip_prefix(start)).parse_digits(10)).sorted()
 }

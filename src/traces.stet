@@ -23,8 +23,8 @@ pub fn Traces.find(spool: Spool, files: [(Int, Part)]) -> Traces {
 // parcel that's opened meanwhile, so this looks for them again.
 fn may_be_open(spool: Spool, files: [(Int, Part)], number: Int) -> Bool {
   files.has((number, :marks))
-    or io.stat(spool.file(number, :records))?.size is none | some(0)
-    or io.exists(spool.file(number, :marks))
+    or spool.top.stat(spool.file(number, :records))?.size is none | some(0)
+    or spool.top.exists(spool.file(number, :marks))
 }
 
 // Fails if they show a parcel that the journal should have, and doesn't.
@@ -63,7 +63,7 @@ pub fn read_spool(spool: Spool, files: [(Int, Part)]) -> Reading {
   }
 
   traces = Traces.find(spool, files)
-  file = io.open(spool.journal()) catch e {
+  file = spool.top.open(spool.journal()) catch e {
     if e.reason is :missing { traces.check(Ledger.new()) }
     fail e
   }

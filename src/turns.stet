@@ -28,12 +28,12 @@ pub fn Turn.between_tries(spool: Spool, number: Int) -> Turn? {
     turn = Turn.of(spool, number)
     if is_being_tried(spool, number) { return none }
     if turn is not none { return turn }
-    if tasks.sleep(poll_interval) is not :woke { fail io.error(spool.turns(), :canceled) }
+    if tasks.sleep(poll_interval) is not :woke { fail spool.top.error(spool.turns(), :canceled) }
   }
 }
 
 fn is_being_tried(spool: Spool, number: Int) -> Bool {
-  file = io.open(spool.turns())
+  file = spool.top.open(spool.turns())
   match Disk.is_locked(file.handle, 2 * number + 1, 1) {
     :locked => true
     :unlocked => false
@@ -55,17 +55,17 @@ fn lock_byte(spool: Spool, at: Int) -> io.File? {
 
 // A new file gets the journal's owner, so that one made under sudo doesn't keep a run out.
 fn open(spool: Spool) -> io.File {
-  claim before io.create_new(path, _) { identical(path, spool.turns()) }
-  claim before io.open_to_write(path, _, _) { identical(path, spool.turns()) }
+  claim before io.Folder.create_new(_, path, _) { path == spool.turns() }
+  claim before io.Folder.open_to_write(_, path, _, _) { path == spool.turns() }
 
-  if not io.exists(spool.turns()) {
+  if not spool.top.exists(spool.turns()) {
     room.use_reserve_for(spool, () => {
-      _ = io.create_new(spool.turns(), replacing: spool.journal()) catch e {
+      _ = spool.top.create_new(spool.turns(), replacing: spool.journal()) catch e {
         if e.reason is :exists { return }
         fail e
       }
     })
   }
 
-  io.open_to_write(spool.turns(), create: false)
+  spool.top.open_to_write(spool.turns(), create: false)
 }

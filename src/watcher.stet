@@ -9,13 +9,15 @@ const look_interval = 500ms
 // Other tasks run after each batch of this many orders.
 const batch_size = 1000
 
-// Returns once the input has ended and no parcel is left to try, or when it's canceled.
+// Returns once the input has ended and no parcel is left to try, or when it's canceled. Fails
+// if the spool has been moved.
 pub fn run(spool: Spool) {
   var written_off = Set<Int>()
   loop {
     // The last look begins after the work has ended, so it misses no order that came before that.
     was_idle = Jobs.is_idle()
     tasks.uncanceled(forever, () => {
+      spool.check_in_place()
       look_for_retries(spool)
       look_for_write_offs(spool, edit written_off)
     })

@@ -5,20 +5,22 @@ import ./ledger { Ledger }
 import ./room
 import ./spool { Spool }
 
-pub fn has(spool: Spool, number: Int) -> Bool { io.exists(spool.order(number, :written_off)) }
+pub fn has(spool: Spool, number: Int) -> Bool {
+  spool.top.exists(spool.order(number, :written_off))
+}
 
 pub fn reason_for(spool: Spool, number: Int) -> List<u8> {
-  io.read(spool.order(number, :written_off))
+  spool.top.read(spool.order(number, :written_off))
 }
 
 pub fn record(spool: Spool, number: Int, reason: [u8]) {
-  claim before io.save(path, saved, durable) {
-    identical(path, spool.order(number, :written_off)) and saved == reason and durable
+  claim before io.Folder.save(_, path, saved, _, durable) {
+    path == spool.order(number, :written_off) and saved == reason and durable
   }
 
-  claim if succeeds { io.save returned _ }
+  claim if succeeds { io.Folder.save returned _ }
 
-  room.use_reserve_for(spool, () => io.save(spool.order(number, :written_off), reason))
+  room.use_reserve_for(spool, () => spool.top.save(spool.order(number, :written_off), reason))
 }
 
 // Returns the journal's ledger, with these parcels written off.
