@@ -3,6 +3,7 @@ import crc
 import exec { Script }
 import file_details
 import sim
+import system
 import unix
 import server/scenarios {
   CommandResult, HostProcess, kill, main_host, move_clock, power_loss, read_file, read_file_bytes,
@@ -2276,4 +2277,150 @@ test "whenever another spool takes the name, a command or a starting run acts on
       })
     }
   })
+}
+
+// A disk that has room for only so many files, however small they are.
+data FewFiles { most: Int }
+
+fn FewFiles.is_full(self) -> Bool { main_host().edit_disk(disk => disk.files.size) >= @most }
+
+FewFiles is Disk {
+  forward open_like,
+    open_to_change,
+    open_above,
+    save_target,
+    draft_in_turn,
+    draft_like,
+    publish,
+    copy_range,
+    read_at,
+    read_at_yielding,
+    write_at,
+    sync,
+    sync_yielding,
+    resize,
+    reserve,
+    truncate_and_reopen,
+    size,
+    stat_file,
+    lock,
+    is_locked,
+    sync_parent,
+    unlink,
+    keep_open,
+    free_space,
+    close,
+    real_path
+
+  fn open(self, at: system.At, mode: system.OpenMode, access: system.FileAccess) -> Disk.open {
+    is_new = mode is :open_or_create | :create_new and Fs.stat_path(at) is :failed(:missing)
+    if is_new and @is_full() { :failed(:full) } else { Disk.open(at, mode, access) }
+  }
+
+  fn draft(
+    self,
+    folder: system.OpenFile,
+    name: [u8],
+    overwrite: system.Overwrite,
+    mode: Int?,
+  ) -> Disk.draft {
+    if @is_full() { :failed(:full) } else { Disk.draft(folder, name, overwrite, mode) }
+  }
+
+  fn create_to_replace(
+    self,
+    folder: system.OpenFile,
+    name: [u8],
+    old_folder: system.OpenFile,
+    old_name: [u8],
+  ) -> Disk.create_to_replace {
+    if @is_full() {
+      :failed(:full)
+    } else {
+      Disk.create_to_replace(folder, name, old_folder, old_name)
+    }
+  }
+}
+
+fn with_room_for(most: Int, scene: fn()) {
+  scenarios.run(
+    () => with Disk = FewFiles { most } { main() },
+    autostart: false,
+    other_programs: _ => upload(),
+    scene,
+  )
+}
+
+type Pinch =
+  | retry(EarlyParcel)
+  | retry_all
+  | write_off(EarlyParcel)
+  | relent
+  | crash
+  | power_cut
+  | start(sets_aside: Bool, Header)
+
+type Pinches = List<Pinch> where it.size <= 10
+type FileCount = Int where 10 <= it <= 20
+
+test "however few files fit, each parcel gets its try and its outcome, and every command finishes" (
+  most: FileCount,
+  refusals: Refusals,
+  first_sets_aside: Bool,
+  pinches: Pinches,
+) {
+  set_time_limit(120s)
+  with_room_for(most, () => {
+    var refused = List.filled_by(200, at => at + 1).filter(n => refusals[(n - 1) % refusals.size])
+    Service.refuse(refused)
+    var running: Bool? = none  // Whether the run sets parcels aside, if there is one.
+    var written_off = Set<Int>()
+    for pinch in [Pinch.start(first_sets_aside, :absent)] + pinches {
+      open = if pinch is :start(_, _) { [] } else { open_parcels() }
+      put_back =
+        open.filter(number => pinch == :retry_all or (pinch is :retry(only) and only == number))
+      tries = put_back.map(number => sent(number).size)
+      match pinch {
+        :retry(number) | :write_off(number) => {
+          name = if pinch is :retry(_) { "retry" } else { "write-off --reason é" }
+          expect run_for_a_while("{name} spool {number}").exit_code()
+            == if open.has(number) { 0 } else { 1 }
+          if pinch is :write_off(_) and open.has(number) { written_off.add(number) }
+        }
+        :retry_all => expect run_for_a_while("retry spool --all").exit_code() == 0
+        :relent => Service.refuse([])
+        :crash | :power_cut => {
+          if pinch is :crash { kill() } else { power_loss() }
+          running = none
+        }
+        :start(sets_aside, header) => if running is none {
+          policy = if sets_aside { "--set-aside-on 1" } else { "--pause 1h --max-pause 1h" }
+          start_command("run spool --size 1 --jobs 2 {policy} {header_option(header.line)} upload")
+            .type_text("a\n".repeat(10))
+          running = sets_aside
+        }
+      }
+
+      wait(15s)
+      for at, number in put_back {
+        expect sent(number).size == tries[at] + if running is none { 0 } else { 1 }
+      }
+
+      for at, state in states()[..parcels().size] {
+        if written_off.has(at + 1) {
+          expect state == "written off: é"
+        } else if state.starts_with("waiting") {
+          expect running is none or (running == false and not sent(at + 1).is_empty())
+        } else {
+          expect state == if Service.has_taken(at + 1) { "delivered" } else { refused_state }
+        }
+      }
+    }
+  })
+}
+
+fn open_parcels() -> List<Int> {
+  run_command("manifest spool --waiting").stdout
+    .lines()
+    .filter_map(line => line.cut('\t').0.to_int())
 }
