@@ -1,7 +1,7 @@
 // A parcel is set aside for as long as it has an `aside` file, which holds the cause.
-import io
 import ./ledger { Positive }
 import ./room
+import ./spares
 import ./spool { Part, Spool }
 
 pub type ExitCode = Int where 1 <= it <= 255
@@ -32,14 +32,15 @@ pub fn has(spool: Spool, number: Int) -> Bool { spool.top.exists(spool.file(numb
 // running low, it leaves the file empty. Otherwise an outage could use up the room that deliveries
 // and write-offs need.
 pub fn save(spool: Spool, number: Int, cause: Str) {
-  claim before io.Folder.save(_, path, _, _, durable) {
-    path == spool.file(number, :aside) and durable
+  claim before spares.save(_, owner, path, _) {
+    owner == number and path == spool.file(number, :aside)
   }
 
-  claim if succeeds { io.Folder.save returned _ }
+  claim if succeeds { spares.save returned _ }
 
   room.use_reserve_for(spool, () => {
-    spool.top.save(spool.file(number, :aside), if room.is_running_low(spool) { "" } else { cause })
+    text = if room.is_running_low(spool) { "" } else { cause }
+    spares.save(spool, number, spool.file(number, :aside), text)
   })
 }
 
@@ -48,7 +49,8 @@ pub fn causes(spool: Spool, files: [(Int, Part)]) -> Map<Int, Text> {
   var found = Map<Int, Text>()
   for (number, part) in files {
     if part is not :aside { continue }
-    cause = spool.read_if_there(number, :aside) else continue
+    saved = spool.read_if_there(number, :aside) else continue
+    cause = spares.cause_in(saved)
     found[number] = if cause.is_empty() {
       "the disk had no room to note why"
     } else {

@@ -101,7 +101,7 @@ fn try_job(
   }
 
   claim before Spool.remove(_, removed, part, _) {
-    removed == job.parcel.number and (part is :failure or journal.append returned _)
+    removed == job.parcel.number and (part is :failure | :spare or journal.append returned _)
   }
 
   // A parcel that wasn't delivered goes back in the schedule, and only a delivered one leaves it.
@@ -131,8 +131,9 @@ fn try_job(
 
     if policy.sets_aside(setback, job.failures) {
       tasks.uncanceled(forever, () => {
-        spool.remove(number, :failure)
         aside.save(spool, number, "{e}")
+        spool.remove(number, :failure)
+        spool.remove(number, :spare)
       })
 
       Jobs.set_aside(job)
@@ -152,6 +153,7 @@ fn try_job(
     spool.remove(number, :records)
     spool.remove(number, :header)
     spool.remove(number, :failure)
+    spool.remove(number, :spare)
   })
 
   Jobs.finish(job)
@@ -172,10 +174,13 @@ fn note_failure(spool: Spool, number: Int, reason: Str) {
       or (path == spool.file(number, :failure) and room.restore_reserve returned _)
   }
 
+  claim before Spool.remove(_, removed, part, _) { removed == number and part is :spare }
+
   note = "{Clock.now().round_down(1ms)}: {reason}"
   tasks.uncanceled(forever, () => {
     room.restore_reserve(spool)
     spool.top.save(spool.file(number, :failure), note, durable: false)
+    spool.remove(number, :spare)
   }) catch e {
     Log.line("parcels: the manifest won't show this failure: {e}")
   }

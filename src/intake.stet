@@ -10,6 +10,7 @@ import ./open_parcel { OpenParcel }
 import ./room
 import ./schedule { Jobs }
 import ./source { Source }
+import ./spares
 import ./spool { Spool }
 import ./tally { Tally, records_in }
 
@@ -128,6 +129,7 @@ pub fn run(spool: Spool, limits: Limits, header: [u8], numbering: Numbering) {
     intake.take_up_part()
   })
 
+  spares.provide(spool)
   intake.read_all()
   Jobs.end_input()
 }

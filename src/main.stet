@@ -21,6 +21,7 @@ import ./recovery
 import ./requests
 import ./room
 import ./schedule { Jobs, Pauses, Schedule }
+import ./spares
 import ./spool { Spool }
 import ./stopping
 import ./traces
@@ -44,6 +45,8 @@ claim never uses files except [
   courier.note_failure,
   aside.save,
   requests.send,
+  requests.collect,
+  spares.create,
   turns.lock_byte,
   write_offs.record,
   io.Folder.sync,
@@ -81,6 +84,7 @@ claim never uses open_parcel.salvage except [intake.Intake.close_salvaged]
 claim never uses kept_part.save except [intake.Intake.keep_part]
 claim never uses headers.save except [intake.Intake.store, intake.Intake.close_salvaged]
 claim never uses aside.save except [courier.try_job]
+claim never uses spares.save except [aside.save, write_offs.record]
 claim never uses requests.send except [operator.retry]
 claim never uses Jobs.finish except [courier.take_job]
 claim never uses attempt.deliver except [courier.take_job]

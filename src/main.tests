@@ -1785,7 +1785,7 @@ test "wherever a command is suspended, a run starts, takes input and delivers it
 }
 
 test "two commands at once act as if one came first" {
-  with_machine(() => {
+  with_either_disk(() => {
     set_first_aside()
     others = ["retry spool 1", "write-off spool 1 --reason y"]
     scenarios.check_concurrent("write-off spool 1 --reason x", others[each(0, 1)], reads: [
@@ -1795,7 +1795,7 @@ test "two commands at once act as if one came first" {
 }
 
 test "whatever fails, a retry is all or nothing" {
-  with_machine(() => {
+  with_either_disk(() => {
     set_first_aside()
     scenarios.check_all_or_nothing("retry spool 1", reads: ["manifest spool"])
   })
@@ -1812,7 +1812,7 @@ fn ending_of(process: HostProcess) -> Int { process.wait_for_exit(1h) else panic
 
 test "whatever fails in a write-off, the parcel is either written off or whole" {
   set_time_limit(120s)
-  with_machine(() => {
+  with_either_disk(() => {
     set_first_aside()
     has_succeeded = ending_of(simulate(() => run_for_a_while("write-off spool 1 --reason x"))) == 0
     if each(true, false) { power_loss() }
@@ -1831,7 +1831,7 @@ test "whatever fails in a write-off, the parcel is either written off or whole" 
 
 test "whatever fails while a parcel is set aside, it stays whole, and stays so once that's said" {
   set_time_limit(120s)
-  with_machine(() => {
+  with_either_disk(() => {
     Service.refuse([1])
     _ = start_with("a\n", "")
     kill()
@@ -1845,7 +1845,7 @@ test "whatever fails while a parcel is set aside, it stays whole, and stays so o
 
 test "whatever fails, and however a run, a retry and a write-off meet, a write-off is final" {
   set_time_limit(300s)
-  with_machine(() => {
+  with_either_disk(() => {
     set_first_aside()
     Service.slow_down(50ms)
     process = start_with("", "")
@@ -2349,6 +2349,62 @@ fn with_room_for(most: Int, scene: fn()) {
     other_programs: _ => upload(),
     scene,
   )
+}
+
+// On the second disk, a spool with one parcel leaves no room for another file.
+fn with_either_disk(scene: fn()) {
+  if each(true, false) { with_machine(scene) } else { with_room_for(6, scene) }
+}
+
+// Leaves what an earlier version would: parcels that have nothing but their records.
+fn write_old_backlog(count: Int) {
+  write_file("spool/journal", List.filled_by(count, at => closed_line(at + 1)).join(""))
+  for number in 1..=count {
+    write_file("spool/parcels/{number.zero_pad(10)}.records", "a\n")
+  }
+}
+
+test "an earlier version's parcels get room for their refusals before new input takes any" {
+  with_room_for(20, () => {
+    write_old_backlog(14)
+    Service.refuse([11, 12, 13, 14])
+    Service.slow_down(3s)
+    process =
+      start_command("run spool --size 1 --set-aside-on 1 upload", piped_input: "b\n".repeat(20))
+    expect process.wait_for_exit(10m) == 3 and open_parcels() == [11, 12, 13, 14]
+    expect states().last() == "complete through record 10 of 34, with 4 parcels waiting"
+  })
+}
+
+test "a run that's waiting for that room can be stopped" {
+  with_room_for(18, () => {
+    write_old_backlog(14)
+    Service.slow_down(1h)
+    process = start_with("", "")
+    wait(5s)
+    process.signal(:term)
+    expect process.wait_for_exit(10s) == 143 and open_parcels().size == 14
+    expect process.stderr().contains("waiting for room")
+      and not process.stderr().contains("parcels: \"spool")
+  })
+}
+
+test "with no room for a file and no reserve, parcels that were set aside can still be dealt with" {
+  with_room_for(9, () => {
+    write_old_backlog(3)
+    for name in ["lock", "turns"] { write_file("spool/{name}", "") }
+    for number in 1..=3 { write_file("spool/parcels/000000000{number}.aside", "why") }
+    for command in [
+      "write-off spool 1 --reason x",
+      "retry spool 2",
+      "write-off spool 2 --reason y",
+    ] {
+      for at in all_files().size..9 { write_file("filler {command} {at}", "") }
+      expect run_for_a_while(command).exit_code() == 0
+    }
+
+    expect states()[..3] == ["written off: x", "written off: y", "set aside: why"]
+  })
 }
 
 type Pinch =

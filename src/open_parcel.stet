@@ -5,6 +5,7 @@
 // holds. The marks leave out its header, which the next run may change.
 import io
 import ./cutting { Instant }
+import ./spares
 import ./spool { Spool }
 import ./tally { Tally }
 
@@ -41,6 +42,7 @@ pub fn OpenParcel.create(spool: Spool, number: Int, header: [u8], now: Instant) 
       }
   }
 
+  spares.create(spool, number)
   marks = spool.top.open_to_write(spool.file(number, :marks), durable: false)
   records = spool.top.open_to_write(spool.file(number, :records), durable: false)
   spool.top.sync(spool.parcels())
@@ -118,11 +120,11 @@ pub fn OpenParcel.seal(take self) -> Tally {
 pub fn salvage(spool: Spool, number: Int, header: [u8]) -> Tally? {
   claim if succeeds and result is some(tally) { tally.header == header }
 
-  // It removes only this parcel's records and marks, and only if one is missing or no mark vouches
-  // for a record.
+  // It removes only this parcel's files, and only if its records or marks are missing, or no mark
+  // vouches for a record.
   claim before Spool.remove(_, removed, part, _) {
     removed == number
-      and part is :records | :marks
+      and part is :records | :marks | :spare
       and (io.Folder.exists returned false
         or any measure_marked(_, _, _, _) returned tally { tally.bytes == 0 })
   }
@@ -153,6 +155,7 @@ pub fn salvage(spool: Spool, number: Int, header: [u8]) -> Tally? {
     }
   }
 
+  spool.remove(number, :spare)
   spool.remove(number, :records, durable: true)
   spool.remove(number, :marks, durable: true)
   none

@@ -1,10 +1,11 @@
-// How `retry` reaches a run: by an empty file for each parcel, which the run removes. Only the run
+// How `retry` reaches a run: by a file for each parcel, which the run takes away. Only the run
 // writes the journal, so that it never has to wait for another process.
 //
 // A request never overrules an `aside` file. It only makes the run look at the parcel again.
 import io
 import ./room
-import ./spool { Spool }
+import ./spares
+import ./spool { Part, Spool }
 
 // Puts the parcels back, durably.
 pub fn send(spool: Spool, numbers: [Int]) {
@@ -20,23 +21,55 @@ pub fn send(spool: Spool, numbers: [Int]) {
 
 // With a rename, no kill can leave a parcel put back and the run unaware of it.
 fn send_one(spool: Spool, number: Int) {
-  claim before io.Folder.rename(_, from, to, _) {
-    from == spool.file(number, :aside) and to == spool.order(number, :retry)
+  claim before make_request(_, owner, part) {
+    owner == number and part is :aside | :spare | :failure
   }
 
   claim before io.Folder.open_to_write(_, path, _, _) { path == spool.order(number, :retry) }
 
-  request = spool.order(number, :retry)
-  spool.top.rename(spool.file(number, :aside), request, durable: false) catch e {
-    if e.reason is not :missing { fail e }
-    _ = spool.top.open_to_write(request, durable: false)
+  if make_request(spool, number, :aside) { return }
+  _ = spool.top.open_to_write(spool.order(number, :retry), durable: false) catch e {
+    if e.reason is not :full { fail e }
+    if make_request(spool, number, :spare) or make_request(spool, number, :failure) { return }
+
+    // A parcel that has been delivered or written off meanwhile needs no request.
+    if spool.top.exists(spool.file(number, :records)) { fail e }
+    return
   }
 }
 
-// Removes this parcel's request, even during a stop, and returns whether there was one. No other
+// Makes a request of one of the parcel's files. Returns false if it has no such file.
+fn make_request(spool: Spool, number: Int, part: Part) -> Bool {
+  claim before io.Folder.rename(_, from, to, _) {
+    from == spool.file(number, part) and to == spool.order(number, :retry)
+  }
+
+  request = spool.order(number, :retry)
+  spool.top.rename(spool.file(number, part), request, durable: false) catch e {
+    if e.reason is :missing { return false }
+    fail e
+  }
+
+  true
+}
+
+// Takes away this parcel's request, even during a stop, and returns whether there was one. No other
 // task runs meanwhile.
 pub fn collect(spool: Spool, number: Int) -> Bool {
-  if not spool.top.exists(spool.order(number, :retry)) { return false }
-  spool.remove_request(number)
+  claim before io.Folder.rename(_, from, to, _) {
+    from == spool.order(number, :retry) and to == spool.file(number, :spare)
+  }
+
+  request = spool.order(number, :retry)
+  if not spool.top.exists(request) { return false }
+  if spares.is_lacking(spool, number, besides: request) {
+    spool.top.rename(request, spool.file(number, :spare), durable: false) catch e {
+      if e.reason is not :missing | :full { fail e }
+      spool.remove_request(number)
+    }
+  } else {
+    spool.remove_request(number)
+  }
+
   true
 }

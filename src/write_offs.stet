@@ -1,8 +1,8 @@
 // A parcel is written off once it has a `written_off` order, which holds the reason and stays for
 // ever. It isn't in the journal, which only a run writes.
-import io
 import ./ledger { Ledger }
 import ./room
+import ./spares
 import ./spool { Spool }
 
 pub fn has(spool: Spool, number: Int) -> Bool {
@@ -10,17 +10,20 @@ pub fn has(spool: Spool, number: Int) -> Bool {
 }
 
 pub fn reason_for(spool: Spool, number: Int) -> List<u8> {
-  spool.top.read(spool.order(number, :written_off))
+  copy spares.reason_in(spool.top.read(spool.order(number, :written_off)))
 }
 
 pub fn record(spool: Spool, number: Int, reason: [u8]) {
-  claim before io.Folder.save(_, path, saved, _, durable) {
-    path == spool.order(number, :written_off) and saved == reason and durable
+  claim before spares.save(_, owner, path, saved) {
+    owner == number and path == spool.order(number, :written_off) and saved == reason
   }
 
-  claim if succeeds { io.Folder.save returned _ }
+  claim if succeeds { spares.save returned _ }
 
-  room.use_reserve_for(spool, () => spool.top.save(spool.order(number, :written_off), reason))
+  room.use_reserve_for(
+    spool,
+    () => spares.save(spool, number, spool.order(number, :written_off), reason),
+  )
 }
 
 // Returns the journal's ledger, with these parcels written off.

@@ -1,0 +1,95 @@
+// A disk may have room for more bytes, but not for one more file. So from the start, each parcel
+// has a file that it can spare. That's an empty one, until its failure note, its `aside` file or
+// its request takes over. If a new file doesn't fit, the one that it has is renamed instead.
+import io
+import tasks
+import ./room
+import ./spool { Spool }
+
+pub fn create(spool: Spool, number: Int) {
+  claim before io.Folder.open_to_write(_, path, _, _, _) { path == spool.file(number, :spare) }
+
+  _ = spool.top.open_to_write(spool.file(number, :spare), durable: false)
+}
+
+// The names that a parcel's spare file may have, from the least useful on.
+fn names(spool: Spool, number: Int) -> List<Text> {
+  claim every name in result {
+    name == spool.file(number, :spare)
+      or name == spool.file(number, :failure)
+      or name == spool.order(number, :retry)
+      or name == spool.file(number, :aside)
+  }
+
+  [
+    spool.file(number, :spare),
+    spool.file(number, :failure),
+    spool.order(number, :retry),
+    spool.file(number, :aside),
+  ]
+}
+
+// Whether the parcel is still on disk, and has no file to spare, not counting `besides`.
+pub fn is_lacking(spool: Spool, number: Int, besides: Str = "") -> Bool {
+  spool.top.exists(spool.file(number, :records))
+    and not names(spool, number).any(name => name != besides and spool.top.exists(name))
+}
+
+// Gives one to each parcel that has none, as after an earlier version's run. It waits for room, so
+// that new input can't take that, unless it's canceled.
+pub fn provide(spool: Spool) {
+  files = spool.list()
+  provided = Set.of(files.filter(file => file.1 is :spare | :failure | :aside).map(file => file.0))
+  for (number, part) in files {
+    if part is not :records or provided.has(number) { continue }
+    room.wait_for(() => {
+      if is_lacking(spool, number) { room.restore_reserve(spool) }
+
+      // It may have been delivered meanwhile.
+      if is_lacking(spool, number) { create(spool, number) }
+    }) catch io.Error { reason: :full | :canceled, .. } {
+      return
+    }
+
+    if not tasks.yield_now() { return }
+  }
+}
+
+// Durably saves `text` as `to`, with the parcel's spare file if no other fits. The caller has the
+// parcel's turn.
+pub fn save(spool: Spool, number: Int, to: Str, text: [u8]) {
+  claim before io.Folder.save(_, path, saved, _, durable) {
+    path == to and saved == text and durable
+  }
+
+  claim before io.Folder.rename(_, _, path, durable, _) { path == to and durable }
+  claim if succeeds { io.Folder.save returned _ or io.Folder.rename returned _ }
+
+  spool.top.save(to, text) catch e {
+    if e.reason is not :full { fail e }
+    for name in names(spool, number) {
+      // `retry` needs no turn, so it can take the file away at any step.
+      return reuse(spool, number, name, to, text) catch io.Error { reason: :missing, .. } {
+        continue
+      }
+    }
+
+    fail e
+  }
+}
+
+// An `aside` file has to keep its cause until it's renamed, so there the text goes after a zero
+// byte.
+fn reuse(spool: Spool, number: Int, name: Str, to: Str, text: [u8]) {
+  file = spool.top.open_to_write(name, create: false)
+  is_aside = name == spool.file(number, :aside)
+  kept = if is_aside { cause_in(file.read_all()).size } else { 0 }
+  file.resize(kept)
+  file.add(concat([if is_aside { "\0" } else { "" }, text]))
+  file.close()
+  spool.top.rename(name, to)
+}
+
+pub fn cause_in(aside_file: [u8]) -> [u8] { aside_file.cut(0).0 }
+
+pub fn reason_in(write_off_file: [u8]) -> [u8] { write_off_file.cut(0).1 else write_off_file }
