@@ -263,7 +263,10 @@ test "recovery removes what delivered and closed parcels left behind, and nothin
     start_command("run spool --size 4 upload").type_text("a\nb\nc\nd\ne\n")
     wait(500ms)
     kill()
-    leftovers = ["0000000001.records", "0000000001.marks", "0000000001.failure", "0000000002.marks"]
+    leftovers = [
+      "0000000001.records", "0000000001.marks", "0000000001.failure", "0000000001.spare",
+      "0000000002.marks", ".0000000002.aside.b5e459851b12dbbc.saving~",
+    ]
     for name in leftovers { write_file("spool/parcels/{name}", "a\nb\n") }
     write_file("spool/parcels/0000000001.copy", "an operator's")
 

@@ -4,7 +4,7 @@
 import io
 import tasks
 import ./room
-import ./spool { Spool }
+import ./spool { Part, Spool }
 
 pub fn create(spool: Spool, number: Int) {
   claim before io.Folder.open_to_write(_, path, _, _, _) { path == spool.file(number, :spare) }
@@ -14,13 +14,6 @@ pub fn create(spool: Spool, number: Int) {
 
 // The names that a parcel's spare file may have, from the least useful on.
 fn names(spool: Spool, number: Int) -> List<Text> {
-  claim every name in result {
-    name == spool.file(number, :spare)
-      or name == spool.file(number, :failure)
-      or name == spool.order(number, :retry)
-      or name == spool.file(number, :aside)
-  }
-
   [
     spool.file(number, :spare),
     spool.file(number, :failure),
@@ -55,6 +48,12 @@ pub fn provide(spool: Spool) {
   }
 }
 
+spec fn is_spare(spool: Spool, number: Int, name: Str) -> Bool {
+  name == spool.order(number, :retry) or any part: Part {
+    part is :spare | :failure | :aside and name == spool.file(number, part)
+  }
+}
+
 // Durably saves `text` as `to`, with the parcel's spare file if no other fits. The caller has the
 // parcel's turn.
 pub fn save(spool: Spool, number: Int, to: Str, text: [u8]) {
@@ -64,6 +63,10 @@ pub fn save(spool: Spool, number: Int, to: Str, text: [u8]) {
 
   claim before io.Folder.rename(_, _, path, durable, _) { path == to and durable }
   claim if succeeds { io.Folder.save returned _ or io.Folder.rename returned _ }
+
+  // It never writes to or renames a parcel's bytes, nor any other parcel's file.
+  claim before io.Folder.open_to_write(_, path, _, _, _) { is_spare(spool, number, path) }
+  claim before io.Folder.rename(_, path, _, _, _) { is_spare(spool, number, path) }
 
   spool.top.save(to, text) catch e {
     if e.reason is not :full { fail e }
