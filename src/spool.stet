@@ -68,9 +68,22 @@ pub fn Spool.read_if_there(self, number: Int, part: Part) -> List<u8>? {
 
 // Every removal of a parcel's file goes through here, so that claims can say which file it is.
 pub fn Spool.remove(self, number: Int, part: Part, durable: Bool = false) {
-  claim before io.Folder.remove(_, path, _) { path == @file(number, part) }
+  claim before Spool.remove_yielding(_, path) { path == @file(number, part) }
+  claim never uses io.Folder.remove
 
-  @top.remove(@file(number, part), durable: durable)
+  @remove_yielding(@file(number, part))
+  if durable { @top.sync(@parcels()) }
+}
+
+// Other tasks run while this frees a large file. A folder's own `remove` would hold them up.
+fn Spool.remove_yielding(self, path: Str) {
+  match Fs.remove(@top.handle.below(path)) {
+    :done | :failed(:missing) => {}
+    :failed(reason) => fail @top.error(path, reason)
+    :canceled => fail @top.error(path, :canceled)
+    :timed_out => fail @top.error(path, :busy)
+    :malformed => fail @top.error(path, :other)
+  }
 }
 
 pub fn Spool.remove_request(self, number: Int) {
