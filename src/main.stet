@@ -60,7 +60,9 @@ claim never uses files except [
   exec.start,
 ]
 
-claim never uses io.Folder.remove except [
+claim never uses Fs.remove except [
+  io.Folder.save,
+  io.Folder.save_with,
   Spool.remove,
   Spool.remove_request,
   Spool.remove_reserve,

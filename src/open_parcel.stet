@@ -42,6 +42,8 @@ pub fn OpenParcel.create(spool: Spool, number: Int, header: [u8], now: Instant) 
       }
   }
 
+  claim if succeeds { io.Folder.sync(path: spool.parcels()) returned _ }
+
   spares.create(spool, number)
   marks = spool.top.open_to_write(spool.file(number, :marks), durable: false)
   records = spool.top.open_to_write(spool.file(number, :records), durable: false)

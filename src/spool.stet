@@ -69,7 +69,7 @@ pub fn Spool.read_if_there(self, number: Int, part: Part) -> List<u8>? {
 // Every removal of a parcel's file goes through here, so that claims can say which file it is.
 pub fn Spool.remove(self, number: Int, part: Part, durable: Bool = false) {
   claim before Spool.remove_yielding(_, path) { path == @file(number, part) }
-  claim never uses io.Folder.remove
+  claim if succeeds and durable { io.Folder.sync(path: @parcels()) returned _ }
 
   @remove_yielding(@file(number, part))
   if durable { @top.sync(@parcels()) }
@@ -77,6 +77,8 @@ pub fn Spool.remove(self, number: Int, part: Part, durable: Bool = false) {
 
 // Other tasks run while this frees a large file. A folder's own `remove` would hold them up.
 fn Spool.remove_yielding(self, path: Str) {
+  claim before Fs.remove(at) { identical(at, @top.handle.below(path)) }
+
   match Fs.remove(@top.handle.below(path)) {
     :done | :failed(:missing) => {}
     :failed(reason) => fail @top.error(path, reason)
