@@ -1705,7 +1705,9 @@ test "whatever the journal loses, the manifest hides no parcel, and commands agr
 
     outcomes = other_commands.map(command => run_command(command))
     is_unchanged = all_files() == before
-    said = run_command("run spool upload").stderr
+
+    // A parcel whose delivery the journal has lost has no file, and would be retried for ever.
+    said = run_command("run spool --max-tries 1 upload").stderr
     for outcome in outcomes {
       if said.contains("missing from the journal") {
         expect outcome == CommandResult { exit_code: 1, stderr: said } and is_unchanged
