@@ -1,8 +1,5 @@
 # Notes
 
-## Open questions about the spec
-- **Has a stop cut a try short if the command answers its SIGTERM by exiting with 143?** A shell does that if its child dies first, and so do some programs that catch the signal. It's taken as exiting by itself, as before, since the run can't tell who else was signalled. So it counts toward `--max-tries`, and can set a healthy parcel aside. With systemd, `KillMode=mixed` avoids that, by signalling only the run.
-
 ## Rules that must always hold
 1. Every accepted record is in exactly one parcel. Parcels are numbered 1, 2, 3 and so on, and each one's range starts right after the last one's, even across a restart.
 2. A parcel that's retried or put back has the same number and the same bytes as before, header included, whatever that run's `--header`. It never has two tries at once.
@@ -24,6 +21,7 @@
 18. A stop loses no refusal, and a try that it cuts short never counts.
 
 ## Other rules that a user would notice
+- An option that's given twice takes its last value, `--set-aside-on` too.
 - A record is a line, and is accepted once it's written to the spool. A pipe has no way to acknowledge, so the service isn't told.
 - Bytes pass through unchanged. A last line with no newline is a record, and none is added to it.
 - A record that's larger than `--size` gets a parcel of its own. A record is held in memory until its newline arrives. No parcel is empty.
@@ -33,12 +31,13 @@
 - Hours are UTC's. Setting the clock to another hour, earlier or later, ends the hour. It doesn't affect ages or pauses.
 - Parcels start in the order in which they fell due, except that retries leave one job for first tries. They can take that one too if it's the only job, or once the input has ended and every parcel has been tried.
 - After a signal, a run reads on for a second, and for up to another to finish a line. That second is enough for some hundreds of KB. The run then closes the open parcel, as `stop`, leaves it for the next run, and keeps any line that's still unfinished. Running commands get 5 s to finish, no new one starts, and the run ends by that signal, even if it has to report that its disk or its input failed. A further SIGINT ends it at once, like a kill.
+- After a stop has kept part of a line, a run with `< /dev/null` splits that line into two records.
 - A kept part is no record, so the manifest doesn't count it. A named pipe that has been made again is another pipe, and so is any pipe after a reboot. A file or a terminal never counts as the same input, nor does anything where /proc is hidden. If the same pipe has ended, the part is its last record.
 - A kept part stays on disk until the parcel that it begins is closed, so for that time the disk needs room for it twice. After a kill, it's joined to whatever the same pipe gives next. A run refuses a spool whose kept part has been changed.
 - A parcel keeps the header that it was closed with, or its lack of one, even if it has never been tried. One that a crash left open, or a kept part, gets the header of the run that closes it, or none if that run has none.
 - A header needn't be UTF-8, and may begin with a dash. Until a parcel is delivered or written off, its header is in a file beside its records, and takes room on the disk. If that file is missing or changed, so is the parcel.
 - Bytes that a command leaves unread count as unwritten, even if they fit in the pipe.
-- For `--max-tries`, a stop has cut a try short if the run interrupted it, or if its command died of SIGTERM, SIGINT or SIGHUP and the run had been sent its signal by the time that it saw that. A command that exits by itself during a stop counts as usual. One that has timed out hasn't exited by itself, whatever its code.
+- For `--max-tries`, a stop has cut a try short if the run interrupted it, or if its command died of SIGTERM, SIGINT or SIGHUP and the run had been sent its signal by the time that it saw that. A command that exits by itself during a stop counts as usual, even with 143, so it can set a healthy parcel aside. With systemd, `KillMode=mixed` avoids that, by signalling only the run. One that has timed out hasn't exited by itself, whatever its code.
 - `retry` does nothing to a parcel whose try is running, though it exits with 0. If that try fails, the parcel pauses or is set aside just as it would have been.
 - A parcel that `retry` puts back during a run is a retry, so it leaves the job that's kept for first tries.
 - `show` takes a file with extra bytes at its end as changed, though a try sends the parcel without them.
@@ -59,6 +58,8 @@
 - The journal keeps about 200 bytes for every parcel, for ever. Delivered parcels' files are removed. Each write-off keeps one small file, for ever.
 
 ## Limits
+- A command can't ask at the terminal, as for a password. It hangs until `--timeout`.
+- A run doesn't notice that its journal has been rotated, and the spool is damaged from then on.
 - A command shares the run's standard error. While that's full, one that writes there waits until there's room or it times out.
 - A try that hangs keeps its job until `--timeout`, since it can't be told from a slow one. So later parcels wait while first tries hang in every job, or while any try hangs in a run with one job.
 - If `parcels` is killed partway through a parcel, a command that's waiting to read is likely to see a false end of its input before it's killed too. A pipe can't signal an error, so commands have to check `PARCEL_BYTES`.
