@@ -1,5 +1,4 @@
 // These tests run the real main on a simulated machine, whose clock starts just after 09:00.
-import crc
 import exec { Script }
 import file_details
 import sim
@@ -9,67 +8,21 @@ import server/scenarios {
   CommandResult, HostProcess, kill, main_host, move_clock, power_loss, read_file, read_file_bytes,
   remove_file, run_command, start_command, wait, write_file,
 }
-
-with scenarios, Service = FakeService {}
-
-// The far end of the command `upload`. It notes each batch, and refuses the parcels in `refused`.
-shared port Service = FakeService { receive, refuse, batches, has_taken, slow_down, delay }
-
-type FakeService {
-  received: List<Batch> = [],
-  refused: List<Int> = [],
-  taken: Set<Int> = Set(),
-  slowness: Duration = 0s,
+import ./scenes/helpers/inputs {
+  EarlyParcel, Fate, FewJobs, Header, Piece, Pieces, Refusals, SmallSize,
 }
-
-data Batch {
-  number: Int,
-  first: Int,
-  last: Int,
-  bytes: Int,
-  crc32: Text,
-  text: Text,
-  at: MonotonicTime,
+import ./scenes/helpers/manifests {
+  check_manifest, delivered_texts, open_parcels, parcels, refused_state, states, without_header,
 }
-
-fn FakeService.receive(edit self, batch: Batch) -> Bool {
-  @received.push(batch)
-  if @refused.has(batch.number) { return false }
-  for record in batch.first..=batch.last { @taken.add(record) }
-  true
+import ./scenes/helpers/models { model, model_states }
+import ./scenes/helpers/runs {
+  ending_of, header_option, run_for_a_while, set_first_aside, start_filling, start_hanging,
+  start_with, stop_after,
 }
+import ./scenes/helpers/service { FakeService, Service, sent, upload }
+import ./scenes/helpers/spool_files { all_files, closed_line, files_of, saved_journal, stored }
 
-fn FakeService.refuse(edit self, numbers: List<Int>) { @refused = numbers }
-fn FakeService.slow_down(edit self, delay: Duration) { @slowness = delay }
-fn FakeService.delay(self) -> Duration { @slowness }
-fn FakeService.batches(self) -> List<Batch> { @received }
-fn FakeService.has_taken(self, record: Int) -> Bool { @taken.has(record) }
-
-fn variable(name: Literal) -> Int { Env.get(name)?.to_int() else panic("{name} isn't a number") }
-
-fn upload() -> u8 {
-  bytes = io.read_stdin() catch _ { return 2 }
-  if Service.delay() > 0s { _ = tasks.sleep(Service.delay()) }
-  batch = Batch {
-    number: variable("PARCEL_NUMBER"),
-    first: variable("PARCEL_FIRST_RECORD"),
-    last: variable("PARCEL_LAST_RECORD"),
-    bytes: variable("PARCEL_BYTES"),
-    crc32: copy Str(Env.get("PARCEL_CRC32") else panic("PARCEL_CRC32 isn't set")),
-    text: bytes.utf8_lossy(),
-    at: Clock.monotonic(),
-  }
-
-  if Service.receive(batch) { 0 } else { 1 }
-}
-
-// Returns the text of each try at this parcel.
-fn sent(number: Int) -> List<Text> {
-  Service.batches().filter(batch => batch.number == number).map(batch => batch.text)
-}
-
-// A journal as it's saved, which later versions have to go on reading.
-const saved_journal = embed "../test/three-parcels.journal"
+with scenarios, Service = FakeService.new()
 
 test "the manifest shows each range, and stops counting at the first gap" {
   scenarios.run(main, autostart: false, files: [("spool/journal", saved_journal)], () => {
@@ -82,18 +35,6 @@ test "the manifest shows each range, and stops counting at the first gap" {
       == CommandResult { stdout: heading + first + second + third + summary }
     expect run_command("manifest spool --waiting").stdout == heading + second + summary
   })
-}
-
-fn journal_line(entry: Str) -> Text { "{Int(crc.crc32(0, entry)).hex(8)} {entry}\n" }
-
-// The journal's line for a parcel that has just the record "a", as has each one before it.
-fn closed_line(number: Int) -> Text {
-  journal_line(
-    `{"closed":{"number":N,"first_record":N,"last_record":N,"bytes":2,"crc32":3723141383,`.replace(
-      "N",
-      "{number}",
-    ) + `"closed_at":"2027-03-01T09:00:00.125Z","closed_by":"age"}}`
-  )
 }
 
 test "the manifest's numbers are plain digits, however large" {
@@ -115,19 +56,6 @@ test "a folder that isn't a spool has no manifest" {
 fn with_machine(scene: fn()) {
   scenarios.run(main, autostart: false, other_programs: _ => upload(), scene)
 }
-
-// Returns each parcel's number, range, reason for closing and state, as in "1 1-2 size waiting".
-fn parcels() -> List<Text> {
-  manifest = run_command("manifest spool")
-  expect manifest.exit_code == 0
-  manifest.stdout.lines()[1..].filter_map(line => match line.split('\t').list() {
-    [number, first, last, _, _, _, reason, state] =>
-      "{number} {first}-{last} {reason} {state.cut(',').0}"
-    else => none
-  })
-}
-
-fn stored(number: Int) -> Text? { read_file("spool/parcels/{number.zero_pad(10)}.records") }
 
 test "a parcel closes at its size, and only a single record can take it over" {
   with_machine(() => {
@@ -218,15 +146,6 @@ test "an option that's out of range is refused" {
     )
     expect run_command("run spool {option} upload").exit_code == 2
   })
-}
-
-// Starts a run that has an open parcel, and gives it each piece in a read of its own.
-fn start_filling(pieces: [Str]) {
-  process = start_command("run spool upload")
-  for piece in pieces {
-    process.type_text(piece)
-    wait(100ms)
-  }
 }
 
 test "the open parcel survives a kill at once, and a power cut after a second" {
@@ -382,17 +301,6 @@ test "a child that hangs holds up neither the input nor the other parcels" {
     expect process.stderr()
       == "parcels: parcel 1 failed: the command took too long; trying again in 1s\n"
   })
-}
-
-// Starts a run whose next `tries` children hang, and gives it a parcel for each of its jobs.
-fn start_hanging(jobs: Int, tries: Int) -> HostProcess {
-  for _ in 0..tries {
-    Exec.register_once("upload", Script { steps: [:sleep(24h)] })
-  }
-
-  process = start_command("run spool --size 2 --jobs {jobs} --timeout 30s upload")
-  process.type_text("a\n".repeat(jobs))
-  process
 }
 
 test "first tries that hang in every job hold up the next parcel until their timeout, but no input" {
@@ -569,64 +477,6 @@ test "a full disk holds the input back, and deliveries make room for the rest" {
   })
 }
 
-// In the tests that call this, a header begins with #, and no record does.
-fn without_header(text: Str) -> Str {
-  if text.starts_with("#") { text[text.find_or_end('\n') + 1..] } else { text }
-}
-
-// Checks what the service has against the manifest, and returns each parcel's text.
-fn delivered_texts() -> List<Text> {
-  var texts = List<Text>(), records = 0
-  for at, row in parcels() {
-    tries = Service.batches().filter(batch => batch.number == at + 1)
-    text = tries.first()?.text else panic("parcel {at + 1} was never sent")
-    (first, last) = (records + 1, records + without_header(text).lines().size)
-    expect tries.all(batch => (batch.first, batch.last, batch.text) == (first, last, text))
-    checksum = Int(crc.crc32(0, text)).hex(8)
-    expect tries.all(batch => batch.bytes == text.size and batch.crc32 == checksum)
-    expect row.starts_with("{at + 1} {first}-{last} ") and row.ends_with(" delivered")
-    texts.push(text)
-    records = last
-  }
-
-  expect Service.batches().all(batch => batch.number <= texts.size)
-  texts
-}
-
-// The parcels that a size should give, worked out a whole record at a time.
-fn model(input: Str, size: Int) -> List<Text> {
-  var texts = List<Text>(), record = ""
-  for at, byte in input.bytes {
-    record.push_char(Char(byte))
-    if byte != '\n' and at < input.size - 1 { continue }
-    if texts.last() is some(open) and open.size + record.size <= size {
-      texts[texts.size - 1].add(record)
-    } else {
-      texts.push(record)
-    }
-
-    record = ""
-  }
-
-  texts
-}
-
-table Piece | text: Str {
-  newline   | "\n"
-  start     | "ab"
-  record    | "c\n"
-  several   | "d\nef\r\ng"
-}
-
-table Header | line: Str {
-  absent     | ""
-  short      | "#\n"
-  long       | "#longer,than,any,size\n"
-}
-
-type Pieces = List<Piece> where it.size <= 12
-type SmallSize = Int where 1 <= it <= 16
-
 test "the parcels match a simple model, however the input is split" (
   pieces: Pieces,
   size: SmallSize,
@@ -646,30 +496,6 @@ test "the parcels match a simple model, however the input is split" (
   })
 }
 
-// Checks, at any moment, that the manifest promises no more than the service and the disk have.
-fn check_manifest() {
-  lines = run_command("manifest spool").stdout.lines()
-  through = lines.last()?.words().get(3)?.to_int() else panic("the manifest has no summary")
-  for record in 1..=through { expect Service.has_taken(record) }
-  for line in lines[1..lines.size - 1] {
-    columns = line.split('\t').list()
-    [number, first, last, bytes] = columns[..4].filter_map(column => column.to_int()) else {
-      panic("a row begins with four numbers")
-    }
-
-    expect Service.batches()
-      .all(batch => batch.number != number or (batch.bytes, batch.crc32) == (bytes, columns[4]))
-    if columns[7] == "delivered" {
-      for record in first..=last { expect Service.has_taken(record) }
-    } else {
-      header = read_file("spool/parcels/{number.zero_pad(10)}.header") else ""
-      expect through < first and stored(number)?.size == bytes - header.size
-    }
-  }
-}
-
-type EarlyParcel = Int where 1 <= it <= 4
-
 type Event =
   | record
   | refuse(EarlyParcel)
@@ -681,7 +507,6 @@ type Event =
   | stop(Header)
 
 type Events = List<Event> where it.size <= 16
-type FewJobs = Int where 1 <= it <= 3
 
 test "through failures and restarts, the manifest is true, and a run ends with all delivered" (
   events: Events,
@@ -750,7 +575,6 @@ fn garble(line: Str, garbling: Garbling) -> Text {
   }
 }
 
-type Refusals = List<Bool> where 1 <= it.size <= 4
 type LineCount = Int where 1 <= it <= 8
 
 test "however much of the journal's end is garbled, a number never goes to other records" (
@@ -950,15 +774,6 @@ fn connect_new_pipe() {
     file_details.make_pipe("/dev/stdin", 0o600)
     io.sync("/dev")  // It outlasts a power cut.
   })
-}
-
-// Starts a run, gives it `text`, and stops it while its input is still open.
-fn stop_after(text: Str, options: Str = "") {
-  process = start_command("run spool {options} upload")
-  process.type_text(text)
-  wait(100ms)
-  process.signal(:term)
-  expect process.wait_for_exit(10s) == 143
 }
 
 test "a line that a stop leaves unfinished is finished by later runs on the same pipe" {
@@ -1230,15 +1045,6 @@ test "whatever its commands are doing, a stop gives them 5 s, and then says only
   })
 }
 
-// Starts a run whose input stays open, with a parcel for each line, and waits for their first
-// tries.
-fn start_with(lines: Str, options: Str) -> HostProcess {
-  process = start_command("run spool --size 1 {options} upload")
-  process.type_text(lines)
-  wait(300ms)
-  process
-}
-
 test "show prints a waiting parcel's exact bytes, with or without a run" {
   with_machine(() => {
     Service.refuse([2])
@@ -1261,12 +1067,6 @@ test "show prints nothing of a parcel whose file is lost or changed" {
   })
 }
 
-fn all_files() -> Map<Text, List<u8>> {
-  var files = Map<Text, List<u8>>()
-  main_host().edit_disk(disk => files = disk.files)
-  files
-}
-
 test "for any other parcel, or a missing spool, a command says why and changes nothing" {
   with_machine(() => {
     write_file("spool/journal", saved_journal)
@@ -1282,15 +1082,6 @@ test "for any other parcel, or a missing spool, a command says why and changes n
     expect all_files() == before
   })
 }
-
-// Returns each parcel's state in full, and then the lines that follow the rows.
-fn states(options: Str = "") -> List<Text> {
-  manifest = run_command("manifest spool {options}")
-  expect manifest.exit_code == 0
-  manifest.stdout.lines()[1..].map(line => copy line.cut_last('\t').1 else line)
-}
-
-const refused_state = "set aside: the command exited with 1"
 
 test "a listed exit code sets a parcel aside, even unread, and no later run tries it" {
   with_machine(() => {
@@ -1548,10 +1339,6 @@ test "a wrong command line for a parcel is refused" {
   })
 }
 
-fn files_of(number: Int) -> List<Text> {
-  all_files().keys().filter(path => path.contains("spool/parcels/{number.zero_pad(10)}."))
-}
-
 test "a parcel that's written off keeps its number and its row, and nothing else" {
   with_machine(() => {
     Service.refuse([1])
@@ -1756,13 +1543,6 @@ test "an entry that a crash has torn is no damage, while its parcel is still ope
 expect ["x", "x".repeat(200), "é".repeat(100), "-\"a\" \\ ~\u{a0}"].all(is_reason)
 expect not ["", "x".repeat(201), "é".repeat(101), "a\tb", "a\n", "\u{7f}", "\u{85}"].any(is_reason)
 
-// Leaves a spool whose parcel 1 is set aside, after one try.
-fn set_first_aside() {
-  Service.refuse([1])
-  expect run_command("run spool --max-tries 1 upload", input: "a\n").exit_code == 3
-  Service.refuse([])
-}
-
 test "wherever a command is suspended, a run starts, takes input and delivers it" {
   with_machine(() => {
     set_first_aside()
@@ -1805,15 +1585,6 @@ test "whatever fails, a retry is all or nothing" {
     scenarios.check_all_or_nothing("retry spool 1", reads: ["manifest spool"])
   })
 }
-
-// Gives a command a while. One that's waiting for room ends only once the fault has cleared.
-fn run_for_a_while(arguments: Str) -> HostProcess {
-  process = start_command(arguments, piped_input: "")
-  _ = process.wait_for_exit(5s)
-  process
-}
-
-fn ending_of(process: HostProcess) -> Int { process.wait_for_exit(1h) else panic("it never ended") }
 
 test "whatever fails in a write-off, the parcel is either written off or whole" {
   set_time_limit(120s)
@@ -1894,31 +1665,6 @@ type Step =
   | start
 
 type Steps = List<Step> where it.size <= 14
-
-table Fate    | state: Str       | is_open: Bool {
-  waiting     | "waiting"        | true
-  set_aside   | refused_state    | true
-  delivered   | "delivered"      | false
-  written_off | "written off: x" | false
-}
-
-// What `states` should return, if each parcel has two records.
-fn model_states(fates: [Fate]) -> List<Text> {
-  var lines = fates.map(fate => copy fate.state)
-  (set_aside, written_off) =
-    (fates.count(f => f is :set_aside), fates.count(f => f is :written_off))
-  if set_aside + written_off > 0 {
-    settled = 2 * (fates.find_where(fate => fate.is_open) else fates.size)
-    lines.push(
-      "settled through record {settled}, with {set_aside} set aside and {written_off} written off"
-    )
-  }
-
-  complete = 2 * (fates.find_where(fate => fate is not :delivered) else fates.size)
-  open = fates.count(fate => fate.is_open)
-  waiting = if open == 1 { "1 parcel" } else { "{open} parcels" }
-  lines + ["complete through record {complete} of {2 * fates.size}, with {waiting} waiting"]
-}
 
 test "through any commands and restarts, each parcel's state and tries match a simple model" (
   steps: Steps,
@@ -2034,10 +1780,6 @@ test "a header that's empty or has a newline is refused before any input is take
     expect outcome.exit_code == 2 and outcome.stderr.contains("--header")
     expect read_file("spool/journal") is none
   })
-}
-
-fn header_option(header: Str) -> Text {
-  if header.is_empty() { "" } else { "--header {header.trim()}" }
 }
 
 test "a closed parcel keeps its header, or its lack of one, whatever the next run's is" {
@@ -2478,10 +2220,4 @@ test "however few files fit, each parcel gets its try and its outcome, and every
       }
     }
   })
-}
-
-fn open_parcels() -> List<Int> {
-  run_command("manifest spool --waiting").stdout
-    .lines()
-    .filter_map(line => line.cut('\t').0.to_int())
 }
