@@ -1,7 +1,6 @@
 // These tests run the real main on a simulated machine, whose clock starts just after 09:00.
 import exec { Script }
 import file_details
-import sim
 import system
 import unix
 import server/scenarios {
@@ -12,15 +11,17 @@ import ./scenes/helpers/inputs {
   EarlyParcel, Fate, FewJobs, Header, Piece, Pieces, Refusals, SmallSize,
 }
 import ./scenes/helpers/manifests {
-  check_manifest, delivered_texts, open_parcels, parcels, refused_state, states, without_header,
+  check_manifest, delivered_texts, parcels, refused_state, states, waiting_parcels, without_header,
 }
 import ./scenes/helpers/models { model, model_states }
 import ./scenes/helpers/runs {
-  ending_of, header_option, run_for_a_while, set_first_aside, start_filling, start_hanging,
-  start_with, stop_after,
+  ending_of, header_option, leave_failed_and_open, pause_at_each_operation, run_for_a_while,
+  set_first_aside, start_filling, start_hanging, start_with, stop, stop_after,
 }
 import ./scenes/helpers/service { FakeService, Service, sent, upload }
-import ./scenes/helpers/spool_files { all_files, closed_line, files_of, saved_journal, stored }
+import ./scenes/helpers/spool_files {
+  all_files, closed_line, files_of, journal_text, path_of, saved_journal, stored,
+}
 
 with scenarios, Service = FakeService.new()
 
@@ -205,7 +206,7 @@ test "a run won't overwrite parcels that the journal has lost" {
     start_command("run spool --size 2 upload").type_text("a\nb\n")
     wait(500ms)
     kill()
-    whole = read_file("spool/journal") else panic("there's no journal")
+    whole = journal_text()
     damaged = each("", whole[..whole.size - 5])
     write_file("spool/journal", damaged)
     outcome = run_command("run spool upload", input: "c\n")
@@ -217,7 +218,7 @@ test "a run won't overwrite parcels that the journal has lost" {
 test "a journal whose last two entries are garbled is refused, though their parcel's file is gone" {
   with_machine(() => {
     for input in ["a\n", "b\n"] { _ = run_command("run spool upload", input: input) }
-    whole = read_file("spool/journal") else panic("there's no journal")
+    whole = journal_text()
     damaged = whole.replace("\"number\":2", "\"number\":?").replace(":2}\n", ":?}\n")
     write_file("spool/journal", damaged)
     outcome = run_command("run spool upload", input: "c\n")
@@ -233,7 +234,7 @@ test "a torn entry is still cut off, even if a power cut has left old lines in i
     start_command("run spool --size 4 upload").type_text(input)
     wait(500ms)
     kill()
-    whole = read_file("spool/journal") else panic("there's no journal")
+    whole = journal_text()
     write_file("spool/journal", whole + "old\n".repeat(40)[..torn_size])
     Service.refuse([])
     expect run_command("run spool upload").exit_code == 0 and delivered_texts().join("") == input
@@ -385,8 +386,7 @@ test "after a signal, a child that's nearly done may finish, and one that isn't 
     process = start_command("run spool --size 2 upload")
     process.type_text("a\nb\n")
     wait(500ms)
-    process.signal(:term)
-    expect process.wait_for_exit(10s) == 143
+    stop(process)
     expect parcels() == ["1 1-1 size delivered", "2 2-2 size waiting"]
   })
 }
@@ -532,10 +532,7 @@ test "through failures and restarts, the manifest is true, and a run ends with a
         :pause => wait(3s)
         :crash(_) => kill()
         :power_cut(_) => power_loss()
-        :stop(_) => {
-          process.signal(:term)
-          expect process.wait_for_exit(10s) == 143
-        }
+        :stop(_) => stop(process)
       }
 
       Service.refuse(refused)
@@ -596,14 +593,8 @@ test "however much of the journal's end is garbled, a number never goes to other
     wait(200ms)
     kill()
 
-    whole = read_file("spool/journal") else panic("there's no journal")
-    lines = whole.lines()
-    var damaged = ""
-    for at, line in lines {
-      damaged.add(if at < lines.size - garbled { "{line}\n" } else { garble(line, garbling) })
-    }
-
-    write_file("spool/journal", damaged)
+    lose_from_journal(:garbled(garbled, garbling))
+    damaged = journal_text()
     Service.refuse([])
     if start_command("run spool upload", piped_input: "new\n").wait_for_exit(5s) == 1 {
       expect read_file("spool/journal") == damaged
@@ -616,21 +607,11 @@ test "however much of the journal's end is garbled, a number never goes to other
 test "whatever fails, no accepted record is lost, repeated or moved to another parcel" {
   set_time_limit(300s)
   with_machine(() => {
-    // This leaves a parcel that has failed, and one that's open.
-    Service.refuse([1])
-    start_command("run spool --size 4 upload").type_text("a\nb\nc\n")
-    wait(1500ms)
-    kill()
-    Service.refuse([])
-
-    process = simulate(() => {
-      started = start_command("run spool --size 4 upload", piped_input: "d\ne\nf\n")
-      _ = started.wait_for_exit(20s)
-      started
-    })
+    leave_failed_and_open()
+    process = simulate(() => run_for_a_while("run spool --size 4 upload", "d\ne\nf\n", 20s))
 
     // A run that's waiting for room, or for a child that hangs, ends once the fault has cleared.
-    exit_code = process.wait_for_exit(1h) else panic("the run never ended")
+    exit_code = ending_of(process)
     check_manifest()
     expect run_command("run spool upload", input: "z\n").exit_code == 0
     power_loss()
@@ -891,14 +872,10 @@ test "whatever fails in the run that takes it up, a kept part is delivered in ex
     stop_after("bra")
     is_same_pipe = each(true, false)
     if not is_same_pipe { connect_new_pipe() }
-    process = simulate(() => {
-      started = start_command("run spool upload", piped_input: "vo\n")
-      _ = started.wait_for_exit(20s)
-      started
-    })
+    process = simulate(() => run_for_a_while("run spool upload", "vo\n", 20s))
 
     // A run that was cut short may not have accepted its input.
-    exit_code = process.wait_for_exit(1h) else panic("the run never ended")
+    exit_code = ending_of(process)
     (whole, cut_short) = if is_same_pipe {
       ("bravo\n|z\n", "braz\n")
     } else {
@@ -928,7 +905,7 @@ test "whatever fails in a later stop, a kept part is delivered in exactly one pa
       _ = process.wait_for_exit(20s)
     })
 
-    exit_code = process.wait_for_exit(1h) else panic("the run never ended")
+    exit_code = ending_of(process)
     texts = texts_after_last_run()
 
     // A stop whose disk or input fails says so, and still ends by its signal.
@@ -1144,8 +1121,7 @@ test "a try that a stop cuts short doesn't count, but one that fails by itself m
     }
 
     process = start_with("a\nb\n", each("--max-tries 1", "--set-aside-on 1"))
-    process.signal(:term)
-    expect process.wait_for_exit(10s) == 143
+    stop(process)
     expect states()[0] == refused_state and parcels()[1] == "2 2-2 size waiting"
   })
 }
@@ -1240,8 +1216,7 @@ test "a refusal that comes after a retry and a stop still sets its parcel aside"
     process = start_with("a\n", "--set-aside-on 65")
     expect run_command("retry spool 1") == CommandResult {}
     wait(500ms)
-    process.signal(:term)
-    expect process.wait_for_exit(10s) == 143
+    stop(process)
     expect states()[0] == "set aside: the command exited with 65"
     expect run_command("run spool upload") == CommandResult { exit_code: 3 } and sent(1).is_empty()
   })
@@ -1277,8 +1252,7 @@ test "whatever was asked during a try, a stop keeps its outcome, or else leaves 
     }
 
     wait(100ms * stops_after)
-    process.signal(:term)
-    expect process.wait_for_exit(10s) == 143
+    stop(process)
     power_loss()
     expect states()[..tries.size].map(state => copy state.cut(',').0)
       == tries.map(tried => copy tried.ending.state)
@@ -1292,18 +1266,15 @@ test "wherever a stop finds a run, a refusal is kept, and a try that's cut short
     ending = each(Ending.refuses, Ending.needs_too_long)
     script = Script { steps: [:read_to_end, :sleep(ending.works_for)], code: ending.code }
     Exec.register_once("upload", script)
-    operation = each(1..=150)
-    (_, stopped) = sim.pause_at_file_operation(
-      operation,
-      1h,
+    (_, stopped) = pause_at_each_operation(
+      150,
       () => {
         process.type_text("a\n")
         wait(2200ms)
       },
-      _ => process.signal(:term),
+      () => process.signal(:term),
     )
 
-    if operation == 150 { expect stopped is none }  // So no operation was left out.
     if stopped is none { return }
     expect process.wait_for_exit(10s) == 143
     expect states()[0].starts_with(if Exec.calls.is_empty() { "waiting" } else { ending.state })
@@ -1420,7 +1391,7 @@ test "no command takes a parcel that the journal has lost for one that never was
     process.type_text("b\n")
     wait(300ms)
     kill()
-    whole = read_file("spool/journal") else panic("there's no journal")
+    whole = journal_text()
     write_file("spool/journal", whole[..whole.size - cut])
     before = all_files()
     for command in other_commands {
@@ -1437,7 +1408,7 @@ test "no command takes a parcel that the journal has lost for one that never was
 type Loss = bytes(u8) | lines(LineCount) | garbled(LineCount, Garbling) | the_file
 
 fn lose_from_journal(loss: Loss) {
-  whole = read_file("spool/journal") else panic("there's no journal")
+  whole = journal_text()
   lines = whole.lines()
   match loss {
     :bytes(count) => write_file("spool/journal", whole[..max(whole.size - count, 0)])
@@ -1511,12 +1482,11 @@ test "wherever the manifest is suspended, what a run does meanwhile is no damage
     process = start_command("run spool --size 4 --max-tries 1 upload")
     process.type_text("a\nb\nc\n")
     wait(300ms)
-    (more, operation) = (each("d\n", "d\ne\nf\ng\n"), each(1..=50))
-    (outcome, resumed) = sim.pause_at_file_operation(
-      operation,
-      1h,
+    more = each("d\n", "d\ne\nf\ng\n")
+    (outcome, _) = pause_at_each_operation(
+      50,
       () => run_command("manifest spool"),
-      _ => {
+      () => {
         // The pause has caught the run too.
         process.signal(:kill)
         start_command("run spool --size 4 --max-tries 1 upload").type_text(more)
@@ -1524,7 +1494,6 @@ test "wherever the manifest is suspended, what a run does meanwhile is no damage
       },
     )
 
-    if operation == 50 { expect resumed is none }  // So no operation was left out.
     expect outcome.exit_code == 0 and outcome.stdout.contains(refused_state)
   })
 }
@@ -1534,7 +1503,7 @@ test "an entry that a crash has torn is no damage, while its parcel is still ope
     expect run_command("run spool upload", input: "a\n").exit_code == 0
     start_filling(["b78\n"])
     kill()
-    whole = read_file("spool/journal") else panic("there's no journal")
+    whole = journal_text()
     write_file("spool/journal", whole + closed_line(2)[..140])
     expect states() == ["delivered", "complete through record 1 of 1, with 0 parcels waiting"]
   })
@@ -1547,12 +1516,10 @@ test "wherever a command is suspended, a run starts, takes input and delivers it
   with_machine(() => {
     set_first_aside()
     command = each("show spool 1", "retry spool --all", "write-off spool 1 --reason x")
-    operation = each(1..=70)
-    (outcome, process) = sim.pause_at_file_operation(
-      operation,
-      1h,
+    (outcome, process) = pause_at_each_operation(
+      70,
       () => run_command(command),
-      _ => {
+      () => {
         started = start_with("b\nc\n", "--jobs 1")
         wait(500ms)
         expect sent(2) == ["b\n"] and sent(3) == ["c\n"]
@@ -1560,7 +1527,6 @@ test "wherever a command is suspended, a run starts, takes input and delivers it
       },
     )
 
-    if operation == 70 { expect process is none }  // So no operation was left out.
     running = process else return
     running.close_input()
     is_shown = command.starts_with("show")
@@ -1789,8 +1755,7 @@ test "a closed parcel keeps its header, or its lack of one, whatever the next ru
     process = start_command("run spool --size 4 --max-tries 1 {header_option(first)} upload")
     process.type_text("a\nb\nc\n")
     wait(300ms)
-    process.signal(:term)
-    expect process.wait_for_exit(10s) == 143
+    stop(process)
     power_loss()
     Service.refuse([])
     expect run_command("show spool 1").stdout == first + "a\nb\n"
@@ -1888,21 +1853,9 @@ test "a header that's larger than the reserve waits for room, while the backlog 
 // Runs with this header under faults, between two runs that have others.
 fn check_change_to(header: Str) {
   with_machine(() => {
-    // This leaves a parcel that has failed, and one that's open.
-    Service.refuse([1])
-    start_command("run spool --size 4 --header '#old' upload").type_text("a\nb\nc\n")
-    wait(1500ms)
-    kill()
-    Service.refuse([])
-
-    process = simulate(() => {
-      command = "run spool --size 4 {header_option(header)} upload"
-      started = start_command(command, piped_input: "d\n")
-      _ = started.wait_for_exit(20s)
-      started
-    })
-
-    exit_code = ending_of(process)
+    leave_failed_and_open("--header '#old'")
+    command = "run spool --size 4 {header_option(header)} upload"
+    exit_code = ending_of(simulate(() => run_for_a_while(command, "d\n", 20s)))
     if each(true, false) { power_loss() }
     check_manifest()
     closed = parcels().size
@@ -1979,18 +1932,15 @@ test "whenever another spool takes its name, a run leaves that one alone, says s
     Service.refuse([2])
     process = start_command("run spool --size 4 --header '#' --max-tries 2 upload")
     wait(100ms)
-    operation = each(1..=500)
-    (_, swapped) = sim.pause_at_file_operation(
-      operation,
-      1h,
+    (_, swapped) = pause_at_each_operation(
+      500,
       () => {
         process.type_text("a\nb\nc\nd\ne\n")
         wait(1400ms)
       },
-      _ => swap_spools(),
+      () => swap_spools(),
     )
 
-    if operation == 500 { expect swapped is none }  // So no operation was left out.
     if swapped is none { return }
     expect process.wait_for_exit(10s) == 1 and files_in("spool") == before
     expect process.stderr().ends_with("parcels: the spool has been moved or replaced\n")
@@ -2009,11 +1959,8 @@ test "whenever another spool takes the name, a command or a starting run acts on
     make_other_spool()
     (own, other) = (files_in("spool"), files_in("other"))
     command = each("retry spool --all", "write-off spool 1 --reason x", "run spool upload")
-    operation = each(1..=300)
-    (_, swapped) =
-      sim.pause_at_file_operation(operation, 1h, () => run_command(command), _ => swap_spools())
+    (_, swapped) = pause_at_each_operation(300, () => run_command(command), () => swap_spools())
 
-    if operation == 300 { expect swapped is none }  // So no operation was left out.
     if swapped is none { return }
     if files_in("spool") != other {
       expect files_in("moved") == own and sent(1).size == 1
@@ -2106,9 +2053,7 @@ fn with_either_disk(scene: fn()) {
 // Leaves what an earlier version would: parcels that have nothing but their records.
 fn write_old_backlog(count: Int) {
   write_file("spool/journal", List.filled_by(count, at => closed_line(at + 1)).join(""))
-  for number in 1..=count {
-    write_file("spool/parcels/{number.zero_pad(10)}.records", "a\n")
-  }
+  for number in 1..=count { write_file(path_of(number, "records"), "a\n") }
 }
 
 test "an earlier version's parcels get room for their refusals before new input takes any" {
@@ -2118,7 +2063,7 @@ test "an earlier version's parcels get room for their refusals before new input 
     Service.slow_down(3s)
     process =
       start_command("run spool --size 1 --set-aside-on 1 upload", piped_input: "b\n".repeat(20))
-    expect process.wait_for_exit(10m) == 3 and open_parcels() == [11, 12, 13, 14]
+    expect process.wait_for_exit(10m) == 3 and waiting_parcels() == [11, 12, 13, 14]
     expect states().last() == "complete through record 10 of 34, with 4 parcels waiting"
   })
 }
@@ -2130,7 +2075,7 @@ test "a run that's waiting for that room can be stopped" {
     process = start_with("", "")
     wait(5s)
     process.signal(:term)
-    expect process.wait_for_exit(10s) == 143 and open_parcels().size == 14
+    expect process.wait_for_exit(10s) == 143 and waiting_parcels().size == 14
     expect process.stderr().contains("waiting for room")
       and not process.stderr().contains("parcels: \"spool")
   })
@@ -2179,7 +2124,7 @@ test "however few files fit, each parcel gets its try and its outcome, and every
     var running: Bool? = none  // Whether the run sets parcels aside, if there is one.
     var written_off = Set<Int>()
     for pinch in [Pinch.start(first_sets_aside, :absent)] + pinches {
-      open = if pinch is :start(_, _) { [] } else { open_parcels() }
+      open = if pinch is :start(_, _) { [] } else { waiting_parcels() }
       put_back =
         open.filter(number => pinch == :retry_all or (pinch is :retry(only) and only == number))
       tries = put_back.map(number => sent(number).size)

@@ -2,33 +2,64 @@
 import crc
 import server/scenarios { read_file, run_command }
 import ./service { Service }
-import ./spool_files { stored }
+import ./spool_files { path_of, stored }
 
 pub const refused_state = "set aside: the command exited with 1"
 
+data Row {
+  number: Int,
+  first: Int,
+  last: Int,
+  bytes: Int,
+  crc32: Text,
+  closed_by: Text,
+  state: Text,
+}
+
+// `totals` are the lines that follow the rows.
+data Manifest { rows: List<Row>, totals: List<Text> }
+
+fn parse_row(line: Str) -> Row {
+  [number, first, last, bytes, crc32, _, closed_by, state] = line.split('\t').list() else {
+    panic("a row has eight columns")
+  }
+
+  Row {
+    number: parse_number(number),
+    first: parse_number(first),
+    last: parse_number(last),
+    bytes: parse_number(bytes),
+    crc32,
+    closed_by,
+    state,
+  }
+}
+
+fn parse_number(digits: Str?) -> Int { digits?.to_int() else panic("a number is missing") }
+
+fn read_manifest(options: Str = "") -> Manifest {
+  outcome = run_command("manifest spool {options}")
+  expect outcome.exit_code == 0
+  lines = outcome.stdout.lines()[1..]
+  count = lines.count(line => line.has('\t'))
+  Manifest { rows: lines[..count].map(parse_row), totals: lines[count..].map(line => copy line) }
+}
+
 // Returns each parcel's number, range, reason for closing and state, as in "1 1-2 size waiting".
 pub fn parcels() -> List<Text> {
-  manifest = run_command("manifest spool")
-  expect manifest.exit_code == 0
-  manifest.stdout.lines()[1..].filter_map(line => match line.split('\t').list() {
-    [number, first, last, _, _, _, reason, state] =>
-      "{number} {first}-{last} {reason} {state.cut(',').0}"
-    else => none
+  read_manifest().rows.map(row => {
+    "{row.number} {row.first}-{row.last} {row.closed_by} {row.state.cut(',').0}"
   })
 }
 
 // Returns each parcel's state in full, and then the lines that follow the rows.
 pub fn states(options: Str = "") -> List<Text> {
-  manifest = run_command("manifest spool {options}")
-  expect manifest.exit_code == 0
-  manifest.stdout.lines()[1..].map(line => copy line.cut_last('\t').1 else line)
+  Manifest { rows, totals } = read_manifest(options)
+  rows.map(row => row.state) + totals
 }
 
-pub fn open_parcels() -> List<Int> {
-  run_command("manifest spool --waiting").stdout
-    .lines()
-    .filter_map(line => line.cut('\t').0.to_int())
-}
+// Returns the numbers of the parcels that are waiting or set aside.
+pub fn waiting_parcels() -> List<Int> { read_manifest("--waiting").rows.map(row => row.number) }
 
 // In the tests that call this, a header begins with #, and no record does.
 pub fn without_header(text: Str) -> Str {
@@ -56,21 +87,17 @@ pub fn delivered_texts() -> List<Text> {
 
 // Checks, at any moment, that the manifest promises no more than the service and the disk have.
 pub fn check_manifest() {
-  lines = run_command("manifest spool").stdout.lines()
-  through = lines.last()?.words().get(3)?.to_int() else panic("the manifest has no summary")
+  Manifest { rows, totals } = read_manifest()
+  [summary] = totals else panic("only the summary follows the rows")
+  through = parse_number(summary.words().get(3))
   for record in 1..=through { expect Service.has_taken(record) }
-  for line in lines[1..lines.size - 1] {
-    columns = line.split('\t').list()
-    [number, first, last, bytes] = columns[..4].filter_map(column => column.to_int()) else {
-      panic("a row begins with four numbers")
-    }
-
+  for Row { number, first, last, bytes, crc32, state, .. } in rows {
     expect Service.batches()
-      .all(batch => batch.number != number or (batch.bytes, batch.crc32) == (bytes, columns[4]))
-    if columns[7] == "delivered" {
+      .all(batch => batch.number != number or (batch.bytes, batch.crc32) == (bytes, crc32))
+    if state == "delivered" {
       for record in first..=last { expect Service.has_taken(record) }
     } else {
-      header = read_file("spool/parcels/{number.zero_pad(10)}.header") else ""
+      header = read_file(path_of(number, "header")) else ""
       expect through < first and stored(number)?.size == bytes - header.size
     }
   }

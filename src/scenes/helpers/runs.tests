@@ -1,6 +1,7 @@
 // Starts runs and commands, and brings them to the states that tests begin from.
 import exec { Script }
-import server/scenarios { HostProcess, run_command, start_command, wait }
+import sim
+import server/scenarios { HostProcess, kill, run_command, start_command, wait }
 import ./service { FakeService, Service }
 
 with scenarios, Service = FakeService.new()
@@ -38,13 +39,18 @@ pub fn start_hanging(jobs: Int, tries: Int) -> HostProcess {
   process
 }
 
+// Sends a run SIGTERM, and checks that it ends by that.
+pub fn stop(process: HostProcess) {
+  process.signal(:term)
+  expect process.wait_for_exit(10s) == 143
+}
+
 // Starts a run, gives it `text`, and stops it while its input is still open.
 pub fn stop_after(text: Str, options: Str = "") {
   process = start_command("run spool {options} upload")
   process.type_text(text)
   wait(100ms)
-  process.signal(:term)
-  expect process.wait_for_exit(10s) == 143
+  stop(process)
 }
 
 // Leaves a spool whose parcel 1 is set aside, after one try.
@@ -54,13 +60,36 @@ pub fn set_first_aside() {
   Service.refuse([])
 }
 
+// Leaves a spool with a parcel that has failed, "a\nb\n", and one that's open, "c\n".
+pub fn leave_failed_and_open(options: Str = "") {
+  Service.refuse([1])
+  start_command("run spool --size 4 {options} upload").type_text("a\nb\nc\n")
+  wait(1500ms)
+  kill()
+  Service.refuse([])
+}
+
 // Gives a command a while. One that's waiting for room ends only once the fault has cleared.
-pub fn run_for_a_while(arguments: Str) -> HostProcess {
-  process = start_command(arguments, piped_input: "")
-  _ = process.wait_for_exit(5s)
+pub fn run_for_a_while(arguments: Str, input: Str = "", time: Duration = 5s) -> HostProcess {
+  process = start_command(arguments, piped_input: input)
+  _ = process.wait_for_exit(time)
   process
 }
 
 pub fn ending_of(process: HostProcess) -> Int {
   process.wait_for_exit(1h) else panic("it never ended")
+}
+
+// Repeats the test for each file operation that's made during `work`, which has to be fewer than
+// `limit`. The programs pause there while `meanwhile` runs. Its result is none in the repeats in
+// which `work` ended first.
+pub fn pause_at_each_operation<A, B>(
+  limit: Int,
+  work: concurrent fn() -> A,
+  meanwhile: concurrent fn() -> B,
+) -> (A, B?) {
+  operation = each(1..=limit)
+  results = sim.pause_at_file_operation(operation, 1h, work, _ => meanwhile())
+  if operation == limit { expect results.1 is none }  // So no operation was left out.
+  results
 }

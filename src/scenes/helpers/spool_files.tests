@@ -17,7 +17,11 @@ pub fn closed_line(number: Int) -> Text {
   )
 }
 
-pub fn stored(number: Int) -> Text? { read_file("spool/parcels/{number.zero_pad(10)}.records") }
+pub fn journal_text() -> Text { read_file("spool/journal") else panic("there's no journal") }
+
+pub fn path_of(number: Int, ending: Str) -> Text { "spool/parcels/{number.zero_pad(10)}.{ending}" }
+
+pub fn stored(number: Int) -> Text? { read_file(path_of(number, "records")) }
 
 pub fn all_files() -> Map<Text, List<u8>> {
   var files = Map<Text, List<u8>>()
@@ -26,5 +30,5 @@ pub fn all_files() -> Map<Text, List<u8>> {
 }
 
 pub fn files_of(number: Int) -> List<Text> {
-  all_files().keys().filter(path => path.contains("spool/parcels/{number.zero_pad(10)}."))
+  all_files().keys().filter(path => path.contains(path_of(number, "")))
 }
