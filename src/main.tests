@@ -4,14 +4,14 @@ import file_details
 import system
 import unix
 import server/scenarios {
-  CommandResult, HostProcess, kill, main_host, move_clock, power_loss, read_file, read_file_bytes,
-  remove_file, run_command, start_command, wait, write_file,
+  CommandResult, HostProcess, kill, main_host, power_loss, read_file, read_file_bytes, remove_file,
+  run_command, start_command, wait, write_file,
 }
 import ./scenes/helpers/inputs {
   EarlyParcel, Fate, FewJobs, Header, Piece, Pieces, Refusals, SmallSize,
 }
 import ./scenes/helpers/manifests {
-  check_manifest, delivered_texts, parcels, refused_state, states, waiting_parcels, without_header,
+  check_manifest, delivered_texts, parcels, refused_state, states, waiting_parcels,
 }
 import ./scenes/helpers/models { model, model_states }
 import ./scenes/helpers/runs {
@@ -25,101 +25,8 @@ import ./scenes/helpers/spool_files {
 
 with scenarios, Service = FakeService.new()
 
-test "the manifest shows each range, and stops counting at the first gap" {
-  scenarios.run(main, autostart: false, files: [("spool/journal", saved_journal)], () => {
-    heading = "parcel\tfirst\tlast\tbytes\tcrc32\tclosed_at\tclosed_by\tstate\n"
-    first = "1\t1\t2\t4\t000000ff\t2027-01-06T09:59:00.000Z\tsize\tdelivered\n"
-    second = "2\t3\t3\t2\t000000ff\t2027-01-06T10:00:00.000Z\thour\twaiting\n"
-    third = "3\t4\t9\t12\t000000ff\t2027-01-06T10:01:00.000Z\tage\tdelivered\n"
-    summary = "complete through record 2 of 9, with 1 parcel waiting\n"
-    expect run_command("manifest spool")
-      == CommandResult { stdout: heading + first + second + third + summary }
-    expect run_command("manifest spool --waiting").stdout == heading + second + summary
-  })
-}
-
-test "the manifest's numbers are plain digits, however large" {
-  with_machine(() => {
-    write_file("spool/journal", List.filled_by(1200, at => closed_line(at + 1)).join(""))
-    expect states().last() == "complete through record 0 of 1200, with 1200 parcels waiting"
-  })
-}
-
-test "a folder that isn't a spool has no manifest" {
-  scenarios.run(main, autostart: false, () => {
-    expect run_command("manifest typo") == CommandResult {
-      exit_code: 1,
-      stderr: "parcels: \"typo/journal\": no such file or folder\n",
-    }
-  })
-}
-
-fn with_machine(scene: fn()) {
+pub fn with_machine(scene: fn()) {
   scenarios.run(main, autostart: false, other_programs: _ => upload(), scene)
-}
-
-test "a parcel closes at its size, and only a single record can take it over" {
-  with_machine(() => {
-    expect run_command("run spool --size 4 upload", input: "a\nb\nc\nlong one\nd\ne")
-      == CommandResult {}
-    expect parcels() == [
-      "1 1-2 size delivered",
-      "2 3-3 size delivered",
-      "3 4-4 size delivered",
-      "4 5-6 end_of_input delivered",
-    ]
-    expect sent(3) == ["long one\n"] and sent(4) == ["d\ne"]
-  })
-}
-
-test "a parcel closes at its age, without the record that's still arriving" {
-  with_machine(() => {
-    process = start_command("run spool --age 10s upload")
-    wait(30s)
-    process.type_text("a\n")
-    wait(9s)
-    process.type_text("b\nhalf")
-    expect parcels().is_empty()
-    wait(2s)
-    expect parcels() == ["1 1-2 age delivered"] and sent(1) == ["a\nb\n"]
-    wait(30s)
-    expect parcels().size == 1
-  })
-}
-
-test "a parcel closes at the end of the hour, even if the clock jumps there" {
-  with_machine(() => {
-    process = start_command("run spool --age 2h upload")
-    move_clock(59m)
-    process.type_text("a\n")
-    wait(50s)
-    expect parcels().is_empty()
-    wait(11s)
-    process.type_text("b\n")
-    expect parcels() == ["1 1-1 hour delivered"]
-    wait(1s)
-    move_clock(each(-1h, 1h))
-    wait(2s)
-    expect parcels() == ["1 1-1 hour delivered", "2 2-2 hour delivered"]
-  })
-}
-
-test "the next run carries on the numbers, and an empty input makes no parcel" {
-  with_machine(() => {
-    for input in ["a\nb\n", "", "c\n"] {
-      expect run_command("run spool upload", input: input).exit_code == 0
-    }
-
-    expect parcels() == ["1 1-2 end_of_input delivered", "2 3-3 end_of_input delivered"]
-  })
-}
-
-test "a command gets the same eight digits of checksum as the manifest shows" {
-  with_machine(() => {
-    expect run_command("run spool upload", input: "195\n").exit_code == 0
-    expect Service.batches().map(batch => batch.crc32) == ["008db56f"]
-    check_manifest()
-  })
 }
 
 test "a second run is kept out of the spool" {
@@ -128,24 +35,6 @@ test "a second run is kept out of the spool" {
     wait(1s)
     expect run_command("run spool upload", input: "a\n")
       == CommandResult { exit_code: 1, stderr: "parcels: another run is using this spool\n" }
-  })
-}
-
-test "an option that's out of range is refused" {
-  with_machine(() => {
-    option = each(
-      "--size 0",
-      "--size big",
-      "--age 0s",
-      "--jobs 0",
-      "--pause 1h",
-      "--max-tries 0",
-      "--set-aside-on 0",
-      "--set-aside-on 65,256",
-      "--set-aside-on 65,",
-      "--set-aside-on=",
-    )
-    expect run_command("run spool {option} upload").exit_code == 2
   })
 }
 
@@ -250,105 +139,6 @@ test "someone else's file that's named journal isn't emptied, nor read as an emp
   })
 }
 
-test "a failed parcel is retried with growing pauses, while later ones go ahead" {
-  with_machine(() => {
-    Service.refuse([2])
-    process = start_command("run spool --size 2 --jobs 1 --max-pause 4s upload")
-    process.type_text("a\nb\nc\n")
-    wait(5s)
-    process.type_text("d\n")
-    process.close_input()
-    wait(7s)
-    expect parcels() == [
-      "1 1-1 size delivered",
-      "2 2-2 size waiting",
-      "3 3-3 size delivered",
-      "4 4-4 size delivered",
-    ]
-    expect run_command("manifest spool").stdout.contains("complete through record 1 of 4")
-    expect stored(1) is none and stored(2) == "b\n"
-
-    Service.refuse([])
-    expect process.wait_for_exit(5s) == 0
-    times = Service.batches().filter(batch => batch.number == 2).map(batch => batch.at)
-    pauses = List.filled_by(times.size - 1, at => (times[at + 1] - times[at]).seconds())
-    expect pauses == [1, 2, 4, 4, 4]
-    expect sent(2).all(text => text == "b\n") and stored(2) is none
-    expect run_command("manifest spool").stdout.contains("complete through record 4 of 4")
-  })
-}
-
-test "the next run retries a parcel with the same number and bytes, whatever its own options" {
-  with_machine(() => {
-    Service.refuse([1])
-    start_command("run spool --size 4 upload").type_text("a\nb\nc\nd\n")
-    wait(500ms)
-    power_loss()
-    Service.refuse([])
-    expect run_command("run spool --size 1 upload").exit_code == 0
-    expect sent(1) == ["a\nb\n", "a\nb\n"] and sent(2) == ["c\nd\n"]
-  })
-}
-
-test "a child that hangs holds up neither the input nor the other parcels" {
-  with_machine(() => {
-    Exec.register_once("upload", Script { steps: [:sleep(24h)] })
-    process = start_command("run spool --size 2 --timeout 30s upload")
-    process.type_text("a\nb\n")
-    process.close_input()
-    wait(1s)
-    expect parcels() == ["1 1-1 size waiting", "2 2-2 size delivered"]
-    expect process.wait_for_exit(1m) == 0 and sent(1) == ["a\n"]
-    expect process.stderr()
-      == "parcels: parcel 1 failed: the command took too long; trying again in 1s\n"
-  })
-}
-
-test "first tries that hang in every job hold up the next parcel until their timeout, but no input" {
-  with_machine(() => {
-    jobs = each(1, 4)
-    process = start_hanging(jobs, tries: jobs)
-    process.type_text("b\n")
-    wait(29s)
-    expect parcels().size == jobs + 1 and sent(jobs + 1).is_empty()
-    wait(1500ms)
-    expect sent(jobs + 1) == ["b\n"]
-  })
-}
-
-test "retries that hang leave a job for later parcels, and all get their turn" {
-  with_machine(() => {
-    jobs = each(2, 4)
-    process = start_hanging(jobs, tries: 2 * jobs - 1)
-    wait(35s)
-    process.type_text("b\n")
-    wait(500ms)
-    expect sent(jobs + 1) == ["b\n"] and Service.batches().size == 1
-    wait(30s)
-    expect delivered_texts().size == jobs + 1
-  })
-}
-
-test "with a single job, a retry that hangs holds up the next parcel until its timeout" {
-  with_machine(() => {
-    process = start_hanging(1, tries: 2)
-    wait(35s)
-    process.type_text("b\n")
-    wait(25s)
-    expect parcels().size == 2 and sent(2).is_empty()
-    wait(1500ms)
-    expect sent(2) == ["b\n"]
-  })
-}
-
-test "a command that doesn't exist is refused before any input is taken" {
-  with_machine(() => {
-    Exec.only_scripts = true
-    expect run_command("run spool uplaod", input: "a\n").exit_code == 2
-    expect read_file("spool/journal") is none
-  })
-}
-
 test "a signal closes the open parcel at the end of a record, and the next run delivers it" {
   with_machine(() => {
     process = start_command("run spool upload")
@@ -425,37 +215,6 @@ test "no command starts after a signal, whatever the run is waiting for" {
   })
 }
 
-test "the manifest says why a parcel is waiting, until it's delivered" {
-  with_machine(() => {
-    Service.refuse([1])
-    process = start_command("run spool upload", piped_input: "a\n")
-    wait(500ms)
-    row = run_command("manifest spool").stdout.lines()[1]
-    expect row.contains("\twaiting, failed at 2027-03-01T09:00:")
-    expect row.ends_with("Z: the command exited with 1")
-    Service.refuse([])
-    expect process.wait_for_exit(5s) == 0 and read_file("spool/parcels/0000000001.failure") is none
-  })
-}
-
-test "a parcel whose file is damaged waits until it's restored, and others go ahead" {
-  with_machine(() => {
-    Service.refuse([1])
-    process = start_command("run spool --size 2 upload")
-    process.type_text("a\n")
-    wait(500ms)
-    path = "spool/parcels/0000000001.records"
-    if each(true, false) { write_file(path, "x\n") } else { remove_file(path) }
-    Service.refuse([])
-    process.type_text("b\n")
-    process.close_input()
-    wait(5s)
-    expect parcels() == ["1 1-1 size waiting", "2 2-2 size delivered"]
-    write_file(path, "a\n")
-    expect process.wait_for_exit(1m) == 0 and sent(1) == ["a\n", "a\n"]
-  })
-}
-
 test "a full disk holds the input back, and deliveries make room for the rest" {
   with_machine(() => {
     Service.refuse(List.filled_by(12, at => at + 1))
@@ -474,91 +233,6 @@ test "a full disk holds the input back, and deliveries make room for the rest" {
     Service.refuse([])
     expect process.wait_for_exit(1m) == 0
     for at, record in input { expect sent(at + 1).last() == record }
-  })
-}
-
-test "the parcels match a simple model, however the input is split" (
-  pieces: Pieces,
-  size: SmallSize,
-  header: Header,
-) {
-  with_machine(() => {
-    process = start_command("run spool --size {size} {header_option(header.line)} upload")
-    for piece in pieces {
-      process.type_text(piece.text)
-      wait(50ms)
-    }
-
-    process.close_input()
-    expect process.wait_for_exit(1m) == 0
-    expect delivered_texts()
-      == model(pieces.map(piece => piece.text).join(""), size).map(text => "{header.line}{text}")
-  })
-}
-
-type Event =
-  | record
-  | refuse(EarlyParcel)
-  | relent
-  | hang
-  | pause
-  | crash(Header)
-  | power_cut(Header)
-  | stop(Header)
-
-type Events = List<Event> where it.size <= 16
-
-test "through failures and restarts, the manifest is true, and a run ends with all delivered" (
-  events: Events,
-  jobs: FewJobs,
-  first_header: Header,
-) {
-  set_time_limit(120s)
-  with_machine(() => {
-    command = "run spool --size 4 --jobs {jobs} --timeout 3s --max-pause 4s upload"
-    var process = start_command("{command} {header_option(first_header.line)}")
-    var header = first_header, closed_with = List<Header>(), input = "", refused = List<Int>()
-    wait(100ms)
-    for at, event in events {
-      match event {
-        :record => {
-          record = "{Char(u8(Int('a') + at))}\n"
-          process.type_text(record)
-          input.add(record)
-        }
-        :refuse(number) => refused.push(number)
-        :relent => refused.clear()
-        :hang => Exec.register_once("upload", Script { steps: [:sleep(24h)] })
-        :pause => wait(3s)
-        :crash(_) => kill()
-        :power_cut(_) => power_loss()
-        :stop(_) => stop(process)
-      }
-
-      Service.refuse(refused)
-      if event is :crash(next) | :power_cut(next) | :stop(next) {
-        closed_with.grow_to(parcels().size, header)
-        header = next
-        process = start_command("{command} {header_option(header.line)}")
-      }
-
-      // This is long enough for a record to be synced.
-      wait(1200ms)
-      check_manifest()
-    }
-
-    Service.refuse([])
-    process.close_input()
-    expect process.wait_for_exit(10m) == 0
-    texts = delivered_texts()
-    expect texts.map(text => copy without_header(text)).join("") == input
-    check_manifest()
-
-    // Each parcel has the header of the run that closed it.
-    closed_with.grow_to(texts.size, header)
-    for at, text in texts {
-      expect text == "{closed_with[at].line}{without_header(text)}"
-    }
   })
 }
 
@@ -1294,22 +968,6 @@ test "parcels that are put back and hang leave a job for later ones" {
   })
 }
 
-test "a wrong command line for a parcel is refused" {
-  with_machine(() => {
-    write_file("spool/journal", saved_journal)
-    line = each(
-      "show spool",
-      "show spool two",
-      "retry spool",
-      "retry spool 2 --all",
-      "write-off spool 2",
-      "write-off spool --reason x",
-      "write-off spool 2 --reason=",
-    )
-    expect run_command(line).exit_code == 2
-  })
-}
-
 test "a parcel that's written off keeps its number and its row, and nothing else" {
   with_machine(() => {
     Service.refuse([1])
@@ -1473,28 +1131,6 @@ test "whatever the journal loses, the manifest hides no parcel, and commands agr
         expect not outcome.stderr.contains("missing from the journal")
       }
     }
-  })
-}
-
-test "wherever the manifest is suspended, what a run does meanwhile is no damage" {
-  with_machine(() => {
-    Service.refuse([1, 2])
-    process = start_command("run spool --size 4 --max-tries 1 upload")
-    process.type_text("a\nb\nc\n")
-    wait(300ms)
-    more = each("d\n", "d\ne\nf\ng\n")
-    (outcome, _) = pause_at_each_operation(
-      50,
-      () => run_command("manifest spool"),
-      () => {
-        // The pause has caught the run too.
-        process.signal(:kill)
-        start_command("run spool --size 4 --max-tries 1 upload").type_text(more)
-        wait(500ms)
-      },
-    )
-
-    expect outcome.exit_code == 0 and outcome.stdout.contains(refused_state)
   })
 }
 
@@ -1739,15 +1375,6 @@ test "with no records, a header makes no parcel" {
   })
 }
 
-test "a header that's empty or has a newline is refused before any input is taken" {
-  with_machine(() => {
-    header = each("", "id\nname", "id\n", "\n")
-    outcome = run_command("run spool --header '{header}' upload", input: "1\n")
-    expect outcome.exit_code == 2 and outcome.stderr.contains("--header")
-    expect read_file("spool/journal") is none
-  })
-}
-
 test "a closed parcel keeps its header, or its lack of one, whatever the next run's is" {
   with_machine(() => {
     (first, second) = (each("", "old\n"), each("", "old\n", "newer\n"))
@@ -1885,23 +1512,6 @@ test "whatever fails once the header is dropped, each parcel has just the bytes 
   check_change_to("")
 }
 
-test "a size and checksum that the manifest has told survive a power cut and a new header" {
-  with_machine(() => {
-    start_filling(["a\n"])
-    kill()
-
-    // This is what a run leaves if it's killed before it has synced the parcel's entry.
-    main_host().run_function(() => {
-      io.sync_tree("spool")
-      io.open_to_write("spool/journal").add(closed_line(1))
-    })
-
-    expect run_command("manifest spool").stdout.contains("\n1\t1\t1\t2\tddeaa107\t")
-    power_loss()
-    expect run_command("run spool --header id upload").exit_code == 0 and sent(1) == ["a\n"]
-  })
-}
-
 fn files_in(folder: Str) -> List<(Text, List<u8>)> {
   all_files()
     .filter_map((path, contents) => (copy try path.cut_text("{folder}/").1, copy contents))
@@ -2036,7 +1646,7 @@ FewFiles is Disk {
   }
 }
 
-fn with_room_for(most: Int, scene: fn()) {
+pub fn with_room_for(most: Int, scene: fn()) {
   scenarios.run(
     () => with Disk = FewFiles { most } { main() },
     autostart: false,
@@ -2046,7 +1656,7 @@ fn with_room_for(most: Int, scene: fn()) {
 }
 
 // On the second disk, a spool with one parcel leaves no room for another file.
-fn with_either_disk(scene: fn()) {
+pub fn with_either_disk(scene: fn()) {
   if each(true, false) { with_machine(scene) } else { with_room_for(6, scene) }
 }
 
