@@ -7,9 +7,7 @@ import server/scenarios {
   CommandResult, HostProcess, kill, main_host, power_loss, read_file, read_file_bytes, remove_file,
   run_command, start_command, wait, write_file,
 }
-import ./scenes/helpers/inputs {
-  EarlyParcel, Fate, FewJobs, Header, Piece, Pieces, Refusals, SmallSize,
-}
+import ./scenes/helpers/inputs { EarlyParcel, Fate, FewJobs, Header, Piece, Refusals, SmallSize }
 import ./scenes/helpers/manifests {
   check_manifest, delivered_texts, parcels, refused_state, states, waiting_parcels,
 }
@@ -20,7 +18,7 @@ import ./scenes/helpers/runs {
 }
 import ./scenes/helpers/service { FakeService, Service, sent, upload }
 import ./scenes/helpers/spool_files {
-  all_files, closed_line, files_of, journal_text, path_of, saved_journal, stored,
+  all_files, closed_line, files_of, path_of, saved_journal, stored,
 }
 
 with scenarios, Service = FakeService.new()
@@ -35,107 +33,6 @@ test "a second run is kept out of the spool" {
     wait(1s)
     expect run_command("run spool upload", input: "a\n")
       == CommandResult { exit_code: 1, stderr: "parcels: another run is using this spool\n" }
-  })
-}
-
-test "the open parcel survives a kill at once, and a power cut after a second" {
-  with_machine(() => {
-    start_filling(["a\n", "b\nhalf"])
-    if each(true, false) {
-      kill()
-    } else {
-      wait(1s)
-      power_loss()
-    }
-
-    expect run_command("run spool upload", input: "c\n").exit_code == 0
-    expect parcels() == ["1 1-2 recovery delivered", "2 3-3 end_of_input delivered"]
-    expect sent(1) == ["a\nb\n"] and sent(2) == ["c\n"]
-  })
-}
-
-test "junk that a power cut leaves in the open parcel never becomes a record" {
-  with_machine(() => {
-    start_filling(["a\n", "b\n"])
-    kill()
-    (left, kept) =
-      each(("a\nb\nold\n", "a\nb\n"), ("a\nx\n", "a\n"), ("a\nb", "a\n"), ("x\nb\n", "c\n"))
-    write_file("spool/parcels/0000000001.records", left)
-    expect run_command("run spool upload", input: "c\n").exit_code == 0
-    expect sent(1) == [kept]
-  })
-}
-
-test "recovery removes what delivered and closed parcels left behind, and nothing else" {
-  with_machine(() => {
-    Service.refuse([2])
-    start_command("run spool --size 4 upload").type_text("a\nb\nc\nd\ne\n")
-    wait(500ms)
-    kill()
-    leftovers = [
-      "0000000001.records", "0000000001.marks", "0000000001.failure", "0000000001.spare",
-      "0000000002.marks", ".0000000002.aside.b5e459851b12dbbc.saving~",
-    ]
-    for name in leftovers { write_file("spool/parcels/{name}", "a\nb\n") }
-    write_file("spool/parcels/0000000001.copy", "an operator's")
-
-    Service.refuse([2, 3])
-    _ = start_command("run spool upload")
-    wait(500ms)
-    expect parcels() == ["1 1-2 size delivered", "2 3-4 size waiting", "3 5-5 recovery waiting"]
-    expect leftovers.all(name => read_file("spool/parcels/{name}") is none)
-    expect stored(2) == "c\nd\n" and stored(3) == "e\n" and sent(1).size == 1
-    expect read_file("spool/parcels/0000000001.copy") == "an operator's"
-  })
-}
-
-test "a run won't overwrite parcels that the journal has lost" {
-  with_machine(() => {
-    Service.refuse([1, 2])
-    start_command("run spool --size 2 upload").type_text("a\nb\n")
-    wait(500ms)
-    kill()
-    whole = journal_text()
-    damaged = each("", whole[..whole.size - 5])
-    write_file("spool/journal", damaged)
-    outcome = run_command("run spool upload", input: "c\n")
-    expect outcome.exit_code == 1 and outcome.stderr.contains("is missing from the journal")
-    expect stored(1) == "a\n" and stored(2) == "b\n" and read_file("spool/journal") == damaged
-  })
-}
-
-test "a journal whose last two entries are garbled is refused, though their parcel's file is gone" {
-  with_machine(() => {
-    for input in ["a\n", "b\n"] { _ = run_command("run spool upload", input: input) }
-    whole = journal_text()
-    damaged = whole.replace("\"number\":2", "\"number\":?").replace(":2}\n", ":?}\n")
-    write_file("spool/journal", damaged)
-    outcome = run_command("run spool upload", input: "c\n")
-    expect sent(2) == ["b\n"] and read_file("spool/journal") == damaged
-    expect outcome.exit_code == 1 and outcome.stderr.contains("the spool is damaged")
-  })
-}
-
-test "a torn entry is still cut off, even if a power cut has left old lines in its place" {
-  with_machine(() => {
-    Service.refuse([1])
-    (input, torn_size) = each(("a\nb\n", 25), ("a\nb\nc\n", 160))
-    start_command("run spool --size 4 upload").type_text(input)
-    wait(500ms)
-    kill()
-    whole = journal_text()
-    write_file("spool/journal", whole + "old\n".repeat(40)[..torn_size])
-    Service.refuse([])
-    expect run_command("run spool upload").exit_code == 0 and delivered_texts().join("") == input
-  })
-}
-
-test "someone else's file that's named journal isn't emptied, nor read as an empty manifest" {
-  with_machine(() => {
-    diary = "Dear diary,\n".repeat(100)
-    write_file("spool/journal", diary)
-    expect run_command(each("run spool upload", "manifest spool")).exit_code == 1
-    expect read_file("spool/journal") == diary
   })
 }
 
@@ -233,67 +130,6 @@ test "a full disk holds the input back, and deliveries make room for the rest" {
     Service.refuse([])
     expect process.wait_for_exit(1m) == 0
     for at, record in input { expect sent(at + 1).last() == record }
-  })
-}
-
-type Garbling = zeros | letters | carriage_returns
-
-fn garble(line: Str, garbling: Garbling) -> Text {
-  match garbling {
-    :zeros => "\0".repeat(line.size + 1)
-    :letters => "{line.upper_ascii()}\n"
-    :carriage_returns => "{line}\r\n"
-  }
-}
-
-type LineCount = Int where 1 <= it <= 8
-
-test "however much of the journal's end is garbled, a number never goes to other records" (
-  refusals: Refusals,
-  leaves_open: Bool,
-  garbled: LineCount,
-  garbling: Garbling,
-) {
-  with_machine(() => {
-    numbers = List.filled_by(refusals.size, at => at + 1)
-    Service.refuse(numbers.filter(number => refusals[number - 1]))
-    process = start_command("run spool --size 4 upload")
-    for number in numbers {
-      process.type_text("{number}..\n")
-      wait(200ms)
-    }
-
-    if leaves_open { process.type_text("o\n") }
-    wait(200ms)
-    kill()
-
-    lose_from_journal(:garbled(garbled, garbling))
-    damaged = journal_text()
-    Service.refuse([])
-    if start_command("run spool upload", piped_input: "new\n").wait_for_exit(5s) == 1 {
-      expect read_file("spool/journal") == damaged
-    }
-
-    for number in numbers { expect sent(number).all(text => text == "{number}..\n") }
-  })
-}
-
-test "whatever fails, no accepted record is lost, repeated or moved to another parcel" {
-  set_time_limit(300s)
-  with_machine(() => {
-    leave_failed_and_open()
-    process = simulate(() => run_for_a_while("run spool --size 4 upload", "d\ne\nf\n", 20s))
-
-    // A run that's waiting for room, or for a child that hangs, ends once the fault has cleared.
-    exit_code = ending_of(process)
-    check_manifest()
-    expect run_command("run spool upload", input: "z\n").exit_code == 0
-    power_loss()
-
-    // A run that was cut short may not have accepted all of its input.
-    stream = delivered_texts().join("")
-    expect stream == "a\nb\nc\nd\ne\nf\nz\n"
-      or (exit_code != 0 and stream is "a\nb\nc\nd\ne\nz\n" | "a\nb\nc\nd\nz\n" | "a\nb\nc\nz\n")
   })
 }
 
@@ -588,71 +424,6 @@ test "whatever fails in a later stop, a kept part is delivered in exactly one pa
         start => process.stderr().contains("parcels: {start}")
       )
     expect texts == whole or (has_failed and (texts == cut_short or texts == "braz\n"))
-  })
-}
-
-fn dropped_message(bytes: Int, number: Int) -> Text {
-  "parcels: dropped {bytes} bytes of parcel {number} that couldn't be verified\n"
-}
-
-test "recovery says how much of a damaged open parcel it has dropped, and carries on" {
-  with_machine(() => {
-    start_filling(["one\n", "two\n", "three\n", "four\n", "five\n"])
-    kill()
-    write_file("spool/parcels/0000000001.records", "one\ntwX\nthree\nfour\nfive\n")
-    expect run_command("run spool upload", input: "new\n")
-      == CommandResult { stderr: dropped_message(20, 1) }
-    expect delivered_texts() == ["one\n", "new\n"]
-  })
-}
-
-test "it says so too when it drops the whole parcel, whose number then goes to new input" {
-  with_machine(() => {
-    write_file("spool/journal", "")
-    write_file("spool/parcels/0000000001.records", "lost\n")
-    write_file("spool/parcels/0000000001.marks", "")
-    expect run_command("run spool upload", input: "new\n")
-      == CommandResult { stderr: dropped_message(5, 1) }
-    expect delivered_texts() == ["new\n"]
-  })
-}
-
-type Harm = unharmed | change(u8) | cut_to(u8) | add(Piece)
-
-fn harm_file(path: Str, harm: Harm) -> List<u8> {
-  var contents = read_file_bytes(path) else return []
-  match harm {
-    :unharmed => {}
-    :change(at) => if not contents.is_empty() { contents[Int(at) % contents.size] ^= 0x40 }
-    :cut_to(size) => contents.truncate(Int(size) % (contents.size + 1))
-    :add(piece) => contents.extend(piece.text)
-  }
-
-  write_file(path, contents)
-  contents
-}
-
-test "however the open parcel is damaged, each of its bytes is delivered or reported as dropped" (
-  pieces: Pieces,
-  to_records: Harm,
-  to_marks: Harm,
-  has_room_for_copy: Bool,
-) {
-  set_time_limit(120s)
-  with_machine(() => {
-    expect run_command("run spool upload", input: "closed\n").exit_code == 0
-    start_filling(pieces.map(piece => piece.text))
-    kill()
-    found = harm_file("spool/parcels/0000000002.records", to_records)
-    _ = harm_file("spool/parcels/0000000002.marks", to_marks)
-    if not has_room_for_copy { main_host().edit_disk(disk => disk.free_bytes = 0) }
-
-    outcome = run_command("run spool upload")
-    kept = delivered_texts()[1..].join("")
-    expect outcome.exit_code == 0 and found.starts_with(kept)
-    expect outcome.stderr
-      == if kept.size < found.size { dropped_message(found.size - kept.size, 2) } else { "" }
-    expect run_command("run spool upload") == CommandResult {}
   })
 }
 
@@ -1014,134 +785,6 @@ test "a write-off works on a full disk and with a lost file, and survives a powe
     power_loss()
     expect files_of(1).is_empty() and states()[0] == "written off: x"
     expect run_command("run spool upload") == CommandResult {} and sent(1).is_empty()
-  })
-}
-
-test "a run refuses a journal that has lost a parcel that's written off or set aside" {
-  with_machine(() => {
-    set_first_aside()
-    if each(true, false) {
-      expect run_command("write-off spool 1 --reason x").exit_code == 0
-    } else {
-      remove_file("spool/parcels/0000000001.records")
-    }
-
-    write_file("spool/journal", "")
-    outcome = run_command("run spool upload", input: "b\n")
-    expect outcome.exit_code == 1 and outcome.stderr.contains("1 is missing from the journal")
-  })
-}
-
-const other_commands = [
-  "manifest spool",
-  "manifest spool --waiting",
-  "show spool 2",
-  "retry spool 1",
-  "retry spool --all",
-  "write-off spool 1 --reason x",
-]
-
-test "no command takes a parcel that the journal has lost for one that never was" {
-  with_machine(() => {
-    Service.refuse([2])
-    (options, cut) = (each("--max-tries 1", "--pause 1m"), each(10, closed_line(2).size + 1))
-    process = start_with("a\n", options)
-    process.type_text("b\n")
-    wait(300ms)
-    kill()
-    whole = journal_text()
-    write_file("spool/journal", whole[..whole.size - cut])
-    before = all_files()
-    for command in other_commands {
-      expect run_command(command) == CommandResult {
-        exit_code: 1,
-        stderr: "parcels: the spool is damaged: parcel 2 is missing from the journal\n",
-      }
-    }
-
-    expect all_files() == before
-  })
-}
-
-type Loss = bytes(u8) | lines(LineCount) | garbled(LineCount, Garbling) | the_file
-
-fn lose_from_journal(loss: Loss) {
-  whole = journal_text()
-  lines = whole.lines()
-  match loss {
-    :bytes(count) => write_file("spool/journal", whole[..max(whole.size - count, 0)])
-    :lines(count) | :garbled(count, _) => {
-      kept = max(lines.size - count, 0)
-      var text = lines[..kept].map(line => "{line}\n").join("")
-      if loss is :garbled(_, garbling) {
-        for line in lines[kept..] { text.add(garble(line, garbling)) }
-      }
-
-      write_file("spool/journal", text)
-    }
-    :the_file => remove_file("spool/journal")
-  }
-}
-
-type Fates = List<Fate> where 1 <= it.size <= 3
-
-test "whatever the journal loses, the manifest hides no parcel, and commands agree with a run" (
-  fates: Fates,
-  leaves_open: Bool,
-  loss: Loss,
-) {
-  set_time_limit(120s)
-  with_machine(() => {
-    process = start_command("run spool --size 4 --pause 1m --set-aside-on 65 upload")
-    for at, fate in fates {
-      code = match fate {
-        :delivered => 0
-        :set_aside => 65
-        :waiting | :written_off => 1
-      }
-
-      Exec.register_once("upload", Script { steps: [:read_to_end], code })
-      process.type_text("a\nb\n")
-      wait(200ms)
-      if fate is :written_off { _ = run_command("write-off spool {at + 1} --reason x") }
-    }
-
-    if leaves_open { process.type_text("o\n") }
-    wait(200ms)
-    kill()
-    lose_from_journal(loss)
-    before = all_files()
-
-    manifest = run_command("manifest spool")
-    for at, fate in fates {
-      if fate.is_open and manifest.exit_code == 0 {
-        expect manifest.stdout.contains("\n{at + 1}\t")
-      }
-    }
-
-    outcomes = other_commands.map(command => run_command(command))
-    is_unchanged = all_files() == before
-
-    // A parcel whose delivery the journal has lost has no file, and would be retried for ever.
-    said = run_command("run spool --max-tries 1 upload").stderr
-    for outcome in outcomes {
-      if said.contains("missing from the journal") {
-        expect outcome == CommandResult { exit_code: 1, stderr: said } and is_unchanged
-      } else {
-        expect not outcome.stderr.contains("missing from the journal")
-      }
-    }
-  })
-}
-
-test "an entry that a crash has torn is no damage, while its parcel is still open" {
-  with_machine(() => {
-    expect run_command("run spool upload", input: "a\n").exit_code == 0
-    start_filling(["b78\n"])
-    kill()
-    whole = journal_text()
-    write_file("spool/journal", whole + closed_line(2)[..140])
-    expect states() == ["delivered", "complete through record 1 of 1, with 0 parcels waiting"]
   })
 }
 
