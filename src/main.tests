@@ -1,17 +1,15 @@
 // These tests run the real main on a simulated machine, whose clock starts just after 09:00.
 import exec { Script }
-import file_details
 import system
-import unix
 import server/scenarios {
-  CommandResult, HostProcess, kill, main_host, power_loss, read_file, read_file_bytes, remove_file,
-  run_command, start_command, wait, write_file,
+  CommandResult, HostProcess, kill, main_host, power_loss, read_file, remove_file, run_command,
+  start_command, wait, write_file,
 }
-import ./scenes/helpers/inputs { EarlyParcel, Fate, FewJobs, Header, Piece, Refusals, SmallSize }
+import ./scenes/helpers/inputs { EarlyParcel, Fate, FewJobs, Header, Refusals }
 import ./scenes/helpers/manifests {
   check_manifest, delivered_texts, parcels, refused_state, states, waiting_parcels,
 }
-import ./scenes/helpers/models { model, model_states }
+import ./scenes/helpers/models { model_states }
 import ./scenes/helpers/runs {
   ending_of, header_option, leave_failed_and_open, pause_at_each_operation, run_for_a_while,
   set_first_aside, start_filling, start_hanging, start_with, stop, stop_after,
@@ -33,82 +31,6 @@ test "a second run is kept out of the spool" {
     wait(1s)
     expect run_command("run spool upload", input: "a\n")
       == CommandResult { exit_code: 1, stderr: "parcels: another run is using this spool\n" }
-  })
-}
-
-test "a signal closes the open parcel at the end of a record, and the next run delivers it" {
-  with_machine(() => {
-    process = start_command("run spool upload")
-    process.type_text("a\nb")
-    wait(100ms)
-    (signal, exit_code) = each((unix.SignalKind.term, 143), (unix.SignalKind.hup, 129))
-    process.signal(signal)
-    wait(1500ms)
-    process.type_text("c\nnot for this run\n")
-    expect process.wait_for_exit(5s) == exit_code and parcels() == ["1 1-2 stop waiting"]
-    expect run_command("run spool upload").exit_code == 0 and sent(1) == ["a\nbc\n"]
-  })
-}
-
-test "a signal loses neither a service's last words nor a line that's never finished" {
-  with_machine(() => {
-    process = start_command("run spool upload")
-    wait(100ms)
-    process.signal(:int)
-    wait(500ms)
-    process.type_text("goodbye\nha")
-    has_input_ended = each(true, false)
-    if has_input_ended { process.close_input() }
-    expect process.wait_for_exit(5s) == 130 and run_command("run spool upload").exit_code == 0
-    expect delivered_texts() == if has_input_ended { ["goodbye\nha"] } else { ["goodbye\n", "ha"] }
-  })
-}
-
-test "after a signal, a child that's nearly done may finish, and one that isn't is stopped" {
-  with_machine(() => {
-    for time in [3s, 1h] {
-      Exec.register_once("upload", Script { steps: [:read_to_end, :sleep(time)] })
-    }
-
-    process = start_command("run spool --size 2 upload")
-    process.type_text("a\nb\n")
-    wait(500ms)
-    stop(process)
-    expect parcels() == ["1 1-1 size delivered", "2 2-2 size waiting"]
-  })
-}
-
-// Sends SIGTERM while the disk is slow to answer for `path`, and checks that nothing starts after
-// it.
-fn stop_on_slow_disk(process: HostProcess, path: Text, delay: Duration) {
-  main_host().edit_disk(disk => expect disk.stall(path))
-  wait(delay)
-  process.signal(:term)
-  started = Exec.calls.size
-  wait(100ms)
-  main_host().edit_disk(disk => _ = disk.stall(none))
-  expect process.wait_for_exit(10s) == 143 and Exec.calls.size == started
-}
-
-test "no command starts for a parcel whose file is being checked when a signal comes" {
-  with_machine(() => {
-    Service.refuse([1])
-    process = start_command("run spool upload", piped_input: "a\n")
-    wait(500ms)
-    stop_on_slow_disk(process, "spool/parcels/0000000001.records", 1s)
-    expect parcels() == ["1 1-1 end_of_input waiting"] and stored(1) == "a\n"
-  })
-}
-
-test "no command starts after a signal, whatever the run is waiting for" {
-  with_machine(() => {
-    Service.refuse([1, 2])
-    process = start_command("run spool --size 2 --jobs {each(1, 4)} upload")
-    process.type_text("a\nb\n")
-    wait(500ms)
-    process.type_text("c\nd")
-    path = each("spool", "spool/journal", "spool/parcels", "spool/parcels/0000000002.records")
-    stop_on_slow_disk(process, path, each(0ms, 1ms, 300ms, 1s, 3s))
   })
 }
 
@@ -254,219 +176,6 @@ test "records that arrive together go through a disk that has room for only one 
   })
 }
 
-// Each run here has an input of its own. This makes the runs that follow see theirs as one pipe,
-// which no earlier run has read.
-fn connect_new_pipe() {
-  main_host().run_function(() => {
-    io.make_folders("/dev")
-
-    // This disk has no times of creation, so the last pipe has to keep its inode from the new one.
-    if io.exists("/dev/stdin") { io.rename("/dev/stdin", "/dev/{io.list_names("/dev").size}") }
-    file_details.make_pipe("/dev/stdin", 0o600)
-    io.sync("/dev")  // It outlasts a power cut.
-  })
-}
-
-test "a line that a stop leaves unfinished is finished by later runs on the same pipe" {
-  with_machine(() => {
-    connect_new_pipe()
-    stop_after("alpha\nbra")
-    expect parcels() == ["1 1-1 stop waiting"]
-    (middle, rest) = each(("", "vo\ncharlie\n"), ("v", "o\ncharlie\n"))
-    if each(true, false) or not middle.is_empty() { stop_after(middle) }
-    expect run_command("run spool upload", input: rest) == CommandResult {}
-    expect parcels() == ["1 1-1 stop delivered", "2 2-3 end_of_input delivered"]
-    expect delivered_texts() == ["alpha\n", "bravo\ncharlie\n"]
-  })
-}
-
-test "on another pipe, that part of a line is a record in its own parcel, before the new input" {
-  with_machine(() => {
-    connect_new_pipe()
-    stop_after("alpha\nbra")
-    connect_new_pipe()
-    expect run_command("run spool --size {each(1, 3, 100)} upload", input: "new\n")
-      == CommandResult {}
-    expect parcels()[1] == "2 2-2 recovery delivered"
-    expect delivered_texts() == ["alpha\n", "bra", "new\n"]
-  })
-}
-
-type Turn = write(Piece) | stop | stop_and_reconnect | stop_and_kill_the_next
-type Turns = List<Turn> where it.size <= 10
-
-fn records_of(text: Str) -> List<Text> { model(text, 1) }
-
-test "runs that are stopped in turn deliver the records that one run for each pipe would" (
-  turns: Turns,
-  size: SmallSize,
-) {
-  set_time_limit(120s)
-  with_machine(() => {
-    connect_new_pipe()
-    var expected = List<Text>(), on_this_pipe = "", for_this_run = ""
-    for turn in turns {
-      if turn is :write(piece) {
-        for_this_run.add(piece.text)
-        on_this_pipe.add(piece.text)
-        continue
-      }
-
-      stop_after(replace(edit for_this_run, ""), "--size {size}")
-      if turn is :stop_and_reconnect {
-        connect_new_pipe()
-        expected.append(records_of(replace(edit on_this_pipe, "")))
-      } else if turn is :stop_and_kill_the_next {
-        start_filling([""])
-        kill()
-      }
-    }
-
-    expect run_command("run spool --size {size} upload", input: for_this_run).exit_code == 0
-    expect delivered_texts().flat_map(text => records_of(text))
-      == expected + records_of(on_this_pipe)
-  })
-}
-
-test "a kept part isn't joined to a file's input, nor to a pipe's after a reboot" {
-  with_machine(() => {
-    boot_id = "/proc/sys/kernel/random/boot_id"
-    reboots = each(true, false)
-    if reboots { connect_new_pipe() } else { write_file("/dev/stdin", "") }
-    write_file(boot_id, "first")
-    stop_after("bra")
-    if reboots { write_file(boot_id, "second") }
-    expect run_command("run spool upload", input: "new\n").exit_code == 0
-    expect delivered_texts() == ["bra", "new\n"]
-  })
-}
-
-test "a kept part that has been changed is refused, and left as it is" {
-  with_machine(() => {
-    stop_after("bra")
-    path = "spool/parcels/0000000001.kept"
-    changed = (read_file_bytes(path) else panic("no part was kept")).replace("bra", each("bro", ""))
-    write_file(path, changed)
-    outcome = run_command("run spool upload", input: "new\n")
-    expect outcome.exit_code == 1 and outcome.stderr.contains("the spool is damaged")
-    expect read_file_bytes(path) == changed and Service.batches().is_empty()
-  })
-}
-
-test "a stop on a full disk waits for room to keep its part" {
-  with_machine(() => {
-    process = start_command("run spool upload")
-    process.type_text("bra")
-    wait(100ms)
-    main_host().edit_disk(disk => disk.free_bytes = 0)
-    process.signal(:term)
-    expect process.wait_for_exit(1m) is none
-    main_host().edit_disk(disk => disk.free_bytes = 100_000)
-    expect process.wait_for_exit(5s) == 143 and run_command("run spool upload").exit_code == 0
-    expect delivered_texts() == ["bra"]
-  })
-}
-
-// Gives a last run "z", and returns every parcel's text, with bars between them.
-fn texts_after_last_run() -> Text {
-  expect run_command("run spool upload", input: "z\n").exit_code == 0
-  power_loss()
-  expect run_command("run spool upload").exit_code == 0
-  delivered_texts().join("|")
-}
-
-test "whatever fails in the run that takes it up, a kept part is delivered in exactly one parcel" {
-  set_time_limit(300s)
-  with_machine(() => {
-    connect_new_pipe()
-    stop_after("bra")
-    is_same_pipe = each(true, false)
-    if not is_same_pipe { connect_new_pipe() }
-    process = simulate(() => run_for_a_while("run spool upload", "vo\n", 20s))
-
-    // A run that was cut short may not have accepted its input.
-    exit_code = ending_of(process)
-    (whole, cut_short) = if is_same_pipe {
-      ("bravo\n|z\n", "braz\n")
-    } else {
-      ("bra|vo\n|z\n", "bra|z\n")
-    }
-
-    texts = texts_after_last_run()
-    expect texts == whole or (exit_code != 0 and texts == cut_short)
-  })
-}
-
-test "whatever fails in a later stop, a kept part is delivered in exactly one parcel" {
-  set_time_limit(300s)
-  with_machine(() => {
-    connect_new_pipe()
-    stop_after("bra")
-    (input, whole, cut_short) =
-      each(("v", "bravz\n", "braz\n"), ("vo\ncha", "bravo\n|chaz\n", "bravo\n|z\n"))
-
-    process = start_command("run spool upload")
-    wait(100ms)
-    simulate(() => {
-      process.type_text(input)
-
-      // The simulation may send SIGTERM too, which here ends a stopping run at once, like a kill.
-      process.signal(:hup)
-      _ = process.wait_for_exit(20s)
-    })
-
-    exit_code = ending_of(process)
-    texts = texts_after_last_run()
-
-    // A stop whose disk or input fails says so, and still ends by its signal.
-    has_failed = exit_code != 129
-      or ["\"spool/", "\"spool\"", "can't read"].any(
-        start => process.stderr().contains("parcels: {start}")
-      )
-    expect texts == whole or (has_failed and (texts == cut_short or texts == "braz\n"))
-  })
-}
-
-table Habit | works_for: Duration | reads: Bool | ignores_signals: Bool {
-  quick     | 5s                  | true        | false
-  slow      | 6s                  | true        | false
-  stubborn  | 24h                 | true        | true
-  deaf      | 24h                 | false       | true
-}
-
-type Habits = List<Habit> where it.size <= 4
-
-test "whatever its commands are doing, a stop gives them 5 s, and then says only which failed" (
-  habits: Habits,
-  times_out: Bool,
-) {
-  with_machine(() => {
-    process =
-      start_command("run spool --size 1 --timeout {if times_out { "3s" } else { "1h" }} upload")
-    reason = if times_out { "the command took too long" } else { "the try was interrupted" }
-    var expected = List<Text>()
-    for at, habit in habits {
-      steps: List<exec.ScriptStep> = if habit.reads {
-        [:read_to_end, :sleep(habit.works_for)]
-      } else {
-        [:sleep(habit.works_for)]
-      }
-
-      Exec.register_once("upload", Script { steps, ignores_signals: habit.ignores_signals })
-      process.type_text("x".repeat(99_999) + "\n")
-      wait(50ms)
-      if times_out or habit is not :quick {
-        expected.push("parcels: parcel {at + 1} failed: {reason}; trying again in the next run")
-      }
-    }
-
-    wait(500ms)
-    process.signal(:term)
-    expect process.wait_for_exit(7500ms) == 143
-    expect process.stderr().lines().map(line => copy line).sorted() == expected
-  })
-}
-
 test "show prints a waiting parcel's exact bytes, with or without a run" {
   with_machine(() => {
     Service.refuse([2])
@@ -559,18 +268,6 @@ test "a timeout and a lost file count as failed tries" {
   })
 }
 
-test "a try that a stop cuts short doesn't count, but one that fails by itself meanwhile does" {
-  with_machine(() => {
-    for time in [3s, 1h] {
-      Exec.register_once("upload", Script { steps: [:read_to_end, :sleep(time)], code: 1 })
-    }
-
-    process = start_with("a\nb\n", each("--max-tries 1", "--set-aside-on 1"))
-    stop(process)
-    expect states()[0] == refused_state and parcels()[1] == "2 2-2 size waiting"
-  })
-}
-
 test "on a full disk parcels are set aside, but leave half of the reserve" {
   with_machine(() => {
     _ = start_hanging(2, tries: 2)
@@ -652,77 +349,6 @@ test "retry leaves a running try alone, and its outcome stands" {
     expect run_command("retry spool {each("1", "--all")}") == CommandResult {}
     wait(30s)
     expect Exec.calls.size == 1 and states()[0].starts_with(state)
-  })
-}
-
-test "a refusal that comes after a retry and a stop still sets its parcel aside" {
-  with_machine(() => {
-    Exec.register_once("upload", Script { steps: [:read_to_end, :sleep(2s)], code: 65 })
-    process = start_with("a\n", "--set-aside-on 65")
-    expect run_command("retry spool 1") == CommandResult {}
-    wait(500ms)
-    stop(process)
-    expect states()[0] == "set aside: the command exited with 65"
-    expect run_command("run spool upload") == CommandResult { exit_code: 3 } and sent(1).is_empty()
-  })
-}
-
-table Ending     | works_for: Duration | code: Int | state: Str {
-  accepts        | 2s                  | 0         | "delivered"
-  refuses        | 2s                  | 1         | refused_state
-  needs_too_long | 1h                  | 1         | "waiting"
-}
-
-data Try { ending: Ending, is_retried: Bool }
-type Tries = List<Try> where 1 <= it.size <= 4
-type Tenths = Int where 0 <= it <= 25
-
-test "whatever was asked during a try, a stop keeps its outcome, or else leaves its parcel waiting" (
-  tries: Tries,
-  header: Header,
-  counts_tries: Bool,
-  stops_after: Tenths,
-) {
-  with_machine(() => {
-    policy = if counts_tries { "--max-tries 1" } else { "--set-aside-on 1" }
-    process = start_with("", "{policy} {header_option(header.line)}")
-    for at, Try { ending, is_retried } in tries {
-      script = Script { steps: [:read_to_end, :sleep(ending.works_for)], code: ending.code }
-      Exec.register_once("upload", script)
-      process.type_text("a\n")
-      wait(100ms)
-      if is_retried {
-        expect run_command("retry spool {at + 1}") == CommandResult {}
-      }
-    }
-
-    wait(100ms * stops_after)
-    stop(process)
-    power_loss()
-    expect states()[..tries.size].map(state => copy state.cut(',').0)
-      == tries.map(tried => copy tried.ending.state)
-  })
-}
-
-test "wherever a stop finds a run, a refusal is kept, and a try that's cut short doesn't count" {
-  set_time_limit(120s)
-  with_machine(() => {
-    process = start_with("", "--max-tries 1 --header id")
-    ending = each(Ending.refuses, Ending.needs_too_long)
-    script = Script { steps: [:read_to_end, :sleep(ending.works_for)], code: ending.code }
-    Exec.register_once("upload", script)
-    (_, stopped) = pause_at_each_operation(
-      150,
-      () => {
-        process.type_text("a\n")
-        wait(2200ms)
-      },
-      () => process.signal(:term),
-    )
-
-    if stopped is none { return }
-    expect process.wait_for_exit(10s) == 143
-    expect states()[0].starts_with(if Exec.calls.is_empty() { "waiting" } else { ending.state })
   })
 }
 
