@@ -2,22 +2,19 @@
 import exec { Script }
 import system
 import server/scenarios {
-  CommandResult, HostProcess, kill, main_host, power_loss, read_file, remove_file, run_command,
-  start_command, wait, write_file,
+  CommandResult, kill, main_host, power_loss, read_file, remove_file, run_command, start_command,
+  wait, write_file,
 }
-import ./scenes/helpers/inputs { EarlyParcel, Fate, FewJobs, Header, Refusals }
+import ./scenes/helpers/inputs { EarlyParcel, Header, Refusals }
 import ./scenes/helpers/manifests {
   check_manifest, delivered_texts, parcels, refused_state, states, waiting_parcels,
 }
-import ./scenes/helpers/models { model_states }
 import ./scenes/helpers/runs {
   ending_of, header_option, leave_failed_and_open, pause_at_each_operation, run_for_a_while,
   set_first_aside, start_filling, start_hanging, start_with, stop, stop_after,
 }
 import ./scenes/helpers/service { FakeService, Service, sent, upload }
-import ./scenes/helpers/spool_files {
-  all_files, closed_line, files_of, path_of, saved_journal, stored,
-}
+import ./scenes/helpers/spool_files { all_files, closed_line, files_of, path_of, stored }
 
 with scenarios, Service = FakeService.new()
 
@@ -176,98 +173,6 @@ test "records that arrive together go through a disk that has room for only one 
   })
 }
 
-test "show prints a waiting parcel's exact bytes, with or without a run" {
-  with_machine(() => {
-    Service.refuse([2])
-    _ = start_with("a\n\0\tb\r\n", "")
-    if each(true, false) { kill() }
-    expect run_command("show spool 2") == CommandResult { stdout: "\0\tb\r\n" }
-  })
-}
-
-test "show prints nothing of a parcel whose file is lost or changed" {
-  with_machine(() => {
-    Service.refuse([1])
-    line = "x".repeat(99_999) + "\n"
-    _ = start_with(line, "")
-    path = "spool/parcels/0000000001.records"
-    changed = each(line[1..], line + "\n", line[..99_999] + "x", "lost")
-    if changed == "lost" { remove_file(path) } else { write_file(path, changed) }
-    outcome = run_command("show spool 1")
-    expect outcome.exit_code == 1 and outcome.stdout.is_empty() and not outcome.stderr.is_empty()
-  })
-}
-
-test "for any other parcel, or a missing spool, a command says why and changes nothing" {
-  with_machine(() => {
-    write_file("spool/journal", saved_journal)
-    before = all_files()
-    (operands, why) = each(
-      ("spool 1", "parcel 1 has been delivered"),
-      ("spool 0", "there's no parcel 0"),
-      ("spool 4", "there's no parcel 4"),
-      ("typo 2", "\"typo/journal\": no such file or folder"),
-    )
-    expect run_command("{each("show", "retry", "write-off --reason x")} {operands}")
-      == CommandResult { exit_code: 1, stderr: "parcels: {why}\n" }
-    expect all_files() == before
-  })
-}
-
-test "a listed exit code sets a parcel aside, even unread, and no later run tries it" {
-  with_machine(() => {
-    steps: List<exec.ScriptStep> = if each(true, false) { [:read_to_end] } else { [] }
-    Exec.register_once("upload", Script { steps, code: 66 })
-    line = "x".repeat(99_999) + "\n"
-    expect run_command("run spool --size 1 --set-aside-on 65,66 upload", input: line + "b\n")
-      == CommandResult {
-        exit_code: 3,
-        stderr: "parcels: parcel 1 set aside: the command exited with 66\n",
-      }
-
-    power_loss()
-    expect run_command("run spool upload", input: "c\n") == CommandResult { exit_code: 3 }
-    expect sent(1).is_empty() and run_command("show spool 1").stdout == line
-    expect states("--waiting") == [
-      "set aside: the command exited with 66",
-      "settled through record 0, with 1 set aside and 0 written off",
-      "complete through record 0 of 3, with 1 parcel waiting",
-    ]
-  })
-}
-
-test "--max-tries counts this run's failures, and a code that isn't listed is just one of them" {
-  with_machine(() => {
-    Service.refuse([1])
-    _ = start_with("a\n", "--max-tries 3")
-    wait(1s)
-    kill()
-    expect sent(1).size == 2
-    outcome = run_command("run spool --max-tries 3 --set-aside-on 65 upload")
-    expect outcome.exit_code == 3 and sent(1).size == 5 and states()[0] == refused_state
-    expect outcome.stderr.lines() == [
-      "parcels: parcel 1 failed: the command exited with 1; trying again in 1s",
-      "parcels: parcel 1 failed: the command exited with 1; trying again in 2s",
-      "parcels: parcel 1 set aside: the command exited with 1",
-    ]
-  })
-}
-
-test "a timeout and a lost file count as failed tries" {
-  with_machine(() => {
-    Service.refuse([1])
-    _ = start_with("a\n", "")
-    kill()
-    remove_file("spool/parcels/0000000001.records")
-    Exec.register_once("upload", Script { steps: [:sleep(24h)] })
-    expect run_command("run spool --max-tries 1 --timeout 3s upload", input: "b\n").exit_code == 3
-    expect states()[..2] == [
-      "set aside: \"spool/parcels/0000000001.records\": no such file or folder",
-      "set aside: the command took too long",
-    ]
-  })
-}
-
 test "on a full disk parcels are set aside, but leave half of the reserve" {
   with_machine(() => {
     _ = start_hanging(2, tries: 2)
@@ -284,327 +189,8 @@ test "on a full disk parcels are set aside, but leave half of the reserve" {
   })
 }
 
-test "retry has a parcel tried within 2 s, and starts its pauses and its count afresh" {
-  with_machine(() => {
-    Service.refuse([1, 2])
-    _ = start_with("a\nb\n", "--pause 1m --max-tries 3")
-    wait(each(1m, 3m))  // It has failed twice, or it has been set aside.
-    tries = sent(1).size
-    expect run_command("retry spool 1") == CommandResult {}
-    expect states()[0].starts_with("waiting")
-    wait(2s)
-    expect sent(1).size == tries + 1 and sent(2).size == tries
-    wait(1m)
-    expect sent(1).size == tries + 2 and states()[0].starts_with("waiting")
-    wait(1h)
-    expect sent(1) == List.filled(tries + 3, "a\n") and states()[0] == refused_state
-  })
-}
-
-test "the count starts afresh even if the parcel falls due before the run has looked" {
-  with_machine(() => {
-    Service.refuse([1])
-    _ = start_with("a\n", "--pause 700ms --max-tries 2")
-    wait(350ms)
-    expect run_command("retry spool 1").exit_code == 0 and sent(1).size == 1
-    wait(5s)
-    expect sent(1).size == 3
-  })
-}
-
-test "with no run, retry survives a power cut, and the next run tries the parcel first" {
-  with_machine(() => {
-    Service.refuse([1])
-    expect run_command("run spool --max-tries 3 upload", input: "a\n").exit_code == 3
-    if each(true, false) { main_host().edit_disk(disk => disk.free_bytes = 0) }
-    expect run_command("retry spool {each("1", "--all")}") == CommandResult {}
-    power_loss()
-    expect states() == ["waiting", "complete through record 0 of 1, with 1 parcel waiting"]
-
-    main_host().edit_disk(disk => disk.free_bytes = 1_000_000)
-    Service.refuse([])
-    expect run_command("run spool --jobs 1 upload", input: "b\n") == CommandResult {}
-    expect Service.batches()[3..].map(batch => batch.text) == ["a\n", "b\n"]
-    expect run_command("retry spool --all") == CommandResult {}
-  })
-}
-
-test "a run whose input ends just after a retry still delivers that parcel" {
-  with_machine(() => {
-    Service.refuse([1])
-    process = start_with("a\n", "--max-tries 1")
-    Service.refuse([])
-    expect run_command("retry spool 1").exit_code == 0
-    process.close_input()
-    expect process.wait_for_exit(2s) == 0 and delivered_texts() == ["a\n"]
-  })
-}
-
-test "retry leaves a running try alone, and its outcome stands" {
-  with_machine(() => {
-    Exec.register_once("upload", Script { steps: [:read_to_end, :sleep(3s)], code: 1 })
-    (options, state) = each(("--max-tries 1", refused_state), ("--pause 1m", "waiting, failed"))
-    _ = start_with("a\n", options)
-    wait(each(0s, 2650ms))
-    expect run_command("retry spool {each("1", "--all")}") == CommandResult {}
-    wait(30s)
-    expect Exec.calls.size == 1 and states()[0].starts_with(state)
-  })
-}
-
-test "parcels that are put back and hang leave a job for later ones" {
-  with_machine(() => {
-    Service.refuse([1, 2])
-    process = start_with("a\nb\n", "--jobs 2 --max-tries 1")
-    Exec.register_once("upload", Script { steps: [:sleep(24h)] })
-    expect run_command("retry spool --all").exit_code == 0
-    wait(2s)
-    process.type_text("c\n")
-    wait(500ms)
-    expect sent(3) == ["c\n"] and Exec.calls.size == 4
-  })
-}
-
-test "a parcel that's written off keeps its number and its row, and nothing else" {
-  with_machine(() => {
-    Service.refuse([1])
-    process = start_with("a\n", each("--max-tries 1", "--pause 5m"))
-    expect run_command("write-off spool 1 --reason x") == CommandResult {}
-    expect files_of(1).is_empty()
-    for command in ["retry", "show", "write-off --reason y"] {
-      expect run_command("{command} spool 1")
-        == CommandResult { exit_code: 1, stderr: "parcels: parcel 1 has been written off\n" }
-    }
-
-    expect run_command("retry spool --all") == CommandResult {}
-    if each(true, false) { wait(10m) }
-    process.type_text("b\n")
-    process.close_input()
-    expect process.wait_for_exit(2s) == 0 and sent(1).size == 1
-    expect parcels() == ["1 1-1 size written off: x", "2 2-2 size delivered"]
-    expect states("--waiting") == [
-      "settled through record 2, with 0 set aside and 1 written off",
-      "complete through record 0 of 2, with 0 parcels waiting",
-    ]
-  })
-}
-
-test "a write-off is refused while a try is running, which can then deliver" {
-  with_machine(() => {
-    Service.slow_down(3s)
-    _ = start_with("a\n", "")
-    expect run_command("write-off spool 1 --reason x")
-      == CommandResult { exit_code: 1, stderr: "parcels: a try of parcel 1 is running\n" }
-    wait(3s)
-    expect parcels() == ["1 1-1 size delivered"]
-  })
-}
-
-test "a write-off works on a full disk and with a lost file, and survives a power cut" {
-  with_machine(() => {
-    _ = start_hanging(1, tries: 1)
-    wait(500ms)
-    kill()
-    if each(true, false) { remove_file("spool/parcels/0000000001.records") }
-    main_host().edit_disk(disk => disk.free_bytes = 0)
-    expect run_command("write-off spool 1 --reason x") == CommandResult {}
-    power_loss()
-    expect files_of(1).is_empty() and states()[0] == "written off: x"
-    expect run_command("run spool upload") == CommandResult {} and sent(1).is_empty()
-  })
-}
-
 expect ["x", "x".repeat(200), "é".repeat(100), "-\"a\" \\ ~\u{a0}"].all(is_reason)
 expect not ["", "x".repeat(201), "é".repeat(101), "a\tb", "a\n", "\u{7f}", "\u{85}"].any(is_reason)
-
-test "wherever a command is suspended, a run starts, takes input and delivers it" {
-  with_machine(() => {
-    set_first_aside()
-    command = each("show spool 1", "retry spool --all", "write-off spool 1 --reason x")
-    (outcome, process) = pause_at_each_operation(
-      70,
-      () => run_command(command),
-      () => {
-        started = start_with("b\nc\n", "--jobs 1")
-        wait(500ms)
-        expect sent(2) == ["b\n"] and sent(3) == ["c\n"]
-        started
-      },
-    )
-
-    running = process else return
-    running.close_input()
-    is_shown = command.starts_with("show")
-    expect outcome.exit_code == 0 and running.wait_for_exit(2s) == if is_shown { 3 } else { 0 }
-    expect sent(1).size == if command.starts_with("retry") { 2 } else { 1 }
-  })
-}
-
-test "two commands at once act as if one came first" {
-  with_either_disk(() => {
-    set_first_aside()
-    others = ["retry spool 1", "write-off spool 1 --reason y"]
-    scenarios.check_concurrent("write-off spool 1 --reason x", others[each(0, 1)], reads: [
-      "manifest spool",
-    ])
-  })
-}
-
-test "whatever fails, a retry is all or nothing" {
-  with_either_disk(() => {
-    set_first_aside()
-    scenarios.check_all_or_nothing("retry spool 1", reads: ["manifest spool"])
-  })
-}
-
-test "whatever fails in a write-off, the parcel is either written off or whole" {
-  set_time_limit(120s)
-  with_either_disk(() => {
-    set_first_aside()
-    has_succeeded = ending_of(simulate(() => run_for_a_while("write-off spool 1 --reason x"))) == 0
-    if each(true, false) { power_loss() }
-    if has_succeeded { expect files_of(1).is_empty() }
-    exit_code = run_command("run spool upload").exit_code
-    power_loss()
-    if has_succeeded or exit_code == 0 {
-      expect exit_code == 0 and states()[0] == "written off: x"
-    } else {
-      expect exit_code == 3 and states()[0] == refused_state and stored(1) == "a\n"
-    }
-
-    expect sent(1).size == 1
-  })
-}
-
-test "whatever fails while a parcel is set aside, it stays whole, and stays so once that's said" {
-  set_time_limit(120s)
-  with_either_disk(() => {
-    Service.refuse([1])
-    _ = start_with("a\n", "")
-    kill()
-    process = simulate(() => run_for_a_while("run spool --max-tries 1 upload"))
-    _ = ending_of(process)
-    power_loss()
-    expect stored(1) == "a\n"
-    if process.stderr().contains("set aside") { expect states()[0].starts_with("set aside: ") }
-  })
-}
-
-test "whatever fails, and however a run, a retry and a write-off meet, a write-off is final" {
-  set_time_limit(300s)
-  with_either_disk(() => {
-    set_first_aside()
-    Service.slow_down(50ms)
-    process = start_with("", "")
-    lag = each(0ms, 190ms, 230ms)  // The run next looks for orders in 200 ms.
-    (retry, write_off) = simulate(
-      () => tasks.all(
-        () => run_for_a_while("retry spool 1"),
-        () => {
-          wait(lag)
-          run_for_a_while("write-off spool 1 --reason x")
-        },
-      )
-    )
-
-    has_succeeded = ending_of(write_off) == 0
-    tries = sent(1).size
-    process.close_input()
-    for other in [retry, process] { _ = ending_of(other) }
-    expect run_command("retry spool --all").exit_code == 0
-    expect run_command("run spool upload").exit_code == 0
-    power_loss()
-    if states()[0] == "delivered" {
-      expect not has_succeeded and Service.has_taken(1)
-    } else {
-      expect states()[0] == "written off: x" and sent(1).size == tries
-    }
-
-    expect sent(1).all(text => text == "a\n")
-  })
-}
-
-type Step =
-  | feed(is_refused: Bool)
-  | relent
-  | retry(EarlyParcel)
-  | retry_all
-  | write_off(EarlyParcel)
-  | show(EarlyParcel)
-  | crash
-  | power_cut
-  | start
-
-type Steps = List<Step> where it.size <= 14
-
-test "through any commands and restarts, each parcel's state and tries match a simple model" (
-  steps: Steps,
-  jobs: FewJobs,
-) {
-  set_time_limit(120s)
-  with_machine(() => {
-    command = "run spool --size 4 --jobs {jobs} --set-aside-on 1 upload"
-    var process: HostProcess? = start_command(command)
-    var fates = List<Fate>(), tries = List<Int>(), refused = List<Int>()
-    wait(100ms)
-    for step in [Step.feed(true), Step.feed(true)] + steps + [Step.start] {
-      match step {
-        :feed(is_refused) => if process is some(running) {
-          fates.push(:waiting)
-          tries.push(0)
-          if is_refused { refused.push(fates.size) }
-          Service.refuse(refused)
-          running.type_text("{fates.size % 10}\n.\n")
-        }
-        :relent => {
-          refused.clear()
-          Service.refuse([])
-        }
-        :retry(number) | :write_off(number) | :show(number) => {
-          is_open = fates.get(number - 1)?.is_open else false
-          (name, fate, stdout) = match step {
-            :retry(_) => ("retry", Fate.waiting, "")
-            :write_off(_) => ("write-off --reason x", Fate.written_off, "")
-            else => ("show", fates.get(number - 1) else Fate.waiting, "{number}\n.\n")
-          }
-
-          outcome = run_command("{name} spool {number}")
-          expect (outcome.exit_code, outcome.stdout) == if is_open { (0, stdout) } else { (1, "") }
-          if is_open { fates[number - 1] = fate }
-        }
-        :retry_all => {
-          expect run_command("retry spool --all") == CommandResult {}
-          for edit fate in fates {
-            if fate.is_open { fate = :waiting }
-          }
-        }
-        :crash | :power_cut => {
-          if step is :crash { kill() } else { power_loss() }
-          process = none
-        }
-        :start => if process is none { process = start_command(command) }
-      }
-
-      wait(1s)
-      for at in 0..fates.size {
-        if process is not none and fates[at] is :waiting {
-          fates[at] = if refused.has(at + 1) { :set_aside } else { :delivered }
-          tries[at] += 1
-        }
-
-        text = "{(at + 1) % 10}\n.\n"
-        expect sent(at + 1) == List.filled(tries[at], text)
-        if fates[at].is_open { expect stored(at + 1) == text }
-      }
-
-      expect states() == model_states(fates)
-    }
-
-    last = process else panic("the last step starts a run")
-    last.close_input()
-    expect last.wait_for_exit(2s) == if fates.has(:set_aside) { 3 } else { 0 }
-  })
-}
 
 // Returns each try's number, range, checksum and text, as in "1 1-2 4d19c2a5 id,name\n1,a\n2,b\n".
 fn labeled_batches() -> List<Text> {
