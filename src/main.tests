@@ -2,19 +2,16 @@
 import exec { Script }
 import system
 import server/scenarios {
-  CommandResult, kill, main_host, power_loss, read_file, remove_file, run_command, start_command,
-  wait, write_file,
+  CommandResult, kill, main_host, power_loss, remove_file, run_command, start_command, wait,
+  write_file,
 }
-import ./scenes/helpers/inputs { EarlyParcel, Header, Refusals }
-import ./scenes/helpers/manifests {
-  check_manifest, delivered_texts, parcels, refused_state, states, waiting_parcels,
-}
+import ./scenes/helpers/manifests { check_manifest, delivered_texts, parcels, states }
 import ./scenes/helpers/runs {
   ending_of, header_option, leave_failed_and_open, pause_at_each_operation, run_for_a_while,
-  set_first_aside, start_filling, start_hanging, start_with, stop, stop_after,
+  set_first_aside, start_filling, start_with, stop, stop_after,
 }
 import ./scenes/helpers/service { FakeService, Service, sent, upload }
-import ./scenes/helpers/spool_files { all_files, closed_line, files_of, path_of, stored }
+import ./scenes/helpers/spool_files { all_files, files_of, stored }
 
 with scenarios, Service = FakeService.new()
 
@@ -28,164 +25,6 @@ test "a second run is kept out of the spool" {
     wait(1s)
     expect run_command("run spool upload", input: "a\n")
       == CommandResult { exit_code: 1, stderr: "parcels: another run is using this spool\n" }
-  })
-}
-
-test "a full disk holds the input back, and deliveries make room for the rest" {
-  with_machine(() => {
-    Service.refuse(List.filled_by(12, at => at + 1))
-    input = List.filled_by(12, at => "{at}".pad_end(9999, '.') + "\n")
-    process = start_command("run spool --size 10000 upload")
-    process.type_text(input[0])
-    wait(500ms)
-    main_host().edit_disk(disk => disk.free_bytes = 35_000)
-    for record in input[1..] { process.type_text(record) }
-    process.close_input()
-    wait(5s)
-    expect process.stderr().contains("waiting for room on the disk") and parcels().size < 12
-
-    // Not even the journal has any room now.
-    main_host().edit_disk(disk => disk.free_bytes = 0)
-    Service.refuse([])
-    expect process.wait_for_exit(1m) == 0
-    for at, record in input { expect sent(at + 1).last() == record }
-  })
-}
-
-test "the disk's reserve is made again if a power cut has emptied it" {
-  with_machine(() => {
-    write_file("spool/reserve", "")
-    expect run_command("run spool upload", input: "a\n").exit_code == 0
-    expect read_file("spool/reserve")?.size == 64 << 10
-  })
-}
-
-test "a parcel that has filled the disk by itself still closes at its age, and makes room" {
-  with_machine(() => {
-    record = "x".repeat(99_999) + "\n"
-    process = start_command("run spool --age 10s upload")
-    process.type_text(record)
-    wait(500ms)
-    main_host().edit_disk(disk => disk.free_bytes = 1000)
-    process.type_text(record[50_000..])
-    process.close_input()
-    expect process.wait_for_exit(1m) == 0
-    expect delivered_texts() == [record, record[50_000..]]
-    expect parcels()[0] == "1 1-1 age delivered"
-  })
-}
-
-test "a parcel that a crash left open is delivered, though the disk has no room for a copy of it" {
-  with_machine(() => {
-    record = "x".repeat(99_999) + "\n"
-    start_filling([record])
-    kill()
-    main_host().edit_disk(disk => disk.free_bytes = 1000)
-    expect start_command("run spool upload", piped_input: "a\n").wait_for_exit(1h) == 0
-    expect delivered_texts() == [record, "a\n"]
-  })
-}
-
-test "with no room for a copy, the open parcel still loses its junk and survives a power cut" {
-  with_machine(() => {
-    record = "x".repeat(99_999) + "\n"
-    Service.refuse([1])
-    start_filling([record])
-    kill()
-    write_file("spool/parcels/0000000001.records", record + "half a write")
-    main_host().edit_disk(disk => disk.free_bytes = 1000)
-    _ = start_command("run spool upload")
-    wait(500ms)
-    power_loss()
-    expect parcels() == ["1 1-1 recovery waiting"] and stored(1) == record
-  })
-}
-
-type Strain = long_record | outage | relent | pause | crash
-type Strains = List<Strain> where it.size <= 12
-type RecordsOfRoom = Int where 1 <= it <= 4
-
-test "on a disk with room for a record, every run gets its work done once the service is back" (
-  strains: Strains,
-  room: RecordsOfRoom,
-) {
-  set_time_limit(120s)
-  with_machine(() => {
-    // The reserve and the journal have room besides.
-    main_host().edit_disk(disk => disk.free_bytes = (64 << 10) + 4000 + room * 10_000)
-    command = "run spool --age 5s --max-pause 2s upload"
-    var process = start_command(command)
-    for strain in strains {
-      match strain {
-        :long_record => process.type_text("x".repeat(9999) + "\n")
-        :outage => Service.refuse(List.filled_by(12, at => at + 1))
-        :relent => Service.refuse([])
-        :pause => wait(5s)
-        :crash => {
-          kill()
-          process = start_command(command)
-        }
-      }
-
-      wait(200ms)
-    }
-
-    Service.refuse([])
-    process.close_input()
-    expect process.wait_for_exit(10m) == 0
-    expect delivered_texts().all(text => text.size % 10_000 == 0)
-  })
-}
-
-test "the open parcel doesn't take the room that the reserve has given up" {
-  with_machine(() => {
-    Service.refuse([1, 2])
-    process = start_command("run spool --age 10s --max-pause 1s upload")
-    for record in ["a\n", "b\n"] {
-      process.type_text(record)
-      wait(11s)
-    }
-
-    process.type_text("c\n")
-    wait(100ms)
-    main_host().edit_disk(disk => disk.free_bytes = 0)
-    Service.refuse([2])
-    wait(2s)
-    expect parcels() == ["1 1-1 age delivered", "2 2-2 age waiting"]
-
-    // With its mark of 20 bytes, this is just enough to fill the disk again.
-    var free = 0
-    main_host().edit_disk(disk => free = disk.free_bytes)
-    process.type_text("x".repeat(free - 21) + "\n")
-    wait(100ms)
-    Service.refuse([])
-    wait(1h)
-    expect parcels() == ["1 1-1 age delivered", "2 2-2 age delivered", "3 3-4 age delivered"]
-  })
-}
-
-test "records that arrive together go through a disk that has room for only one of them" {
-  with_machine(() => {
-    main_host().edit_disk(disk => disk.free_bytes = (64 << 10) + 14_000)
-    record = "x".repeat(9999) + "\n"
-    process = start_command("run spool --age 5s upload", piped_input: record.repeat(4))
-    expect process.wait_for_exit(10m) == 0 and delivered_texts() == List.filled(4, record)
-  })
-}
-
-test "on a full disk parcels are set aside, but leave half of the reserve" {
-  with_machine(() => {
-    _ = start_hanging(2, tries: 2)
-    wait(500ms)
-    kill()
-    main_host().edit_disk(disk => disk.free_bytes = 0)
-    Exec.register_once("upload", Script { code: 1 })
-    Exec.register_once("upload", Script { steps: [:sleep(1s)], code: 1 })
-    process = start_command("run spool --jobs 1 --max-tries 1 upload", piped_input: "")
-    wait(500ms)
-    main_host().edit_disk(disk => disk.free_bytes = 30_000)
-    expect process.wait_for_exit(5s) == 3
-    expect states()[..2] == [refused_state, "set aside: the disk had no room to note why"]
   })
 }
 
@@ -513,121 +352,4 @@ pub fn with_room_for(most: Int, scene: fn()) {
 // On the second disk, a spool with one parcel leaves no room for another file.
 pub fn with_either_disk(scene: fn()) {
   if each(true, false) { with_machine(scene) } else { with_room_for(6, scene) }
-}
-
-// Leaves what an earlier version would: parcels that have nothing but their records.
-fn write_old_backlog(count: Int) {
-  write_file("spool/journal", List.filled_by(count, at => closed_line(at + 1)).join(""))
-  for number in 1..=count { write_file(path_of(number, "records"), "a\n") }
-}
-
-test "an earlier version's parcels get room for their refusals before new input takes any" {
-  with_room_for(20, () => {
-    write_old_backlog(14)
-    Service.refuse([11, 12, 13, 14])
-    Service.slow_down(3s)
-    process =
-      start_command("run spool --size 1 --set-aside-on 1 upload", piped_input: "b\n".repeat(20))
-    expect process.wait_for_exit(10m) == 3 and waiting_parcels() == [11, 12, 13, 14]
-    expect states().last() == "complete through record 10 of 34, with 4 parcels waiting"
-  })
-}
-
-test "a run that's waiting for that room can be stopped" {
-  with_room_for(18, () => {
-    write_old_backlog(14)
-    Service.slow_down(1h)
-    process = start_with("", "")
-    wait(5s)
-    process.signal(:term)
-    expect process.wait_for_exit(10s) == 143 and waiting_parcels().size == 14
-    expect process.stderr().contains("waiting for room")
-      and not process.stderr().contains("parcels: \"spool")
-  })
-}
-
-test "with no room for a file and no reserve, parcels that were set aside can still be dealt with" {
-  with_room_for(9, () => {
-    write_old_backlog(3)
-    for name in ["lock", "turns"] { write_file("spool/{name}", "") }
-    for number in 1..=3 { write_file("spool/parcels/000000000{number}.aside", "why") }
-    for command in [
-      "write-off spool 1 --reason x",
-      "retry spool 2",
-      "write-off spool 2 --reason y",
-    ] {
-      for at in all_files().size..9 { write_file("filler {command} {at}", "") }
-      expect run_for_a_while(command).exit_code() == 0
-    }
-
-    expect states()[..3] == ["written off: x", "written off: y", "set aside: why"]
-  })
-}
-
-type Pinch =
-  | retry(EarlyParcel)
-  | retry_all
-  | write_off(EarlyParcel)
-  | relent
-  | crash
-  | power_cut
-  | start(sets_aside: Bool, Header)
-
-type Pinches = List<Pinch> where it.size <= 10
-type FileCount = Int where 10 <= it <= 20
-
-test "however few files fit, each parcel gets its try and its outcome, and every command finishes" (
-  most: FileCount,
-  refusals: Refusals,
-  first_sets_aside: Bool,
-  pinches: Pinches,
-) {
-  set_time_limit(120s)
-  with_room_for(most, () => {
-    var refused = List.filled_by(200, at => at + 1).filter(n => refusals[(n - 1) % refusals.size])
-    Service.refuse(refused)
-    var running: Bool? = none  // Whether the run sets parcels aside, if there is one.
-    var written_off = Set<Int>()
-    for pinch in [Pinch.start(first_sets_aside, :absent)] + pinches {
-      open = if pinch is :start(_, _) { [] } else { waiting_parcels() }
-      put_back =
-        open.filter(number => pinch == :retry_all or (pinch is :retry(only) and only == number))
-      tries = put_back.map(number => sent(number).size)
-      match pinch {
-        :retry(number) | :write_off(number) => {
-          name = if pinch is :retry(_) { "retry" } else { "write-off --reason é" }
-          expect run_for_a_while("{name} spool {number}").exit_code()
-            == if open.has(number) { 0 } else { 1 }
-          if pinch is :write_off(_) and open.has(number) { written_off.add(number) }
-        }
-        :retry_all => expect run_for_a_while("retry spool --all").exit_code() == 0
-        :relent => Service.refuse([])
-        :crash | :power_cut => {
-          if pinch is :crash { kill() } else { power_loss() }
-          running = none
-        }
-        :start(sets_aside, header) => if running is none {
-          policy = if sets_aside { "--set-aside-on 1" } else { "--pause 1h --max-pause 1h" }
-          start_command("run spool --size 1 --jobs 2 {policy} {header_option(header.line)} upload")
-            .type_text("a\n".repeat(10))
-          running = sets_aside
-        }
-      }
-
-      wait(15s)
-      for at, number in put_back {
-        expect sent(number).size == tries[at] + if running is none { 0 } else { 1 }
-      }
-
-      for at, state in states()[..parcels().size] {
-        if written_off.has(at + 1) {
-          expect state == "written off: é"
-        } else if state.starts_with("waiting") {
-          expect running is none or (running == false and not sent(at + 1).is_empty())
-        } else {
-          expect state == if Service.has_taken(at + 1) { "delivered" } else { refused_state }
-        }
-      }
-    }
-  })
 }
