@@ -1,4 +1,5 @@
 // Which command lines are taken, and which are refused.
+import exec { Script }
 import server/scenarios { read_file, run_command, write_file }
 import ../main { with_machine }
 import ./helpers/service { FakeService, Service }
@@ -24,6 +25,20 @@ test "an option that's out of range is refused" {
   })
 }
 
+test "an option that's given twice takes its last value" {
+  with_machine(() => {
+    (code, tries) = each((65, 2), (66, 1))
+    for _ in 0..tries {
+      Exec.register_once("upload", Script { steps: [:read_to_end], code })
+    }
+
+    options = "--set-aside-on 65 --set-aside-on 66 --max-tries 2 --pause 10ms"
+    outcome = run_command("run spool {options} upload", input: "a\n")
+    expect outcome.exit_code == 3 and outcome.stderr.contains("parcel 1 set aside")
+    expect Exec.calls.size == tries
+  })
+}
+
 test "a header that's empty or has a newline is refused before any input is taken" {
   with_machine(() => {
     header = each("", "id\nname", "id\n", "\n")
@@ -36,7 +51,8 @@ test "a header that's empty or has a newline is refused before any input is take
 test "a command that doesn't exist is refused before any input is taken" {
   with_machine(() => {
     Exec.only_scripts = true
-    expect run_command("run spool uplaod", input: "a\n").exit_code == 2
+    outcome = run_command("run spool uplaod", input: "a\n")
+    expect outcome.exit_code == 2 and outcome.stderr.contains("can't run the command")
     expect read_file("spool/journal") is none
   })
 }

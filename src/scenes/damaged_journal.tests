@@ -8,7 +8,7 @@ import ./helpers/inputs { Fate, Refusals }
 import ./helpers/manifests { delivered_texts, states }
 import ./helpers/runs { set_first_aside, start_filling, start_with }
 import ./helpers/service { FakeService, Service, sent }
-import ./helpers/spool_files { all_files, closed_line, journal_text, stored }
+import ./helpers/spool_files { all_files, closed_line, journal_text, stored, write_old_backlog }
 
 with scenarios, Service = FakeService.new()
 
@@ -76,6 +76,19 @@ test "a journal whose last two entries are garbled is refused, though their parc
     outcome = run_command("run spool upload", input: "c\n")
     expect sent(2) == ["b\n"] and read_file("spool/journal") == damaged
     expect outcome.exit_code == 1 and outcome.stderr.contains("the spool is damaged")
+  })
+}
+
+test "a journal that's garbled before its last entry is refused, by the line's number" {
+  with_machine(() => {
+    write_old_backlog(2)
+    write_file("spool/journal", closed_line(1).replace("age", "agX") + closed_line(2))
+    expect run_command("run spool upload", input: "c\n") == CommandResult {
+      exit_code: 1,
+      stderr: "parcels: the spool is damaged: journal line 1 is garbled\n",
+    }
+
+    expect Service.batches().is_empty()
   })
 }
 

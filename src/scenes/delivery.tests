@@ -1,7 +1,7 @@
 // Tries that fail or hang, and the retries that follow them.
 import exec { Script }
 import server/scenarios {
-  kill, power_loss, remove_file, run_command, start_command, wait, write_file,
+  CommandResult, kill, power_loss, remove_file, run_command, start_command, wait, write_file,
 }
 import ../main { with_machine }
 import ./helpers/inputs { EarlyParcel, FewJobs, Header }
@@ -37,6 +37,18 @@ test "a failed parcel is retried with growing pauses, while later ones go ahead"
     expect pauses == [1, 2, 4, 4, 4]
     expect sent(2).all(text => text == "b\n") and stored(2) is none
     expect run_command("manifest spool").stdout.contains("complete through record 4 of 4")
+  })
+}
+
+test "even with a single job, a parcel that has failed is overtaken" {
+  with_machine(() => {
+    Exec.register_once("upload", Script { steps: [:read_to_end], code: 7 })
+    expect run_command("run spool --size 1 --jobs 1 --pause 2s upload", input: "a\nb\nc\n")
+      == CommandResult {
+        stderr: "parcels: parcel 1 failed: the command exited with 7; trying again in 2s\n",
+      }
+
+    expect Service.batches().map(batch => batch.text) == ["b\n", "c\n", "a\n"]
   })
 }
 

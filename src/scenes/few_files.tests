@@ -1,19 +1,15 @@
 // A disk that has no room for more files, where a parcel has to get by with its spare one.
-import server/scenarios { kill, power_loss, start_command, wait, write_file }
-import ../main { with_room_for }
+import server/scenarios {
+  CommandResult, kill, power_loss, remove_file, run_command, start_command, wait, write_file,
+}
+import ../main { with_machine, with_room_for }
 import ./helpers/inputs { EarlyParcel, Header, Refusals }
 import ./helpers/manifests { parcels, refused_state, states, waiting_parcels }
 import ./helpers/runs { header_option, run_for_a_while, start_with }
 import ./helpers/service { FakeService, Service, sent }
-import ./helpers/spool_files { all_files, closed_line, path_of }
+import ./helpers/spool_files { all_files, path_of, write_old_backlog }
 
 with scenarios, Service = FakeService.new()
-
-// Leaves what an earlier version would: parcels that have nothing but their records.
-fn write_old_backlog(count: Int) {
-  write_file("spool/journal", List.filled_by(count, at => closed_line(at + 1)).join(""))
-  for number in 1..=count { write_file(path_of(number, "records"), "a\n") }
-}
 
 test "an earlier version's parcels get room for their refusals before new input takes any" {
   with_room_for(20, () => {
@@ -55,6 +51,25 @@ test "with no room for a file and no reserve, parcels that were set aside can st
     }
 
     expect states()[..3] == ["written off: x", "written off: y", "set aside: why"]
+  })
+}
+
+test "a file that has both a cause and a reason shows the one that its name calls for" {
+  with_machine(() => {
+    write_old_backlog(3)
+    remove_file(path_of(1, "records"))
+    write_file("spool/written_off.1", "the command exited with 65\0sent by hand")
+    write_file(path_of(2, "aside"), "the command exited with 65\0never saved")
+    write_file(path_of(3, "aside"), "")
+    expect states() == [
+      "written off: sent by hand",
+      "set aside: the command exited with 65",
+      "set aside: the disk had no room to note why",
+      "settled through record 1, with 2 set aside and 1 written off",
+      "complete through record 0 of 3, with 2 parcels waiting",
+    ]
+    expect run_command("retry spool 1")
+      == CommandResult { exit_code: 1, stderr: "parcels: parcel 1 has been written off\n" }
   })
 }
 

@@ -1,11 +1,13 @@
 // When a run stops trying a parcel.
 import exec { Script }
-import server/scenarios { CommandResult, kill, power_loss, remove_file, run_command, wait }
+import server/scenarios {
+  CommandResult, kill, power_loss, remove_file, run_command, wait, write_file,
+}
 import ../main { with_either_disk, with_machine }
 import ./helpers/manifests { refused_state, states }
 import ./helpers/runs { ending_of, run_for_a_while, start_with }
 import ./helpers/service { FakeService, Service, sent }
-import ./helpers/spool_files { stored }
+import ./helpers/spool_files { path_of, stored, write_old_backlog }
 
 with scenarios, Service = FakeService.new()
 
@@ -60,6 +62,20 @@ test "a timeout and a lost file count as failed tries" {
       "set aside: \"spool/parcels/0000000001.records\": no such file or folder",
       "set aside: the command took too long",
     ]
+  })
+}
+
+test "a parcel whose file has changed is set aside unsent, for the reason that show gives" {
+  with_machine(() => {
+    write_old_backlog(1)
+    write_file(path_of(1, "records"), "x\n")
+    why = "its file no longer has the bytes that it was closed with"
+    expect run_command("show spool 1")
+      == CommandResult { exit_code: 1, stderr: "parcels: can't show parcel 1: {why}\n" }
+    expect run_command("run spool --max-tries 1 upload", input: "b\n")
+      == CommandResult { exit_code: 3, stderr: "parcels: parcel 1 set aside: {why}\n" }
+    expect Service.batches().map(batch => "{batch.number} {batch.first} {batch.text}")
+      == ["2 2 b\n"]
   })
 }
 

@@ -1,6 +1,6 @@
 // Reads and makes a spool's files behind the program's back.
 import crc
-import server/scenarios { main_host, read_file }
+import server/scenarios { main_host, read_file, write_file }
 
 // A journal as it's saved, which later versions have to go on reading.
 pub const saved_journal = embed "../../../test/three-parcels.journal"
@@ -31,4 +31,10 @@ pub fn all_files() -> Map<Text, List<u8>> {
 
 pub fn files_of(number: Int) -> List<Text> {
   all_files().keys().filter(path => path.contains(path_of(number, "")))
+}
+
+// Leaves what an earlier version would: parcels that have nothing but their records.
+pub fn write_old_backlog(count: Int) {
+  write_file("spool/journal", List.filled_by(count, at => closed_line(at + 1)).join(""))
+  for number in 1..=count { write_file(path_of(number, "records"), "a\n") }
 }
