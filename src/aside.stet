@@ -1,8 +1,9 @@
 // A parcel is set aside for as long as it has an `aside` file, which holds the cause.
+import ./layout { Part }
 import ./ledger { Positive }
 import ./room
 import ./spares
-import ./spool { Part, Spool }
+import ./spool { Spool }
 
 pub type ExitCode = Int where 1 <= it <= 255
 
@@ -26,21 +27,21 @@ pub fn Policy.sets_aside(self, setback: Setback, failures: Size) -> Bool {
   @max_tries is some(most) and failures >= most - 1
 }
 
-pub fn has(spool: Spool, number: Int) -> Bool { spool.top.exists(spool.file(number, :aside)) }
+pub fn has(spool: Spool, number: Int) -> Bool { spool.top.exists(layout.file(number, :aside)) }
 
 // Sets a parcel aside durably. That frees no room, so if the disk is full and the reserve is
 // running low, it leaves the file empty. Otherwise an outage could use up the room that deliveries
 // and write-offs need.
 pub fn save(spool: Spool, number: Int, cause: Str) {
   claim before spares.save(_, owner, path, _) {
-    owner == number and path == spool.file(number, :aside)
+    owner == number and path == layout.file(number, :aside)
   }
 
   claim if succeeds { spares.save returned _ }
 
   room.use_reserve_for(spool, () => {
     text = if room.is_running_low(spool) { "" } else { cause }
-    spares.save(spool, number, spool.file(number, :aside), text)
+    spares.save(spool, number, layout.file(number, :aside), text)
   })
 }
 

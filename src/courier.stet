@@ -5,6 +5,7 @@ import ./aside { Policy, Setback }
 import ./attempt { Recipient, Undelivered }
 import ./headers
 import ./journal
+import ./layout
 import ./requests
 import ./room
 import ./schedule { Job, Jobs }
@@ -83,7 +84,7 @@ fn postpone(job: Job) { Jobs.postpone(job, Clock.monotonic() + busy_interval) }
 // The try is over once this returns, which is before anyone can see its outcome.
 fn deliver(spool: Spool, recipient: Recipient, job: Job, take held: io.File) {
   header = headers.load(spool, job.parcel.number)
-  file = spool.top.open(spool.file(job.parcel.number, :records))
+  file = spool.top.open(layout.file(job.parcel.number, :records))
   attempt.deliver(recipient, job.parcel, header, file, held)
 }
 
@@ -170,8 +171,8 @@ table setback_of(cause: Undelivered, is_stopping: Bool) -> Setback {
 fn note_failure(spool: Spool, number: Int, reason: Str) {
   // It writes only the note, and never in the room that's kept for the journal.
   claim before io.Folder.save(_, path, _, _, _) {
-    path == spool.reserve()
-      or (path == spool.file(number, :failure) and room.restore_reserve returned _)
+    path == layout.reserve
+      or (path == layout.file(number, :failure) and room.restore_reserve returned _)
   }
 
   claim before Spool.remove(_, removed, part, _) { removed == number and part is :spare }
@@ -179,7 +180,7 @@ fn note_failure(spool: Spool, number: Int, reason: Str) {
   note = "{Clock.now().round_down(1ms)}: {reason}"
   tasks.uncanceled(forever, () => {
     room.restore_reserve(spool)
-    spool.top.save(spool.file(number, :failure), note, durable: false)
+    spool.top.save(layout.file(number, :failure), note, durable: false)
     spool.remove(number, :spare)
   }) catch e {
     Log.line("parcels: the manifest won't show this failure: {e}")

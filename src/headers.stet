@@ -3,13 +3,14 @@
 // It has a file of its own, so the run that closes a parcel can give it a header without moving its
 // records. From then on, the journal's size and checksum vouch for both files together.
 import io
+import ./layout
 import ./spool { Spool }
 
 // Durably gives a parcel this header, in place of any that it had. It mustn't be closed yet.
 pub fn save(spool: Spool, number: Int, header: [u8]) {
   claim before Spool.remove(_, removed, part, _) { removed == number and part is :header }
   claim before io.Folder.save(_, path, saved, _, durable) {
-    path == spool.file(number, :header) and saved == header and durable
+    path == layout.file(number, :header) and saved == header and durable
   }
 
   claim if succeeds {
@@ -22,7 +23,7 @@ pub fn save(spool: Spool, number: Int, header: [u8]) {
 
   // Removing it first means that a full disk needs no room for two.
   spool.remove(number, :header, durable: header.is_empty())
-  if not header.is_empty() { spool.top.save(spool.file(number, :header), header) }
+  if not header.is_empty() { spool.top.save(layout.file(number, :header), header) }
 }
 
 // A parcel that has lost this file gets no header here, and so fails its check.

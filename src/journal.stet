@@ -5,6 +5,7 @@ import io
 import json
 import streams
 import system
+import ./layout
 import ./ledger { Entry, Ledger }
 import ./room
 import ./spool { Spool }
@@ -86,7 +87,7 @@ pub fn recover<E>(spool: Spool, check: fn(Ledger, Int) fails E) -> Ledger {
     any replay(_) returned read { size == read.1 }
   }
 
-  var log = spool.top.open_appender(spool.journal())
+  var log = spool.top.open_appender(layout.journal)
   (ledger, end) = replay(log.file)
   check(ledger, log.size - end)
   log.cut_to(end)
@@ -101,7 +102,7 @@ pub fn append(spool: Spool, entry: Entry) {
   // What's synced is this entry's line, just once.
   claim before io.Appender.sync(log) { log.added == encode(entry).bytes }
 
-  var log = spool.top.open_appender(spool.journal())
+  var log = spool.top.open_appender(layout.journal)
 
   // If a failed write left part of a line, an entry after it would be garbled too.
   if log.size > 0 and log.file.read_exact(log.size - 1, 1) is not some(['\n']) {

@@ -6,6 +6,7 @@ import bytes { Bytes }
 import crc
 import io
 import ./journal { Damaged }
+import ./layout
 import ./source { Source }
 import ./spool { Spool }
 
@@ -23,13 +24,13 @@ pub fn KeptPart.goes_on_in(self, source: Source?) -> Bool {
 // Replaces any part that's kept for this parcel, all at once and durably.
 pub fn save(spool: Spool, number: Int, part: KeptPart) {
   claim before io.Folder.save(_, path, _, _, durable) {
-    path == spool.file(number, :kept) and durable
+    path == layout.file(number, :kept) and durable
   }
 
   claim if succeeds { io.Folder.save returned _ }
 
   encoded = bytes.encode(part)
-  spool.top.save(spool.file(number, :kept), concat([crc.crc32(0, encoded).be_bytes(), encoded]))
+  spool.top.save(layout.file(number, :kept), concat([crc.crc32(0, encoded).be_bytes(), encoded]))
 }
 
 // Returns the part that this parcel has to begin with, if there is one.

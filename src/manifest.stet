@@ -4,6 +4,7 @@ import io
 import system
 import ./aside
 import ./journal
+import ./layout
 import ./ledger { Ledger, Parcel }
 import ./spool { Spool }
 import ./traces { Reading }
@@ -49,7 +50,7 @@ pub fn print(spool: Spool, only_waiting: Bool) {
   // close that parcel again, perhaps with another header. A disk that has failed or is read-only
   // still gets its manifest.
   if ledger.waiting.has(ledger.numbering.parcels) {
-    spool.top.sync(spool.journal()) catch _ {}
+    spool.top.sync(layout.journal) catch _ {}
   }
 
   io.with_stdout(add => {

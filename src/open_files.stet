@@ -1,6 +1,7 @@
 // Shares out the files that the process may have open. If the couriers could take them all, slow
 // commands would leave none for the input and the journal, and the run would have to end.
 import io
+import ./layout
 import ./spool { Spool }
 
 // A try holds ten: the parcel's file and locks, and the pipe and the handles that go with its
@@ -21,7 +22,7 @@ pub fn jobs_that_fit(spool: Spool, wanted: Size) -> Size {
 fn count_spare(spool: Spool, enough: Size) -> Size {
   var held = List<io.File>()
   while held.size < enough {
-    held.push(spool.top.open(spool.journal()) catch io.Error { reason: :too_many, .. } { break })
+    held.push(spool.top.open(layout.journal) catch io.Error { reason: :too_many, .. } { break })
   }
 
   held.size

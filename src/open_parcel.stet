@@ -5,6 +5,7 @@
 // holds. The marks leave out its header, which the next run may change.
 import io
 import ./cutting { Instant }
+import ./layout
 import ./spares
 import ./spool { Spool }
 import ./tally { Tally }
@@ -38,16 +39,16 @@ pub fn OpenParcel.create(spool: Spool, number: Int, header: [u8], now: Instant) 
       and result.tally.seen.is_empty()
       and result.tally.header == header
       and any io.Folder.open_to_write(_, path, _) returned file {
-        path == spool.file(number, :records) and identical(file, result.records)
+        path == layout.file(number, :records) and identical(file, result.records)
       }
   }
 
-  claim if succeeds { io.Folder.sync(path: spool.parcels()) returned _ }
+  claim if succeeds { io.Folder.sync(path: layout.parcels) returned _ }
 
   spares.create(spool, number)
-  marks = spool.top.open_to_write(spool.file(number, :marks), durable: false)
-  records = spool.top.open_to_write(spool.file(number, :records), durable: false)
-  spool.top.sync(spool.parcels())
+  marks = spool.top.open_to_write(layout.file(number, :marks), durable: false)
+  records = spool.top.open_to_write(layout.file(number, :records), durable: false)
+  spool.top.sync(layout.parcels)
   OpenParcel { number, opened: now, records, marks, tally: Tally.new(header) }
 }
 
@@ -131,16 +132,16 @@ pub fn salvage(spool: Spool, number: Int, header: [u8]) -> Tally? {
         or any measure_marked(_, _, _, _) returned tally { tally.bytes == 0 })
   }
 
-  claim before io.Folder.save_with(_, path, _, _) { path == spool.file(number, :records) }
-  claim before io.Folder.open_to_write(_, path, _) { path == spool.file(number, :records) }
+  claim before io.Folder.save_with(_, path, _, _) { path == layout.file(number, :records) }
+  claim before io.Folder.open_to_write(_, path, _) { path == layout.file(number, :records) }
 
   // It cuts off nothing that a mark vouches for.
   claim before io.File.resize(_, size) {
     any measure_marked(_, _, _, _) returned tally { size == tally.bytes }
   }
 
-  path = spool.file(number, :records)
-  marks_path = spool.file(number, :marks)
+  path = layout.file(number, :records)
+  marks_path = layout.file(number, :marks)
   if spool.top.exists(path) and spool.top.exists(marks_path) {
     records = spool.top.open(path)
     tally = measure_marked(number, header, records, spool.top.open(marks_path))

@@ -2,9 +2,10 @@
 import io
 import ./attempt { Undelivered }
 import ./headers
+import ./layout { Part }
 import ./ledger { Ledger, Parcel }
 import ./requests
-import ./spool { Part, Spool }
+import ./spool { Spool }
 import ./traces
 import ./turns { Turn }
 import ./write_offs
@@ -48,7 +49,7 @@ pub fn show(spool: Spool, number: Int) {
 
   parcel = find_waiting(spool, number)
   header = headers.load(spool, number)
-  file = spool.top.open(spool.file(number, :records))
+  file = spool.top.open(layout.file(number, :records))
   io.with_stdout(add => attempt.copy_out(parcel, header, file, add)) catch Undelivered(_) {
     fail Refusal.damaged(number)
   }
@@ -88,7 +89,7 @@ fn give_up(spool: Spool, number: Int, reason: [u8]) {
   claim before write_offs.record(_, recorded, _) {
     recorded == number
       and find_waiting(number: number) returned _
-      and io.Folder.sync(path: spool.journal()) returned _
+      and io.Folder.sync(path: layout.journal) returned _
   }
 
   // Its files stay until the write-off is recorded, and no other parcel's are touched.
@@ -97,10 +98,10 @@ fn give_up(spool: Spool, number: Int, reason: [u8]) {
   }
 
   // The run that closed the parcel may not have synced that yet, and takes it back if it can't.
-  spool.top.sync(spool.journal())
+  spool.top.sync(layout.journal)
   _ = find_waiting(spool, number)
   write_offs.record(spool, number, reason)
   for part in Part.all { spool.remove(number, part) }
   spool.remove_request(number)
-  spool.top.sync(spool.parcels())
+  spool.top.sync(layout.parcels)
 }

@@ -1,7 +1,8 @@
 // Brings the spool's files into line with its journal, however the last run ended.
 import ./journal
+import ./layout { Part }
 import ./ledger { Ledger }
-import ./spool { Part, Spool }
+import ./spool { Spool }
 import ./traces { Traces }
 import ./write_offs
 

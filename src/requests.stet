@@ -3,20 +3,21 @@
 //
 // A request never overrules an `aside` file. It only makes the run look at the parcel again.
 import io
+import ./layout { Part }
 import ./room
 import ./spares
-import ./spool { Part, Spool }
+import ./spool { Spool }
 
 // Puts the parcels back, durably.
 pub fn send(spool: Spool, numbers: [Int]) {
   claim if succeeds {
-    io.Folder.sync(path: "") returned _ and io.Folder.sync(path: spool.parcels()) returned _
+    io.Folder.sync(path: "") returned _ and io.Folder.sync(path: layout.parcels) returned _
   }
 
   for number in numbers { room.use_reserve_for(spool, () => send_one(spool, number)) }
 
   spool.top.sync()
-  spool.top.sync(spool.parcels())
+  spool.top.sync(layout.parcels)
 }
 
 // With a rename, no kill can leave a parcel put back and the run unaware of it.
@@ -25,15 +26,15 @@ fn send_one(spool: Spool, number: Int) {
     owner == number and part is :aside | :spare | :failure
   }
 
-  claim before io.Folder.open_to_write(_, path, _, _) { path == spool.order(number, :retry) }
+  claim before io.Folder.open_to_write(_, path, _, _) { path == layout.order(number, :retry) }
 
   if make_request(spool, number, :aside) { return }
-  _ = spool.top.open_to_write(spool.order(number, :retry), durable: false) catch e {
+  _ = spool.top.open_to_write(layout.order(number, :retry), durable: false) catch e {
     if e.reason is not :full { fail e }
     if make_request(spool, number, :spare) or make_request(spool, number, :failure) { return }
 
     // A parcel that has been delivered or written off meanwhile needs no request.
-    if spool.top.exists(spool.file(number, :records)) { fail e }
+    if spool.top.exists(layout.file(number, :records)) { fail e }
     return
   }
 }
@@ -41,11 +42,11 @@ fn send_one(spool: Spool, number: Int) {
 // Makes a request of one of the parcel's files. Returns false if it has no such file.
 fn make_request(spool: Spool, number: Int, part: Part) -> Bool {
   claim before io.Folder.rename(_, from, to, _) {
-    from == spool.file(number, part) and to == spool.order(number, :retry)
+    from == layout.file(number, part) and to == layout.order(number, :retry)
   }
 
-  request = spool.order(number, :retry)
-  spool.top.rename(spool.file(number, part), request, durable: false) catch e {
+  request = layout.order(number, :retry)
+  spool.top.rename(layout.file(number, part), request, durable: false) catch e {
     if e.reason is :missing { return false }
     fail e
   }
@@ -57,13 +58,13 @@ fn make_request(spool: Spool, number: Int, part: Part) -> Bool {
 // task runs meanwhile.
 pub fn collect(spool: Spool, number: Int) -> Bool {
   claim before io.Folder.rename(_, from, to, _) {
-    from == spool.order(number, :retry) and to == spool.file(number, :spare)
+    from == layout.order(number, :retry) and to == layout.file(number, :spare)
   }
 
-  request = spool.order(number, :retry)
+  request = layout.order(number, :retry)
   if not spool.top.exists(request) { return false }
   if spares.is_lacking(spool, number, besides: request) {
-    spool.top.rename(request, spool.file(number, :spare), durable: false) catch e {
+    spool.top.rename(request, layout.file(number, :spare), durable: false) catch e {
       if e.reason is not :missing | :full { fail e }
       spool.remove_request(number)
     }

@@ -2,6 +2,7 @@
 // back until deliveries, or an operator, have made room.
 import io
 import tasks
+import ./layout
 import ./spool { Spool }
 
 const retry_interval = 1s
@@ -44,13 +45,13 @@ pub fn use_reserve_for(spool: Spool, write: fn() fails io.Error) {
 // Called before each write of records or of a note, so that only the journal gets this room.
 pub fn restore_reserve(spool: Spool) {
   // A power cut may have left the file there but empty.
-  if spool.top.stat(spool.reserve())?.size == reserve_bytes { return }
-  spool.top.save(spool.reserve(), List.filled(reserve_bytes, u8(0)), durable: false)
+  if spool.top.stat(layout.reserve)?.size == reserve_bytes { return }
+  spool.top.save(layout.reserve, List.filled(reserve_bytes, u8(0)), durable: false)
 }
 
 // Whether the reserve has been given up, and less than half of its room is left.
 pub fn is_running_low(spool: Spool) -> Bool {
-  not spool.top.exists(spool.reserve())
-    and Disk.free_space(spool.top.open(spool.journal()).handle) is :ok(free)
+  not spool.top.exists(layout.reserve)
+    and Disk.free_space(spool.top.open(layout.journal).handle) is :ok(free)
     and free < reserve_bytes / 2
 }

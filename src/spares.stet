@@ -3,29 +3,30 @@
 // its request takes over. If a new file doesn't fit, the one that it has is renamed instead.
 import io
 import tasks
+import ./layout { Part }
 import ./room
-import ./spool { Part, Spool }
+import ./spool { Spool }
 
 pub fn create(spool: Spool, number: Int) {
-  claim before io.Folder.open_to_write(_, path, _, _, _) { path == spool.file(number, :spare) }
+  claim before io.Folder.open_to_write(_, path, _, _, _) { path == layout.file(number, :spare) }
 
-  _ = spool.top.open_to_write(spool.file(number, :spare), durable: false)
+  _ = spool.top.open_to_write(layout.file(number, :spare), durable: false)
 }
 
 // The names that a parcel's spare file may have, from the least useful on.
-fn names(spool: Spool, number: Int) -> List<Text> {
+fn names(number: Int) -> List<Text> {
   [
-    spool.file(number, :spare),
-    spool.file(number, :failure),
-    spool.order(number, :retry),
-    spool.file(number, :aside),
+    layout.file(number, :spare),
+    layout.file(number, :failure),
+    layout.order(number, :retry),
+    layout.file(number, :aside),
   ]
 }
 
 // Whether the parcel is still on disk, and has no file to spare, not counting `besides`.
 pub fn is_lacking(spool: Spool, number: Int, besides: Str = "") -> Bool {
-  spool.top.exists(spool.file(number, :records))
-    and not names(spool, number).any(name => name != besides and spool.top.exists(name))
+  spool.top.exists(layout.file(number, :records))
+    and not names(number).any(name => name != besides and spool.top.exists(name))
 }
 
 // Gives one to each parcel that has none, as after an earlier version's run. It waits for room, so
@@ -48,9 +49,9 @@ pub fn provide(spool: Spool) {
   }
 }
 
-spec fn is_spare(spool: Spool, number: Int, name: Str) -> Bool {
-  name == spool.order(number, :retry) or any part: Part {
-    part is :spare | :failure | :aside and name == spool.file(number, part)
+spec fn is_spare(number: Int, name: Str) -> Bool {
+  name == layout.order(number, :retry) or any part: Part {
+    part is :spare | :failure | :aside and name == layout.file(number, part)
   }
 }
 
@@ -65,12 +66,12 @@ pub fn save(spool: Spool, number: Int, to: Str, text: [u8]) {
   claim if succeeds { io.Folder.save returned _ or io.Folder.rename returned _ }
 
   // It never writes to or renames a parcel's bytes, nor any other parcel's file.
-  claim before io.Folder.open_to_write(_, path, _, _, _) { is_spare(spool, number, path) }
-  claim before io.Folder.rename(_, path, _, _, _) { is_spare(spool, number, path) }
+  claim before io.Folder.open_to_write(_, path, _, _, _) { is_spare(number, path) }
+  claim before io.Folder.rename(_, path, _, _, _) { is_spare(number, path) }
 
   spool.top.save(to, text) catch e {
     if e.reason is not :full { fail e }
-    for name in names(spool, number) {
+    for name in names(number) {
       // `retry` needs no turn, so it can take the file away at any step.
       return reuse(spool, number, name, to, text) catch io.Error { reason: :missing, .. } {
         continue
@@ -85,7 +86,7 @@ pub fn save(spool: Spool, number: Int, to: Str, text: [u8]) {
 // byte.
 fn reuse(spool: Spool, number: Int, name: Str, to: Str, text: [u8]) {
   file = spool.top.open_to_write(name, create: false)
-  is_aside = name == spool.file(number, :aside)
+  is_aside = name == layout.file(number, :aside)
   kept = if is_aside { cause_in(file.read_all()).size } else { 0 }
   file.resize(kept)
   file.add(concat([if is_aside { "\0" } else { "" }, text]))

@@ -1,23 +1,8 @@
-// The folder in which parcels wait, and the names of the files in it.
+// The folder in which parcels wait.
 import file_details
 import file_trees
 import io
-
-// The files that a parcel may have, by their endings.
-pub type Part =
-  | records  // its bytes, exactly as they arrived
-  | header   // the line that goes before those, if it has one
-  | marks    // while it's open, how to tell how many of those a crash has spared
-  | kept     // until it's closed, the start of its first line, if a stop left that unfinished
-  | failure  // when and why its last try failed, which only the manifest reads
-  | aside    // while it's set aside, why
-  | spare    // until it has a failure or is set aside, a file that keeps the room for that
-
-// What the operator has ordered for a parcel. Each order is a file at the top of the spool, where a
-// run can look often without listing its whole backlog.
-pub type Order =
-  | retry        // until a run has seen it
-  | written_off  // for ever
+import ./layout { Order, Part }
 
 // The folder stays open, and every file is reached through it. Its path is private, since that may
 // come to name another spool.
@@ -31,7 +16,7 @@ Moved is Shown {
 
 pub fn Spool.open_or_create(path: Path) -> Spool {
   spool = Spool { path, top: io.Folder.open_or_create(path) }
-  spool.top.make_folders(spool.parcels())
+  spool.top.make_folders(layout.parcels)
   spool
 }
 
@@ -50,29 +35,17 @@ pub fn Spool.check_in_place(self) {
   if named?.is_same_file(file_details.metadata_of(@top)) != true { fail Moved {} }
 }
 
-// These return names within `top`.
-pub fn Spool.journal(self) -> Str { "journal" }
-pub fn Spool.reserve(self) -> Str { "reserve" }
-pub fn Spool.turns(self) -> Str { "turns" }
-pub fn Spool.parcels(self) -> Str { "parcels" }
-
-pub fn Spool.file(self, number: Int, part: Part) -> Text {
-  "{@parcels()}/{number.zero_pad(10)}.{part.name}"
-}
-
-pub fn Spool.order(self, number: Int, order: Order) -> Text { "{order.name}.{number}" }
-
 pub fn Spool.read_if_there(self, number: Int, part: Part) -> List<u8>? {
-  @top.read(@file(number, part)) catch io.Error { reason: :missing, .. } { none }
+  @top.read(layout.file(number, part)) catch io.Error { reason: :missing, .. } { none }
 }
 
 // Every removal of a parcel's file goes through here, so that claims can say which file it is.
 pub fn Spool.remove(self, number: Int, part: Part, durable: Bool = false) {
-  claim before Spool.remove_yielding(_, path) { path == @file(number, part) }
-  claim if succeeds and durable { io.Folder.sync(path: @parcels()) returned _ }
+  claim before Spool.remove_yielding(_, path) { path == layout.file(number, part) }
+  claim if succeeds and durable { io.Folder.sync(path: layout.parcels) returned _ }
 
-  @remove_yielding(@file(number, part))
-  if durable { @top.sync(@parcels()) }
+  @remove_yielding(layout.file(number, part))
+  if durable { @top.sync(layout.parcels) }
 }
 
 // Other tasks run while this frees a large file. A folder's own `remove` would hold them up.
@@ -89,28 +62,28 @@ fn Spool.remove_yielding(self, path: Str) {
 }
 
 pub fn Spool.remove_request(self, number: Int) {
-  claim before io.Folder.remove(_, path, _) { path == @order(number, :retry) }
+  claim before io.Folder.remove(_, path, _) { path == layout.order(number, :retry) }
 
-  @top.remove(@order(number, :retry), durable: false)
+  @top.remove(layout.order(number, :retry), durable: false)
 }
 
 pub fn Spool.remove_reserve(self) {
-  claim before io.Folder.remove(_, path, _) { path == @reserve() }
+  claim before io.Folder.remove(_, path, _) { path == layout.reserve }
 
-  @top.remove(@reserve(), durable: false)
+  @top.remove(layout.reserve, durable: false)
 }
 
 // Removes what a kill has left of the run's saves. The caller has the lock, so none is under way.
 pub fn Spool.remove_unfinished(self) {
-  for name in @names_in(@parcels()) {
-    if file_trees.is_unfinished(name) { @top.remove("{@parcels()}/{name}", durable: false) }
+  for name in @names_in(layout.parcels) {
+    if file_trees.is_unfinished(name) { @top.remove("{layout.parcels}/{name}", durable: false) }
   }
 }
 
 // Keeps other runs out of the spool until the result is dropped. Returns none if one has it
 // already.
 pub fn Spool.lock(self) -> io.File? {
-  file = @top.open_to_write("lock", mode: 0o600, durable: false)
+  file = @top.open_to_write(layout.lock, mode: 0o600, durable: false)
   file.lock(0s) catch io.Error { reason: :busy, .. } { return none }
   file
 }
@@ -121,7 +94,7 @@ fn Spool.names_in(self, folder: Str) -> List<Text> {
 
 // Lists the files of all the parcels. Anything else in the folder is passed over.
 pub fn Spool.list(self) -> List<(Int, Part)> {
-  @names_in(@parcels()).filter_map(name => {
+  @names_in(layout.parcels).filter_map(name => {
     (digits, ending) = name.cut('.')
     (try digits.parse_digits(10), try Part.from_name(try ending))
   })

@@ -2,8 +2,9 @@
 // A run that went on would give out numbers again, and the manifest would hide parcels.
 import io
 import ./journal { Damaged }
+import ./layout { Part }
 import ./ledger { Ledger }
-import ./spool { Part, Spool }
+import ./spool { Spool }
 import ./write_offs
 
 // These have to be found before the journal is read. Whatever a run has done meanwhile, the journal
@@ -23,8 +24,8 @@ pub fn Traces.find(spool: Spool, files: [(Int, Part)]) -> Traces {
 // parcel that's opened meanwhile, so this looks for them again.
 fn may_be_open(spool: Spool, files: [(Int, Part)], number: Int) -> Bool {
   files.has((number, :marks))
-    or spool.top.stat(spool.file(number, :records))?.size is none | some(0)
-    or spool.top.exists(spool.file(number, :marks))
+    or spool.top.stat(layout.file(number, :records))?.size is none | some(0)
+    or spool.top.exists(layout.file(number, :marks))
 }
 
 // Fails if they show a parcel that the journal should have, and doesn't.
@@ -63,7 +64,7 @@ pub fn read_spool(spool: Spool, files: [(Int, Part)]) -> Reading {
   }
 
   traces = Traces.find(spool, files)
-  file = spool.top.open(spool.journal()) catch e {
+  file = spool.top.open(layout.journal) catch e {
     if e.reason is :missing { traces.check(Ledger.new()) }
     fail e
   }

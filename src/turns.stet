@@ -5,6 +5,7 @@
 // second is held by a try's processes, even if they outlive a run that's killed.
 import io
 import tasks
+import ./layout
 import ./room
 import ./spool { Spool }
 
@@ -28,12 +29,12 @@ pub fn Turn.between_tries(spool: Spool, number: Int) -> Turn? {
     turn = Turn.of(spool, number)
     if is_being_tried(spool, number) { return none }
     if turn is not none { return turn }
-    if tasks.sleep(poll_interval) is not :woke { fail spool.top.error(spool.turns(), :canceled) }
+    if tasks.sleep(poll_interval) is not :woke { fail spool.top.error(layout.turns, :canceled) }
   }
 }
 
 fn is_being_tried(spool: Spool, number: Int) -> Bool {
-  file = spool.top.open(spool.turns())
+  file = spool.top.open(layout.turns)
   match Disk.is_locked(file.handle, 2 * number + 1, 1) {
     :locked => true
     :unlocked => false
@@ -55,17 +56,17 @@ fn lock_byte(spool: Spool, at: Int) -> io.File? {
 
 // A new file gets the journal's owner, so that one made under sudo doesn't keep a run out.
 fn open(spool: Spool) -> io.File {
-  claim before io.Folder.create_new(_, path, _) { path == spool.turns() }
-  claim before io.Folder.open_to_write(_, path, _, _) { path == spool.turns() }
+  claim before io.Folder.create_new(_, path, _) { path == layout.turns }
+  claim before io.Folder.open_to_write(_, path, _, _) { path == layout.turns }
 
-  if not spool.top.exists(spool.turns()) {
+  if not spool.top.exists(layout.turns) {
     room.use_reserve_for(spool, () => {
-      _ = spool.top.create_new(spool.turns(), replacing: spool.journal()) catch e {
+      _ = spool.top.create_new(layout.turns, replacing: layout.journal) catch e {
         if e.reason is :exists { return }
         fail e
       }
     })
   }
 
-  spool.top.open_to_write(spool.turns(), create: false)
+  spool.top.open_to_write(layout.turns, create: false)
 }

@@ -1,28 +1,29 @@
 // A parcel is written off once it has a `written_off` order, which holds the reason and stays for
 // ever. It isn't in the journal, which only a run writes.
+import ./layout
 import ./ledger { Ledger }
 import ./room
 import ./spares
 import ./spool { Spool }
 
 pub fn has(spool: Spool, number: Int) -> Bool {
-  spool.top.exists(spool.order(number, :written_off))
+  spool.top.exists(layout.order(number, :written_off))
 }
 
 pub fn reason_for(spool: Spool, number: Int) -> List<u8> {
-  copy spares.reason_in(spool.top.read(spool.order(number, :written_off)))
+  copy spares.reason_in(spool.top.read(layout.order(number, :written_off)))
 }
 
 pub fn record(spool: Spool, number: Int, reason: [u8]) {
   claim before spares.save(_, owner, path, saved) {
-    owner == number and path == spool.order(number, :written_off) and saved == reason
+    owner == number and path == layout.order(number, :written_off) and saved == reason
   }
 
   claim if succeeds { spares.save returned _ }
 
   room.use_reserve_for(
     spool,
-    () => spares.save(spool, number, spool.order(number, :written_off), reason),
+    () => spares.save(spool, number, layout.order(number, :written_off), reason),
   )
 }
 
