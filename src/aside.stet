@@ -1,4 +1,5 @@
-// A parcel is set aside for as long as it has an `aside` file, which holds the cause.
+// A parcel is set aside for as long as it has an `aside` file, which holds the cause. A write-off
+// that was cut short may have added its reason (see `spares.separator`), so read it with `causes`.
 import ./layout { Part }
 import ./ledger { Positive }
 import ./room
@@ -43,6 +44,8 @@ pub fn save(spool: Spool, number: Int, cause: Str) {
     text = if room.is_running_low(spool) { "" } else { cause }
     spares.save(spool, number, layout.file(number, :aside), text)
   })
+
+  spares.give_way_to(spool, number, :aside)
 }
 
 // Returns the cause for each parcel that has such a file among `files`.

@@ -3,12 +3,13 @@ import io
 import tasks
 import ./aside { Policy, Setback }
 import ./attempt { Recipient, Undelivered }
+import ./failure_note
 import ./headers
 import ./journal
 import ./layout
 import ./requests
-import ./room
 import ./schedule { Job, Jobs }
+import ./spares
 import ./spool { Spool }
 import ./stopping { Stop }
 import ./turns { Turn }
@@ -131,18 +132,13 @@ fn try_job(
     }
 
     if policy.sets_aside(setback, job.failures) {
-      tasks.uncanceled(forever, () => {
-        aside.save(spool, number, "{e}")
-        spool.remove(number, :failure)
-        spool.remove(number, :spare)
-      })
-
+      tasks.uncanceled(forever, () => aside.save(spool, number, "{e}"))
       Jobs.set_aside(job)
       Log.line("parcels: parcel {number} set aside: {e}")
       return
     }
 
-    note_failure(spool, number, "{e}")
+    failure_note.save(spool, number, "{e}")
     pause = Jobs.retry(job, Clock.monotonic())
     plan: LogLine = if stop.has_come() { "the next run" } else { "{pause}" }
     Log.line("parcels: parcel {number} failed: {e}; trying again in {plan}")
@@ -153,8 +149,7 @@ fn try_job(
     journal.append(spool, :delivered(number))
     spool.remove(number, :records)
     spool.remove(number, :header)
-    spool.remove(number, :failure)
-    spool.remove(number, :spare)
+    spares.remove(spool, number)
   })
 
   Jobs.finish(job)
@@ -165,24 +160,4 @@ table setback_of(cause: Undelivered, is_stopping: Bool) -> Setback {
   :exited(code)                       | _    => :exited(code)
   :interrupted or :killed(1 | 2 | 15) | true => :cut_short
   _                                   | _    => :other
-}
-
-// Delivery doesn't depend on this note, so it goes on even if the disk has no room for it.
-fn note_failure(spool: Spool, number: Int, reason: Str) {
-  // It writes only the note, and never in the room that's kept for the journal.
-  claim before io.Folder.save(_, path, _, _, _) {
-    path == layout.reserve
-      or (path == layout.file(number, :failure) and room.restore_reserve returned _)
-  }
-
-  claim before Spool.remove(_, removed, part, _) { removed == number and part is :spare }
-
-  note = "{Clock.now().round_down(1ms)}: {reason}"
-  tasks.uncanceled(forever, () => {
-    room.restore_reserve(spool)
-    spool.top.save(layout.file(number, :failure), note, durable: false)
-    spool.remove(number, :spare)
-  }) catch e {
-    Log.line("parcels: the manifest won't show this failure: {e}")
-  }
 }

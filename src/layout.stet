@@ -16,7 +16,7 @@ pub type Part =
   | kept     // until it's closed, the start of its first line, if a stop left that unfinished
   | failure  // when and why its last try failed, which only the manifest reads
   | aside    // while it's set aside, why
-  | spare    // until it has a failure or is set aside, a file that keeps the room for that
+  | spare    // an empty file that keeps the room for one of those two (see spares.stet)
 
 // What the operator has ordered for a parcel. Each order is a file at the top of the spool, where a
 // run can look often without listing its whole backlog.

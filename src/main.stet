@@ -7,6 +7,7 @@ import tasks
 import ./aside { ExitCode, Policy }
 import ./attempt { Recipient }
 import ./courier
+import ./failure_note
 import ./headers
 import ./intake
 import ./journal
@@ -42,7 +43,7 @@ claim never uses files except [
   journal.recover,
   journal.append,
   room.restore_reserve,
-  courier.note_failure,
+  failure_note.save,
   aside.save,
   requests.send,
   requests.collect,

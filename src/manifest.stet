@@ -3,6 +3,7 @@
 import io
 import system
 import ./aside
+import ./failure_note
 import ./journal
 import ./layout
 import ./ledger { Ledger, Parcel }
@@ -21,10 +22,8 @@ fn row(parcel: Parcel, state: [u8]) -> List<u8> {
 
 fn waiting_state(spool: Spool, parcel: Parcel, causes: Map<Int, Text>) -> Text {
   if causes.get(parcel.number) is some(cause) { return "set aside: {system.unquoted_line(cause)}" }
-  note = spool.read_if_there(parcel.number, :failure) else return "waiting"
-
-  // The note isn't synced, so a power cut may have left anything in it.
-  "waiting, failed at {system.unquoted_line(note.utf8_lossy())}"
+  note = failure_note.load(spool, parcel.number) else return "waiting"
+  "waiting, failed at {system.unquoted_line(note)}"
 }
 
 fn settled_line(ledger: Ledger, causes: Map<Int, Text>) -> Text {

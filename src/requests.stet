@@ -31,7 +31,9 @@ fn send_one(spool: Spool, number: Int) {
   if make_request(spool, number, :aside) { return }
   _ = spool.top.open_to_write(layout.order(number, :retry), durable: false) catch e {
     if e.reason is not :full { fail e }
-    if make_request(spool, number, :spare) or make_request(spool, number, :failure) { return }
+    for part in spares.parts_below(:request) {
+      if make_request(spool, number, part) { return }
+    }
 
     // A parcel that has been delivered or written off meanwhile needs no request.
     if spool.top.exists(layout.file(number, :records)) { fail e }
@@ -63,7 +65,10 @@ pub fn collect(spool: Spool, number: Int) -> Bool {
 
   request = layout.order(number, :retry)
   if not spool.top.exists(request) { return false }
-  if spares.is_lacking(spool, number, besides: request) {
+
+  // If the request is the only file that the parcel has to spare, it becomes the empty one.
+  // Removing it would let the input take that room, and a new file might not fit.
+  if spares.is_lacking(spool, number, besides: :request) {
     spool.top.rename(request, layout.file(number, :spare), durable: false) catch e {
       if e.reason is not :missing | :full { fail e }
       spool.remove_request(number)

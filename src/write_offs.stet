@@ -1,5 +1,8 @@
 // A parcel is written off once it has a `written_off` order, which holds the reason and stays for
 // ever. It isn't in the journal, which only a run writes.
+//
+// An order that was made of the parcel's `aside` file has the cause first (see `spares.separator`),
+// so read it with `reason_for`.
 import ./layout
 import ./ledger { Ledger }
 import ./room
