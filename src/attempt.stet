@@ -1,10 +1,11 @@
 // One try at delivering a parcel: start a child, pipe the parcel to it, and judge how that went.
-import crc
 import exec
 import io
 import net
 import tasks
-import ./ledger { Parcel, Positive }
+import ./closed_parcel { Changed, Reader, Stored, Unfinished, matches }
+import ./ledger { Parcel }
+import ./spool { Spool }
 import ./stopping
 
 // What to run for each parcel, how long it may take, and whether it may leave processes running.
@@ -12,6 +13,7 @@ pub data Recipient { command: Command, timeout: Duration, allows_leftovers: Bool
 
 // Why a parcel wasn't delivered.
 pub type Undelivered =
+  | unreadable(io.Error)
   | damaged
   | not_started(Text)
   | timed_out
@@ -25,7 +27,8 @@ pub type Undelivered =
 pub Undelivered is Shown {
   fn text(self) -> LogLine {
     match self {
-      :damaged => "its file no longer has the bytes that it was closed with"
+      :unreadable(failure) => "{failure}"
+      :damaged => "{Changed {}}"
       :not_started(cause) => "the command didn't start: {cause}"
       :timed_out => "the command took too long"
       :interrupted => "the try was interrupted"
@@ -45,12 +48,10 @@ const time_to_finish = 5s
 // How long a child has between SIGTERM and SIGKILL.
 const grace = 2s
 
-const piece_bytes = 64 << 10
-
-// Returns only if the parcel was delivered. Its bytes are `header`, and then those of `file`.
-// `held` stays open until the child and all that it starts are gone, even if this program is
-// killed.
-pub fn deliver(recipient: Recipient, parcel: Parcel, header: [u8], file: io.File, held: io.File) {
+// Returns only if the parcel was delivered. `held` stays open until the child and all that it
+// starts are gone, even if this program is killed. It's closed as this ends, so the try is over
+// before anyone can see its outcome.
+pub fn deliver(spool: Spool, recipient: Recipient, parcel: Parcel, take held: io.File) {
   claim if succeeds {
     feed(parcel: parcel) returned true
       and is_drained returned true
@@ -60,10 +61,22 @@ pub fn deliver(recipient: Recipient, parcel: Parcel, header: [u8], file: io.File
   claim never uses Net.write except [feed]
 
   // No child sees any of a file that was damaged while it waited.
-  claim before start(_, started, _, _) { started == parcel and verify(parcel: parcel) returned _ }
+  claim before start(_, started, _, _) {
+    started == parcel and closed_parcel.verify(parcel: parcel) returned _
+  }
 
-  verify(parcel, header, file)
-  stopping.delay_cancel(time_to_finish, () => run_child(recipient, parcel, header, file, held))
+  {
+    Stored { header, records } = closed_parcel.open(spool, parcel.number)
+    closed_parcel.verify(parcel, header, records)
+    stopping.delay_cancel(time_to_finish, () => run_child(recipient, parcel, header, records, held))
+  } catch e {
+    fail match e {
+      Undelivered(cause) => cause
+      Changed(_) => Undelivered.damaged
+      Unfinished(_) => Undelivered.interrupted
+      io.Error(failure) => Undelivered.unreadable(failure)
+    }
+  }
 }
 
 fn run_child(recipient: Recipient, parcel: Parcel, header: [u8], file: io.File, held: io.File) {
@@ -144,85 +157,6 @@ fn start(recipient: Recipient, parcel: Parcel, input: net.Conn, held: io.File) -
   }
 }
 
-spec fn matches(parcel: Parcel, bytes: [u8]) -> Bool {
-  bytes.size == parcel.bytes and crc.crc32_of(0, bytes) == parcel.crc32
-}
-
-// Reads a parcel a piece at a time, with its header at the start of the first. `given` is all the
-// pieces so far.
-type Reader {
-  parcel: Parcel,
-  header: List<u8>,
-  max_piece: Positive = piece_bytes,
-  at: Size = 0,
-  checksum: u32 = 0,
-  given: ProofOnly<List<u8>> = proof_only([]),
-}
-  claim @at == @given.size and @checksum == crc.crc32_of(0, @given)
-  claim @at < @parcel.bytes or matches(@parcel, @given)
-  claim @at == 0 or @at > @header.size
-
-// Returns none after the last piece, which is held back unless the checksum is right.
-fn Reader.next(edit self, file: io.File) -> List<u8>? {
-  claim @parcel == old @parcel and @header == old @header
-  claim if succeeds {
-    match result {
-      some(piece) => @given == old @given + piece
-        and any io.File.read_exact(from, at, _) returned got {
-          from.name == file.name
-            and got is some(records)
-            and if old @at == 0 {
-              at == 0 and piece == @header + records
-            } else {
-              at == old @at - @header.size and piece == records
-            }
-        }
-      none => @given == old @given and matches(@parcel, @given)
-    }
-  }
-
-  left = @parcel.bytes - @at
-  if left == 0 { return none }
-  start = max(@at, @header.size)
-  if start >= @parcel.bytes { fail Undelivered.damaged }
-  size = min(@max_piece, @parcel.bytes - start)
-  records = file.read_exact(start - @header.size, size) else fail Undelivered.damaged
-  piece = if @at < start { @header + records } else { records }
-  checksum = crc.crc32(@checksum, piece)
-  if piece.size == left and checksum != @parcel.crc32 { fail Undelivered.damaged }
-  (@at, @checksum, @given) = (@at + piece.size, checksum, proof_only(@given + piece))
-  piece
-}
-
-// Fails unless the header and the file together have the parcel's bytes.
-fn verify(parcel: Parcel, header: [u8], file: io.File) {
-  claim never uses files except [files.read]
-  claim every contents: List<u8> {
-    if succeeds and io.holds(file.name, contents) {
-      header.size < parcel.bytes <= header.size + contents.size
-        and matches(parcel, header + contents[..parcel.bytes - header.size])
-    }
-  }
-
-  var reader = Reader { parcel, header }
-  while reader.next(file) is not none {
-    invariant every contents: List<u8> {
-      if io.holds(file.name, contents) { reader.given.is_prefix_of(header + contents) }
-    }
-
-    if not tasks.yield_now() { fail Undelivered.interrupted }
-  }
-}
-
-// Gives the parcel's bytes to `add`, or none of them if the file has anything else. A parcel that
-// fits in one piece is all or nothing even if its file changes meanwhile.
-pub fn copy_out<E>(parcel: Parcel, header: [u8], file: io.File, add: fn([u8]) fails E) {
-  if header.size + file.size() != parcel.bytes { fail Undelivered.damaged }
-  verify(parcel, header, file)
-  var reader = Reader { parcel, header, max_piece: 64 << 20 }
-  while reader.next(file) is some(piece) { add(piece) }
-}
-
 spec fn written() -> [u8] { Net.write.calls.flat_map(call => call.args.bytes) }
 
 // Writes the parcel to the pipe, and returns whether all of it was written.
@@ -239,7 +173,7 @@ fn feed(parcel: Parcel, header: [u8], file: io.File, pipe: net.Conn) -> Bool {
   // A child is never told that its input has ended while it has only a part.
   claim before Net.close(_) { matches(parcel, written()) }
 
-  var reader = Reader { parcel, header }
+  var reader = Reader.new(parcel, header)
   while reader.next(file) is some(piece) {
     invariant reader.parcel == parcel and reader.given == written()
 

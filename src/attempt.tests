@@ -1,7 +1,10 @@
 // The children here are scripts for a fake. test/delivery.sh uses real ones.
+import crc
 import exec { FakeExec, FakeStreams, Script, Scripts }
 import system { FakeDisk }
 import unix
+import ./headers
+import ./layout
 
 with Exec, Scripts = FakeExec.new(),
   Net = FakeStreams.new(),
@@ -13,7 +16,9 @@ fn large() -> Text { "record\n".repeat(30_000) }
 // Tries a parcel that was closed with `contents`, and whose files now have `header` and `stored`.
 fn try_stored(script: Script, contents: Str, stored: Str, header: Str = "") {
   Exec.register("upload", script)
-  Fs.files["parcel"] = copy stored.bytes
+  spool = Spool.open_or_create(".")
+  spool.top.save(layout.file(7, :records), stored)
+  headers.save(spool, 7, header)
   parcel = Parcel {
     number: 7,
     first_record: 11,
@@ -25,7 +30,7 @@ fn try_stored(script: Script, contents: Str, stored: Str, header: Str = "") {
   }
 
   recipient = Recipient { command: exec.any_program("upload"), timeout: 1m }
-  deliver(recipient, parcel, header, io.open("parcel"), held: io.open_to_write("turns"))
+  deliver(spool, recipient, parcel, held: io.open_to_write("turns"))
 }
 
 fn try_parcel(script: Script, contents: Str) { try_stored(script, contents, contents) }
@@ -101,7 +106,7 @@ fn try_with_change(change: Change) {
     () => {
       _ = tasks.sleep(500ms)
       expect Exec.calls.size == 1
-      file = io.open_to_write("parcel")
+      file = Spool.open(".").top.open_to_write(layout.file(7, :records))
       match change {
         :overwrite(at) => file.write_at(at, "X")
         :cut_to(size) => file.resize(size)

@@ -4,9 +4,7 @@ import tasks
 import ./aside { Policy, Setback }
 import ./attempt { Recipient, Undelivered }
 import ./failure_note
-import ./headers
 import ./journal
-import ./layout
 import ./requests
 import ./schedule { Job, Jobs }
 import ./spares
@@ -41,7 +39,7 @@ pub fn run(spool: Spool, recipient: Recipient, policy: Policy, stop: Stop) {
 
 // The spool has the last word on whether a parcel is tried.
 fn take_job(spool: Spool, recipient: Recipient, policy: Policy, stop: Stop, job: Job) {
-  claim before attempt.deliver(_, parcel, _, _, _) {
+  claim before attempt.deliver(_, _, parcel, _) {
     parcel == job.parcel
       and write_offs.has(number: parcel.number) returned false
       and aside.has(number: parcel.number) returned false
@@ -82,13 +80,6 @@ fn take_job(spool: Spool, recipient: Recipient, policy: Policy, stop: Stop, job:
 
 fn postpone(job: Job) { Jobs.postpone(job, Clock.monotonic() + busy_interval) }
 
-// The try is over once this returns, which is before anyone can see its outcome.
-fn deliver(spool: Spool, recipient: Recipient, job: Job, take held: io.File) {
-  header = headers.load(spool, job.parcel.number)
-  file = spool.top.open(layout.file(job.parcel.number, :records))
-  attempt.deliver(recipient, job.parcel, header, file, held)
-}
-
 fn try_job(
   spool: Spool,
   recipient: Recipient,
@@ -122,16 +113,11 @@ fn try_job(
   claim before Jobs.set_aside(_) { aside.save returned _ }
 
   number = job.parcel.number
-  deliver(spool, recipient, job, held) catch e {
+  attempt.deliver(spool, recipient, job.parcel, held) catch e {
     // The outcome stands, whatever was asked meanwhile. This comes before anyone can see it.
     _ = requests.collect(spool, number)
 
-    setback = match e {
-      Undelivered(cause) => setback_of(cause, stop.has_come())
-      io.Error(failure) => if failure.reason is :canceled { :cut_short } else { :other }
-    }
-
-    if policy.sets_aside(setback, job.failures) {
+    if policy.sets_aside(setback_of(e, stop.has_come()), job.failures) {
       tasks.uncanceled(forever, () => aside.save(spool, number, "{e}"))
       Jobs.set_aside(job)
       Log.line("parcels: parcel {number} set aside: {e}")
@@ -157,7 +143,8 @@ fn try_job(
 
 // A service manager may send its stopping signal to the commands as well as to the run.
 table setback_of(cause: Undelivered, is_stopping: Bool) -> Setback {
-  :exited(code)                       | _    => :exited(code)
-  :interrupted or :killed(1 | 2 | 15) | true => :cut_short
-  _                                   | _    => :other
+  :exited(code)                       | _             => :exited(code)
+  :interrupted or :killed(1 | 2 | 15) | true          => :cut_short
+  :unreadable(io.Error { reason: :canceled, .. }) | _ => :cut_short
+  _                                   | _             => :other
 }

@@ -1,7 +1,6 @@
 // What an operator can do to a parcel, with or without a run on the spool.
 import io
-import ./attempt { Undelivered }
-import ./headers
+import ./closed_parcel { Changed, Stored, Unfinished }
 import ./layout { Part }
 import ./ledger { Ledger, Parcel }
 import ./requests
@@ -24,7 +23,7 @@ pub Refusal is Shown {
       :delivered(number) => "parcel {number} has been delivered"
       :written_off(number) => "parcel {number} has been written off"
       :being_tried(number) => "a try of parcel {number} is running"
-      :damaged(number) => "can't show parcel {number}: {Undelivered.damaged}"
+      :damaged(number) => "can't show parcel {number}: {Changed {}}"
     }
   }
 }
@@ -48,9 +47,9 @@ pub fn show(spool: Spool, number: Int) {
   claim never uses files except [files.read]
 
   parcel = find_waiting(spool, number)
-  header = headers.load(spool, number)
-  file = spool.top.open(layout.file(number, :records))
-  io.with_stdout(add => attempt.copy_out(parcel, header, file, add)) catch Undelivered(_) {
+  Stored { header, records } = closed_parcel.open(spool, number)
+  io.with_stdout(add => closed_parcel.copy_out(parcel, header, records, add)) catch Changed(_)
+      | Unfinished(_) {
     fail Refusal.damaged(number)
   }
 }
