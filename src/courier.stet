@@ -80,6 +80,7 @@ fn take_job(spool: Spool, recipient: Recipient, policy: Policy, stop: Stop, job:
 
 fn postpone(job: Job) { Jobs.postpone(job, Clock.monotonic() + busy_interval) }
 
+// Makes a try, and acts on its outcome.
 fn try_job(
   spool: Spool,
   recipient: Recipient,
@@ -99,38 +100,30 @@ fn try_job(
 
   // A parcel that wasn't delivered goes back in the schedule, and only a delivered one leaves it.
   claim if succeeds {
-    Jobs.finish(job: job) called or Jobs.retry(job: job) called or Jobs.set_aside(job: job) called
+    Jobs.finish(job: job) called
+      or Jobs.back_off(job: job) called
+      or Jobs.set_aside(job: job) called
   }
 
   claim before Jobs.finish(finished) { finished == job and journal.append returned _ }
 
   // A failed try is followed by another unless the policy says otherwise, and that has been saved.
-  claim before Jobs.retry(_, _) { Policy.sets_aside(failures: job.failures) returned false }
+  claim before Jobs.back_off(_, _) { Policy.sets_aside(failures: job.failures) returned false }
   claim before aside.save(_, saved, _) {
     saved == job.parcel.number and Policy.sets_aside(failures: job.failures) returned true
   }
 
   claim before Jobs.set_aside(_) { aside.save returned _ }
 
-  number = job.parcel.number
-  attempt.deliver(spool, recipient, job.parcel, held) catch e {
-    // The outcome stands, whatever was asked meanwhile. This comes before anyone can see it.
-    _ = requests.collect(spool, number)
-
-    if policy.sets_aside(setback_of(e, stop.has_come()), job.failures) {
-      tasks.uncanceled(forever, () => aside.save(spool, number, "{e}"))
-      Jobs.set_aside(job)
-      Log.line("parcels: parcel {number} set aside: {e}")
-      return
-    }
-
-    failure_note.save(spool, number, "{e}")
-    pause = Jobs.retry(job, Clock.monotonic())
-    plan: LogLine = if stop.has_come() { "the next run" } else { "{pause}" }
-    Log.line("parcels: parcel {number} failed: {e}; trying again in {plan}")
-    return
+  attempt.deliver(spool, recipient, job.parcel, held) catch cause {
+    return handle_failure(spool, policy, stop, job, cause)
   }
 
+  record_delivery(spool, job)
+}
+
+fn record_delivery(spool: Spool, job: Job) {
+  number = job.parcel.number
   tasks.uncanceled(forever, () => {
     journal.append(spool, :delivered(number))
     spool.remove(number, :records)
@@ -139,6 +132,30 @@ fn try_job(
   })
 
   Jobs.finish(job)
+}
+
+fn handle_failure(spool: Spool, policy: Policy, stop: Stop, job: Job, cause: Undelivered) {
+  // The outcome stands, whatever was asked meanwhile. This comes before anyone can see it.
+  _ = requests.collect(spool, job.parcel.number)
+
+  if policy.sets_aside(setback_of(cause, stop.has_come()), job.failures) {
+    set_aside(spool, job, cause)
+  } else {
+    back_off(spool, stop, job, cause)
+  }
+}
+
+fn set_aside(spool: Spool, job: Job, cause: Undelivered) {
+  tasks.uncanceled(forever, () => aside.save(spool, job.parcel.number, "{cause}"))
+  Jobs.set_aside(job)
+  Log.line("parcels: parcel {job.parcel.number} set aside: {cause}")
+}
+
+fn back_off(spool: Spool, stop: Stop, job: Job, cause: Undelivered) {
+  failure_note.save(spool, job.parcel.number, "{cause}")
+  pause = Jobs.back_off(job, Clock.monotonic())
+  plan: LogLine = if stop.has_come() { "the next run" } else { "{pause}" }
+  Log.line("parcels: parcel {job.parcel.number} failed: {cause}; trying again in {plan}")
 }
 
 // A service manager may send its stopping signal to the commands as well as to the run.

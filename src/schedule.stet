@@ -72,7 +72,7 @@ pub shared port Jobs = Schedule {
   end_input,
   next,
   finish,
-  retry,
+  back_off,
   postpone,
   set_aside,
   put_back,
@@ -136,7 +136,7 @@ pub fn Schedule.close_if_idle(edit self) -> Bool {
 
 pub type Next = start(Job) | wait(Duration) | all_done
 
-// A job that this hands out has to come back to `finish`, `retry`, `postpone` or `set_aside`.
+// A job that this hands out has to come back to `finish`, `back_off`, `postpone` or `set_aside`.
 pub fn Schedule.next(edit self, now: MonotonicTime) -> Next {
   // A parcel that's pausing isn't tried early, and doesn't hold up one that's due.
   claim (result is :start(_))
@@ -193,7 +193,7 @@ pub fn Schedule.finish(edit self, job: Job) {
 }
 
 // Queues a job that has failed, and returns how long it will pause.
-pub fn Schedule.retry(edit self, job: Job, now: MonotonicTime) -> Duration {
+pub fn Schedule.back_off(edit self, job: Job, now: MonotonicTime) -> Duration {
   // It's the very same parcel that's tried again, and the other jobs stay.
   claim is_permutation(
     @queued(),
@@ -243,8 +243,9 @@ pub fn Schedule.set_aside(edit self, job: Job) {
   changed.wake_all()
 }
 
-// Makes those of these parcels that are pausing or set aside due now, with their pauses and counts
-// started afresh. They're retries, or one order could fill every job with commands that hang.
+// Does what the `retry` command asks: makes those of these parcels that are pausing or set aside
+// due now, with their pauses and counts started afresh. They're retries, or one order could fill
+// every job with commands that hang.
 pub fn Schedule.put_back(edit self, numbers: Set<Int>, now: MonotonicTime) {
   claim every job in old @failed.items() + old @aside {
     if numbers.has(job.parcel.number) {

@@ -26,7 +26,7 @@ expect [0s, 1s, 2s, 4s, 5s].map(pause => next_pause(pause, pauses)) == [1s, 2s, 
 test "later parcels go ahead during a pause, and the retry then has its turn" {
   var schedule = Schedule.new(pauses, 4)
   for number in [2, 1] { schedule.add(parcel_numbered(number), at(0)) }
-  expect schedule.retry(schedule.start(0), at(0)) == 1s
+  expect schedule.back_off(schedule.start(0), at(0)) == 1s
   expect schedule.start(0).parcel.number == 2
   expect schedule.next(at(0)) == :wait(1s)
   schedule.add(parcel_numbered(3), at(2))
@@ -48,7 +48,7 @@ test "retries leave the last courier free, until no fresh parcel can need it" {
   var schedule = Schedule.new(pauses, 2)
   for number in [1, 2] {
     schedule.add(parcel_numbered(number), at(0))
-    _ = schedule.retry(schedule.start(0), at(0))
+    _ = schedule.back_off(schedule.start(0), at(0))
   }
 
   expect schedule.start(1).parcel.number == 1 and schedule.next(at(1)) == :wait(forever)
