@@ -79,17 +79,11 @@ pub fn replay(file: io.File) -> (Ledger, Size) {
 }
 
 // Readies the journal for a run, by cutting off any junk at its end. An entry that the last run
-// wrote just before it was killed is made durable, since this run will act on it. `check` is also
-// given the junk's size, and if it fails, nothing is changed.
-pub fn recover<E>(spool: Spool, check: fn(Ledger, Int) fails E) -> Ledger {
-  // No entry that it has read is cut off.
-  claim before io.Appender.cut_to(_, size) {
-    any replay(_) returned read { size == read.1 }
-  }
-
+// wrote just before it was killed is made durable, since this run will act on it. `read` answers as
+// `replay` does, and if it fails, nothing is changed.
+pub fn recover<E>(spool: Spool, read: fn(io.File) -> (Ledger, Size) fails E) -> Ledger {
   var log = spool.top.open_appender(layout.journal)
-  (ledger, end) = replay(log.file)
-  check(ledger, log.size - end)
+  (ledger, end) = read(log.file)
   log.cut_to(end)
   log.sync()
   ledger

@@ -9,9 +9,7 @@ with Fs, Disk, FileInfo, FileControl = FakeDisk.new(),
 
 fn here() -> Spool { Spool.open(".") }
 
-fn reopen() -> Ledger {
-  recover(here(), (_, _) => {})
-}
+fn reopen() -> Ledger { recover(here(), replay) }
 
 // Writes a journal in which parcels of two records each have been closed.
 fn close_parcels(count: Int) {

@@ -18,6 +18,7 @@ import ./messages { Messages, Outlet }
 import ./open_files
 import ./open_parcel { OpenParcel }
 import ./operator
+import ./reading
 import ./recovery
 import ./requests
 import ./room
@@ -25,7 +26,6 @@ import ./schedule { Jobs, Pauses, Schedule }
 import ./spares
 import ./spool { Spool }
 import ./stopping
-import ./traces
 import ./turns
 import ./watcher
 import ./write_offs
@@ -94,8 +94,9 @@ claim never uses attempt.deliver except [courier.take_job]
 claim never uses write_offs.record except [operator.give_up]
 claim never uses operator.give_up except [operator.write_off]
 
-// These two check the journal against the spool's files, and nothing else reads it.
-claim never uses journal.replay except [recovery.read_journal, traces.read_spool]
+// This checks the journal against the spool's files, and nothing else reads it.
+claim never uses journal.replay except [reading.read_ledger]
+claim never uses journal.recover except [reading.for_run]
 
 // Divides a stream of lines into numbered parcels, and pipes each one to a command.
 type Parcels =

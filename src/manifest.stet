@@ -7,8 +7,8 @@ import ./failure_note
 import ./journal
 import ./layout
 import ./ledger { Ledger, Parcel }
+import ./reading { Reading }
 import ./spool { Spool }
-import ./traces { Reading }
 import ./write_offs
 
 const heading = "parcel\tfirst\tlast\tbytes\tcrc32\tclosed_at\tclosed_by\tstate\n"
@@ -43,7 +43,7 @@ pub fn print(spool: Spool, only_waiting: Bool) {
   // In this order, a parcel that moves on meanwhile is shown in a state that it has had.
   files = spool.list()
   causes = aside.causes(spool, files)
-  Reading { ledger, journal: file, end } = traces.read_spool(spool, files)
+  Reading { ledger, journal: file, end } = reading.for_command(spool, files)
 
   // The last parcel's entry may not be synced yet. If a power cut took it back, the next run would
   // close that parcel again, perhaps with another header. A disk that has failed or is read-only

@@ -3,9 +3,9 @@ import io
 import ./closed_parcel { Changed, Stored, Unfinished }
 import ./layout { Part }
 import ./ledger { Ledger, Parcel }
+import ./reading
 import ./requests
 import ./spool { Spool }
-import ./traces
 import ./turns { Turn }
 import ./write_offs
 
@@ -28,7 +28,7 @@ pub Refusal is Shown {
   }
 }
 
-fn read_ledger(spool: Spool) -> Ledger { traces.read_spool(spool, spool.list()).ledger }
+fn read_ledger(spool: Spool) -> Ledger { reading.for_command(spool, spool.list()).ledger }
 
 // Fails unless the parcel is waiting or set aside.
 fn find_waiting(spool: Spool, number: Int) -> Parcel {

@@ -1,14 +1,13 @@
 // What a spool's files show of its parcels. If the journal has lost its end, only they can tell.
 // A run that went on would give out numbers again, and the manifest would hide parcels.
-import io
 import ./journal { Damaged }
 import ./layout { Part }
 import ./ledger { Ledger }
 import ./spool { Spool }
-import ./write_offs
 
 // These have to be found before the journal is read. Whatever a run has done meanwhile, the journal
-// then has every parcel that they show to be closed.
+// then has every parcel that they show to be closed. `open` is the last parcel with records, unless
+// its files show that it was closed.
 pub type Traces { files: List<(Int, Part)>, open: Int?, pub readonly written_off: List<Int> }
 
 pub fn Traces.find(spool: Spool, files: [(Int, Part)]) -> Traces {
@@ -46,30 +45,11 @@ pub fn Traces.check(self, journaled: Ledger) {
   if @written_off.last() is some(number) and number >= next { fail forgotten(number) }
 }
 
-fn forgotten(number: Int) -> Damaged {
-  Damaged { problem: "parcel {number} is missing from the journal" }
+// Whether they show that the parcel after the journal's last was still open.
+pub fn Traces.show_open_parcel(self, journaled: Ledger) -> Bool {
+  @open == journaled.numbering.parcels + 1
 }
 
-// The ledger, the journal that it came from, and where that journal's last entry ends.
-pub data Reading { ledger: Ledger, journal: io.File, end: Size }
-
-// Reads a spool that a run may be using. `files` is what it had a moment ago.
-pub fn read_spool(spool: Spool, files: [(Int, Part)]) -> Reading {
-  claim never uses files except [files.read]
-  claim before journal.replay(_) { Traces.find returned _ }
-  claim if succeeds {
-    any Traces.check(_, checked) returned _ {
-      identical(checked.numbering, result.ledger.numbering)
-    }
-  }
-
-  traces = Traces.find(spool, files)
-  file = spool.top.open(layout.journal) catch e {
-    if e.reason is :missing { traces.check(Ledger.new()) }
-    fail e
-  }
-
-  (journaled, end) = journal.replay(file)
-  traces.check(journaled)
-  Reading { ledger: write_offs.applied_to(journaled, traces.written_off), journal: file, end }
+fn forgotten(number: Int) -> Damaged {
+  Damaged { problem: "parcel {number} is missing from the journal" }
 }
