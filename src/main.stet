@@ -1,18 +1,18 @@
 import cli
 import exec
 import io
-import settings
 import system
 import tasks
-import ./aside { ExitCode, Policy }
-import ./attempt { Recipient }
+import ./aside
+import ./attempt
+import ./command_line { Parcels, Run }
 import ./courier
 import ./failure_note
 import ./headers
 import ./intake
 import ./journal
 import ./kept_part
-import ./ledger { Ledger, Positive }
+import ./ledger { Ledger }
 import ./manifest
 import ./messages { Messages, Outlet }
 import ./open_files
@@ -22,7 +22,7 @@ import ./reading
 import ./recovery
 import ./requests
 import ./room
-import ./schedule { Jobs, Pauses, Schedule }
+import ./schedule { Jobs, Schedule }
 import ./spares
 import ./spool { Spool }
 import ./stopping
@@ -98,99 +98,6 @@ claim never uses operator.give_up except [operator.write_off]
 claim never uses journal.replay except [reading.read_ledger]
 claim never uses journal.recover except [reading.for_run]
 
-// Divides a stream of lines into numbered parcels, and pipes each one to a command.
-type Parcels =
-  // read standard input into parcels, and deliver them; put -- before PROGRAM
-  | run(spool: cli.File, program: cli.Setting, arguments: List<Text>, Run)
-  // list the parcels, and how far delivery is complete
-  | manifest(spool: cli.File, Manifest)
-  // print the bytes of a parcel that's waiting or set aside
-  | show(spool: cli.File, number: Int)
-  // make a parcel that's waiting or set aside due now
-  | retry(spool: cli.File, number: Int?, Retry)
-  // give up a parcel that's waiting or set aside, for good, and remove its files
-  | write_off(spool: cli.File, number: Int, WriteOff)
-
-data Run {
-  size: ByteCount = ByteCount { bytes: 8 << 20 },  // close a parcel at this size, such as 64K
-  age: Period = 1m,  // close a parcel this long after its first record
-  jobs: JobCount = 4,  // how many parcels to deliver at once
-  timeout: Period = 10m,  // stop a command that has run for this long
-  pause: Period = 1s,  // the pause after a first failure, which doubles each time
-  max_pause: Period = 5m,  // the longest pause
-  allow_leftovers: Bool,  // kill the processes that a command leaves, but don't fail its try
-  // set a parcel aside if its command exits with one of these, as in 65,66
-  set_aside_on: ExitCodes?,
-  max_tries: Positive?,  // set a parcel aside once this many of its tries have failed in this run
-  header: cli.AnyText?,  // begin each parcel with this line, which is no record
-}
-  where pause <= max_pause, "--pause is longer than --max-pause",
-    header is not some(given) or is_header(given.text()),
-    "--header can't be empty or have a newline"
-
-data Manifest {
-  waiting: Bool,  // leave out the parcels that have been delivered
-}
-
-data Retry {
-  all: Bool,  // retry every such parcel, in place of NUMBER
-}
-
-data WriteOff {
-  reason: cli.AnyText,  // why, for the manifest
-} where is_reason(reason.text()), "--reason has to be 1 to 200 bytes, with no control characters"
-
-Parcels is cli.Cli
-
-Run is cli.Cli {
-  size as "--size BYTES", set_aside_on as "--set-aside-on CODES", header as "--header TEXT"
-}
-
-fn is_reason(text: Str) -> Bool {
-  1 <= system.raw_name_bytes(text).size <= 200
-    and not text.char_list().any(char => Int(char) is 0..=0x1f | 0x7f..=0x9f)
-}
-
-fn is_header(text: Str) -> Bool { not text.is_empty() and not text.has('\n') }
-
-fn header_line(option: cli.AnyText?) -> List<u8> {
-  if option is some(given) { concat([system.raw_name_bytes(given.text()), "\n"]) } else { [] }
-}
-
-type Period = Duration where it > 0s, "has to be longer than 0s"
-
-type JobCount = Int where 1 <= it <= 256
-
-type ByteCount { bytes: Positive }
-
-ByteCount is Shown {
-  fn text(self) -> Text { "{@bytes}" }
-}
-
-ByteCount is FromText {
-  misfit = "has to be a size of at least one byte, such as 4096, 64K or 8M"
-
-  fn read(text: Str) -> ByteCount? {
-    ByteCount { bytes: try Positive.of(try settings.SizeBase.binary.parse_size(text)) }
-  }
-}
-
-type ExitCodes { codes: List<ExitCode> }
-
-ExitCodes is Shown {
-  fn text(self) -> Text { @codes.map(code => "{code}").join(",") }
-}
-
-ExitCodes is FromText {
-  misfit = "has to be exit codes from 1 to 255, with commas between them"
-
-  fn read(text: Str) -> ExitCodes? {
-    var codes = List<ExitCode>()
-    for digits in text.split(',') { codes.push(try ExitCode.of(try digits.parse_digits(10))) }
-    ExitCodes { codes }
-  }
-}
-
 fn schedule_backlog(ledger: Ledger) {
   // Every parcel that an earlier run left waiting is scheduled, just as it was journaled.
   claim Jobs.add.calls.map(call => call.args.parcel) == ledger.waiting.values()
@@ -242,21 +149,13 @@ fn run_on(spool: Spool, command: Command, options: Run) -> u8 {
     )
   }
 
-  limits = intake.Limits { max_bytes: options.size.bytes, max_age: options.age }
-  recipient = Recipient {
-    command,
-    timeout: options.timeout,
-    allows_leftovers: options.allow_leftovers,
-  }
-
-  policy = Policy { codes: options.set_aside_on?.codes else [], max_tries: options.max_tries }
-
-  with Jobs = Schedule.new(Pauses { first: options.pause, longest: options.max_pause }, jobs) {
+  (recipient, policy) = (options.recipient(command), options.policy())
+  with Jobs = Schedule.new(options.pauses(), jobs) {
     schedule_backlog(ledger)
 
     stopping.until_stopped(stop => {
       _ = tasks.all(
-        () => intake.run(spool, limits, header_line(options.header), ledger.numbering),
+        () => intake.run(spool, options.limits(), options.header_line(), ledger.numbering),
         () => tasks.each_index(jobs, _ => courier.run(spool, recipient, policy, stop)),
         () => watcher.run(spool),
       )

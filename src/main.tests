@@ -11,9 +11,6 @@ pub fn with_machine(scene: fn()) {
   scenarios.run(main, autostart: false, other_programs: _ => upload(), scene)
 }
 
-expect ["x", "x".repeat(200), "é".repeat(100), "-\"a\" \\ ~\u{a0}"].all(is_reason)
-expect not ["", "x".repeat(201), "é".repeat(101), "a\tb", "a\n", "\u{7f}", "\u{85}"].any(is_reason)
-
 // A disk that has room for only so many files, however small they are.
 data FewFiles { most: Int }
 
