@@ -341,7 +341,7 @@ fn Intake.store(edit self, records: [u8]) {
     header == old @header and (header.is_empty() or headers.save returned _)
   }
 
-  // Records and headers never take the room that's kept for the journal.
+  // Records and headers never take the reserve's room.
   claim before OpenParcel.add(_, _) { room.restore_reserve returned _ }
   claim before headers.save(_, _, _) { room.restore_reserve returned _ }
 
@@ -381,7 +381,7 @@ fn Intake.keep_part(self) {
   proved require @open is none
   claim if succeeds { @has_kept_the_rest() }
 
-  // Like records, it never takes the room that's kept for the journal.
+  // Like records, it never takes the reserve's room.
   claim before kept_part.save(_, _, _) { room.restore_reserve returned _ }
 
   if @splitter.unfinished.is_empty() { return }

@@ -24,7 +24,7 @@ import ./requests
 import ./room
 import ./schedule { Jobs, Schedule }
 import ./spares
-import ./spool { Spool }
+import ./spool { Moved, Spool }
 import ./stopping
 import ./turns
 import ./watcher
@@ -106,6 +106,7 @@ fn schedule_backlog(ledger: Ledger) {
   for parcel in ledger.waiting.values() { Jobs.add(parcel, now) }
 }
 
+// Opens the spool for a run, and returns the exit code.
 fn run(path: Path, command: Command, options: Run) -> u8 {
   // A run never writes a parcel off, nor puts one back.
   claim never uses write_offs.record
@@ -116,12 +117,16 @@ fn run(path: Path, command: Command, options: Run) -> u8 {
 
   spool = Spool.open_or_create(path)
   run_on(spool, command, options) catch io.Error(failure) {
-    // If the folder has been removed, that's what went wrong.
-    spool.check_in_place() catch io.Error(_) {}
+    // Any file operation can fail once the folder has been removed, so that's reported in its
+    // place. If there's no telling, the first failure stands.
+    has_moved = spool.has_moved() catch _ { false }
+    if has_moved { fail Moved {} }
     fail failure
   }
 }
 
+// Does the run's work on a spool that `run` has opened: locks it, recovers what the last run left,
+// and then takes input and delivers parcels side by side.
 fn run_on(spool: Spool, command: Command, options: Run) -> u8 {
   // A run carries on from the journal: with its numbers, and with the parcels that it has waiting.
   claim before intake.run(_, _, _, numbering) {

@@ -14,12 +14,12 @@ const files_for_the_rest = 20
 
 // Returns how many of the `wanted` jobs can run at once, which may be none.
 pub fn jobs_that_fit(spool: Spool, wanted: Size) -> Size {
-  spare = count_spare(spool, files_for_the_rest + wanted * files_per_job)
-  max(spare - files_for_the_rest, 0) / files_per_job
+  free = count_free(spool, files_for_the_rest + wanted * files_per_job)
+  max(free - files_for_the_rest, 0) / files_per_job
 }
 
 // Opens files to find out, since the limit doesn't say how many the process has inherited.
-fn count_spare(spool: Spool, enough: Size) -> Size {
+fn count_free(spool: Spool, enough: Size) -> Size {
   var held = List<io.File>()
   while held.size < enough {
     held.push(spool.top.open(layout.journal) catch io.Error { reason: :too_many, .. } { break })

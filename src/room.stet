@@ -7,7 +7,9 @@ import ./spool { Spool }
 
 const retry_interval = 1s
 
-// Recording a delivery takes a little room before it frees any. The reserve file keeps that much.
+// The reserve file keeps this much room for the small writes without which a full disk would stay
+// full: an entry in the journal, an `aside` file, a request, a write-off, the file of turns, and
+// the header of a parcel that a crash left open. Those go through `use_reserve_for`.
 const reserve_bytes = 64 << 10
 
 // Paces the tries at one piece of work.
@@ -42,7 +44,8 @@ pub fn use_reserve_for(spool: Spool, write: fn() fails io.Error) {
   })
 }
 
-// Called before each write of records or of a note, so that only the journal gets this room.
+// Called before each write that can wait or be left out, such as of records or of a failure note,
+// so that it never takes the reserve's room.
 pub fn restore_reserve(spool: Spool) {
   // A power cut may have left the file there but empty.
   if spool.top.stat(layout.reserve)?.size == reserve_bytes { return }

@@ -10,7 +10,7 @@ pub type Spool { path: Path, pub readonly top: io.Folder }
 
 pub data Moved {}
 
-Moved is Shown {
+pub Moved is Shown {
   fn text(self) -> LogLine { "the spool has been moved or replaced" }
 }
 
@@ -26,13 +26,17 @@ pub fn Spool.open(path: Path) -> Spool {
   Spool { path, top }
 }
 
-// Fails unless the path still leads to this folder.
-pub fn Spool.check_in_place(self) {
+// Whether the path no longer leads to this folder.
+pub fn Spool.has_moved(self) -> Bool {
   named = file_details.metadata(@path, follow: true) catch e {
     if e.reason is :denied | :not_folder | :link { none } else { fail e }
   }
 
-  if named?.is_same_file(file_details.metadata_of(@top)) != true { fail Moved {} }
+  named?.is_same_file(file_details.metadata_of(@top)) != true
+}
+
+pub fn Spool.check_in_place(self) {
+  if @has_moved() { fail Moved {} }
 }
 
 pub fn Spool.read_if_there(self, number: Int, part: Part) -> List<u8>? {

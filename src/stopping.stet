@@ -9,7 +9,11 @@ pub type Stop { level: Int? }
 // A signal takes a while to cancel the work, and a command that got one later can die sooner. So
 // this also asks the system, which knows of any signal that has been sent.
 pub fn Stop.has_come(self) -> Bool {
-  tasks.is_canceled() or @signal_within(0s) is not none or tasks.is_canceled()
+  // By the time of a cancel the signals have been released, and the system no longer tells of one.
+  if tasks.is_canceled() { return true }
+
+  // Asking is a wait, so that release and that cancel can also come in the middle of it.
+  @signal_within(0s) is not none or tasks.is_canceled()
 }
 
 fn Stop.signal_within(self, time: Duration) -> unix.SignalKind? {
