@@ -1,7 +1,7 @@
 #!/bin/sh
 # Delivers to real commands, through real pipes.
 set -eu
-. "$(dirname "$0")/helpers"
+. "$(dirname "$0")/helpers.sh"
 
 # Any bytes arrive unchanged and in their ranges, with many children running at once.
 head -c 3000000 /dev/urandom > input
@@ -73,14 +73,11 @@ spoil="printf X | dd of=$file bs=1 seek=500000 conv=notrunc status=none"
   "if mkdir tried 2> /dev/null; then $spoil; cat > /dev/null; touch ended; else cat > received; fi" \
   < input 2> log &
 run=$!
-trap 'kill -9 $run 2> /dev/null || true' EXIT
 wait_for grep -qF 'parcel 1 failed: its file no longer has the bytes' log
 cp input $file
 wait $run
-trap - EXIT
+run=
 cmp input received
 test ! -e ended
 
-code=0
-"$PROGRAM" run spool no-such-command < input 2> log || code=$?
-test $code = 2
+exits_with 2 "$PROGRAM" run spool no-such-command < input 2> log

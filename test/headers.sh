@@ -1,7 +1,7 @@
 #!/bin/sh
 # Sends headers from real command lines, through real pipes.
 set -eu
-. "$(dirname "$0")/helpers"
+. "$(dirname "$0")/helpers.sh"
 
 label='echo "[$PARCEL_NUMBER $PARCEL_FIRST_RECORD-$PARCEL_LAST_RECORD $PARCEL_BYTES $PARCEL_CRC32]"; cat'
 printf '1,a\n2,b\n3,c\n' | "$PROGRAM" run csv --header id,name --size 8 --jobs 1 -- sh -c "$label" > received
@@ -9,10 +9,8 @@ printf '[1 1-2 16 4d19c2a5]\nid,name\n1,a\n2,b\n[2 3-3 12 7686fedd]\nid,name\n3,
 test -z "$(ls -A csv/parcels)"
 
 # A command that reads only as many bytes as the header has, or the records, hasn't delivered.
-code=0
-printf '1,a\n2,b\n' | "$PROGRAM" run unread --header id,name --max-tries 1 -- \
-  sh -c 'dd bs=1 count=8 of=/dev/null 2>/dev/null' 2> log || code=$?
-test $code = 3
+printf '1,a\n2,b\n' | exits_with 3 "$PROGRAM" run unread --header id,name --max-tries 1 -- \
+  sh -c 'dd bs=1 count=8 of=/dev/null 2>/dev/null' 2> log
 grep -qF 'parcel 1 set aside' log
 "$PROGRAM" show unread 1 > received
 printf 'id,name\n1,a\n2,b\n' | cmp - received

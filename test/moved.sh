@@ -1,20 +1,18 @@
 #!/bin/sh
 # Gives a spool's name to another folder during a run.
 set -eu
-. "$(dirname "$0")/helpers"
+. "$(dirname "$0")/helpers.sh"
 
 contents() { (cd "$1" && find . -type f -exec cksum {} + | sort); }
 
 # run_while SPOOL SWAP: runs with a command that does SWAP, and checks how the run ends.
 run_while() {
-  code=0
-  "$PROGRAM" run "$1" --size 1 --jobs 1 -- sh -c "cat; $2" > received 2> log || code=$?
-  test $code = 1
+  exits_with 1 "$PROGRAM" run "$1" --size 1 --jobs 1 -- sh -c "cat; $2" > received 2> log
   echo a | cmp - received
   echo 'parcels: the spool has been moved or replaced' | diff - log
 }
 
-echo b | "$PROGRAM" run t --max-tries 1 false 2> log || test $? = 3
+echo b | exits_with 3 "$PROGRAM" run t --max-tries 1 false 2> log
 contents t > before
 
 echo a | run_while s 'mv s old; mv t s'

@@ -1,7 +1,7 @@
 #!/bin/sh
 # Runs more slow commands than the limit on open files has room for.
 set -eu
-. "$(dirname "$0")/helpers"
+. "$(dirname "$0")/helpers.sh"
 
 # limited LIMIT INHERITED COMMAND...: becomes COMMAND, with a limit on open files, and some in use.
 limited() {
@@ -14,6 +14,9 @@ for _ in range(inherited):
 os.execv(sys.argv[3], sys.argv[3:])' "$@"
 }
 
+# The same, in a process of its own.
+limited_child() (limited "$@")
+
 # Each line is more than a pipe holds, and that's when a try has the most files open.
 line=$(printf %099999d 0)
 lines() { for _ in $(seq 200); do echo "$line"; sleep 0.01; done; }
@@ -21,8 +24,7 @@ lines() { for _ in $(seq 200); do echo "$line"; sleep 0.01; done; }
 # The runtime adds a line of its own, which says to raise the limit.
 said() { grep '^parcels: ' log; }
 
-run=
-trap 'touch go; kill -9 $run 2> /dev/null || true' EXIT
+trap 'touch go; kill_background' EXIT
 
 # All the input is taken while every command hangs, and no try fails for want of a file.
 for inherited in 0 900; do
@@ -61,9 +63,7 @@ kill -9 $run
 exec 3>&-
 
 # With no room for even one job, no input is taken.
-code=0
-echo a | (limited 30 0 "$PROGRAM" run cramped cat) 2> log || code=$?
-test $code = 1
+echo a | exits_with 1 limited_child 30 0 "$PROGRAM" run cramped cat 2> log
 test "$(said)" = 'parcels: the limit on open files is too low to deliver a parcel'
 manifest_has cramped 'complete through record 0 of 0,'
 run=

@@ -1,18 +1,7 @@
 #!/bin/sh
 # Deals with refused parcels, beside real runs and real commands.
 set -eu
-. "$(dirname "$0")/helpers"
-
-run= helper=
-trap 'kill -9 $run $helper 2> /dev/null || true' EXIT
-
-# exits_with CODE COMMAND...
-exits_with() {
-  expected=$1 code=0
-  shift
-  "$@" || code=$?
-  test $code = "$expected" || { echo "$*: exited with $code"; exit 1; }
-}
+. "$(dirname "$0")/helpers.sh"
 
 # A spool from before parcels could be set aside.
 mkdir -p old/parcels

@@ -1,10 +1,7 @@
 #!/bin/sh
 # Stops and kills the program while a stream keeps coming.
 set -eu
-. "$(dirname "$0")/helpers"
-
-run= writer=
-trap 'kill -9 $run $writer 2> /dev/null || true' EXIT
+. "$(dirname "$0")/helpers.sh"
 
 # Runs that take turns at one named pipe lose nothing, though its writes end partway through lines.
 seq 300000 > input
@@ -16,7 +13,7 @@ import os, sys, time
 while piece := sys.stdin.buffer.read(4001):
     os.write(3, piece)
     time.sleep(0.01)' < input &
-writer=$!
+helper=$!
 store='cat > "part.$PARCEL_NUMBER" && mv "part.$PARCEL_NUMBER" "out/$(printf %06d "$PARCEL_NUMBER")"'
 has_grown() { test "$(ls out | wc -l)" -gt $((count + 2)); }
 for _ in 1 2; do
@@ -24,8 +21,7 @@ for _ in 1 2; do
   "$PROGRAM" run spool --size 50K -- sh -c "$store" < pipe 3>&- &
   run=$!
   wait_for has_grown
-  kill -TERM $run
-  if wait $run; then echo "SIGTERM wasn't reported"; exit 1; fi
+  stop_run
 done
 exec 4< pipe 3>&-
 "$PROGRAM" run spool --size 50K -- sh -c "$store" <&4
@@ -59,4 +55,4 @@ wait_for is_gone "$(cat child)"
 "$PROGRAM" run killed -- sh -c "$store" < /dev/null
 printf 'a\nb\n' | cmp - out/000001
 printf 'c\n' | cmp - out/000002
-run= writer=
+run= helper=

@@ -1,10 +1,7 @@
 #!/bin/sh
 # Stops the program at awkward moments.
 set -eu
-. "$(dirname "$0")/helpers"
-
-run=
-trap 'kill -9 $run 2> /dev/null || true' EXIT
+. "$(dirname "$0")/helpers.sh"
 
 # A stop finishes a line of 5,000 bytes whose rest comes late, and leaves the next line in the pipe.
 mkfifo pipe
@@ -16,7 +13,7 @@ wait_for test -s spool/parcels/0000000001.marks
 kill $run
 sleep 1.2
 printf '%04998d\nnext\n' 0 >&3
-wait $run || test $? = 143
+exits_with 143 wait $run
 printf 'a\n%04999d\n' 0 | cmp - spool/parcels/0000000001.records
 run=
 
@@ -24,9 +21,7 @@ run=
 echo a | "$PROGRAM" run hung -- sh -c 'cat > started; sleep 60' 2> log &
 run=$!
 wait_for test -s started
-kill $run
-wait $run || test $? = 143
-run=
+stop_run
 echo 'parcels: parcel 1 failed: the try was interrupted; trying again in the next run' | diff - log
 
 # So does one whose commands ignore SIGTERM, have helpers, or haven't read their parcels.
@@ -37,9 +32,7 @@ for _ in 1 2 3 4; do printf '%099999d\n' 0; done > input
   touch "ready.$PARCEL_NUMBER"; sleep 60' < input 2> log &
 run=$!
 for number in 1 2 3 4; do wait_for test -e ready.$number; done
-kill $run
-wait $run || test $? = 143
-run=
+stop_run
 seq -f 'parcels: parcel %g failed: the try was interrupted; trying again in the next run' 4 > expected
 sort log | diff expected -
 
@@ -53,12 +46,12 @@ kill -STOP $run
 kill $run $(cat pids)
 sleep 0.1
 kill -CONT $run
-wait $run || test $? = 143
+exits_with 143 wait $run
 run=
 test "$("$PROGRAM" run managed cat < /dev/null | sort)" = "$(seq 4)"
 
 # A command that's killed by the same signal, with no stop, has failed.
-echo a | "$PROGRAM" run unmanaged --max-tries 1 -- sh -c 'cat; kill $$' > received 2> log || test $? = 3
+echo a | exits_with 3 "$PROGRAM" run unmanaged --max-tries 1 -- sh -c 'cat; kill $$' > received 2> log
 echo a | cmp - received
 echo 'parcels: parcel 1 set aside: the command was killed by signal 15' | diff - log
 
