@@ -1,9 +1,9 @@
 #!/usr/bin/env python3
 # Runs on a disk that has room for only 40 files. No disk can be mounted here, so a seccomp filter
 # passes each open to this script, which refuses a new file once the folder has that many.
-import concurrent.futures, ctypes, errno, fcntl, os, platform, struct, subprocess, threading, time
+import concurrent.futures, ctypes, errno, fcntl, os, platform, struct, subprocess, threading
+from helpers import PROGRAM, states, wait_for
 
-PROGRAM = os.environ["PROGRAM"]
 DISK, MOST_FILES = os.path.realpath("disk"), 40
 SECCOMP, OPENAT = {"x86_64": (317, 257), "aarch64": (277, 56)}[platform.machine()]
 OPENAT2, RECEIVE, SEND, CONTINUE, AT_FDCWD = 437, 0xC0502100, 0xC0182101, 1, -100
@@ -60,11 +60,6 @@ def start(*arguments, records=0):
     return process
 
 
-def states(spool):
-    lines = subprocess.check_output([PROGRAM, "manifest", spool], text=True).splitlines()
-    return [line.split("\t")[-1] for line in lines[1:] if "\t" in line]
-
-
 REFUSED = "set aside: the command exited with 65"
 os.mkdir(DISK)
 try:
@@ -78,10 +73,8 @@ try:
 
     # Parcels that are set aside fill it. Each can be put back or written off, with or without a run.
     run = start("run", "disk/s", *options, "exit 65", records=60)
-    deadline = time.monotonic() + 60
-    while "waiting for room" not in open("log").read() or set(states("disk/s")) != {REFUSED}:
-        assert time.monotonic() < deadline, states("disk/s")
-        time.sleep(0.1)
+    wait_for("the disk is full, and every parcel is set aside", seconds=60, interval=0.1, test=lambda:
+             "waiting for room" in open("log").read() and set(states("disk/s")) == {REFUSED})
     assert start("write-off", "disk/s", "1", "--reason", "x").wait(30) == 0
     assert start("retry", "disk/s", "2").wait(30) == 0
     run.kill()

@@ -1,17 +1,13 @@
 #!/usr/bin/env python3
 # Stops a run partway through a line, and gives the next run the same input or another.
-import concurrent.futures, fcntl, os, signal, socket, subprocess, sys, termios, time
-
-PROGRAM = os.environ["PROGRAM"]
-signal.signal(signal.SIGTERM, lambda *_: sys.exit(1))  # So no child inherits that it's ignored.
+import fcntl, os, signal, subprocess, termios, time
+from helpers import PROGRAM, check_each, open_stream, read_manifest, wait_for
 
 
 def connect(kind, spool):
     """Returns both ends of a new input. A named pipe replaces the last, and may get its inode."""
-    if kind == "pipe":
-        return os.pipe()
-    if kind == "socket":
-        return [end.detach() for end in socket.socketpair()]
+    if kind != "named":
+        return open_stream(kind)
     name = f"{spool}/input"
     if os.path.exists(name):
         os.remove(name)
@@ -29,8 +25,8 @@ def start(spool, source):
 def stop_after(spool, source, sink, text):
     run = start(spool, source)
     os.write(sink, text)
-    while run.poll() is None and any(fcntl.ioctl(source, termios.FIONREAD, bytes(4))):
-        time.sleep(0.01)
+    wait_for("the run has read it all", interval=0.01, test=lambda:
+             run.poll() is not None or not any(fcntl.ioctl(source, termios.FIONREAD, bytes(4))))
     run.terminate()
     time.sleep(0.3)
     run.terminate()  # A second one doesn't cut the stop short.
@@ -43,8 +39,8 @@ def check(kind, pieces, is_same, expected):
     source, sink = connect(kind, spool)
     for text in pieces[:-1]:
         stop_after(spool, source, sink, text)
-        manifest = subprocess.check_output([PROGRAM, "manifest", f"{spool}/s"])
-        assert b" of 1, with " in manifest, (spool, manifest)
+        manifest = read_manifest(f"{spool}/s")
+        assert " of 1, with " in manifest, (spool, manifest)
     if not is_same:
         os.close(source)
         os.close(sink)
@@ -64,7 +60,4 @@ cases = [
     ([b"alpha\nbra", b"v", b"o\n"], True, [b"alpha\n", b"bravo\n"]),
     ([b"alpha\nbra", b"new\n"], False, [b"alpha\n", b"bra", b"new\n"]),
 ]
-with concurrent.futures.ThreadPoolExecutor(9) as pool:
-    kinds = ["pipe", "named", "socket"]
-    for job in [pool.submit(check, kind, *case) for kind in kinds for case in cases]:
-        job.result()
+check_each(check, [(kind, *case) for kind in ["pipe", "named", "socket"] for case in cases], 9)

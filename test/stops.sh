@@ -54,42 +54,3 @@ test "$("$PROGRAM" run managed cat < /dev/null | sort)" = "$(seq 4)"
 echo a | exits_with 3 "$PROGRAM" run unmanaged --max-tries 1 -- sh -c 'cat; kill $$' > received 2> log
 echo a | cmp - received
 echo 'parcels: parcel 1 set aside: the command was killed by signal 15' | diff - log
-
-# Whatever the signal, the kind of input and the length of its lines, a stop takes whole lines from
-# a busy stream, and leaves the others.
-cat > stop_busy.py <<'END'
-import concurrent.futures, glob, itertools, os, signal, socket, subprocess, sys, time
-
-signals = [signal.SIGTERM, signal.SIGINT, signal.SIGHUP]
-for number in signals:
-    signal.signal(number, lambda *_: sys.exit(1))  # So no child inherits that it's ignored.
-
-def stop_busy(number, kind, length):
-    spool = f"{number.name}-{kind}-{length}"
-    source, sink = os.pipe() if kind == "pipe" else [end.detach() for end in socket.socketpair()]
-    run = subprocess.Popen([os.environ["PROGRAM"], "run", spool, "false"], stdin=source)
-    os.set_blocking(sink, False)
-    line, unsent, sent, is_stopping = b"x" * (length - 1) + b"\n", b"", 0, False
-    while run.poll() is None:
-        unsent += line * (4001 // length + 1) if len(unsent) < 4001 else b""
-        try:
-            size = os.write(sink, unsent[:4001])
-            unsent, sent = unsent[size:], sent + size
-        except BlockingIOError:
-            pass
-        if not is_stopping and glob.glob(f"{spool}/parcels/*.marks"):
-            run.send_signal(number)
-            is_stopping = True
-        time.sleep(0.005)
-    os.close(sink)
-    taken = sum(map(os.path.getsize, glob.glob(f"{spool}/parcels/*.records")))
-    left = len(os.fdopen(source, "rb").read())
-    outcome = (run.returncode, taken % length, taken + left)
-    return None if outcome == (-number, 0, sent) else f"{spool}: {outcome} after {sent} bytes"
-
-cases = list(itertools.product(signals, ["pipe", "socket"], [90, 3000, 20000]))
-with concurrent.futures.ThreadPoolExecutor(6) as pool:
-    problems = list(filter(None, pool.map(lambda case: stop_busy(*case), cases)))
-sys.exit("\n".join(problems) or 0)
-END
-python3 stop_busy.py

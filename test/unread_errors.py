@@ -1,16 +1,7 @@
 #!/usr/bin/env python3
 # Runs with a standard error that nobody reads for a while.
-import concurrent.futures, itertools, os, pty, re, select, signal, socket, subprocess, sys, time
-
-PROGRAM = os.environ["PROGRAM"]
-signal.signal(signal.SIGTERM, lambda *_: sys.exit(1))  # So no child inherits that it's ignored.
-
-
-def wait_for(what, test):
-    deadline = time.monotonic() + 30
-    while not test():
-        assert time.monotonic() < deadline, f"still not true: {what}"
-        time.sleep(0.05)
+import itertools, os, pty, re, select, signal, subprocess, time
+from helpers import PROGRAM, check_each, open_stream, read_manifest, wait_for
 
 
 def is_full(sink):
@@ -39,8 +30,7 @@ def check_failing_parcels():
 
         # The count comes as soon as there's room, though there's nothing else to say.
         open("mended", "w").close()
-        wait_for("all is delivered", lambda: b"with 0 parcels waiting" in
-                 subprocess.check_output([PROGRAM, "manifest", "failing"]))
+        wait_for("all is delivered", lambda: "with 0 parcels waiting" in read_manifest("failing"))
         said = bytearray()
 
         def has_count():
@@ -62,10 +52,7 @@ def check_failing_parcels():
 
 def full_stream(kind):
     """Returns both ends of a stream that has no room, and on which a write would wait."""
-    if kind == "socket":
-        source, sink = [end.detach() for end in socket.socketpair()]
-    else:
-        source, sink = os.pipe() if kind == "pipe" else pty.openpty()
+    source, sink = pty.openpty() if kind == "terminal" else open_stream(kind)
     os.set_blocking(sink, False)
     for _ in range(3):  # A terminal makes more room a moment after it has filled.
         try:
@@ -126,7 +113,4 @@ def check_new_reader():
 
 check_failing_parcels()
 check_new_reader()
-with concurrent.futures.ThreadPoolExecutor(15) as pool:
-    cases = itertools.product(["pipe", "socket", "terminal"], occasions)
-    problems = [job.exception() for job in [pool.submit(check_occasion, *case) for case in cases]]
-sys.exit("\n".join(repr(problem) for problem in problems if problem) or 0)
+check_each(check_occasion, itertools.product(["pipe", "socket", "terminal"], occasions), 15)
