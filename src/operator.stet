@@ -48,10 +48,11 @@ pub fn show(spool: Spool, number: Int) {
 
   parcel = find_waiting(spool, number)
   Stored { header, records } = closed_parcel.open(spool, number)
-  io.with_stdout(add => closed_parcel.copy_out(parcel, header, records, add)) catch Changed(_)
-      | Unfinished(_) {
-    fail Refusal.damaged(number)
-  }
+  io.with_stdout(add => {
+    closed_parcel.copy_out(parcel, header, records, add) catch Changed(_) | Unfinished(_) {
+      fail Refusal.damaged(number)
+    }
+  })
 }
 
 // With no number, it puts back every parcel that's waiting or set aside.
